@@ -1,0 +1,54 @@
+// The books that someone is teaching or reading.
+import icons { Icon }
+import ../../share/book { Assignment }
+import ../../src/shelf { TaughtBook }
+import ./cover { Cover, length_and_due }
+import ./layout { Shell }
+
+view HomeScreen() at "/" in Shell {
+  live books = await Server.shelf.mine()
+
+  <title>"Your books"</title>
+  <header>
+    <h1>"Your books"</h1>
+    if @books.may_teach {
+      <a class="button primary" href="/new-class"><Icon name={icons.plus}/>"Start a class"</a>
+    }
+  </header>
+  if @books.teaching.is_empty() {
+    <EmptyShelf may_teach={@books.may_teach}/>
+  } else {
+    <ul class="shelf">
+      for book in @books.teaching { <TaughtCard book={book}/> }
+    </ul>
+  }
+}
+
+view EmptyShelf(may_teach: Bool) {
+  <div class="empty">
+    <Icon name={icons.book_open}/>
+    <h2>"Nothing on your shelf yet"</h2>
+    if may_teach {
+      <p>"Start a class with the book you're reading, and you'll get a code for your students."</p>
+    } else {
+      <p>"Join your class with the code from your teacher."</p>
+      <small>"Are you the teacher? Ask this site's admin to give you that role."</small>
+    }
+  </div>
+}
+
+view TaughtCard(book: TaughtBook) {
+  <BookCard assignment={book.assignment} href="/teach/{book.class_id}"/>
+}
+
+view BookCard(assignment: Assignment, href: Href, children: view()) {
+  <li class="card book">
+    <Cover title={assignment.title}/>
+    <div class="about">
+      <p class="eyebrow">{assignment.class_name}</p>
+      <h3><a href={href}>{assignment.title}</a></h3>
+      <small class="muted">{length_and_due(assignment)}</small>
+      <div class="standing">children()</div>
+    </div>
+  </li>
+}
