@@ -1,0 +1,73 @@
+// What a student's logged ranges add up to. They may overlap, skip pages and come in any order.
+import ./book { PageNumber }
+
+// The pages from `first` through `last`.
+pub data Span { first: Int, last: Int }
+
+pub fn Span.has(self, page: Int) -> Bool { @first <= page <= @last }
+
+pub fn Span.size(self) -> Int { @last - @first + 1 }
+
+pub spec fn is_logged(spans: [Span], page: Int) -> Bool {
+  any span in spans { span.first <= page <= span.last }
+}
+
+// The page that a student has reached with no gaps, which is 0 until they've logged the first.
+pub fn reached(spans: [Span], length: PageNumber) -> Int {
+  claim 0 <= result <= length
+  claim every page in 1..=result { is_logged(spans, page) }
+  claim result == length or not is_logged(spans, result + 1)
+
+  for page in 1..=length {
+    if not spans.any(span => span.has(page)) { return page - 1 }
+  }
+
+  length
+}
+
+// How many of the pages from 1 through `last` have been logged. Each counts once.
+pub fn count_read(spans: [Span], last: PageNumber) -> Int {
+  claim result == range_list(1, last + 1).count(page => is_logged(spans, page))
+  claim 0 <= result <= last
+
+  var count = 0
+  for page in 1..=last {
+    if spans.any(span => span.has(page)) { count += 1 }
+  }
+
+  count
+}
+
+// A gap is an unread page that has a read one somewhere after it.
+pub type Mark = read | reread | gap | ahead
+
+// Pages in a row that have the same mark.
+pub data Stretch { pages: Span, mark: Mark }
+
+// Cuts the whole book into stretches, in order.
+pub fn stretches(spans: [Span], length: PageNumber) -> List<Stretch> {
+  var found = List<Stretch>()
+  for page in 1..=length {
+    mark = mark_of(spans, page, length)
+    if found.last()?.mark == mark {
+      found[found.size - 1].pages.last = page
+    } else {
+      found.push(Stretch { pages: Span { first: page, last: page }, mark })
+    }
+  }
+
+  found
+}
+
+// A range can lie past the end of the book, if the teacher has corrected its length since.
+fn mark_of(spans: [Span], page: Int, length: Int) -> Mark {
+  match spans.count(span => span.has(page)) {
+    0 => if spans.any(span => page < span.first <= length) { :gap } else { :ahead }
+    1 => :read
+    else => :reread
+  }
+}
+
+pub fn gaps(spans: [Span], length: PageNumber) -> List<Span> {
+  stretches(spans, length).filter(stretch => stretch.mark is :gap).map(stretch => stretch.pages)
+}
