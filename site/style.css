@@ -21,6 +21,17 @@ h2 { font-size: 1.35rem }
   letter-spacing: .06em;
   text-transform: uppercase;
 }
+.join-code {
+  padding: .75rem 1.25rem;
+  border: 1px dashed var(--input);
+  border-radius: var(--radius);
+  background: var(--card);
+  color: var(--foreground);
+  font: 600 2rem / 1.2 ui-monospace, monospace;
+  letter-spacing: .08em;
+  text-align: center;
+  user-select: all;
+}
 .dead-end { padding-block: 5rem }
 .short-form { max-width: 36rem }
 .pair { display: grid; grid-template-columns: repeat(2, minmax(0, 1fr)); gap: 1rem }

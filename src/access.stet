@@ -2,6 +2,7 @@
 // test the user themselves.
 import calls
 import server/backend { User }
+import ./join_codes
 import ./roles { Role }
 import ./state { Class, State }
 
@@ -30,4 +31,36 @@ pub fn teacher(db: State, user: User, class_id: Str) -> Teacher {
 pub fn taught_classes(db: State, user: User) -> List<Text> {
   if not may_teach(user) { return [] }
   db.classes.all_with_key(it => it.teacher, user.id).reversed().keys()
+}
+
+// A user in a class that they've joined, and haven't been removed from.
+pub check Student { pub readonly id: Text, pub readonly class_id: Text, pub readonly class: Class }
+
+pub fn student(db: State, user: User, class_id: Str) -> Student {
+  claim succeeds
+    == (db.classes.has(class_id) and db.seats.get((class_id, user.id))?.is_removed == false)
+
+  class = db.classes.get(class_id) else fail calls.not_found(no_such_class)
+  seat = db.seats.get((class_id, user.id)) else fail calls.not_found(no_such_class)
+  if seat.is_removed { fail calls.forbidden(was_removed) }
+  Student { id: user.id, class_id, class }
+}
+
+const was_removed = "Your teacher has removed you from this class. Ask them to let you back in."
+
+// The ids of the classes that the user is a student in, newest first.
+pub fn joined_classes(db: State, user: User) -> List<Text> {
+  db.seats.all_with_key(it => it.student, user.id).reversed().keys().map(key => key.0)
+}
+
+pub fn class_to_join(db: State, user: User, code: Str) -> Text {
+  (class_id, class) = db.classes.find(it => it.code, join_codes.lookup_key(code))
+    else fail calls.invalid("No class has that code. Check it with your teacher.", field: "code")
+
+  if class.teacher_id == user.id {
+    fail calls.invalid("That's your own class. Its code is for your students.", field: "code")
+  }
+
+  if db.seats.get((class_id, user.id))?.is_removed == true { fail calls.forbidden(was_removed) }
+  class_id
 }

@@ -2,7 +2,8 @@ import server/access_test { Customer }
 import server/scenarios { anonymous }
 import server/two_worlds
 import ./account { joined, signed_in }
-import ./classes { gatsby }
+import ./classes
+import ./classroom { Classroom }
 import ./main { play }
 import ./people { invited }
 
@@ -13,6 +14,7 @@ test "each route keeps users apart" with scenarios {
   access_test.run(play, set_up_class, [
     :shared("/_calls/account/join"),
     :shared("/_calls/reset/*"),
+    :shared_input("/_calls/classes/join", "code"),
   ])
 }
 
@@ -35,10 +37,11 @@ test "only an admin can tell what someone's email address is" with scenarios {
 fn set_up_class(name: Str) -> Customer {
   (signed_out, admin) = (joined("old-{name}"), signed_in("admin"))
   expect signed_out.post("/_calls/sign_out", "").status() == 204
-  ((teacher, _), (leaver, leaver_id)) = (invited(name, :teacher), invited("left-{name}", :admin))
-  _ = teacher.send(Server.classes.start(gatsby(class_name: "{name}'s class")))
+  (room, (leaver, leaver_id)) = (Classroom(name), invited("left-{name}"))
+  student = room.enroll("reader-{name}")
+  _ = leaver.send(Server.classes.join(room.code()))
   Customer {
-    people: [teacher],
+    people: [copy room.teacher, student],
     staff: [copy admin],
     staff_only: ["/_calls/people/*"],
     refused: [(signed_out, "/_calls/account/my_name")],

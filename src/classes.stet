@@ -1,13 +1,52 @@
-// Starting a class.
-import server/backend { Tx, User }
+// Starting a class, and joining one by its code.
+import calls
+import server/backend { After, Tx, User }
 import ../share/book { Assignment }
 import ./access
-import ./state { Class, State }
+import ./join_codes
+import ./state { Class, Seat, State }
 
-// Returns the new class's id.
-export mutation start(user: User, edit db: State, edit tx: Tx, assignment: Assignment) -> Text {
-  access.check_may_teach(user)
-  id = tx.new_id()
-  db.classes.insert(id, Class { teacher_id: user.id, assignment })
-  id
+pub data TaughtClass { key id: Text, assignment: Assignment, join_code: Text }
+
+export query taught(user: User, db: State, class_id: Text) -> TaughtClass {
+  class = access.teacher(db, user, class_id).class
+  TaughtClass { id: class_id, assignment: class.assignment, join_code: class.join_code }
+}
+
+// Returns the new class's id. A transaction can't draw random numbers, so the code comes first.
+export mutation start(_user: User, assignment: Assignment) -> After<NewClass, Text> {
+  After(NewClass { assignment, join_code: join_codes.random() })
+}
+
+data NewClass { assignment: Assignment, join_code: Text }
+
+NewClass is backend.Change {
+  fn save(self, user: User, edit db: State, edit tx: Tx) -> Text {
+    access.check_may_teach(user)
+    id = tx.new_id()
+    class = Class { teacher_id: user.id, assignment: @assignment, join_code: @join_code }
+    db.classes.insert(id, class)
+    id
+  }
+}
+
+// The old code stops working, and those who joined with it stay.
+export mutation change_code(_user: User, class_id: Text) -> After<NewCode, ()> {
+  After(NewCode { class_id, join_code: join_codes.random() })
+}
+
+data NewCode { class_id: Text, join_code: Text }
+
+NewCode is backend.Change {
+  fn save(self, user: User, edit db: State, edit _tx: Tx) {
+    teacher = access.teacher(db, user, @class_id)
+    db.classes.put(@class_id, Class { ..teacher.class, join_code: @join_code })
+  }
+}
+
+// Returns the class's id. Joining a second time changes nothing.
+export mutation join(user: User, edit db: State, code: Text) -> Text {
+  class_id = access.class_to_join(db, user, code)
+  db.seats.put((class_id, user.id), Seat { is_removed: false })
+  class_id
 }

@@ -1,17 +1,10 @@
-import test_tabs { css }
-import time
+import test_tabs { css, open_tab }
 import server/scenarios
-import ../share/book { ClassName, PageNumber }
-import ./account { joined, signed_in }
+import ./account { join_by_form, joined, signed_in }
+import ./classroom { Classroom, gatsby }
 import ./main { play }
 import ./people { invited }
 import ./shelf
-
-// Scenes start on March 1, so this leaves ten days to read.
-pub fn gatsby(class_name: ClassName = "Period 3", length: PageNumber = 200) -> Assignment {
-  due = time.Date { year: 2027, month: 3, day: 10 }
-  Assignment { class_name, title: "The Great Gatsby", author: "F. Scott Fitzgerald", length, due }
-}
 
 test "a teacher starts a class, and is told of a mistake first" with scenarios, test_tabs {
   play(() => {
@@ -46,5 +39,58 @@ test "someone who is no longer a teacher loses their classes" with scenarios {
     _ = tess.send(Server.classes.start(gatsby()))
     signed_in("admin").send(Server.people.set_role(tess_id, :student))
     expect tess.send(Server.shelf.mine()).teaching.is_empty()
+  })
+}
+
+test "a student joins with the code, however they type it" with scenarios, test_tabs {
+  play(() => {
+    (room, ann) = (Classroom(), joined("Ann"))
+    tab = ann.open_tab("/")
+    tab.type("Class code", "AAAA-AAAA")
+    tab.click("Join class")
+    expect tab.is_visible("No class has that code. Check it with your teacher.")
+    tab.type("Class code", room.code().lower_ascii().replace("-", " "))
+    tab.click("Join class")
+    expect tab.address() == "/read/{room.id}" and tab.is_visible("Period 3 · Tess")
+
+    expect ann.send(Server.classes.join(room.code())) == room.id
+    expect ann.send(Server.shelf.mine()).reading.size == 1
+  })
+}
+
+test "the teacher's link brings in someone who has no account yet" with scenarios, test_tabs {
+  play(() => {
+    room = Classroom()
+    desk = room.teacher_tab()
+    desk.click("Invite students")
+    desk.click("Copy link")
+    expect (desk.copied() else "").ends_with("/join/{room.code()}")
+
+    tab = open_tab("/join/{room.code()}", browser: "phone")
+    join_by_form(tab, "ann")
+    tab.click("Join class")
+    expect tab.texts(css("h1")) == ["The Great Gatsby"]
+  })
+}
+
+test "a changed code stops working, and those who joined with it stay" with scenarios, test_tabs {
+  play(() => {
+    room = Classroom()
+    (ann, old_code, desk) = (room.enroll("Ann"), room.code(), room.teacher_tab())
+    expect ann.send(Server.classes.change_code(room.id)) fails e and e.kind is :not_found
+    desk.click("Invite students")
+    desk.click("Change code")
+    desk.click("Change it")
+    expect desk.texts(css("dialog .join-code")) == [room.code()]
+    expect joined("Bo").send(Server.classes.join(old_code)) fails e and e.kind is :invalid
+    expect ann.send(Server.shelf.mine()).reading.size == 1
+  })
+}
+
+test "a teacher can't join their own class" with scenarios {
+  play(() => {
+    room = Classroom()
+    expect room.teacher.send(Server.classes.join(room.code())) fails e
+      and e.message.starts_with("That's your own class.")
   })
 }

@@ -6,16 +6,24 @@ import ./state { State }
 
 pub data TaughtBook { key class_id: Text, assignment: Assignment }
 
-pub data Shelf { may_teach: Bool, teaching: List<TaughtBook> }
+pub data JoinedBook { key class_id: Text, assignment: Assignment }
+
+pub data Shelf { may_teach: Bool, teaching: List<TaughtBook>, reading: List<JoinedBook> }
 
 export query mine(user: User, db: State) -> Shelf {
   Shelf {
     may_teach: access.may_teach(user),
     teaching: access.taught_classes(db, user).map(id => taught_book(db, user, id)),
+    reading: access.joined_classes(db, user).map(id => joined_book(db, user, id)),
   }
 }
 
 fn taught_book(db: State, user: User, class_id: Str) -> TaughtBook {
   teacher = access.teacher(db, user, class_id)
   TaughtBook { class_id, assignment: teacher.class.assignment }
+}
+
+fn joined_book(db: State, user: User, class_id: Str) -> JoinedBook {
+  student = access.student(db, user, class_id)
+  JoinedBook { class_id, assignment: student.class.assignment }
 }

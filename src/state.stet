@@ -4,24 +4,43 @@ import server/members
 import server/saved_state
 import server/store
 import ../share/book { Assignment }
+import ./join_codes
 import ./roles { Role }
 
 // A form shows the message that follows each `where`.
 pub type UserName = Text
   where not it.is_blank() and it.char_count() <= 100, "Enter a name of up to 100 characters."
 
-pub data Class { teacher_id: Text, assignment: Assignment }
+pub data Class { teacher_id: Text, assignment: Assignment, join_code: Text }
 
-pub data ClassIndexes { teacher: store.Index<Text> }
+pub data ClassIndexes { teacher: store.Index<Text>, code: store.Index<Text> }
 
 pub ClassIndexes is store.Indexes<Text, Class> {
-  fn add_keys(edit self, _id: Text, class: Class) { @teacher.add(class.teacher_id) }
+  fn add_keys(edit self, _id: Text, class: Class) {
+    @teacher.add(class.teacher_id)
+    @code.add_unique(join_codes.lookup_key(class.join_code))
+  }
+}
+
+// A class's id, and then a student's.
+pub type SeatKey = (Text, Text)
+
+// A student who is removed keeps their seat, so that the code doesn't let them back in.
+pub data Seat { is_removed: Bool }
+
+pub data SeatIndexes { student: store.Index<Text> }
+
+pub SeatIndexes is store.Indexes<SeatKey, Seat> {
+  fn add_keys(edit self, key: SeatKey, seat: Seat) {
+    if not seat.is_removed { @student.add(key.1) }
+  }
 }
 
 pub type State {
   // By user id. Show these to others, and not email addresses.
   pub names: store.Table<Text, UserName> = store.Table(),
   pub classes: store.Table<Text, Class, store.InMemory, ClassIndexes> = store.Table(),  // by id
+  pub seats: store.Table<SeatKey, Seat, store.InMemory, SeatIndexes> = store.Table(),
 }
 
 pub State is store.Tables
@@ -48,7 +67,7 @@ pub State is saved_state.Stored {
   // nothing is saved. Each `proved require` has `stet prove` show that no mutation breaks its rule.
   fn rules(before: State, after: State, edit tx: saved_state.Tx) {
     // A new table won't compile until it's listed here.
-    State { names, classes } = after
+    State { names, classes, seats } = after
 
     only_own_name = names.all_changes(before.names, (member_id, _, _) => member_id == tx.user_id)
     tx.guard_rule(
@@ -65,5 +84,18 @@ pub State is saved_state.Stored {
     kept_classes =
       tx.keeps_rule("only a teacher has a class, and only they change it", only_own_classes)
     proved require kept_classes
+
+    only_joining = seats.all_changes(before.seats, (key, old_seat, _) => {
+      (class_id, student_id) = key
+      before.teaches(tx.user_id, class_id) or (old_seat is none and student_id == tx.user_id)
+    })
+
+    kept_seats =
+      tx.keeps_rule("only a class's teacher removes a student or lets them back", only_joining)
+    proved require kept_seats
   }
+}
+
+fn State.teaches(self, user_id: Str, class_id: Str) -> Bool {
+  @classes.get(class_id)?.teacher_id == user_id
 }

@@ -1,13 +1,17 @@
 // These tests break each rule in `State.rules` on purpose. The mutations never do, so nothing else
 // would notice if a rule were weakened or removed.
-import ./classes { gatsby }
+import ./classroom { gatsby }
 
-fn class_of(teacher_id: Str) -> Class { Class { teacher_id, assignment: gatsby() } }
+fn class_of(teacher_id: Str) -> Class {
+  Class { teacher_id, assignment: gatsby(), join_code: teacher_id }
+}
 
-// Tess teaches the class "c".
+// Tess teaches the class "c". Ann is in it, and Cy has been removed.
 fn sample_state() -> State {
   var db = State {}
   db.classes.insert("c", class_of("tess"))
+  db.seats.insert(("c", "ann"), Seat { is_removed: false })
+  db.seats.insert(("c", "cy"), Seat { is_removed: true })
   db
 }
 
@@ -31,4 +35,13 @@ test "only a teacher has a class, and only they change it" {
   expect not is_allowed("ann", :student, db => db.classes.put("d", class_of("ann")))
   expect not is_allowed("tom", db => db.classes.put("d", class_of("una")))
   expect not is_allowed("tom", :admin, db => db.classes.put("c", class_of("tom")))
+}
+
+test "only a class's teacher removes a student or lets them back" {
+  seat = Seat { is_removed: false }
+  expect is_allowed("di", db => db.seats.put(("c", "di"), seat))
+  expect not is_allowed("ann", db => db.seats.put(("c", "di"), seat))
+  expect is_allowed("tess", db => db.seats.put(("c", "cy"), seat))
+  expect not is_allowed(each("cy", "tom"), db => db.seats.put(("c", "cy"), seat))
+  expect not is_allowed("cy", db => db.seats.remove(("c", "cy")))
 }

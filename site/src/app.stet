@@ -4,9 +4,12 @@ import calls { CallError }
 import site
 import ./layout { Layout }
 import ./account_screen
+import ./discussion_screen
 import ./home_screen
+import ./join_screen
 import ./new_class_screen
 import ./people_screen
+import ./reading_screen
 import ./reset_screens
 import ./welcome { Welcome }
 

@@ -18,3 +18,7 @@ span {
   border-block: 1px solid #f7ecd277;
   overflow-wrap: anywhere;
 }
+
+.book-header { --cover-size: .5rem; display: flex; flex-wrap: wrap; align-items: center; gap: 1rem 1.25rem }
+.about { display: grid; flex: 1 1 14rem; gap: .2rem }
+.row:empty { display: none }

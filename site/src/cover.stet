@@ -11,6 +11,25 @@ pub view Cover(title: Str) {
   </div>
 }
 
+// `children` are the screen's buttons.
+pub view BookHeader(assignment: Assignment, teacher_name: Str? = none, children: view()) {
+  <div class="book-header">
+    <Cover title={assignment.title}/>
+    <div class="about">
+      <p class="eyebrow">
+        {assignment.class_name}
+        if teacher_name is some(name) { " · {name}" }
+      </p>
+      <h1>{assignment.title}</h1>
+      <p class="muted">
+        if not assignment.author.is_blank() { "{assignment.author} · " }
+        {length_and_due(assignment)}
+      </p>
+    </div>
+    <div class="row">children()</div>
+  </div>
+}
+
 pub fn length_and_due(assignment: Assignment) -> Text {
   "{assignment.length.with_noun("page", "pages")} · Finish by {locale.date(assignment.due)}"
 }

@@ -1,8 +1,9 @@
 // The books that someone is teaching or reading.
 import icons { Icon }
 import ../../share/book { Assignment }
-import ../../src/shelf { TaughtBook }
+import ../../src/shelf { JoinedBook, TaughtBook }
 import ./cover { Cover, length_and_due }
+import ./join_screen { JoinForm }
 import ./layout { Shell }
 
 view HomeScreen() at "/" in Shell {
@@ -15,12 +16,17 @@ view HomeScreen() at "/" in Shell {
       <a class="button primary" href="/new-class"><Icon name={icons.plus}/>"Start a class"</a>
     }
   </header>
-  if @books.teaching.is_empty() {
+  if @books.teaching.is_empty() and @books.reading.is_empty() {
     <EmptyShelf may_teach={@books.may_teach}/>
   } else {
     <ul class="shelf">
       for book in @books.teaching { <TaughtCard book={book}/> }
+      for book in @books.reading { <JoinedCard book={book}/> }
     </ul>
+  }
+  if not @books.may_teach {
+    <h2>"Join a class"</h2>
+    <JoinForm/>
   }
 }
 
@@ -39,6 +45,10 @@ view EmptyShelf(may_teach: Bool) {
 
 view TaughtCard(book: TaughtBook) {
   <BookCard assignment={book.assignment} href="/teach/{book.class_id}"/>
+}
+
+view JoinedCard(book: JoinedBook) {
+  <BookCard assignment={book.assignment} href="/read/{book.class_id}"/>
 }
 
 view BookCard(assignment: Assignment, href: Href, children: view()) {

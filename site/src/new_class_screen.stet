@@ -19,8 +19,8 @@ view NewClassScreen() at "/new-class" in Shell {
     edits={edit @draft}
     key={1}
     on.submit={
-      _ = await Server.classes.start(form)
-      router.push("/")
+      class_id = await Server.classes.start(form)
+      router.push("/teach/{class_id}")
     }
   >
     <AssignmentFields draft={edit @draft}/>
