@@ -71,3 +71,14 @@ fn mark_of(spans: [Span], page: Int, length: Int) -> Mark {
 pub fn gaps(spans: [Span], length: PageNumber) -> List<Span> {
   stretches(spans, length).filter(stretch => stretch.mark is :gap).map(stretch => stretch.pages)
 }
+
+// The first unread page after the latest range, or else the first of all. It's none if all are
+// read.
+pub fn next_page(spans: [Span], length: PageNumber) -> Int? {
+  for page in (spans.last()?.last else 0) + 1..=length {
+    if not spans.any(span => span.has(page)) { return page }
+  }
+
+  bookmark = reached(spans, length)
+  if bookmark < length { bookmark + 1 } else { none }
+}

@@ -27,6 +27,13 @@ test "pages past the end of a shortened book neither count nor leave a gap" {
   expect reached(spans_of([(1, 50)]), 10) == 10
 }
 
+test "the next page follows the latest range, and goes back to a gap from the end" {
+  expect next_page(spans_of([(1, 10), (21, 25)]), 30) == 26
+  expect next_page(spans_of([(1, 20), (5, 8)]), 30) == 21
+  expect next_page(spans_of([(1, 10), (21, 30)]), 30) == 11
+  expect next_page(spans_of([(1, 30)]), 30) is none
+}
+
 type SmallPage = Int where 1 <= it <= 30
 
 test "the stretches match a tally of every page" (

@@ -2,9 +2,10 @@
 // test the user themselves.
 import calls
 import server/backend { User }
+import server/private_rows
 import ./join_codes
 import ./roles { Role }
-import ./state { Class, State }
+import ./state { Class, ReadingLog, State }
 
 pub fn may_teach(user: User) -> Bool { user.role >= Role.teacher.rank() }
 
@@ -63,4 +64,11 @@ pub fn class_to_join(db: State, user: User, code: Str) -> Text {
 
   if db.seats.get((class_id, user.id))?.is_removed == true { fail calls.forbidden(was_removed) }
   class_id
+}
+
+pub fn own_log(db: State, student: Student) -> ReadingLog {
+  claim result.entries.is_empty()
+    or db.logs.get((student.class_id, student.id))?.owner == student.id
+
+  state.open_log(db.logs.get((student.class_id, student.id)), private_rows.read_as(student.id))
 }

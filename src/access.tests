@@ -6,6 +6,7 @@ import ./classes
 import ./classroom { Classroom }
 import ./main { play }
 import ./people { invited }
+import ./logs
 
 // This fails if anyone in one class can see or change another, or use what's only for admins. It
 // finds each export by itself.
@@ -38,7 +39,8 @@ fn set_up_class(name: Str) -> Customer {
   (signed_out, admin) = (joined("old-{name}"), signed_in("admin"))
   expect signed_out.post("/_calls/sign_out", "").status() == 204
   (room, (leaver, leaver_id)) = (Classroom(name), invited("left-{name}"))
-  student = room.enroll("reader-{name}")
+  student = room.enroll("reader-{name}", [(1, 20)])
+  student.send(Server.logs.set_crossed_out(room.id, 0, false))
   _ = leaver.send(Server.classes.join(room.code()))
   Customer {
     people: [copy room.teacher, student],

@@ -5,7 +5,9 @@ import server/scenarios { TestClient }
 import ../share/book { Assignment, ClassName, PageNumber }
 import ./account { joined }
 import ./classes
+import ./logs
 import ./people { invited }
+import ./reading { Reading }
 
 // Scenes start on March 1, so this leaves ten days to read.
 pub fn gatsby(class_name: ClassName = "Period 3", length: PageNumber = 200) -> Assignment {
@@ -23,10 +25,16 @@ pub fn Classroom.new(teacher_name: Str = "Tess") -> Classroom {
 
 pub fn Classroom.code(self) -> Text { @teacher.send(Server.classes.taught(@id)).join_code }
 
-pub fn Classroom.enroll(self, name: Str) -> TestClient {
+// Returns a new student, who has logged these ranges.
+pub fn Classroom.enroll(self, name: Str, ranges: [(Int, Int)] = []) -> TestClient {
   student = joined(name)
   _ = student.send(Server.classes.join(@code()))
+  for (first, last) in ranges { student.send(Server.logs.add(@id, first, last)) }
   student
+}
+
+pub fn Classroom.reading(self, student: TestClient) -> Reading {
+  student.send(Server.reading.mine(@id))
 }
 
 pub fn Classroom.teacher_tab(self, section: Str = "") -> BrowserTab {

@@ -4,6 +4,7 @@ import server/http
 import ./account
 import ./account_mail
 import ./classes
+import ./logs
 import ./people
 import ./reading
 import ./reset
@@ -21,6 +22,7 @@ pub fn config() -> http.Config {
 pub fn add(edit router: backend.Router) {
   account.add_routes(edit router)
   classes.add_routes(edit router)
+  logs.add_routes(edit router)
   people.add_routes(edit router)
   reading.add_routes(edit router)
   reset.add_routes(edit router)

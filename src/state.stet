@@ -1,9 +1,14 @@
 // What the server saves, and the rules that it follows. Rows are held in memory, and each change is
 // synced to a log on disk before the reply is sent.
+part rules
+
+import calls
 import server/members
+import server/private_rows { Private, Reader }
 import server/saved_state
 import server/store
-import ../share/book { Assignment }
+import ../share/book { Assignment, PageNumber }
+import ../share/pages { Span }
 import ./join_codes
 import ./roles { Role }
 
@@ -12,6 +17,14 @@ pub type UserName = Text
   where not it.is_blank() and it.char_count() <= 100, "Enter a name of up to 100 characters."
 
 pub data Class { teacher_id: Text, assignment: Assignment, join_code: Text }
+
+// `field` is the form's field that the page was typed in.
+pub fn Class.check_has_page(self, page: PageNumber, field: Str) {
+  length = @assignment.length
+  if page > length {
+    fail calls.invalid("The book ends at page {length}.", field: field)
+  }
+}
 
 pub data ClassIndexes { teacher: store.Index<Text>, code: store.Index<Text> }
 
@@ -36,11 +49,32 @@ pub SeatIndexes is store.Indexes<SeatKey, Seat> {
   }
 }
 
+pub data Entry {
+  first: PageNumber,
+  last: PageNumber,
+  logged_at: Moment,
+  is_crossed_out: Bool = false,
+} where first <= last
+
+// One student's entries for one book, oldest first.
+pub data ReadingLog { entries: List<Entry> = [] }
+
+// The ranges that count.
+pub fn ReadingLog.spans(self) -> List<Span> {
+  @entries.filter(it => not it.is_crossed_out).map(it => Span { first: it.first, last: it.last })
+}
+
+// A student who has logged nothing has no row.
+pub fn open_log(stored: Private<ReadingLog>?, reader: Reader) -> ReadingLog {
+  if stored is some(row) and row.read(reader) is some(log) { log } else { ReadingLog {} }
+}
+
 pub type State {
   // By user id. Show these to others, and not email addresses.
   pub names: store.Table<Text, UserName> = store.Table(),
   pub classes: store.Table<Text, Class, store.InMemory, ClassIndexes> = store.Table(),  // by id
   pub seats: store.Table<SeatKey, Seat, store.InMemory, SeatIndexes> = store.Table(),
+  pub logs: store.Table<SeatKey, Private<ReadingLog>> = store.Table(),
 }
 
 pub State is store.Tables
@@ -67,35 +101,38 @@ pub State is saved_state.Stored {
   // nothing is saved. Each `proved require` has `stet prove` show that no mutation breaks its rule.
   fn rules(before: State, after: State, edit tx: saved_state.Tx) {
     // A new table won't compile until it's listed here.
-    State { names, classes, seats } = after
+    State { names, classes: _, seats: _, logs: _ } = after
+    user_id = copy tx.user_id
+    own = private_rows.read_as(user_id)
 
-    only_own_name = names.all_changes(before.names, (member_id, _, _) => member_id == tx.user_id)
+    only_own_name = names.all_changes(before.names, (member_id, _, _) => member_id == user_id)
     tx.guard_rule(
       "only an admin can set someone else's name",
       only_own_name or tx.role >= Role.admin.rank(),
     )
 
-    only_own_classes = classes.all_old_rows(before.classes, class => class.teacher_id == tx.user_id)
-      and classes.all_new_values(
-        before.classes,
-        class => class.teacher_id,
-        id => id == tx.user_id and tx.role >= Role.teacher.rank(),
-      )
-    kept_classes =
-      tx.keeps_rule("only a teacher has a class, and only they change it", only_own_classes)
+    kept_classes = tx.keeps_rule(
+      "only a teacher has a class, and only they change it",
+      only_own_classes(before, after, user_id, tx.role),
+    )
     proved require kept_classes
 
-    only_joining = seats.all_changes(before.seats, (key, old_seat, _) => {
-      (class_id, student_id) = key
-      before.teaches(tx.user_id, class_id) or (old_seat is none and student_id == tx.user_id)
-    })
-
-    kept_seats =
-      tx.keeps_rule("only a class's teacher removes a student or lets them back", only_joining)
+    kept_seats = tx.keeps_rule(
+      "only a class's teacher removes a student or lets them back",
+      only_teacher_changes_seats(before, after, user_id),
+    )
     proved require kept_seats
-  }
-}
 
-fn State.teaches(self, user_id: Str, class_id: Str) -> Bool {
-  @classes.get(class_id)?.teacher_id == user_id
+    kept_logs = tx.keeps_rule(
+      "only a student in the class writes in their own log",
+      only_own_log(before, after, user_id),
+    )
+    proved require kept_logs
+
+    kept_entries = tx.keeps_rule(
+      "a new entry is within the book, and an old one keeps its pages",
+      logs_only_grow_within_book(before, after, own),
+    )
+    proved require kept_entries
+  }
 }

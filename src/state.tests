@@ -6,12 +6,18 @@ fn class_of(teacher_id: Str) -> Class {
   Class { teacher_id, assignment: gatsby(), join_code: teacher_id }
 }
 
-// Tess teaches the class "c". Ann is in it, and Cy has been removed.
+fn log_of(owner: Str, ranges: [(Int, Int)]) -> Private<ReadingLog> {
+  entries = ranges.map(((first, last)) => Entry { first, last, logged_at: Moment.epoch() })
+  Private(owner, ReadingLog { entries })
+}
+
+// Tess teaches the class "c". Ann is in it and has skipped page 21, and Cy has been removed.
 fn sample_state() -> State {
   var db = State {}
   db.classes.insert("c", class_of("tess"))
   db.seats.insert(("c", "ann"), Seat { is_removed: false })
   db.seats.insert(("c", "cy"), Seat { is_removed: true })
+  db.logs.insert(("c", "ann"), log_of("ann", [(1, 20), (22, 60)]))
   db
 }
 
@@ -44,4 +50,21 @@ test "only a class's teacher removes a student or lets them back" {
   expect is_allowed("tess", db => db.seats.put(("c", "cy"), seat))
   expect not is_allowed(each("cy", "tom"), db => db.seats.put(("c", "cy"), seat))
   expect not is_allowed("cy", db => db.seats.remove(("c", "cy")))
+}
+
+fn may_log(user_id: Str, owner: Str, ranges: [(Int, Int)]) -> Bool {
+  is_allowed(user_id, db => db.logs.put(("c", owner), log_of(owner, ranges)))
+}
+
+test "only a student in the class writes in their own log" {
+  expect may_log("ann", "ann", [(1, 20), (22, 60), (61, 200)])
+  expect not may_log("tess", "ann", [(1, 20), (22, 60), (61, 200)])
+  expect not may_log("cy", "cy", [(1, 20)]) and not may_log("di", "di", [(1, 20)])
+  expect not is_allowed(each("ann", "tess"), db => db.logs.remove(("c", "ann")))
+}
+
+test "a new entry is within the book, and an old one keeps its pages" {
+  expect not may_log("ann", "ann", [(1, 20), (22, 60), (61, 201)])
+  expect not may_log("ann", "ann", [(1, 21), (22, 60)])
+  expect not may_log("ann", "ann", [(1, 20)])
 }

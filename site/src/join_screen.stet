@@ -13,6 +13,7 @@ pub view JoinForm(code: Str = "") {
   <form
     class="card short-form"
     on.submit={
+      // allow(unchecked-edit): the code comes from the link, and replaces nothing.
       class_id = await Server.classes.join(form)
       router.push("/read/{class_id}")
     }

@@ -1,11 +1,35 @@
 // A student's screen for one book.
+import ../../share/pages
+import ../../src/logs { LoggedRange }
 import ../../src/reading
 import ./cover { BookHeader }
 import ./layout { Shell }
+import ./log_form { LogForm }
+import ./log_list { LogList }
+import ./words
 
 view ReadingScreen(class_id: Text) at "/read/{class_id}" in Shell {
   live mine = await Server.reading.mine(class_id)
 
   <title>{@mine.assignment.title}</title>
   <BookHeader assignment={@mine.assignment} teacher_name={@mine.teacher_name}/>
+  <LogForm class_id={class_id} next_page={pages.next_page(@mine.spans, @mine.assignment.length)}/>
+  <div class="stack">
+    <h2>"Your log"</h2>
+    <LogList log={@mine.log}>
+      view buttons(entry) { <CrossOutButton class_id={class_id} entry={entry}/> }
+    </LogList>
+  </div>
+}
+
+view CrossOutButton(class_id: Text, entry: LoggedRange) {
+  live verb = if entry.is_crossed_out { "Restore" } else { "Cross out" }
+
+  <button
+    class="ghost small"
+    aria-label="{@verb} {words.page_range(entry.pages)}"
+    on.click={await Server.logs.set_crossed_out(class_id, entry.position, not entry.is_crossed_out)}
+  >
+    {@verb}
+  </button>
 }

@@ -1,0 +1,62 @@
+// Logging the pages that a student has read.
+import calls
+import server/backend { Tx, User }
+import server/private_rows { Private }
+import ../share/book { PageNumber }
+import ../share/pages { Span }
+import ./access
+import ./state { Entry, ReadingLog, State }
+
+// Far more than anyone needs for one book. It keeps a prank from slowing the teacher's screens.
+const max_entries = 500
+
+// Entries are never erased, so an entry's position in its log identifies it.
+pub data LoggedRange { key position: Int, pages: Span, logged_at: Moment, is_crossed_out: Bool }
+
+pub fn newest_first(log: ReadingLog) -> List<LoggedRange> {
+  var lines = List<LoggedRange>()
+  for position, entry in reverse log.entries {
+    Entry { first, last, logged_at, is_crossed_out } = entry
+    lines.push(LoggedRange { position, pages: Span { first, last }, logged_at, is_crossed_out })
+  }
+
+  lines
+}
+
+export mutation add(
+  user: User,
+  edit db: State,
+  edit tx: Tx,
+  class_id: Text,
+  first: PageNumber,
+  last: PageNumber,
+) {
+  student = access.student(db, user, class_id)
+  if last < first {
+    fail calls.invalid("The last page can't come before the first.", field: "last")
+  }
+
+  student.class.check_has_page(last, field: "last")
+
+  var log = access.own_log(db, student)
+  if log.entries.size >= max_entries {
+    fail calls.invalid("Your log for this book is full, at {max_entries} entries.")
+  }
+
+  log.entries.push(Entry { first, last, logged_at: tx.now })
+  db.logs.put((class_id, user.id), Private(user.id, log))
+}
+
+// For an entry that was a mistake. It stops counting, but stays in the log.
+export mutation set_crossed_out(
+  user: User,
+  edit db: State,
+  class_id: Text,
+  position: Int,
+  is_crossed_out: Bool,
+) {
+  var log = access.own_log(db, access.student(db, user, class_id))
+  if not (0 <= position < log.entries.size) { fail calls.not_found("That isn't in your log.") }
+  log.entries[position].is_crossed_out = is_crossed_out
+  db.logs.put((class_id, user.id), Private(user.id, log))
+}

@@ -1,0 +1,56 @@
+// The tests behind `State.rules`. Each says whether `user_id` may take the saved data from `before`
+// to `after`. They don't call access.stet, so a slip there can't get past them too.
+part of state
+
+fn State.teaches(self, user_id: Str, class_id: Str) -> Bool {
+  @classes.get(class_id)?.teacher_id == user_id
+}
+
+fn State.attends(self, user_id: Str, class_id: Str) -> Bool {
+  @seats.get((class_id, user_id))?.is_removed == false
+}
+
+fn State.has_page(self, class_id: Str, page: Int) -> Bool {
+  @classes.get(class_id) is some(class) and page <= class.assignment.length
+}
+
+fn only_own_classes(before: State, after: State, user_id: Str, rank: Int) -> Bool {
+  after.classes.all_old_rows(before.classes, class => class.teacher_id == user_id)
+    and after.classes.all_new_values(
+      before.classes,
+      class => class.teacher_id,
+      id => id == user_id and rank >= Role.teacher.rank(),
+    )
+}
+
+fn only_teacher_changes_seats(before: State, after: State, user_id: Str) -> Bool {
+  after.seats.all_changes(before.seats, ((class_id, student_id), old_seat, _) => {
+    before.teaches(user_id, class_id) or (old_seat is none and student_id == user_id)
+  })
+}
+
+fn only_own_log(before: State, after: State, user_id: Str) -> Bool {
+  after.logs.all_changes(before.logs, ((class_id, student_id), _, new_log) => {
+    stored = new_log else return not after.classes.has(class_id)
+    student_id == user_id and stored.owner == user_id and before.attends(user_id, class_id)
+  })
+}
+
+// `own` opens the rows of whoever is making the change.
+fn logs_only_grow_within_book(before: State, after: State, own: Reader) -> Bool {
+  after.logs.all_changes(before.logs, ((class_id, _), old_log, new_log) => {
+    if new_log is none { return not after.classes.has(class_id) }
+    (was, now) = (open_log(old_log, own).entries, open_log(new_log, own).entries)
+    if now.size < was.size { return false }
+    for position, entry in now {
+      is_fair = match was.get(position) {
+        some(earlier) => entry.first == earlier.first and entry.last == earlier.last
+        none => after.has_page(class_id, entry.last)
+      }
+
+      if not is_fair { return false }
+    }
+
+    true
+  })
+}
