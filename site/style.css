@@ -7,6 +7,10 @@
   --font-heading: "Iowan Old Style", "Palatino Linotype", Charter, Georgia, "Liberation Serif", serif;
   --font-size: 15px;
   --background: light-dark(#fbf8f2, #171513);
+  --read: light-dark(#6485c4, #5677b8);
+  --reread: light-dark(#2a4780, #a5bff0);
+  --gap-ink: light-dark(#cf8a14, #e0a83c);
+  --gap-paper: light-dark(#fdf0cf, #4a3711);
   --ribbon: light-dark(#b8323c, #f0787f);
 }
 
@@ -32,6 +36,7 @@ h2 { font-size: 1.35rem }
   text-align: center;
   user-select: all;
 }
+.panel { --gap: 1.5rem }
 .dead-end { padding-block: 5rem }
 .short-form { max-width: 36rem }
 .pair { display: grid; grid-template-columns: repeat(2, minmax(0, 1fr)); gap: 1rem }

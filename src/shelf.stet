@@ -1,12 +1,13 @@
 // The books on someone's home screen.
 import server/backend { User }
 import ../share/book { Assignment }
+import ../share/pages { Span }
 import ./access
 import ./state { State }
 
 pub data TaughtBook { key class_id: Text, assignment: Assignment }
 
-pub data JoinedBook { key class_id: Text, assignment: Assignment }
+pub data JoinedBook { key class_id: Text, assignment: Assignment, spans: List<Span> }
 
 pub data Shelf { may_teach: Bool, teaching: List<TaughtBook>, reading: List<JoinedBook> }
 
@@ -25,5 +26,6 @@ fn taught_book(db: State, user: User, class_id: Str) -> TaughtBook {
 
 fn joined_book(db: State, user: User, class_id: Str) -> JoinedBook {
   student = access.student(db, user, class_id)
-  JoinedBook { class_id, assignment: student.class.assignment }
+  spans = access.own_log(db, student).spans()
+  JoinedBook { class_id, assignment: student.class.assignment, spans }
 }

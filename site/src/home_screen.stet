@@ -5,6 +5,9 @@ import ../../src/shelf { JoinedBook, TaughtBook }
 import ./cover { Cover, length_and_due }
 import ./join_screen { JoinForm }
 import ./layout { Shell }
+import ./progress { Progress }
+import ./strip { Strip }
+import ./today
 
 view HomeScreen() at "/" in Shell {
   live books = await Server.shelf.mine()
@@ -48,7 +51,12 @@ view TaughtCard(book: TaughtBook) {
 }
 
 view JoinedCard(book: JoinedBook) {
-  <BookCard assignment={book.assignment} href="/read/{book.class_id}"/>
+  live standing = Progress(book.spans, book.assignment, today.date)
+
+  <BookCard assignment={book.assignment} href="/read/{book.class_id}">
+    <Strip spans={book.spans} length={book.assignment.length}/>
+    <p>"{@standing.pages_read} of {book.assignment.length} read · {@standing.pace_text()}"</p>
+  </BookCard>
 }
 
 view BookCard(assignment: Assignment, href: Href, children: view()) {

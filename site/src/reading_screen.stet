@@ -3,16 +3,26 @@ import ../../share/pages
 import ../../src/logs { LoggedRange }
 import ../../src/reading
 import ./cover { BookHeader }
+import ./gap_list { GapList }
 import ./layout { Shell }
 import ./log_form { LogForm }
 import ./log_list { LogList }
+import ./progress { Figures, Progress }
+import ./strip { BookStrip }
+import ./today
 import ./words
 
 view ReadingScreen(class_id: Text) at "/read/{class_id}" in Shell {
   live mine = await Server.reading.mine(class_id)
+  live standing = Progress(@mine.spans, @mine.assignment, today.date)
 
   <title>{@mine.assignment.title}</title>
   <BookHeader assignment={@mine.assignment} teacher_name={@mine.teacher_name}/>
+  <div class="card stack panel">
+    <Figures progress={@standing} assignment={@mine.assignment}/>
+    <BookStrip spans={@mine.spans} length={@mine.assignment.length}/>
+    <GapList gaps={@standing.gaps}/>
+  </div>
   <LogForm class_id={class_id} next_page={pages.next_page(@mine.spans, @mine.assignment.length)}/>
   <div class="stack">
     <h2>"Your log"</h2>
