@@ -15,10 +15,11 @@
 }
 
 h1, h2, h3, p { overflow-wrap: anywhere }
+h1, h2, h3 { font-family: var(--font-heading) }
 h1 { font-size: 2rem }
 h2 { font-size: 1.35rem }
 .brand { font-family: var(--font-heading); font-size: 1.2rem }
-.brand svg { color: var(--ribbon); fill: currentColor }
+.brand svg { padding: 0; width: 1.6rem; height: 1.6rem; background: none; color: var(--ribbon); fill: currentColor }
 .eyebrow {
   color: var(--muted-foreground);
   font: 600 .75rem / 1.4 var(--font-sans);
@@ -40,6 +41,21 @@ h2 { font-size: 1.35rem }
 .dead-end { padding-block: 5rem }
 .short-form { max-width: 36rem }
 .pair { display: grid; grid-template-columns: repeat(2, minmax(0, 1fr)); gap: 1rem }
+
+.prompt { font: 1.2rem / 1.45 var(--font-heading); white-space: pre-line }
+.question { --gap: .65rem }
+.question form { max-width: none }
+textarea { min-height: 5.5rem }
+
+/* A main column, with a form and a list beside it. On a phone the form comes first. */
+.desk { display: grid; grid-template-columns: minmax(0, 1fr); gap: 1.5rem 2rem; align-items: start }
+.desk-form form { max-width: none }
+
+@media (width >= 56rem) {
+  .desk { grid-template: "main form" auto "main rest" 1fr / minmax(0, 1fr) 22rem }
+  .desk-main { grid-area: main }
+  .desk-form { grid-area: form }
+}
 
 .sign-in { width: 100%; max-width: 24rem; margin-inline: auto }
 .signed-out { visibility: hidden }

@@ -5,7 +5,7 @@ import server/backend { User }
 import server/private_rows
 import ./join_codes
 import ./roles { Role }
-import ./state { Class, ReadingLog, State }
+import ./state { Class, QuestionText, ReadingLog, State }
 
 pub fn may_teach(user: User) -> Bool { user.role >= Role.teacher.rank() }
 
@@ -32,6 +32,15 @@ pub fn teacher(db: State, user: User, class_id: Str) -> Teacher {
 pub fn taught_classes(db: State, user: User) -> List<Text> {
   if not may_teach(user) { return [] }
   db.classes.all_with_key(it => it.teacher, user.id).reversed().keys()
+}
+
+pub fn any_question(db: State, teacher: Teacher, question_id: Str) -> QuestionText? {
+  claim if result is not none {
+    db.prompts.get((teacher.class_id, question_id))?.owner == teacher.class_id
+  }
+
+  stored = try db.prompts.get((teacher.class_id, question_id))
+  stored.read(private_rows.read_as(teacher.class_id))?.text
 }
 
 // A user in a class that they've joined, and haven't been removed from.

@@ -41,6 +41,8 @@ fn set_up_class(name: Str) -> Customer {
   (room, (leaver, leaver_id)) = (Classroom(name), invited("left-{name}"))
   student = room.enroll("reader-{name}", [(1, 20)])
   student.send(Server.logs.set_crossed_out(room.id, 0, false))
+  question_id = room.pin(10, "What would {name} do?")
+  room.move_question(question_id, 12)
   _ = leaver.send(Server.classes.join(room.code()))
   Customer {
     people: [copy room.teacher, student],

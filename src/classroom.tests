@@ -1,4 +1,5 @@
 // The class that most scenes begin with.
+import calls { Edit }
 import test_tabs { BrowserTab }
 import time
 import server/scenarios { TestClient }
@@ -7,7 +8,9 @@ import ./account { joined }
 import ./classes
 import ./logs
 import ./people { invited }
+import ./questions { Question, QuestionDetails }
 import ./reading { Reading }
+import ./state { QuestionText }
 
 // Scenes start on March 1, so this leaves ten days to read.
 pub fn gatsby(class_name: ClassName = "Period 3", length: PageNumber = 200) -> Assignment {
@@ -35,6 +38,19 @@ pub fn Classroom.enroll(self, name: Str, ranges: [(Int, Int)] = []) -> TestClien
 
 pub fn Classroom.reading(self, student: TestClient) -> Reading {
   student.send(Server.reading.mine(@id))
+}
+
+// Returns the question's id.
+pub fn Classroom.pin(self, page: PageNumber, text: QuestionText) -> Text {
+  @teacher.send(Server.questions.pin(@id, QuestionDetails { page, text }))
+}
+
+pub fn Classroom.questions(self) -> List<Question> { @teacher.send(Server.questions.list(@id)) }
+
+pub fn Classroom.move_question(self, question_id: Str, page: PageNumber) {
+  question = copy (@questions().first_where(it => it.id == question_id) else panic("not pinned"))
+  change = Edit.of(question.details, QuestionDetails { ..question.details, page })
+  _ = @teacher.send(Server.questions.update(@id, question_id, change))
 }
 
 pub fn Classroom.teacher_tab(self, section: Str = "") -> BrowserTab {

@@ -6,6 +6,7 @@ import ./account_mail
 import ./classes
 import ./logs
 import ./people
+import ./questions
 import ./reading
 import ./reset
 import ./shelf
@@ -24,6 +25,7 @@ pub fn add(edit router: backend.Router) {
   classes.add_routes(edit router)
   logs.add_routes(edit router)
   people.add_routes(edit router)
+  questions.add_routes(edit router)
   reading.add_routes(edit router)
   reset.add_routes(edit router)
   shelf.add_routes(edit router)

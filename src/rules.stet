@@ -54,3 +54,17 @@ fn logs_only_grow_within_book(before: State, after: State, own: Reader) -> Bool 
     true
   })
 }
+
+fn only_teacher_changes_questions(before: State, after: State, user_id: Str) -> Bool {
+  after.pins.all_changes(before.pins, ((class_id, _), _, _) => before.teaches(user_id, class_id))
+    and after.prompts.all_changes(before.prompts, ((class_id, _), _, _) => {
+      before.teaches(user_id, class_id)
+    })
+}
+
+fn pins_fit_book(before: State, after: State) -> Bool {
+  after.pins.all_changes(before.pins, ((class_id, _), _, new_page) => {
+    page = new_page else return true
+    after.has_page(class_id, page)
+  })
+}

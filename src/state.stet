@@ -69,15 +69,45 @@ pub fn open_log(stored: Private<ReadingLog>?, reader: Reader) -> ReadingLog {
   if stored is some(row) and row.read(reader) is some(log) { log } else { ReadingLog {} }
 }
 
+// A class's id, and then a question's.
+pub type QuestionKey = (Text, Text)
+
+pub type QuestionText = Text
+  where not it.is_blank() and it.char_count() <= 2_000,
+    "Write a question of up to 2,000 characters."
+
+pub data Prompt { text: QuestionText }
+
 pub type State {
   // By user id. Show these to others, and not email addresses.
   pub names: store.Table<Text, UserName> = store.Table(),
   pub classes: store.Table<Text, Class, store.InMemory, ClassIndexes> = store.Table(),  // by id
   pub seats: store.Table<SeatKey, Seat, store.InMemory, SeatIndexes> = store.Table(),
-  pub logs: store.Table<SeatKey, Private<ReadingLog>> = store.Table(),
+  pub logs: store.Table<SeatKey, Private<ReadingLog>> = store.Table(),  // owned by the student
+
+  // Every student may know where a question is, so its page is kept apart from its text.
+  pub pins: store.Table<QuestionKey, PageNumber> = store.Table(),
+  pub prompts: store.Table<QuestionKey, Private<Prompt>> = store.Table(),  // owned by the class
 }
 
 pub State is store.Tables
+
+pub data Pin { question_id: Text, page: PageNumber }
+
+// In page order. Those on one page are in the order that they were pinned.
+pub fn State.pins_in(self, class_id: Str) -> List<Pin> {
+  pins = @pins.all().under(class_id).map(row => Pin { question_id: row.key().1, page: row.value() })
+  pins.sorted_by(pin => pin.page)
+}
+
+pub fn State.page_of(self, class_id: Str, question_id: Str) -> PageNumber {
+  @pins.get((class_id, question_id)) else fail calls.not_found("That question has been deleted.")
+}
+
+pub fn State.remove_question(edit self, class_id: Str, question_id: Str) {
+  @pins.remove((class_id, question_id))
+  @prompts.remove((class_id, question_id))
+}
 
 pub const database = saved_state.Database<State>.new()
 
@@ -101,7 +131,7 @@ pub State is saved_state.Stored {
   // nothing is saved. Each `proved require` has `stet prove` show that no mutation breaks its rule.
   fn rules(before: State, after: State, edit tx: saved_state.Tx) {
     // A new table won't compile until it's listed here.
-    State { names, classes: _, seats: _, logs: _ } = after
+    State { names, classes: _, seats: _, logs: _, pins: _, prompts: _ } = after
     user_id = copy tx.user_id
     own = private_rows.read_as(user_id)
 
@@ -134,5 +164,15 @@ pub State is saved_state.Stored {
       logs_only_grow_within_book(before, after, own),
     )
     proved require kept_entries
+
+    kept_questions = tx.keeps_rule(
+      "only a class's teacher changes its questions",
+      only_teacher_changes_questions(before, after, user_id),
+    )
+    proved require kept_questions
+
+    kept_pins =
+      tx.keeps_rule("every question is on a page of the book", pins_fit_book(before, after))
+    proved require kept_pins
   }
 }

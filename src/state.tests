@@ -18,6 +18,8 @@ fn sample_state() -> State {
   db.seats.insert(("c", "ann"), Seat { is_removed: false })
   db.seats.insert(("c", "cy"), Seat { is_removed: true })
   db.logs.insert(("c", "ann"), log_of("ann", [(1, 20), (22, 60)]))
+  db.pins.insert(("c", "open"), 20)
+  db.pins.insert(("c", "locked"), 30)
   db
 }
 
@@ -67,4 +69,17 @@ test "a new entry is within the book, and an old one keeps its pages" {
   expect not may_log("ann", "ann", [(1, 20), (22, 60), (61, 201)])
   expect not may_log("ann", "ann", [(1, 21), (22, 60)])
   expect not may_log("ann", "ann", [(1, 20)])
+}
+
+test "only a class's teacher changes its questions" {
+  prompt = Private("c", Prompt { text: "Why?" })
+  expect is_allowed("tess", db => db.prompts.put(("c", "open"), prompt))
+  other = each("ann", "tom")
+  expect not is_allowed(other, db => db.prompts.put(("c", "open"), prompt))
+  expect not is_allowed(other, db => db.pins.put(("c", "locked"), 1))
+}
+
+test "every question is on a page of the book" {
+  expect is_allowed("tess", db => db.pins.put(("c", "open"), 200))
+  expect not is_allowed("tess", db => db.pins.put(("c", each("open", "new")), 201))
 }

@@ -22,3 +22,4 @@ span {
 .book-header { --cover-size: .5rem; display: flex; flex-wrap: wrap; align-items: center; gap: 1rem 1.25rem }
 .about { display: grid; flex: 1 1 14rem; gap: .2rem }
 .row:empty { display: none }
+.about > * { margin: 0 }

@@ -8,7 +8,8 @@
 .book { position: relative; display: flex; gap: 1.25rem; margin: 0 }
 .book:hover { border-color: var(--ring) }
 .about { display: flex; flex: 1; flex-direction: column; gap: .2rem; min-width: 0 }
-.standing { display: grid; gap: .4rem; margin-top: auto; padding-top: .6rem }
+.about > * { margin: 0 }
+.about > .standing { display: grid; gap: .4rem; margin-top: auto; padding-top: .6rem }
 h3 { font-size: 1.25rem }
 h3 a { color: inherit; text-decoration: none }
 

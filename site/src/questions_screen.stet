@@ -1,0 +1,66 @@
+// A class's questions, as its teacher sees them.
+import calls
+import icons { Icon }
+import widgets/dialog
+import ../../src/questions { Question }
+import ./class_layout { ClassLayout }
+import ./question_forms { NewQuestionForm, QuestionEditor }
+
+view QuestionsScreen(class_id: Text) at "/teach/{class_id}/questions" in ClassLayout {
+  live pinned = await Server.questions.list(class_id)
+
+  <div class="desk">
+    <div class="desk-form"><NewQuestionForm class_id={class_id}/></div>
+    <div class="desk-main stack">
+      if @pinned.is_empty() {
+        <div class="empty">
+          <Icon name={icons.pin}/>
+          <h2>"No questions yet"</h2>
+          <p>"Pin each one to the last page that it gives anything away about."</p>
+        </div>
+      }
+      for question in @pinned { <QuestionCard class_id={class_id} question={question}/> }
+    </div>
+  </div>
+}
+
+view QuestionCard(class_id: Text, question: Question) {
+  live page = question.details.page
+  var is_editing = false
+
+  <article class="card stack question" tabindex="-1">
+    if @is_editing {
+      <QuestionEditor class_id={class_id} question={question} on.close={@is_editing = false}/>
+    } else {
+      <div class="row">
+        <h3 class="eyebrow">"Page {@page}"</h3>
+        <button
+          class="ghost small end"
+          aria-label="Edit the question on page {@page}"
+          on.click={@is_editing = true}
+        >
+          "Edit"
+        </button>
+        <DeleteButton class_id={class_id} question={question}/>
+      </div>
+      <p class="prompt">{question.details.text}</p>
+    }
+  </article>
+}
+
+view DeleteButton(class_id: Text, question: Question) {
+  live decision = calls.deciding_on(question)
+  live label = "Delete the question on page {question.details.page}"
+
+  <button
+    class="ghost small"
+    aria-label={@label}
+    on.click={
+      if await dialog.confirm("{@label}?", accept: "Delete it", is_destructive: true) {
+        await Server.questions.delete(class_id, @decision.seen)
+      }
+    }
+  >
+    "Delete"
+  </button>
+}

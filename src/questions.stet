@@ -1,0 +1,64 @@
+// The questions that a teacher pins to a book's pages.
+import calls { Edit, Seen }
+import server/backend { Tx, User }
+import server/private_rows { Private }
+import ../share/book { PageNumber }
+import ./access { Teacher }
+import ./state { Prompt, QuestionText, State }
+
+pub data QuestionDetails { page: PageNumber, text: QuestionText }
+
+pub data Question { key id: Text, details: QuestionDetails }
+
+export query list(user: User, db: State, class_id: Text) -> List<Question> {
+  in_page_order(db, access.teacher(db, user, class_id))
+}
+
+pub fn in_page_order(db: State, teacher: Teacher) -> List<Question> {
+  db.pins_in(teacher.class_id).map(pin => find(db, teacher, pin.question_id))
+}
+
+pub fn find(db: State, teacher: Teacher, id: Str) -> Question {
+  page = db.page_of(teacher.class_id, id)
+  text = access.any_question(db, teacher, id) else panic("every pin has a prompt")
+  Question { id, details: QuestionDetails { page, text } }
+}
+
+pub fn save(edit db: State, class_id: Str, id: Str, details: QuestionDetails) {
+  db.pins.put((class_id, id), details.page)
+  db.prompts.put((class_id, id), Private(class_id, Prompt { text: details.text }))
+}
+
+// Returns the new question's id.
+export mutation pin(
+  user: User,
+  edit db: State,
+  edit tx: Tx,
+  class_id: Text,
+  details: QuestionDetails,
+) -> Text {
+  access.teacher(db, user, class_id).class.check_has_page(details.page, field: "page")
+  id = tx.new_id()
+  save(edit db, class_id, id, details)
+  id
+}
+
+export mutation update(
+  user: User,
+  edit db: State,
+  class_id: Text,
+  id: Text,
+  change: Edit<QuestionDetails>,
+) -> QuestionDetails {
+  teacher = access.teacher(db, user, class_id)
+  details = change.over(find(db, teacher, id).details)
+  teacher.class.check_has_page(details.page, field: "page")
+  save(edit db, class_id, id, details)
+  details
+}
+
+export mutation delete(user: User, edit db: State, class_id: Text, seen: Seen<Question>) {
+  teacher = access.teacher(db, user, class_id)
+  seen.check_unchanged(find(db, teacher, seen.value.id))
+  db.remove_question(class_id, seen.value.id)
+}
