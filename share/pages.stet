@@ -18,11 +18,13 @@ pub fn reached(spans: [Span], length: PageNumber) -> Int {
   claim every page in 1..=result { is_logged(spans, page) }
   claim result == length or not is_logged(spans, result + 1)
 
-  for page in 1..=length {
-    if not spans.any(span => span.has(page)) { return page - 1 }
+  var so_far = 0
+  while so_far < length {
+    next = spans.first_where(span => span.has(so_far + 1)) else break
+    so_far = min(next.last, length)
   }
 
-  length
+  so_far
 }
 
 // How many of the pages from 1 through `last` have been logged. Each counts once.

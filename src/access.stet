@@ -3,6 +3,7 @@
 import calls
 import server/backend { User }
 import server/private_rows
+import ../share/pages
 import ./join_codes
 import ./roles { Role }
 import ./state { Class, QuestionText, ReadingLog, State }
@@ -80,4 +81,23 @@ pub fn own_log(db: State, student: Student) -> ReadingLog {
     or db.logs.get((student.class_id, student.id))?.owner == student.id
 
   state.open_log(db.logs.get((student.class_id, student.id)), private_rows.read_as(student.id))
+}
+
+// Returns none while the question is locked for this student.
+pub fn open_question(db: State, student: Student, question_id: Str) -> QuestionText? {
+  spec key = (student.class_id, question_id)
+  spec is_reached = db.pins.get(key) is some(pinned)
+    and every page in 1..=pinned { own_log(db, student).includes(page) }
+  claim (result is not none) == (is_reached and db.prompts.get(key)?.owner == student.class_id)
+
+  page = try db.pins.get((student.class_id, question_id))
+  log = own_log(db, student)
+  reached = pages.reached(log.spans(), page)
+  if reached < page {
+    prove not log.includes(reached + 1)
+    return none
+  }
+
+  stored = try db.prompts.get((student.class_id, question_id))
+  stored.read(private_rows.read_as(student.class_id))?.text
 }

@@ -20,6 +20,7 @@ import ./state { database }
 // Nothing else can look inside a private row. This doesn't cover a copy of what's in one.
 claim never uses private_rows.read_as except [
   access.any_question,
+  access.open_question,
   access.own_log,
   state.State.rules,
 ]

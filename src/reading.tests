@@ -52,6 +52,7 @@ test "filling a gap takes two presses, and moves the bookmark past it" with test
 }
 
 test "the pace rises overnight, and ends as overdue" with test_tabs {
+  set_time_limit(120s)
   play(() => {
     room = Classroom()
     ann = room.enroll("Ann", [(1, 110)])

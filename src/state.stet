@@ -59,8 +59,16 @@ pub data Entry {
 // One student's entries for one book, oldest first.
 pub data ReadingLog { entries: List<Entry> = [] }
 
+pub spec fn ReadingLog.includes(self, page: Int) -> Bool {
+  any entry in @entries {
+    not entry.is_crossed_out and entry.first <= page <= entry.last
+  }
+}
+
 // The ranges that count.
 pub fn ReadingLog.spans(self) -> List<Span> {
+  claim every page: Int { pages.is_logged(result, page) == @includes(page) }
+
   @entries.filter(it => not it.is_crossed_out).map(it => Span { first: it.first, last: it.last })
 }
 

@@ -1,5 +1,6 @@
 // A student's screen for one book.
 import ../../share/pages
+import ../../src/answers
 import ../../src/logs { LoggedRange }
 import ../../src/reading
 import ./cover { BookHeader }
@@ -7,6 +8,7 @@ import ./gap_list { GapList }
 import ./layout { Shell }
 import ./log_form { LogForm }
 import ./log_list { LogList }
+import ./my_questions { QuestionList, QuestionPins }
 import ./progress { Figures, Progress }
 import ./strip { BookStrip }
 import ./today
@@ -14,21 +16,32 @@ import ./words
 
 view ReadingScreen(class_id: Text) at "/read/{class_id}" in Shell {
   live mine = await Server.reading.mine(class_id)
+  live questions = await Server.answers.mine(class_id)
+  live length = @mine.assignment.length
   live standing = Progress(@mine.spans, @mine.assignment, today.date)
 
   <title>{@mine.assignment.title}</title>
   <BookHeader assignment={@mine.assignment} teacher_name={@mine.teacher_name}/>
   <div class="card stack panel">
     <Figures progress={@standing} assignment={@mine.assignment}/>
-    <BookStrip spans={@mine.spans} length={@mine.assignment.length}/>
+    <BookStrip spans={@mine.spans} length={@length}>
+      <QuestionPins questions={@questions} length={@length}/>
+    </BookStrip>
     <GapList gaps={@standing.gaps}/>
   </div>
-  <LogForm class_id={class_id} next_page={pages.next_page(@mine.spans, @mine.assignment.length)}/>
-  <div class="stack">
-    <h2>"Your log"</h2>
-    <LogList log={@mine.log}>
-      view buttons(entry) { <CrossOutButton class_id={class_id} entry={entry}/> }
-    </LogList>
+  <div class="desk">
+    <div class="desk-form">
+      <LogForm class_id={class_id} next_page={pages.next_page(@mine.spans, @length)}/>
+    </div>
+    <div class="desk-main stack">
+      <QuestionList questions={@questions} spans={@mine.spans}/>
+    </div>
+    <div class="stack">
+      <h2>"Your log"</h2>
+      <LogList log={@mine.log}>
+        view buttons(entry) { <CrossOutButton class_id={class_id} entry={entry}/> }
+      </LogList>
+    </div>
   </div>
 }
 
