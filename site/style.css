@@ -43,6 +43,7 @@ h2 { font-size: 1.35rem }
 .pair { display: grid; grid-template-columns: repeat(2, minmax(0, 1fr)); gap: 1rem }
 
 .prompt { font: 1.2rem / 1.45 var(--font-heading); white-space: pre-line }
+.answer { padding-inline-start: .9rem; border-inline-start: 3px solid var(--read); white-space: pre-wrap }
 .question { --gap: .65rem }
 .question form { max-width: none }
 textarea { min-height: 5.5rem }

@@ -6,7 +6,7 @@ import server/private_rows
 import ../share/pages
 import ./join_codes
 import ./roles { Role }
-import ./state { Class, QuestionText, ReadingLog, State }
+import ./state { Class, Message, QuestionText, ReadingLog, State }
 
 pub fn may_teach(user: User) -> Bool { user.role >= Role.teacher.rank() }
 
@@ -100,4 +100,13 @@ pub fn open_question(db: State, student: Student, question_id: Str) -> QuestionT
 
   stored = try db.prompts.get((student.class_id, question_id))
   stored.read(private_rows.read_as(student.class_id))?.text
+}
+
+pub fn own_answer(db: State, student: Student, question_id: Str) -> Message? {
+  claim if result is not none {
+    db.answers.get((student.class_id, question_id, student.id))?.owner == student.id
+  }
+
+  stored = try db.answers.get((student.class_id, question_id, student.id))
+  stored.read(private_rows.read_as(student.id))
 }

@@ -43,6 +43,7 @@ fn set_up_class(name: Str) -> Customer {
   student.send(Server.logs.set_crossed_out(room.id, 0, false))
   question_id = room.pin(10, "What would {name} do?")
   room.move_question(question_id, 12)
+  _ = student.send(room.answer(question_id, "{name} would run."))
   _ = leaver.send(Server.classes.join(room.code()))
   Customer {
     people: [copy room.teacher, student],

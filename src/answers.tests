@@ -1,8 +1,9 @@
 import test_tabs { css }
-import server/scenarios { becomes_true }
+import server/scenarios { becomes_true, wait }
 import ./classroom { Classroom }
 import ./logs { log_by_form }
 import ./main { play }
+import ./questions { QuestionDetails }
 
 with scenarios
 
@@ -43,8 +44,98 @@ test "a question locks again if it's moved on, or an entry is crossed out" with 
     tab = room.student_tab(room.enroll("Ann", [(1, 5), (6, 40)]))
     room.move_question(moved, 130)
     expect becomes_true(5s, () => tab.texts(css(".prompt")) == ["Is Nick honest?"])
-    scenarios.wait(1s)
+    wait(1s)
     tab.click("Cross out pages 1–5")
     expect tab.count(css(".prompt")) == 0
+  })
+}
+
+test "a student answers a question, and then improves the answer" with test_tabs {
+  play(() => {
+    room = Classroom()
+    for page in [10, 20, 30, 90] { _ = room.pin(page, "Why?") }
+    tab = room.student_tab(room.enroll("Ann", [(1, 30)]))
+    expect tab.texts(css(".tally")) == ["3 open · 1 locked"]
+    tab.type("Your answer for page 20", "Pride.")
+    tab.click("Save answer for page 20")
+    expect tab.texts(css(".tally")) == ["1 answered · 2 open · 1 locked"]
+    expect tab.is_visible("Question on page 20: answered")
+
+    tab.click("Edit your answer for page 20")
+    expect tab.value("Your answer for page 20") == "Pride."
+    tab.type("Your answer for page 20", "Pride, and money.")
+    tab.click("Save answer for page 20")
+    expect tab.texts(css(".answer")) == ["Pride, and money."]
+  })
+}
+
+test "a locked question can't be answered, even by someone who knows its wording" {
+  play(() => {
+    room = Classroom()
+    (id, ann) = (room.pin(30, "Why?"), room.enroll("Ann", [(2, 200)]))
+    expect ann.send(room.answer(id, "Pride.")) fails e
+      and e.message == "This question is locked until you've logged every page up to 30."
+    expect room.teacher.send(room.answer(id, "Pride.")) fails e and e.kind is :not_found
+  })
+}
+
+test "an answer is kept while its question is locked again" {
+  play(() => {
+    room = Classroom()
+    (id, ann) = (room.pin(30, "Why?"), room.enroll("Ann", [(1, 30)]))
+    _ = ann.send(room.answer(id, "Pride."))
+    room.move_question(id, 31)
+    expect ann.send(Server.answers.mine(room.id))[0].open is none
+    ann.send(Server.logs.add(room.id, 31, 31))
+    expect ann.send(Server.answers.mine(room.id))[0].open?.answer?.text == "Pride."
+  })
+}
+
+test "an answer from a second device doesn't replace the first unasked" with test_tabs {
+  play(() => {
+    room = Classroom()
+    (id, ann) = (room.pin(30, "Why?"), room.enroll("Ann", [(1, 30)]))
+    tab = room.student_tab(ann)
+    tab.type("Your answer for page 30", "Money.")
+    _ = ann.send(room.answer(id, "Pride."))
+    wait(2s)
+    tab.click("Save answer for page 30")
+    expect ann.send(Server.answers.mine(room.id))[0].open?.answer?.text == "Pride."
+    tab.click("Keep mine")
+    tab.click("Save answer for page 30")
+    expect tab.texts(css(".answer")) == ["Money."]
+  })
+}
+
+test "a student is told if the question was reworded as they wrote" with test_tabs {
+  play(() => {
+    room = Classroom()
+    (id, ann) = (room.pin(30, "Why?"), room.enroll("Ann", [(1, 30)]))
+    (tab, from_stale_screen) = (room.student_tab(ann), room.answer(id, "Pride."))
+    tab.type("Your answer for page 30", "Pride.")
+    rewording = Edit.of(room.question(id).details, QuestionDetails { page: 30, text: "Why not?" })
+    _ = room.teacher.send(Server.questions.update(room.id, id, rewording))
+    wait(2s)
+    tab.click("Save answer for page 30")
+    expect room.question(id).answer_count == 0 and tab.value("Your answer for page 30") == "Pride."
+    expect tab.has_text(css("body"), "has changed since")
+    expect ann.send(from_stale_screen) fails e and e.message.contains("has reworded this question")
+    tab.click("Save answer for page 30")
+    expect room.question(id).answer_count == 1
+  })
+}
+
+test "a question's answers go with it, but not one that the teacher hasn't seen" {
+  play(() => {
+    room = Classroom()
+    (id, other, ann) = (room.pin(30, "Why?"), room.pin(30, "How?"), room.enroll("Ann", [(1, 30)]))
+    (unanswered, late_answer) = (room.question(id), room.answer(id, "Money."))
+    _ = (ann.send(room.answer(id, "Pride.")), ann.send(room.answer(other, "By car.")))
+    expect room.teacher.send(Server.questions.delete(room.id, Seen.of(unanswered))) fails e
+      and e.code == "changed_elsewhere"
+
+    room.teacher.send(Server.questions.delete(room.id, Seen.of(room.question(id))))
+    expect room.questions().map(question => question.answer_count) == [1]
+    expect ann.send(late_answer) fails e and e.message == "That question has been deleted."
   })
 }

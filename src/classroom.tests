@@ -1,16 +1,17 @@
 // The class that most scenes begin with.
-import calls { Edit }
+import calls { Edit, ExportCall, Seen }
 import test_tabs { BrowserTab }
 import time
 import server/scenarios { TestClient }
 import ../share/book { Assignment, ClassName, PageNumber }
 import ./account { joined }
+import ./answers
 import ./classes
 import ./logs
 import ./people { invited }
 import ./questions { Question, QuestionDetails }
 import ./reading { Reading }
-import ./state { QuestionText }
+import ./state { MessageText, QuestionText }
 
 // Scenes start on March 1, so this leaves ten days to read.
 pub fn gatsby(class_name: ClassName = "Period 3", length: PageNumber = 200) -> Assignment {
@@ -47,8 +48,18 @@ pub fn Classroom.pin(self, page: PageNumber, text: QuestionText) -> Text {
 
 pub fn Classroom.questions(self) -> List<Question> { @teacher.send(Server.questions.list(@id)) }
 
+pub fn Classroom.question(self, question_id: Str) -> Question {
+  copy (@questions().first_where(it => it.id == question_id) else panic("not pinned"))
+}
+
+// The call for a student's first answer to a question.
+pub fn Classroom.answer(self, question_id: Str, text: MessageText) -> ExportCall<MessageText?> {
+  wording = Seen<Text>.of(@question(question_id).details.text)
+  Server.answers.write(@id, question_id, wording, Edit.of(none, text))
+}
+
 pub fn Classroom.move_question(self, question_id: Str, page: PageNumber) {
-  question = copy (@questions().first_where(it => it.id == question_id) else panic("not pinned"))
+  question = @question(question_id)
   change = Edit.of(question.details, QuestionDetails { ..question.details, page })
   _ = @teacher.send(Server.questions.update(@id, question_id, change))
 }

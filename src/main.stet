@@ -21,6 +21,7 @@ import ./state { database }
 claim never uses private_rows.read_as except [
   access.any_question,
   access.open_question,
+  access.own_answer,
   access.own_log,
   state.State.rules,
 ]

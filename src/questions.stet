@@ -8,7 +8,9 @@ import ./state { Prompt, QuestionText, State }
 
 pub data QuestionDetails { page: PageNumber, text: QuestionText }
 
-pub data Question { key id: Text, details: QuestionDetails }
+// The count is here so that Delete is refused if an answer has come in that the teacher hasn't
+// seen.
+pub data Question { key id: Text, details: QuestionDetails, answer_count: Int }
 
 export query list(user: User, db: State, class_id: Text) -> List<Question> {
   in_page_order(db, access.teacher(db, user, class_id))
@@ -21,7 +23,8 @@ pub fn in_page_order(db: State, teacher: Teacher) -> List<Question> {
 pub fn find(db: State, teacher: Teacher, id: Str) -> Question {
   page = db.page_of(teacher.class_id, id)
   text = access.any_question(db, teacher, id) else panic("every pin has a prompt")
-  Question { id, details: QuestionDetails { page, text } }
+  answer_count = db.answers.count_under((teacher.class_id, id))
+  Question { id, details: QuestionDetails { page, text }, answer_count }
 }
 
 pub fn save(edit db: State, class_id: Str, id: Str, details: QuestionDetails) {

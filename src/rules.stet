@@ -68,3 +68,24 @@ fn pins_fit_book(before: State, after: State) -> Bool {
     after.has_page(class_id, page)
   })
 }
+
+fn only_own_open_answers(before: State, after: State, own: Reader) -> Bool {
+  after.answers.all_changes(
+    before.answers,
+    ((class_id, question_id, student_id), _, new_answer) => {
+      stored = new_answer else return true
+      page = before.pins.get((class_id, question_id)) else return false
+      log = open_log(before.logs.get((class_id, student_id)), own)
+      student_id == own.owner
+        and stored.owner == student_id
+        and before.attends(student_id, class_id)
+        and pages.reached(log.spans(), page) == page
+    },
+  )
+}
+
+fn answers_stay(before: State, after: State) -> Bool {
+  after.answers.all_changes(before.answers, ((class_id, question_id, _), _, new_answer) => {
+    new_answer is not none or not after.pins.has((class_id, question_id))
+  })
+}

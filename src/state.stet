@@ -86,6 +86,16 @@ pub type QuestionText = Text
 
 pub data Prompt { text: QuestionText }
 
+// The ids of a class, a question and a student.
+pub type AnswerKey = (Text, Text, Text)
+
+pub type MessageText = Text
+  where not it.is_blank() and it.char_count() <= 10_000,
+    "Write something, in up to 10,000 characters."
+
+// A student's answer.
+pub data Message { text: MessageText, written_at: Moment }
+
 pub type State {
   // By user id. Show these to others, and not email addresses.
   pub names: store.Table<Text, UserName> = store.Table(),
@@ -96,6 +106,8 @@ pub type State {
   // Every student may know where a question is, so its page is kept apart from its text.
   pub pins: store.Table<QuestionKey, PageNumber> = store.Table(),
   pub prompts: store.Table<QuestionKey, Private<Prompt>> = store.Table(),  // owned by the class
+
+  pub answers: store.Table<AnswerKey, Private<Message>> = store.Table(),  // owned by the student
 }
 
 pub State is store.Tables
@@ -115,6 +127,7 @@ pub fn State.page_of(self, class_id: Str, question_id: Str) -> PageNumber {
 pub fn State.remove_question(edit self, class_id: Str, question_id: Str) {
   @pins.remove((class_id, question_id))
   @prompts.remove((class_id, question_id))
+  for key in @answers.all().under((class_id, question_id)).keys() { @answers.remove(key) }
 }
 
 pub const database = saved_state.Database<State>.new()
@@ -139,7 +152,7 @@ pub State is saved_state.Stored {
   // nothing is saved. Each `proved require` has `stet prove` show that no mutation breaks its rule.
   fn rules(before: State, after: State, edit tx: saved_state.Tx) {
     // A new table won't compile until it's listed here.
-    State { names, classes: _, seats: _, logs: _, pins: _, prompts: _ } = after
+    State { names, classes: _, seats: _, logs: _, pins: _, prompts: _, answers: _ } = after
     user_id = copy tx.user_id
     own = private_rows.read_as(user_id)
 
@@ -182,5 +195,15 @@ pub State is saved_state.Stored {
     kept_pins =
       tx.keeps_rule("every question is on a page of the book", pins_fit_book(before, after))
     proved require kept_pins
+
+    kept_answers = tx.keeps_rule(
+      "a student answers only for themselves, and only an open question",
+      only_own_open_answers(before, after, own),
+    )
+    proved require kept_answers
+
+    kept_work =
+      tx.keeps_rule("an answer is only deleted with its question", answers_stay(before, after))
+    proved require kept_work
   }
 }

@@ -11,6 +11,10 @@ fn log_of(owner: Str, ranges: [(Int, Int)]) -> Private<ReadingLog> {
   Private(owner, ReadingLog { entries })
 }
 
+fn message_for(owner: Str, text: MessageText) -> Private<Message> {
+  Private(owner, Message { text, written_at: Moment.epoch() })
+}
+
 // Tess teaches the class "c". Ann is in it and has skipped page 21, and Cy has been removed.
 fn sample_state() -> State {
   var db = State {}
@@ -20,6 +24,7 @@ fn sample_state() -> State {
   db.logs.insert(("c", "ann"), log_of("ann", [(1, 20), (22, 60)]))
   db.pins.insert(("c", "open"), 20)
   db.pins.insert(("c", "locked"), 30)
+  db.answers.insert(("c", "open", "ann"), message_for("ann", "Pride."))
   db
 }
 
@@ -82,4 +87,19 @@ test "only a class's teacher changes its questions" {
 test "every question is on a page of the book" {
   expect is_allowed("tess", db => db.pins.put(("c", "open"), 200))
   expect not is_allowed("tess", db => db.pins.put(("c", each("open", "new")), 201))
+}
+
+fn may_answer(user_id: Str, question_id: Str) -> Bool {
+  is_allowed(user_id, db => db.answers.put(("c", question_id, "ann"), message_for("ann", "Money.")))
+}
+
+test "a student answers only for themselves, and only an open question" {
+  expect may_answer("ann", "open")
+  expect not may_answer("ann", "locked") and not may_answer("ann", "missing")
+  expect not may_answer("tess", "open")
+}
+
+test "an answer is only deleted with its question" {
+  expect is_allowed("tess", db => db.remove_question("c", "open"))
+  expect not is_allowed(each("ann", "tess"), db => db.answers.remove(("c", "open", "ann")))
 }

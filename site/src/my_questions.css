@@ -17,6 +17,7 @@
 .pin::after { content: ""; position: absolute; top: 100%; width: 1px; height: .6rem; background: var(--input) }
 .pin :global(svg) { width: .85rem; height: .85rem }
 .pin-open { z-index: 1; border-color: var(--primary); background: var(--primary); color: var(--primary-foreground) }
+.pin-answered { border-color: var(--success-mark); background: var(--success-soft); color: var(--success) }
 
 .locked {
   padding: .8rem 1.25rem;

@@ -2,7 +2,8 @@
 import icons { Icon }
 import ../../share/book { PageNumber }
 import ../../share/pages { Span }
-import ../../src/answers { MyQuestion, OpenQuestion }
+import ../../src/answers { MyQuestion }
+import ./answer_card { AnswerCard }
 import ./strip { percent }
 import ./words
 
@@ -28,37 +29,46 @@ view QuestionPin(question: MyQuestion, length: PageNumber) {
     match @stage {
       :locked => <Icon name={icons.lock}/>
       :open => "?"
+      :answered => <Icon name={icons.check}/>
     }
   </a>
 }
 
-type Stage = locked | open
+type Stage = locked | open | answered
 
 fn stage_of(question: MyQuestion) -> Stage {
-  if question.open is none { :locked } else { :open }
+  open = question.open else return :locked
+  if open.answer is none { :open } else { :answered }
 }
 
-pub view QuestionList(questions: List<MyQuestion>, spans: List<Span>) {
-  <h2>"Questions"</h2>
+// Gives "2 answered · 1 open · 3 locked", leaving out any that are 0.
+fn tally(questions: [MyQuestion]) -> Text {
+  var parts = List<Text>()
+  for stage in reverse Stage.all {
+    count = questions.count(question => stage_of(question) == stage)
+    if count > 0 { parts.push("{count} {stage.name}") }
+  }
+
+  parts.join(" · ")
+}
+
+pub view QuestionList(class_id: Text, questions: List<MyQuestion>, spans: List<Span>) {
+  <div class="row">
+    <h2>"Questions"</h2>
+    <p class="muted end tally">{tally(questions)}</p>
+  </div>
   if questions.is_empty() {
     <p class="muted">"Your teacher hasn't pinned any questions yet. Enjoy the book!"</p>
   }
   for question in questions {
     <div id="question-{question.id}">
       if question.open is some(open) {
-        <OpenCard page={question.page} question={open}/>
+        <AnswerCard class_id={class_id} id={question.id} page={question.page} question={open}/>
       } else {
         <LockedCard page={question.page} spans={spans}/>
       }
     </div>
   }
-}
-
-view OpenCard(page: Int, question: OpenQuestion) {
-  <article class="card stack question">
-    <h3 class="eyebrow">"Page {page}"</h3>
-    <p class="prompt">{question.text}</p>
-  </article>
 }
 
 view LockedCard(page: PageNumber, spans: List<Span>) {

@@ -56,7 +56,14 @@ view DeleteButton(class_id: Text, question: Question) {
     class="ghost small"
     aria-label={@label}
     on.click={
-      if await dialog.confirm("{@label}?", accept: "Delete it", is_destructive: true) {
+      answers = question.answer_count.with_noun("answer", "answers")
+      detail = if question.answer_count == 0 { "" } else { "Its {answers} will be deleted too." }
+      if await dialog.confirm(
+        "{@label}?",
+        detail: detail,
+        accept: "Delete it",
+        is_destructive: true,
+      ) {
         await Server.questions.delete(class_id, @decision.seen)
       }
     }

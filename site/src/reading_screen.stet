@@ -34,7 +34,7 @@ view ReadingScreen(class_id: Text) at "/read/{class_id}" in Shell {
       <LogForm class_id={class_id} next_page={pages.next_page(@mine.spans, @length)}/>
     </div>
     <div class="desk-main stack">
-      <QuestionList questions={@questions} spans={@mine.spans}/>
+      <QuestionList class_id={class_id} questions={@questions} spans={@mine.spans}/>
     </div>
     <div class="stack">
       <h2>"Your log"</h2>
