@@ -50,12 +50,12 @@ textarea { min-height: 5.5rem }
 
 /* A main column, with a form and a list beside it. On a phone the form comes first. */
 .desk { display: grid; grid-template-columns: minmax(0, 1fr); gap: 1.5rem 2rem; align-items: start }
-.desk-form form { max-width: none }
+.desk-side form { max-width: none }
 
 @media (width >= 56rem) {
   .desk { grid-template: "main form" auto "main rest" 1fr / minmax(0, 1fr) 22rem }
   .desk-main { grid-area: main }
-  .desk-form { grid-area: form }
+  .desk-side { grid-area: form }
 }
 
 .sign-in { width: 100%; max-width: 24rem; margin-inline: auto }

@@ -44,6 +44,12 @@ pub fn any_question(db: State, teacher: Teacher, question_id: Str) -> QuestionTe
   stored.read(private_rows.read_as(teacher.class_id))?.text
 }
 
+pub fn students_log(db: State, teacher: Teacher, student_id: Str) -> ReadingLog {
+  claim result.entries.is_empty() or db.logs.has((teacher.class_id, student_id))
+
+  state.open_log(db.logs.get((teacher.class_id, student_id)), private_rows.read_as(student_id))
+}
+
 // A user in a class that they've joined, and haven't been removed from.
 pub check Student { pub readonly id: Text, pub readonly class_id: Text, pub readonly class: Class }
 

@@ -1,16 +1,16 @@
 // Starting a class, and joining one by its code.
-import calls
 import server/backend { After, Tx, User }
 import ../share/book { Assignment }
+import ../share/discussion { Quorum }
 import ./access
 import ./join_codes
 import ./state { Class, Seat, State }
 
-pub data TaughtClass { key id: Text, assignment: Assignment, join_code: Text }
+pub data TaughtClass { key id: Text, assignment: Assignment, join_code: Text, quorum: Quorum? }
 
 export query taught(user: User, db: State, class_id: Text) -> TaughtClass {
-  class = access.teacher(db, user, class_id).class
-  TaughtClass { id: class_id, assignment: class.assignment, join_code: class.join_code }
+  Class { assignment, join_code, quorum, .. } = access.teacher(db, user, class_id).class
+  TaughtClass { id: class_id, assignment, join_code, quorum }
 }
 
 // Returns the new class's id. A transaction can't draw random numbers, so the code comes first.

@@ -23,6 +23,7 @@ claim never uses private_rows.read_as except [
   access.open_question,
   access.own_answer,
   access.own_log,
+  access.students_log,
   state.State.rules,
 ]
 

@@ -10,6 +10,7 @@ import ./people
 import ./questions
 import ./reading
 import ./reset
+import ./roster
 import ./shelf
 import ./state { database }
 
@@ -30,6 +31,7 @@ pub fn add(edit router: backend.Router) {
   questions.add_routes(edit router)
   reading.add_routes(edit router)
   reset.add_routes(edit router)
+  roster.add_routes(edit router)
   shelf.add_routes(edit router)
   backend.add_sign_out(edit router, database)
   router.background(() => account_mail.send_codes(database))

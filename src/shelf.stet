@@ -1,11 +1,19 @@
 // The books on someone's home screen.
 import server/backend { User }
 import ../share/book { Assignment }
+import ../share/discussion
 import ../share/pages { Span }
 import ./access
+import ./roster
 import ./state { State }
 
-pub data TaughtBook { key class_id: Text, assignment: Assignment }
+pub data TaughtBook {
+  key class_id: Text,
+  assignment: Assignment,
+  class_size: Int,
+  quorum: Int,
+  safe_page: Int,
+}
 
 pub data JoinedBook { key class_id: Text, assignment: Assignment, spans: List<Span> }
 
@@ -21,7 +29,11 @@ export query mine(user: User, db: State) -> Shelf {
 
 fn taught_book(db: State, user: User, class_id: Str) -> TaughtBook {
   teacher = access.teacher(db, user, class_id)
-  TaughtBook { class_id, assignment: teacher.class.assignment }
+  assignment = teacher.class.assignment
+  bookmarks = roster.members_of(db, teacher).map(member => member.reached)
+  quorum = discussion.quorum_for(teacher.class.quorum, bookmarks.size)
+  safe_page = discussion.safe_page(bookmarks, quorum, assignment.length)
+  TaughtBook { class_id, assignment, class_size: bookmarks.size, quorum, safe_page }
 }
 
 fn joined_book(db: State, user: User, class_id: Str) -> JoinedBook {

@@ -8,6 +8,7 @@ import server/private_rows { Private, Reader }
 import server/saved_state
 import server/store
 import ../share/book { Assignment, PageNumber }
+import ../share/discussion { Quorum }
 import ../share/pages { Span }
 import ./join_codes
 import ./roles { Role }
@@ -16,7 +17,8 @@ import ./roles { Role }
 pub type UserName = Text
   where not it.is_blank() and it.char_count() <= 100, "Enter a name of up to 100 characters."
 
-pub data Class { teacher_id: Text, assignment: Assignment, join_code: Text }
+// `quorum` is none if discussion waits for every student.
+pub data Class { teacher_id: Text, assignment: Assignment, join_code: Text, quorum: Quorum? = none }
 
 // `field` is the form's field that the page was typed in.
 pub fn Class.check_has_page(self, page: PageNumber, field: Str) {
@@ -111,6 +113,16 @@ pub type State {
 }
 
 pub State is store.Tables
+
+// The ids of those who are in a class, or else of those who have been removed from it.
+pub fn State.students_in(self, class_id: Str, is_removed: Bool) -> List<Text> {
+  var ids = List<Text>()
+  for row in @seats.all().under(class_id) {
+    if row.value().is_removed == is_removed { ids.push(row.key().1) }
+  }
+
+  ids
+}
 
 pub data Pin { question_id: Text, page: PageNumber }
 

@@ -1,15 +1,120 @@
-// A teacher's first screen for a class.
+// A teacher's first screen for a class, which says how far discussion can go.
 import icons { Icon }
+import ../../share/discussion { Quorum }
+import ../../src/classes { TaughtClass }
+import ../../src/questions { Question }
+import ../../src/roster { ClassMember }
+import ./class_chart { ClassChart }
 import ./class_layout { ClassLayout }
-import ../../src/classes
+import ./words
 
 view DiscussionScreen(class_id: Text) at "/teach/{class_id}" in ClassLayout {
   live taught = await Server.classes.taught(class_id)
+  live members = await Server.roster.members(class_id)
+  live pinned = await Server.questions.list(class_id)
 
-  <div class="empty">
-    <Icon name={icons.users}/>
-    <h2>"Nobody has joined yet"</h2>
-    <p>"Students create an account, and then join with this code."</p>
-    <p class="join-code">{@taught.join_code}</p>
+  if @members.is_empty() {
+    <div class="empty">
+      <Icon name={icons.users}/>
+      <h2>"Nobody has joined yet"</h2>
+      <p>"Students create an account, and then join with this code."</p>
+      <p class="join-code">{@taught.join_code}</p>
+    </div>
+  } else {
+    <Discussion taught={@taught} members={@members} pinned={@pinned}/>
+  }
+}
+
+view Discussion(taught: TaughtClass, members: List<ClassMember>, pinned: List<Question>) {
+  // The screen follows the slider as it's dragged, and the choice is saved when it's let go.
+  var dragged_to: Quorum? = none
+  live saved = if Server.roster.set_quorum.pending_for(taught.id) is some(call) {
+    call.quorum
+  } else {
+    taught.quorum
+  }
+
+  live quorum =
+    discussion.quorum_for(if @dragged_to is none { @saved } else { @dragged_to }, members.size)
+  live length = taught.assignment.length
+  live safe_page = discussion.safe_page(members.map(member => member.reached), @quorum, @length)
+
+  fn choose(count: Int) {
+    Server.roster.set_quorum(taught.id, if count < members.size { Quorum.of(count) } else { none })
+    @dragged_to = none
+  }
+
+  <div class="card stack panel">
+    <div class="verdict">
+      <div>
+        <p class="eyebrow">"Safe to discuss"</p>
+        <p class="safe-page" role="status">{words.safe_pages(@safe_page, @length)}</p>
+      </div>
+      <label>
+        <span class="quorum">"Wait for " <b>{words.head_count(@quorum, members.size)}</b></span>
+        <input
+          type="range"
+          aria-label="Students to wait for"
+          min="1"
+          max={members.size}
+          value={Int(@quorum)}
+          on.input={@dragged_to = Quorum.of(value)}
+          on.change={choose(value)}
+        />
+        <small>"A student counts only as far as they've read with no gaps."</small>
+      </label>
+    </div>
+    <ClassChart members={members} safe_page={@safe_page} length={@length}/>
   </div>
+  <div class="desk">
+    <div class="desk-main stack"><SafeQuestions pinned={pinned} safe_page={@safe_page}/></div>
+    <div class="desk-side stack"><LeftBehind members={members} safe_page={@safe_page}/></div>
+  </div>
+}
+
+// The latest come first, since the earlier ones have probably been discussed.
+view SafeQuestions(pinned: List<Question>, safe_page: Int) {
+  live safe = pinned.filter(question => question.details.page <= safe_page).reversed()
+
+  <h2>"Questions to talk about"</h2>
+  if @safe.is_empty() {
+    <p class="muted">"None of your questions is within the safe pages yet."</p>
+  }
+  <ul class="list safe-questions">
+    for question in @safe {
+      <li>
+        <div>
+          <span class="prompt">{question.details.text}</span>
+          <small>
+            "Page {question.details.page} · {question.answer_count.with_noun("answer", "answers")}"
+          </small>
+        </div>
+      </li>
+    }
+  </ul>
+}
+
+// With nobody behind the safe page, this lists those whom the next page is waiting for.
+view LeftBehind(members: List<ClassMember>, safe_page: Int) {
+  live behind = members.filter(member => member.reached < safe_page)
+  live last_there = members.filter(member => member.reached == safe_page)
+
+  if not @behind.is_empty() {
+    <h2>"Would hear spoilers"</h2>
+    <MemberList members={@behind}/>
+  } else if @last_there.size < members.size {
+    <h2>"Waiting on"</h2>
+    <MemberList members={@last_there}/>
+  }
+}
+
+view MemberList(members: List<ClassMember>) {
+  <ul class="list behind">
+    for member in members {
+      <li>
+        <div>{member.name}</div>
+        <span class="muted">{words.bookmark(member.reached)}</span>
+      </li>
+    }
+  </ul>
 }

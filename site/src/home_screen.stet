@@ -8,6 +8,7 @@ import ./layout { Shell }
 import ./progress { Progress }
 import ./strip { Strip }
 import ./today
+import ./words
 
 view HomeScreen() at "/" in Shell {
   live books = await Server.shelf.mine()
@@ -47,7 +48,16 @@ view EmptyShelf(may_teach: Bool) {
 }
 
 view TaughtCard(book: TaughtBook) {
-  <BookCard assignment={book.assignment} href="/teach/{book.class_id}"/>
+  <BookCard assignment={book.assignment} href="/teach/{book.class_id}">
+    if book.class_size == 0 {
+      <p class="muted">"Nobody has joined yet"</p>
+    } else {
+      <strong>{words.safe_pages(book.safe_page, book.assignment.length)}</strong>
+      <small class="muted">
+        "Safe to discuss with {words.head_count(book.quorum, book.class_size)}"
+      </small>
+    }
+  </BookCard>
 }
 
 view JoinedCard(book: JoinedBook) {

@@ -10,7 +10,7 @@ view QuestionsScreen(class_id: Text) at "/teach/{class_id}/questions" in ClassLa
   live pinned = await Server.questions.list(class_id)
 
   <div class="desk">
-    <div class="desk-form"><NewQuestionForm class_id={class_id}/></div>
+    <div class="desk-side"><NewQuestionForm class_id={class_id}/></div>
     <div class="desk-main stack">
       if @pinned.is_empty() {
         <div class="empty">

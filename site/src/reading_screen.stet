@@ -30,7 +30,7 @@ view ReadingScreen(class_id: Text) at "/read/{class_id}" in Shell {
     <GapList gaps={@standing.gaps}/>
   </div>
   <div class="desk">
-    <div class="desk-form">
+    <div class="desk-side">
       <LogForm class_id={class_id} next_page={pages.next_page(@mine.spans, @length)}/>
     </div>
     <div class="desk-main stack">

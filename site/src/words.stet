@@ -1,4 +1,4 @@
-// How pages are written in a sentence.
+// How pages and counts are written in a sentence.
 import ../../share/pages { Span }
 
 // Gives "7" or "7–12".
@@ -12,3 +12,17 @@ pub fn page_range(span: Span) -> Text {
 }
 
 pub fn page_count(count: Int) -> Text { count.with_noun("page", "pages") }
+
+pub fn bookmark(reached: Int) -> Text {
+  if reached == 0 { "before page 1" } else { "page {reached}" }
+}
+
+pub fn safe_pages(safe_page: Int, length: Int) -> Text {
+  if safe_page == 0 { return "Nothing yet" }
+  if safe_page == length { "The whole book" } else { "Through page {safe_page}" }
+}
+
+pub fn head_count(count: Int, class_size: Int) -> Text {
+  if class_size == 1 { return "your one student" }
+  if count == class_size { "all {count} students" } else { "{count} of {class_size} students" }
+}
