@@ -7,6 +7,7 @@ import ./classroom { Classroom }
 import ./main { play }
 import ./people { invited }
 import ./logs
+import ./roster
 
 // This fails if anyone in one class can see or change another, or use what's only for admins. It
 // finds each export by itself.
@@ -45,11 +46,16 @@ fn set_up_class(name: Str) -> Customer {
   room.move_question(question_id, 12)
   _ = student.send(room.answer(question_id, "{name} would run."))
   _ = leaver.send(Server.classes.join(room.code()))
+  (removed, removed_id) = invited("removed-{name}")
+  _ = removed.send(Server.classes.join(room.code()))
   Customer {
     people: [copy room.teacher, student],
     staff: [copy admin],
     staff_only: ["/_calls/people/*"],
     refused: [(signed_out, "/_calls/account/my_name")],
-    leavers: [(leaver, admin.new_call(Server.people.set_disabled(leaver_id, true)))],
+    leavers: [
+      (leaver, admin.new_call(Server.people.set_disabled(leaver_id, true))),
+      (removed, room.teacher.new_call(Server.roster.set_removed(room.id, removed_id, true))),
+    ],
   }
 }

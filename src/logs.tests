@@ -20,7 +20,7 @@ test "a student logs pages, and the form starts where they left off" with test_t
     expect tab.is_visible("Nothing has been logged yet.") and tab.value("From page") == "1"
     log_by_form(tab, "1", "20")
     log_by_form(tab, "31", "31")
-    expect tab.texts(css(".log span")) == ["page 31", "pages 1–20"]
+    expect tab.texts(css(".log span")) == ["Page 31", "Pages 1–20"]
     expect tab.value("From page") == "32" and tab.value("To page") == ""
   })
 }
@@ -45,7 +45,7 @@ test "a crossed-out entry stays in the log, but doesn't count until it's restore
     ann = room.enroll("Ann", [(1, 20), (21, 90)])
     tab = room.student_tab(ann)
     tab.click("Cross out pages 21–90")
-    expect tab.texts(css(".log span")) == ["pages 21–90 (crossed out)", "pages 1–20"]
+    expect tab.texts(css(".log span")) == ["Pages 21–90 (crossed out)", "Pages 1–20"]
     expect room.reading(ann).spans == [Span { first: 1, last: 20 }]
     tab.click("Restore pages 21–90")
     expect room.reading(ann).spans.size == 2

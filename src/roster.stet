@@ -1,12 +1,21 @@
 // A class's students, as its teacher sees them.
+import calls
 import server/backend { User }
 import ../share/discussion { Quorum }
 import ../share/pages { Span }
 import ./access { Teacher }
 import ./account
-import ./state { Class, State }
+import ./logs { LoggedRange }
+import ./state { Class, Seat, State }
 
-pub data ClassMember { key id: Text, name: Text, spans: List<Span>, reached: Int }
+pub data ClassMember {
+  key id: Text,
+  name: Text,
+  spans: List<Span>,
+  reached: Int,
+  answer_count: Int,
+  last_logged_at: Moment?,
+}
 
 export query members(user: User, db: State, class_id: Text) -> List<ClassMember> {
   members_of(db, access.teacher(db, user, class_id))
@@ -14,14 +23,58 @@ export query members(user: User, db: State, class_id: Text) -> List<ClassMember>
 
 // Those who are furthest on come first. Anyone who has been removed is left out.
 pub fn members_of(db: State, teacher: Teacher) -> List<ClassMember> {
-  found = db.students_in(teacher.class_id, is_removed: false).map(id => member(db, teacher, id))
-  found.sorted_by(it => (-it.reached, it.name[..]))
+  ids = db.students_in(teacher.class_id, is_removed: false)
+  ids.map(id => member(db, teacher, id)).sorted_by(it => (-it.reached, it.name[..]))
 }
 
 fn member(db: State, teacher: Teacher, id: Str) -> ClassMember {
-  spans = access.students_log(db, teacher, id).spans()
-  reached = pages.reached(spans, teacher.class.assignment.length)
-  ClassMember { id, name: account.name_of(db, id), spans, reached }
+  log = access.students_log(db, teacher, id)
+  pins = db.pins_in(teacher.class_id)
+  ClassMember {
+    id,
+    name: account.name_of(db, id),
+    spans: log.spans(),
+    reached: pages.reached(log.spans(), teacher.class.assignment.length),
+    answer_count: pins.count(pin => db.answers.has((teacher.class_id, pin.question_id, id))),
+    last_logged_at: log.entries.last_where(entry => not entry.is_crossed_out)?.logged_at,
+  }
+}
+
+pub data StudentRecord { name: Text, is_removed: Bool, spans: List<Span>, log: List<LoggedRange> }
+
+export query one(user: User, db: State, class_id: Text, student_id: Text) -> StudentRecord {
+  teacher = access.teacher(db, user, class_id)
+  log = access.students_log(db, teacher, student_id)
+  StudentRecord {
+    is_removed: seat_of(db, teacher, student_id).is_removed,
+    name: account.name_of(db, student_id),
+    spans: log.spans(),
+    log: logs.newest_first(log),
+  }
+}
+
+fn seat_of(db: State, teacher: Teacher, student_id: Str) -> Seat {
+  db.seats.get((teacher.class_id, student_id))
+    else fail calls.not_found("That student isn't in this class.")
+}
+
+pub data RemovedStudent { key id: Text, name: Text }
+
+export query removed(user: User, db: State, class_id: Text) -> List<RemovedStudent> {
+  ids = db.students_in(access.teacher(db, user, class_id).class_id, is_removed: true)
+  ids.map(id => RemovedStudent { id, name: account.name_of(db, id) })
+}
+
+export mutation set_removed(
+  user: User,
+  edit db: State,
+  class_id: Text,
+  student_id: Text,
+  is_removed: Bool,
+) {
+  var seat = seat_of(db, access.teacher(db, user, class_id), student_id)
+  seat.is_removed = is_removed
+  db.seats.put((class_id, student_id), seat)
 }
 
 // With none, the teacher waits for everyone, including those who join later.

@@ -1,8 +1,12 @@
-import test_tabs { BrowserTab, css }
+import test_tabs { BrowserTab, css, role }
 import server/scenarios { TestClient, becomes_true }
 import ./classroom { Classroom }
 import ./logs
 import ./main { play }
+import ./people { invited }
+import ./shelf
+import ./classes
+import ./answers
 
 with scenarios
 
@@ -78,5 +82,76 @@ test "a student can't see the class's progress, or choose how many to wait for" 
     expect ann.send(Server.roster.set_quorum(room.id, 1)) fails e and e.kind is :not_found
     expect ann.open_tab("/teach/{room.id}")
       .is_visible("That class has been deleted, or isn't one of yours.")
+  })
+}
+
+test "the table has each student's figures, and sorts by them" with test_tabs {
+  play(() => {
+    room = Classroom()
+    (ann, bo, _) = three_readers(room)
+    (first, second) = (room.pin(20, "Who?"), room.pin(60, "Why?"))
+    for id in [copy first, second] { _ = ann.send(room.answer(id, "Daisy.")) }
+    _ = bo.send(room.answer(first, "Tom."))
+    tab = room.teacher_tab("/students")
+    expect column(tab, 1) == ["Ann", "Bo", "Cy"]
+    expect tab.count(css("tbody .mark-gap")) == 1 and tab.count(css("tbody .mark-reread")) == 1
+    expect column(tab, 3) == ["120", "60", "20"]
+    expect column(tab, 4) == ["120", "60", "198"]
+    expect column(tab, 5) == ["8 pages a day", "14 pages a day", "1 page a day"]
+    expect column(tab, 6) == ["2", "1", "0"]
+    tab.click("Pace needed")
+    expect column(tab, 1) == ["Cy", "Ann", "Bo"]
+  })
+}
+
+fn column(tab: BrowserTab, number: Int) -> List<Text> {
+  tab.texts(css("tbody tr:has(.row-link) > :nth-child({number})"))
+}
+
+test "a teacher sees a student's gaps, and what they've crossed out" with test_tabs {
+  play(() => {
+    room = Classroom()
+    cy = room.enroll("Cy", [(1, 200), (1, 20), (23, 50)])
+    cy.send(Server.logs.set_crossed_out(room.id, 0, true))
+    tab = room.teacher_tab("/students")
+    tab.click(role(:link, "Cy"))
+    expect tab.texts(css(".figure")) == ["16 pages a day", "48 of 200", "Page 20"]
+    expect tab.is_visible("Skipped pages 21–22")
+    expect tab.texts(css(".log span")) == ["Pages 23–50", "Pages 1–20", "Pages 1–200 (crossed out)"]
+  })
+}
+
+test "a removed student is shut out and isn't waited for, until they're let back" with test_tabs {
+  play(() => {
+    room = Classroom()
+    (id, (_, _, cy)) = (room.pin(10, "Why?"), three_readers(room))
+    tab = room.teacher_tab("/students")
+    tab.click(role(:link, "Cy"))
+    tab.click("Remove from class")
+    tab.click("Remove")
+    expect column(tab, 1) == ["Ann", "Bo"]
+    expect room.teacher.send(Server.shelf.mine()).teaching[0].safe_page == 60
+
+    expect cy.send(Server.shelf.mine()).reading.is_empty()
+    expect cy.send(Server.classes.join(room.code())) fails e and e.message.contains("removed you")
+    expect cy.send(Server.answers.mine(room.id)) fails e and e.message.contains("removed you")
+    expect cy.send(Server.logs.add(room.id, 21, 22)) fails e and e.message.contains("removed you")
+    expect cy.send(room.answer(id, "Pride.")) fails e and e.message.contains("removed you")
+
+    tab.click("Let Cy back in")
+    expect room.reading(cy).log.size == 2
+  })
+}
+
+test "a student can't look up or remove a classmate, and a teacher can't add a stranger" {
+  play(() => {
+    room = Classroom()
+    ((_, bo, _), (_, stranger_id)) = (three_readers(room), invited("Mal"))
+    ann_id = copy room.teacher.send(Server.roster.members(room.id))[0].id
+    for (caller, id) in [(bo, ann_id), (copy room.teacher, stranger_id)] {
+      expect caller.send(Server.roster.one(room.id, id)) fails e and e.kind is :not_found
+      expect caller.send(Server.roster.set_removed(room.id, id, false)) fails e
+        and e.kind is :not_found
+    }
   })
 }

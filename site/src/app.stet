@@ -12,6 +12,8 @@ import ./people_screen
 import ./questions_screen
 import ./reading_screen
 import ./reset_screens
+import ./student_screen
+import ./students_screen
 import ./welcome { Welcome }
 
 // Students share school computers, so a half-written answer mustn't outlast signing out.

@@ -9,6 +9,7 @@ import ./layout { Shell }
 
 table Section | label: Str {
   discussion  | "Discussion"
+  students    | "Students"
   questions   | "Questions"
 }
 

@@ -68,7 +68,9 @@ view Discussion(taught: TaughtClass, members: List<ClassMember>, pinned: List<Qu
   </div>
   <div class="desk">
     <div class="desk-main stack"><SafeQuestions pinned={pinned} safe_page={@safe_page}/></div>
-    <div class="desk-side stack"><LeftBehind members={members} safe_page={@safe_page}/></div>
+    <div class="desk-side stack">
+      <LeftBehind class_id={taught.id} members={members} safe_page={@safe_page}/>
+    </div>
   </div>
 }
 
@@ -95,24 +97,24 @@ view SafeQuestions(pinned: List<Question>, safe_page: Int) {
 }
 
 // With nobody behind the safe page, this lists those whom the next page is waiting for.
-view LeftBehind(members: List<ClassMember>, safe_page: Int) {
+view LeftBehind(class_id: Text, members: List<ClassMember>, safe_page: Int) {
   live behind = members.filter(member => member.reached < safe_page)
   live last_there = members.filter(member => member.reached == safe_page)
 
   if not @behind.is_empty() {
     <h2>"Would hear spoilers"</h2>
-    <MemberList members={@behind}/>
+    <MemberList class_id={class_id} members={@behind}/>
   } else if @last_there.size < members.size {
     <h2>"Waiting on"</h2>
-    <MemberList members={@last_there}/>
+    <MemberList class_id={class_id} members={@last_there}/>
   }
 }
 
-view MemberList(members: List<ClassMember>) {
+view MemberList(class_id: Text, members: List<ClassMember>) {
   <ul class="list behind">
     for member in members {
       <li>
-        <div>{member.name}</div>
+        <div><a href="/teach/{class_id}/students/{member.id}">{member.name}</a></div>
         <span class="muted">{words.bookmark(member.reached)}</span>
       </li>
     }

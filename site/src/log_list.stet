@@ -1,9 +1,14 @@
 // A reading log, as its student and their teacher see it.
 import locale
+import ../../share/pages { Span }
 import ../../src/logs { LoggedRange }
 import ./words
 
 const shown_at_first = 6
+
+fn heading(span: Span) -> Text {
+  if span.size() == 1 { "Page {span.first}" } else { "Pages {words.numbers(span)}" }
+}
 
 pub view LogList(log: List<LoggedRange>, buttons: view(LoggedRange)) {
   var shows_all = false
@@ -15,9 +20,9 @@ pub view LogList(log: List<LoggedRange>, buttons: view(LoggedRange)) {
       <li>
         <div>
           if entry.is_crossed_out {
-            <span><s>{words.page_range(entry.pages)}</s>" (crossed out)"</span>
+            <span class="muted"><s>{heading(entry.pages)}</s>" (crossed out)"</span>
           } else {
-            <span>{words.page_range(entry.pages)}</span>
+            <span>{heading(entry.pages)}</span>
           }
           <small>{locale.date_time(entry.logged_at)}</small>
         </div>

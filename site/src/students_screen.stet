@@ -1,0 +1,107 @@
+// A table of a class's students, for their teacher.
+import fields
+import extra/data_table
+import widgets/relative_time { RelativeTime }
+import ../../share/book { Assignment }
+import ../../share/pages { Span }
+import ../../src/classes
+import ../../src/roster { ClassMember }
+import ./class_layout { ClassLayout }
+import ./progress { Progress }
+import ./strip { Strip }
+import ./today
+
+data StudentRow {
+  id: Text,
+  name: Text,
+  spans: List<Span>,
+  reached: Int,
+  pages_read: Int,
+  pages_left: Int,
+  pace: Text,
+  answer_count: Int,
+  last_logged_at: Moment?,
+}
+
+StudentRow is fields.Fields
+
+fn StudentRow.new(member: ClassMember, standing: Progress) -> StudentRow {
+  ClassMember { id, name, spans, reached, answer_count, last_logged_at } = member
+  Progress { pages_read, pages_left, .. } = standing
+  pace = standing.pace_text()
+  StudentRow {
+    id,
+    name,
+    spans,
+    reached,
+    pages_read,
+    pages_left,
+    pace,
+    answer_count,
+    last_logged_at,
+  }
+}
+
+view StudentsScreen(class_id: Text) at "/teach/{class_id}/students" in ClassLayout {
+  live taught = await Server.classes.taught(class_id)
+  live members = await Server.roster.members(class_id)
+  live removed = await Server.roster.removed(class_id)
+
+  <StudentTable class_id={class_id} members={@members} assignment={@taught.assignment}/>
+  if not @removed.is_empty() {
+    <div class="stack short-form">
+      <h2>"Removed from the class"</h2>
+      <ul class="list">
+        for student in @removed {
+          <li>
+            <div>{student.name}</div>
+            <button
+              class="small"
+              aria-label="Let {student.name} back in"
+              on.click={await Server.roster.set_removed(class_id, student.id, false)}
+            >
+              "Let back in"
+            </button>
+          </li>
+        }
+      </ul>
+    </div>
+  }
+}
+
+view StudentTable(class_id: Text, members: List<ClassMember>, assignment: Assignment) {
+  live rows = members.map(it => StudentRow(it, Progress(it.spans, assignment, today.date)))
+  live columns = [
+    data_table.column("name", "Student"),
+    data_table.column("strip", "The book", width: 320, has_data: false),
+    data_table.column("reached", "No gaps to", searchable: false),
+    data_table.column("pages_read", "Pages read", searchable: false),
+    data_table.column("pages_left", "Pace needed", searchable: false),
+    data_table.column("answer_count", "Answers", searchable: false),
+    data_table.column("last_logged_at", "Last logged", searchable: false),
+  ]
+  live table =
+    data_table.table(@rows, row => row.id, @columns, default_sort: "name", is_paged: false)
+
+  if not members.is_empty() { <data_table.Search table={@table} label="Find a student"/> }
+  <data_table.Table
+    table={@table}
+    label="Students' progress"
+    empty="Nobody has joined yet"
+    style.max-height="80dvh"
+  >
+    view cell(row, field) {
+      match field {
+        "name" => <a class="row-link" href="/teach/{class_id}/students/{row.id}">{row.name}</a>
+        "strip" => <Strip spans={row.spans} length={assignment.length}/>
+        "pages_left" => "{row.pace}"
+        "last_logged_at" => if row.last_logged_at is some(moment) {
+          <RelativeTime at={moment} is_past={true}/>
+        } else {
+          "Never"
+        }
+        else => "{@table.cell_text(row, field)}"
+      }
+    }
+  </data_table.Table>
+}
