@@ -6,7 +6,7 @@ import server/private_rows
 import ../share/pages
 import ./join_codes
 import ./roles { Role }
-import ./state { Class, Message, QuestionText, ReadingLog, State }
+import ./state { Class, Message, Messages, QuestionText, ReadingLog, State }
 
 pub fn may_teach(user: User) -> Bool { user.role >= Role.teacher.rank() }
 
@@ -48,6 +48,18 @@ pub fn students_log(db: State, teacher: Teacher, student_id: Str) -> ReadingLog 
   claim result.entries.is_empty() or db.logs.has((teacher.class_id, student_id))
 
   state.open_log(db.logs.get((teacher.class_id, student_id)), private_rows.read_as(student_id))
+}
+
+pub fn students_message(
+  messages: Messages,
+  teacher: Teacher,
+  question_id: Str,
+  student_id: Str,
+) -> Message? {
+  claim if result is not none { messages.has((teacher.class_id, question_id, student_id)) }
+
+  stored = try messages.get((teacher.class_id, question_id, student_id))
+  stored.read(private_rows.read_as(student_id))
 }
 
 // A user in a class that they've joined, and haven't been removed from.
@@ -108,11 +120,10 @@ pub fn open_question(db: State, student: Student, question_id: Str) -> QuestionT
   stored.read(private_rows.read_as(student.class_id))?.text
 }
 
-pub fn own_answer(db: State, student: Student, question_id: Str) -> Message? {
-  claim if result is not none {
-    db.answers.get((student.class_id, question_id, student.id))?.owner == student.id
-  }
+pub fn own_message(messages: Messages, student: Student, question_id: Str) -> Message? {
+  claim (result is not none)
+    == (messages.get((student.class_id, question_id, student.id))?.owner == student.id)
 
-  stored = try db.answers.get((student.class_id, question_id, student.id))
+  stored = try messages.get((student.class_id, question_id, student.id))
   stored.read(private_rows.read_as(student.id))
 }

@@ -28,7 +28,7 @@ export query mine(user: User, db: State, class_id: Text) -> List<MyQuestion> {
 
 fn opened(db: State, student: Student, question_id: Str) -> OpenQuestion? {
   text = try access.open_question(db, student, question_id)
-  OpenQuestion { text, answer: access.own_answer(db, student, question_id).map(shown) }
+  OpenQuestion { text, answer: access.own_message(db.answers, student, question_id).map(shown) }
 }
 
 // Saves a first answer, or a change to one. `wording` is the question as the student read it.

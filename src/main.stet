@@ -21,9 +21,10 @@ import ./state { database }
 claim never uses private_rows.read_as except [
   access.any_question,
   access.open_question,
-  access.own_answer,
+  access.own_message,
   access.own_log,
   access.students_log,
+  access.students_message,
   state.State.rules,
 ]
 

@@ -10,6 +10,7 @@ import ./people
 import ./questions
 import ./reading
 import ./reset
+import ./responses
 import ./roster
 import ./shelf
 import ./state { database }
@@ -31,6 +32,7 @@ pub fn add(edit router: backend.Router) {
   questions.add_routes(edit router)
   reading.add_routes(edit router)
   reset.add_routes(edit router)
+  responses.add_routes(edit router)
   roster.add_routes(edit router)
   shelf.add_routes(edit router)
   backend.add_sign_out(edit router, database)

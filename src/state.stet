@@ -98,6 +98,9 @@ pub type MessageText = Text
 // A student's answer.
 pub data Message { text: MessageText, written_at: Moment }
 
+// Each row is owned by the student in its key.
+pub type Messages = store.Table<AnswerKey, Private<Message>>
+
 pub type State {
   // By user id. Show these to others, and not email addresses.
   pub names: store.Table<Text, UserName> = store.Table(),
@@ -109,7 +112,7 @@ pub type State {
   pub pins: store.Table<QuestionKey, PageNumber> = store.Table(),
   pub prompts: store.Table<QuestionKey, Private<Prompt>> = store.Table(),  // owned by the class
 
-  pub answers: store.Table<AnswerKey, Private<Message>> = store.Table(),  // owned by the student
+  pub answers: Messages = store.Table(),
 }
 
 pub State is store.Tables

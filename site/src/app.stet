@@ -9,6 +9,7 @@ import ./home_screen
 import ./join_screen
 import ./new_class_screen
 import ./people_screen
+import ./question_screen
 import ./questions_screen
 import ./reading_screen
 import ./reset_screens

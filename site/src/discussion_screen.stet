@@ -67,7 +67,9 @@ view Discussion(taught: TaughtClass, members: List<ClassMember>, pinned: List<Qu
     <ClassChart members={members} safe_page={@safe_page} length={@length}/>
   </div>
   <div class="desk">
-    <div class="desk-main stack"><SafeQuestions pinned={pinned} safe_page={@safe_page}/></div>
+    <div class="desk-main stack">
+      <SafeQuestions class_id={taught.id} pinned={pinned} safe_page={@safe_page}/>
+    </div>
     <div class="desk-side stack">
       <LeftBehind class_id={taught.id} members={members} safe_page={@safe_page}/>
     </div>
@@ -75,7 +77,7 @@ view Discussion(taught: TaughtClass, members: List<ClassMember>, pinned: List<Qu
 }
 
 // The latest come first, since the earlier ones have probably been discussed.
-view SafeQuestions(pinned: List<Question>, safe_page: Int) {
+view SafeQuestions(class_id: Text, pinned: List<Question>, safe_page: Int) {
   live safe = pinned.filter(question => question.details.page <= safe_page).reversed()
 
   <h2>"Questions to talk about"</h2>
@@ -88,7 +90,10 @@ view SafeQuestions(pinned: List<Question>, safe_page: Int) {
         <div>
           <span class="prompt">{question.details.text}</span>
           <small>
-            "Page {question.details.page} · {question.answer_count.with_noun("answer", "answers")}"
+            "Page {question.details.page} · "
+            <a href="/teach/{class_id}/questions/{question.id}">
+              {words.answer_count(question.answer_count)}
+            </a>
           </small>
         </div>
       </li>

@@ -3,11 +3,14 @@ import calls
 import icons { Icon }
 import widgets/dialog
 import ../../src/questions { Question }
+import ../../src/roster { ClassMember }
 import ./class_layout { ClassLayout }
 import ./question_forms { NewQuestionForm, QuestionEditor }
+import ./words
 
 view QuestionsScreen(class_id: Text) at "/teach/{class_id}/questions" in ClassLayout {
   live pinned = await Server.questions.list(class_id)
+  live members = await Server.roster.members(class_id)
 
   <div class="desk">
     <div class="desk-side"><NewQuestionForm class_id={class_id}/></div>
@@ -19,13 +22,16 @@ view QuestionsScreen(class_id: Text) at "/teach/{class_id}/questions" in ClassLa
           <p>"Pin each one to the last page that it gives anything away about."</p>
         </div>
       }
-      for question in @pinned { <QuestionCard class_id={class_id} question={question}/> }
+      for question in @pinned {
+        <QuestionCard class_id={class_id} question={question} members={@members}/>
+      }
     </div>
   </div>
 }
 
-view QuestionCard(class_id: Text, question: Question) {
+view QuestionCard(class_id: Text, question: Question, members: List<ClassMember>) {
   live page = question.details.page
+  live open_for = members.count(member => member.reached >= @page)
   var is_editing = false
 
   <article class="card stack question" tabindex="-1">
@@ -44,6 +50,12 @@ view QuestionCard(class_id: Text, question: Question) {
         <DeleteButton class_id={class_id} question={question}/>
       </div>
       <p class="prompt">{question.details.text}</p>
+      <div class="row turnout">
+        <a href="/teach/{class_id}/questions/{question.id}">
+          {words.answer_count(question.answer_count)}
+        </a>
+        <small class="muted end">"Open for {@open_for} of {members.size}"</small>
+      </div>
     }
   </article>
 }
@@ -56,7 +68,7 @@ view DeleteButton(class_id: Text, question: Question) {
     class="ghost small"
     aria-label={@label}
     on.click={
-      answers = question.answer_count.with_noun("answer", "answers")
+      answers = words.answer_count(question.answer_count)
       detail = if question.answer_count == 0 { "" } else { "Its {answers} will be deleted too." }
       if await dialog.confirm(
         "{@label}?",

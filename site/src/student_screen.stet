@@ -1,12 +1,14 @@
-// One student's reading, as their teacher sees it.
+// One student's reading and answers, as their teacher sees it.
 import avatar { Avatar }
 import router
 import widgets/dialog
 import ../../src/classes
+import ../../src/responses { StudentWork }
 import ../../src/roster
 import ./class_layout { ClassLayout }
 import ./log_list { LogList }
 import ./progress { Figures, Progress }
+import ./response { ResponseBody }
 import ./strip { BookStrip }
 import ./today
 import ./words
@@ -14,6 +16,7 @@ import ./words
 view StudentScreen(class_id: Text, id: Text) at "/teach/{class_id}/students/{id}" in ClassLayout {
   live taught = await Server.classes.taught(class_id)
   live student = await Server.roster.one(class_id, id)
+  live all_work = await Server.responses.by_student(class_id, id)
   live standing = Progress(@student.spans, @taught.assignment, today.date)
 
   <title>{@student.name}</title>
@@ -36,11 +39,35 @@ view StudentScreen(class_id: Text, id: Text) at "/teach/{class_id}/students/{id}
     }
   </div>
   <div class="desk">
+    <div class="desk-main stack">
+      <h2>"Answers"</h2>
+      if @all_work.is_empty() { <p class="muted">"You haven't pinned any questions yet."</p> }
+      for work in @all_work key work.question.id {
+        <WorkCard work={work} reached={@standing.reached}/>
+      }
+    </div>
     <div class="desk-side stack">
       <h2>"Log"</h2>
       <LogList log={@student.log}/>
     </div>
   </div>
+}
+
+view WorkCard(work: StudentWork, reached: Int) {
+  live details = work.question.details
+
+  <article class="card stack question" tabindex="-1">
+    <div class="row">
+      <h3 class="eyebrow">"Page {@details.page}"</h3>
+      if reached < @details.page {
+        <span class="badge end">"Not reached"</span>
+      } else if work.response is none {
+        <span class="badge warning end">"No answer yet"</span>
+      }
+    </div>
+    <p class="prompt">{@details.text}</p>
+    if work.response is some(given) { <ResponseBody response={given}/> }
+  </article>
 }
 
 fn remove(class_id: Str, student_id: Str, name: Str) {

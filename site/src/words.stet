@@ -13,6 +13,8 @@ pub fn page_range(span: Span) -> Text {
 
 pub fn page_count(count: Int) -> Text { count.with_noun("page", "pages") }
 
+pub fn answer_count(count: Int) -> Text { count.with_noun("answer", "answers") }
+
 pub fn bookmark(reached: Int) -> Text {
   if reached == 0 { "before page 1" } else { "page {reached}" }
 }

@@ -1,0 +1,42 @@
+// Everyone's answers to one question.
+import avatar { Avatar }
+import ../../src/responses
+import ./class_layout { ClassLayout }
+import ./response { ResponseBody }
+
+view QuestionScreen(class_id: Text, id: Text) at "/teach/{class_id}/questions/{id}" in ClassLayout {
+  live review = await Server.responses.to_question(class_id, id)
+
+  <title>"Answers for page {@review.question.details.page}"</title>
+  <div class="stack question">
+    <h2 class="eyebrow">"Question on page {@review.question.details.page}"</h2>
+    <p class="prompt lead">{@review.question.details.text}</p>
+  </div>
+  <div class="desk">
+    <div class="desk-main stack">
+      if @review.responses.is_empty() { <p class="empty">"Nobody has answered this yet."</p> }
+      for item in @review.responses key item.student_id {
+        <article class="card stack question" tabindex="-1">
+          <div class="row">
+            <Avatar name={item.student_name}/>
+            <h3><a href="/teach/{class_id}/students/{item.student_id}">{item.student_name}</a></h3>
+          </div>
+          <ResponseBody response={item}/>
+        </article>
+      }
+    </div>
+    <div class="desk-side stack panel">
+      <Names heading="Reached it, but no answer" names={@review.yet_to_answer}/>
+      <Names heading="Not there yet" names={@review.yet_to_reach}/>
+    </div>
+  </div>
+}
+
+view Names(heading: Str, names: List<Text>) {
+  if not names.is_empty() {
+    <div class="stack question names">
+      <h3 class="eyebrow">"{heading} ({names.size})"</h3>
+      <p>{names.sorted().join(", ")}</p>
+    </div>
+  }
+}

@@ -1,0 +1,57 @@
+// Students' answers, as their teacher reads them.
+import server/backend { User }
+import ./access { Teacher }
+import ./account
+import ./answers { ShownMessage }
+import ./questions { Question }
+import ./roster
+import ./state { State }
+
+pub data Response { question_id: Text, student_id: Text, student_name: Text, answer: ShownMessage }
+
+// `yet_to_answer` and `yet_to_reach` are the names of those in the class who have no answer.
+pub data QuestionReview {
+  question: Question,
+  responses: List<Response>,
+  yet_to_answer: List<Text>,
+  yet_to_reach: List<Text>,
+}
+
+export query to_question(user: User, db: State, class_id: Text, id: Text) -> QuestionReview {
+  teacher = access.teacher(db, user, class_id)
+  question = questions.find(db, teacher, id)
+  page = question.details.page
+  keys = db.answers.all().under((class_id, id)).keys()
+  responses = keys.filter_map(key => find(db, teacher, id, key.2))
+  silent = roster.members_of(db, teacher).filter(it => not db.answers.has((class_id, id, it.id)))
+  QuestionReview {
+    question,
+    responses: responses.sorted_by(response => response.student_name[..]),
+    yet_to_answer: silent.filter(it => it.reached >= page).map(it => it.name),
+    yet_to_reach: silent.filter(it => it.reached < page).map(it => it.name),
+  }
+}
+
+pub data StudentWork { question: Question, response: Response? }
+
+// Has every question, in page order, whether or not the student has answered it.
+export query by_student(
+  user: User,
+  db: State,
+  class_id: Text,
+  student_id: Text,
+) -> List<StudentWork> {
+  teacher = access.teacher(db, user, class_id)
+  questions.in_page_order(db, teacher)
+    .map(question => StudentWork { question, response: find(db, teacher, question.id, student_id) })
+}
+
+fn find(db: State, teacher: Teacher, question_id: Str, student_id: Str) -> Response? {
+  answer = try access.students_message(db.answers, teacher, question_id, student_id)
+  Response {
+    question_id,
+    student_id,
+    student_name: account.name_of(db, student_id),
+    answer: answers.shown(answer),
+  }
+}

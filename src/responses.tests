@@ -1,0 +1,51 @@
+import test_tabs { css, role }
+import server/scenarios
+import ./classroom { Classroom }
+import ./main { play }
+
+with scenarios
+
+test "a teacher reads a question's answers, and sees who has none and why" with test_tabs {
+  play(() => {
+    room = Classroom()
+    (id, other) = (room.pin(30, "Why?"), room.pin(10, "Who?"))
+    _ = room.enroll("Bo", [(1, 40)]).send(room.answer(id, "Money."))
+    _ = room.enroll("Ann", [(1, 30)]).send(room.answer(id, "Pride."))
+    _ = room.enroll("Cy", [(1, 30)]).send(room.answer(other, "Tom."))
+    _ = (room.enroll("Di", [(1, 29)]), room.enroll("Ed", [(2, 200)]))
+    tab = room.teacher_tab("/questions")
+    expect tab.texts(css(".turnout small")) == ["Open for 4 of 5", "Open for 3 of 5"]
+    expect tab.texts(css(".turnout a")) == ["1 answer", "2 answers"]
+
+    tab.click("2 answers")
+    expect tab.texts(css("article h3")) == ["Ann", "Bo"]
+    expect tab.texts(css(".answer")) == ["Pride.", "Money."]
+    expect tab.texts(css(".names > *"))
+      == ["Reached it, but no answer (1)", "Cy", "Not there yet (2)", "Di, Ed"]
+  })
+}
+
+test "a teacher reads one student's answers" with test_tabs {
+  play(() => {
+    room = Classroom()
+    (id, _, _) = (room.pin(10, "Why?"), room.pin(30, "Who?"), room.pin(31, "How?"))
+    _ = room.enroll("Ann", [(1, 30)]).send(room.answer(id, "Pride."))
+    _ = room.enroll("Bo", [(1, 40)]).send(room.answer(id, "Money."))
+    tab = room.teacher_tab("/questions/{id}")
+    tab.click(role(:link, "Ann"))
+    expect tab.texts(css(".answer")) == ["Pride."]
+    expect tab.texts(css("article .badge")) == ["No answer yet", "Not reached"]
+  })
+}
+
+test "a student can't read the answers by the teacher's queries" {
+  play(() => {
+    room = Classroom()
+    (id, ann) = (room.pin(10, "Why?"), room.enroll("Ann", [(1, 30)]))
+    _ = room.enroll("Bo", [(1, 40)]).send(room.answer(id, "Money."))
+    bo_id =
+      copy room.teacher.send(Server.responses.to_question(room.id, id)).responses[0].student_id
+    expect ann.send(Server.responses.to_question(room.id, id)) fails e and e.kind is :not_found
+    expect ann.send(Server.responses.by_student(room.id, bo_id)) fails e and e.kind is :not_found
+  })
+}
