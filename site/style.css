@@ -44,6 +44,7 @@ h2 { font-size: 1.35rem }
 
 .prompt { font: 1.2rem / 1.45 var(--font-heading); white-space: pre-line }
 .answer { padding-inline-start: .9rem; border-inline-start: 3px solid var(--read); white-space: pre-wrap }
+.reply { padding: .6rem .9rem; border-radius: var(--radius); background: var(--selected); white-space: pre-wrap }
 .question { --gap: .65rem }
 .question form { max-width: none }
 textarea { min-height: 5.5rem }

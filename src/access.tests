@@ -1,5 +1,5 @@
 import server/access_test { Customer }
-import server/scenarios { anonymous }
+import server/scenarios { TestClient, anonymous }
 import server/two_worlds
 import ./account { joined, signed_in }
 import ./classes
@@ -39,15 +39,17 @@ test "only an admin can tell what someone's email address is" with scenarios {
 fn set_up_class(name: Str) -> Customer {
   (signed_out, admin) = (joined("old-{name}"), signed_in("admin"))
   expect signed_out.post("/_calls/sign_out", "").status() == 204
-  (room, (leaver, leaver_id)) = (Classroom(name), invited("left-{name}"))
+  room = Classroom(name)
   student = room.enroll("reader-{name}", [(1, 20)])
+  (leaver, leaver_id) = invited_to(room, "left-{name}")
+  (removed, removed_id) = invited_to(room, "removed-{name}")
+  room.teacher.send(Server.roster.set_removed(room.id, invited_to(room, "gone-{name}").1, true))
+
   student.send(Server.logs.set_crossed_out(room.id, 0, false))
   question_id = room.pin(10, "What would {name} do?")
   room.move_question(question_id, 12)
   _ = student.send(room.answer(question_id, "{name} would run."))
-  _ = leaver.send(Server.classes.join(room.code()))
-  (removed, removed_id) = invited("removed-{name}")
-  _ = removed.send(Server.classes.join(room.code()))
+  _ = room.teacher.send(room.reply(question_id, "Where would {name} go?"))
   Customer {
     people: [copy room.teacher, student],
     staff: [copy admin],
@@ -58,4 +60,11 @@ fn set_up_class(name: Str) -> Customer {
       (removed, room.teacher.new_call(Server.roster.set_removed(room.id, removed_id, true))),
     ],
   }
+}
+
+// Returns a new student, and their id.
+fn invited_to(room: Classroom, name: Str) -> (TestClient, Text) {
+  (student, id) = invited(name)
+  _ = student.send(Server.classes.join(room.code()))
+  (student, id)
 }

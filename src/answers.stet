@@ -12,7 +12,7 @@ pub fn shown(message: Message) -> ShownMessage {
   ShownMessage { text: message.text, written_at: message.written_at }
 }
 
-pub data OpenQuestion { text: Text, answer: ShownMessage? }
+pub data OpenQuestion { text: Text, answer: ShownMessage?, reply: ShownMessage? }
 
 // `open` is none while the question is locked, so its page is all that's sent.
 pub data MyQuestion { key id: Text, page: PageNumber, open: OpenQuestion? }
@@ -28,7 +28,11 @@ export query mine(user: User, db: State, class_id: Text) -> List<MyQuestion> {
 
 fn opened(db: State, student: Student, question_id: Str) -> OpenQuestion? {
   text = try access.open_question(db, student, question_id)
-  OpenQuestion { text, answer: access.own_message(db.answers, student, question_id).map(shown) }
+  OpenQuestion {
+    text,
+    answer: access.own_message(db.answers, student, question_id).map(shown),
+    reply: access.own_message(db.replies, student, question_id).map(shown),
+  }
 }
 
 // Saves a first answer, or a change to one. `wording` is the question as the student read it.

@@ -11,6 +11,7 @@ import ./logs
 import ./people { invited }
 import ./questions { Question, QuestionDetails }
 import ./reading { Reading }
+import ./responses
 import ./state { MessageText, QuestionText }
 
 // Scenes start on March 1, so this leaves ten days to read.
@@ -56,6 +57,13 @@ pub fn Classroom.question(self, question_id: Str) -> Question {
 pub fn Classroom.answer(self, question_id: Str, text: MessageText) -> ExportCall<MessageText?> {
   wording = Seen<Text>.of(@question(question_id).details.text)
   Server.answers.write(@id, question_id, wording, Edit.of(none, text))
+}
+
+// The call for a first reply to the answer that's listed first.
+pub fn Classroom.reply(self, question_id: Str, text: MessageText) -> ExportCall<MessageText?> {
+  first = copy @teacher.send(Server.responses.to_question(@id, question_id)).responses[0]
+  seen = Seen.of(first.answer)
+  Server.responses.reply(@id, question_id, first.student_id, seen, Edit.of(none, text))
 }
 
 pub fn Classroom.move_question(self, question_id: Str, page: PageNumber) {

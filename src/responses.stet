@@ -1,13 +1,21 @@
-// Students' answers, as their teacher reads them.
-import server/backend { User }
+// Students' answers, as their teacher reads them and replies to them.
+import calls { Edit, Seen }
+import server/backend { Tx, User }
+import server/private_rows { Private }
 import ./access { Teacher }
 import ./account
 import ./answers { ShownMessage }
 import ./questions { Question }
 import ./roster
-import ./state { State }
+import ./state { Message, MessageText, State }
 
-pub data Response { question_id: Text, student_id: Text, student_name: Text, answer: ShownMessage }
+pub data Response {
+  question_id: Text,
+  student_id: Text,
+  student_name: Text,
+  answer: ShownMessage,
+  reply: ShownMessage?,
+}
 
 // `yet_to_answer` and `yet_to_reach` are the names of those in the class who have no answer.
 pub data QuestionReview {
@@ -53,5 +61,32 @@ fn find(db: State, teacher: Teacher, question_id: Str, student_id: Str) -> Respo
     student_id,
     student_name: account.name_of(db, student_id),
     answer: answers.shown(answer),
+    reply: access.students_message(db.replies, teacher, question_id, student_id).map(answers.shown),
   }
+}
+
+// Writes, changes or takes back a reply. `answer` is the student's, as the teacher read it.
+export mutation reply(
+  user: User,
+  edit db: State,
+  edit tx: Tx,
+  class_id: Text,
+  question_id: Text,
+  student_id: Text,
+  answer: Seen<ShownMessage>,
+  change: Edit<MessageText?>,
+) -> MessageText? {
+  response = find(db, access.teacher(db, user, class_id), question_id, student_id)
+    else fail calls.not_found("That answer is no longer there.")
+  answer.check_unchanged(response.answer)
+
+  key = (class_id, question_id, student_id)
+  typed = change.over(response.reply?.text)
+  if typed == response.reply?.text { return typed }
+  match typed {
+    some(text) => db.replies.put(key, Private(student_id, Message { text, written_at: tx.now }))
+    none => db.replies.remove(key)
+  }
+
+  typed
 }

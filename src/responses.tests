@@ -1,5 +1,5 @@
 import test_tabs { css, role }
-import server/scenarios
+import server/scenarios { becomes_true, wait }
 import ./classroom { Classroom }
 import ./main { play }
 
@@ -47,5 +47,45 @@ test "a student can't read the answers by the teacher's queries" {
       copy room.teacher.send(Server.responses.to_question(room.id, id)).responses[0].student_id
     expect ann.send(Server.responses.to_question(room.id, id)) fails e and e.kind is :not_found
     expect ann.send(Server.responses.by_student(room.id, bo_id)) fails e and e.kind is :not_found
+  })
+}
+
+test "a teacher replies, sees that the answer has changed, and takes it back" with test_tabs {
+  play(() => {
+    room = Classroom()
+    (id, ann) = (room.pin(10, "Why?"), room.enroll("Ann", [(1, 30)]))
+    _ = ann.send(room.answer(id, "Pride."))
+    desk = room.teacher_tab("/questions/{id}")
+    desk.click("Reply to Ann")
+    desk.type("Your reply", "Whose?")
+    desk.click("Save reply")
+    expect desk.is_visible("You: Whose?") and not desk.is_visible("Changed since your reply")
+
+    tab = room.student_tab(ann)
+    expect tab.is_visible("Your teacher: Whose?")
+    tab.click("Edit your answer for page 10")
+    tab.type("Your answer for page 10", "Tom's pride.")
+    tab.click("Save answer for page 10")
+    wait(2s)
+    expect desk.is_visible("Changed since your reply")
+
+    desk.click("Edit reply to Ann")
+    desk.type("Your reply", "")
+    desk.click("Save reply")
+    expect becomes_true(5s, () => tab.count(css(".reply")) == 0)
+  })
+}
+
+test "a reply is refused from a student, or to an answer that has changed since it was read" {
+  play(() => {
+    room = Classroom()
+    (id, ann) = (room.pin(10, "Why?"), room.enroll("Ann", [(1, 30)]))
+    _ = ann.send(room.answer(id, "Pride."))
+    praise = room.reply(id, "Just so.")
+    expect ann.send(praise) fails e and e.kind is :not_found
+    _ = ann.send(
+      Server.answers.write(room.id, id, Seen.of("Why?"), Edit.of("Pride.", "Who cares?"))
+    )
+    expect room.teacher.send(praise) fails e and e.code == "changed_elsewhere"
   })
 }

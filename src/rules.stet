@@ -89,3 +89,9 @@ fn answers_stay(before: State, after: State) -> Bool {
     new_answer is not none or not after.pins.has((class_id, question_id))
   })
 }
+
+fn only_teacher_replies(before: State, after: State, user_id: Str) -> Bool {
+  after.replies.all_changes(before.replies, ((class_id, _, _), _, _) => {
+    before.teaches(user_id, class_id)
+  })
+}

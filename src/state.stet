@@ -95,7 +95,7 @@ pub type MessageText = Text
   where not it.is_blank() and it.char_count() <= 10_000,
     "Write something, in up to 10,000 characters."
 
-// A student's answer.
+// A student's answer, or their teacher's reply to it.
 pub data Message { text: MessageText, written_at: Moment }
 
 // Each row is owned by the student in its key.
@@ -113,6 +113,7 @@ pub type State {
   pub prompts: store.Table<QuestionKey, Private<Prompt>> = store.Table(),  // owned by the class
 
   pub answers: Messages = store.Table(),
+  pub replies: Messages = store.Table(),
 }
 
 pub State is store.Tables
@@ -142,6 +143,7 @@ pub fn State.page_of(self, class_id: Str, question_id: Str) -> PageNumber {
 pub fn State.remove_question(edit self, class_id: Str, question_id: Str) {
   @pins.remove((class_id, question_id))
   @prompts.remove((class_id, question_id))
+  for key in @replies.all().under((class_id, question_id)).keys() { @replies.remove(key) }
   for key in @answers.all().under((class_id, question_id)).keys() { @answers.remove(key) }
 }
 
@@ -167,7 +169,8 @@ pub State is saved_state.Stored {
   // nothing is saved. Each `proved require` has `stet prove` show that no mutation breaks its rule.
   fn rules(before: State, after: State, edit tx: saved_state.Tx) {
     // A new table won't compile until it's listed here.
-    State { names, classes: _, seats: _, logs: _, pins: _, prompts: _, answers: _ } = after
+    State { names, classes: _, seats: _, logs: _, pins: _, prompts: _, answers: _, replies: _ } =
+      after
     user_id = copy tx.user_id
     own = private_rows.read_as(user_id)
 
@@ -220,5 +223,11 @@ pub State is saved_state.Stored {
     kept_work =
       tx.keeps_rule("an answer is only deleted with its question", answers_stay(before, after))
     proved require kept_work
+
+    kept_replies = tx.keeps_rule(
+      "only a class's teacher writes its replies",
+      only_teacher_replies(before, after, user_id),
+    )
+    proved require kept_replies
   }
 }

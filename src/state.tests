@@ -103,3 +103,9 @@ test "an answer is only deleted with its question" {
   expect is_allowed("tess", db => db.remove_question("c", "open"))
   expect not is_allowed(each("ann", "tess"), db => db.answers.remove(("c", "open", "ann")))
 }
+
+test "only a class's teacher writes its replies" {
+  praise = message_for("ann", "Brilliant!")
+  expect is_allowed("tess", db => db.replies.put(("c", "open", "ann"), praise))
+  expect not is_allowed(each("ann", "tom"), db => db.replies.put(("c", "open", "ann"), praise))
+}

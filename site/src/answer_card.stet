@@ -38,6 +38,7 @@ pub view AnswerCard(class_id: Text, id: Text, page: Int, question: OpenQuestion)
         on.close={@is_editing = false}
       />
     }
+    if question.reply is some(reply) { <p class="reply"><b>"Your teacher: "</b>{reply.text}</p> }
   </article>
 }
 

@@ -21,7 +21,7 @@ view QuestionScreen(class_id: Text, id: Text) at "/teach/{class_id}/questions/{i
             <Avatar name={item.student_name}/>
             <h3><a href="/teach/{class_id}/students/{item.student_id}">{item.student_name}</a></h3>
           </div>
-          <ResponseBody response={item}/>
+          <ResponseBody class_id={class_id} response={item}/>
         </article>
       }
     </div>

@@ -1,8 +1,55 @@
-// A student's answer, as their teacher reads it.
+// A student's answer, as their teacher reads it and replies to it.
+import calls
+import editing { Draft }
 import locale
 import ../../src/responses { Response }
 
-pub view ResponseBody(response: Response) {
+pub view ResponseBody(class_id: Text, response: Response) {
+  var is_replying = false
+  live verb = if response.reply is none { "Reply" } else { "Edit reply" }
+
   <p class="answer">{response.answer.text}</p>
-  <small class="muted">{locale.date_time(response.answer.written_at)}</small>
+  if @is_replying {
+    <ReplyForm class_id={class_id} response={response} on.close={@is_replying = false}/>
+  } else {
+    if response.reply is some(reply) { <p class="reply"><b>"You: "</b>{reply.text}</p> }
+    <div class="row">
+      <small class="muted">"Answered {locale.date_time(response.answer.written_at)}"</small>
+      if response.reply is some(reply) and reply.written_at < response.answer.written_at {
+        <span class="badge warning">"Changed since your reply"</span>
+      }
+      <button
+        class="ghost small end"
+        aria-label="{@verb} to {response.student_name}"
+        on.click={@is_replying = true}
+      >
+        {@verb}
+      </button>
+    </div>
+  }
+}
+
+view ReplyForm(class_id: Text, response: Response, on.close) {
+  live decision = calls.deciding_on(response.answer)
+  var draft = Draft.of(response.reply?.text)
+
+  <form
+    edits={edit @draft}
+    key="{response.question_id} {response.student_id}"
+    on.submit={
+      await Server.responses.reply(
+        class_id, response.question_id, response.student_id, @decision.seen, form,
+      )
+      on.close()
+    }
+  >
+    <textarea aria-label="Your reply" value={edit @draft} autofocus></textarea>
+    <div class="row">
+      <button class="primary">"Save reply"</button>
+      <button type="button" on.click={on.close()}>"Cancel"</button>
+      <small class="muted">
+        "Only {response.student_name} will see it. Leave it empty for no reply."
+      </small>
+    </div>
+  </form>
 }

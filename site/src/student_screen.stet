@@ -43,7 +43,7 @@ view StudentScreen(class_id: Text, id: Text) at "/teach/{class_id}/students/{id}
       <h2>"Answers"</h2>
       if @all_work.is_empty() { <p class="muted">"You haven't pinned any questions yet."</p> }
       for work in @all_work key work.question.id {
-        <WorkCard work={work} reached={@standing.reached}/>
+        <WorkCard class_id={class_id} work={work} reached={@standing.reached}/>
       }
     </div>
     <div class="desk-side stack">
@@ -53,7 +53,7 @@ view StudentScreen(class_id: Text, id: Text) at "/teach/{class_id}/students/{id}
   </div>
 }
 
-view WorkCard(work: StudentWork, reached: Int) {
+view WorkCard(class_id: Text, work: StudentWork, reached: Int) {
   live details = work.question.details
 
   <article class="card stack question" tabindex="-1">
@@ -66,7 +66,7 @@ view WorkCard(work: StudentWork, reached: Int) {
       }
     </div>
     <p class="prompt">{@details.text}</p>
-    if work.response is some(given) { <ResponseBody response={given}/> }
+    if work.response is some(given) { <ResponseBody class_id={class_id} response={given}/> }
   </article>
 }
 
