@@ -24,7 +24,7 @@ Questions and answers:
 - A student never sees the text of a question that's locked for them.
 - A student never sees a classmate's answers, the replies to them, or their log.
 - Only a student writes their own answer, and only while that question is open for them.
-- An answer is only ever deleted along with its question.
+- An answer is only ever deleted along with its question or its class.
 - Every question is on a page that the book has.
 
 Discussion:

@@ -1,9 +1,11 @@
 // Starting a class, and joining one by its code.
+import time
 import server/backend { After, Tx, User }
-import ../share/book { Assignment }
+import ../share/book { Assignment, ClassName }
 import ../share/discussion { Quorum }
 import ./access
 import ./join_codes
+import ./questions
 import ./state { Class, Seat, State }
 
 pub data TaughtClass { key id: Text, assignment: Assignment, join_code: Text, quorum: Quorum? }
@@ -21,11 +23,44 @@ export mutation start(_user: User, assignment: Assignment) -> After<NewClass, Te
 data NewClass { assignment: Assignment, join_code: Text }
 
 NewClass is backend.Change {
+  fn save(self, user: User, edit db: State, edit tx: Tx) -> Text { @add(user, edit db, edit tx) }
+}
+
+fn NewClass.add(self, user: User, edit db: State, edit tx: Tx) -> Text {
+  access.check_may_teach(user)
+  id = tx.new_id()
+  db.classes.insert(id, Class {
+    teacher_id: user.id,
+    assignment: @assignment,
+    join_code: @join_code,
+  })
+
+  id
+}
+
+// Starts a class with a copy of another's book and questions, and returns its id.
+export mutation reuse(
+  _user: User,
+  class_id: Text,
+  class_name: ClassName,
+  due: time.Date,
+) -> After<CopiedClass, Text> {
+  After(CopiedClass { source_id: class_id, class_name, due, join_code: join_codes.random() })
+}
+
+data CopiedClass { source_id: Text, class_name: ClassName, due: time.Date, join_code: Text }
+
+CopiedClass is backend.Change {
   fn save(self, user: User, edit db: State, edit tx: Tx) -> Text {
-    access.check_may_teach(user)
-    id = tx.new_id()
-    class = Class { teacher_id: user.id, assignment: @assignment, join_code: @join_code }
-    db.classes.insert(id, class)
+    source = access.teacher(db, user, @source_id)
+    pinned = questions.in_page_order(db, source)
+    assignment = Assignment { ..source.class.assignment, class_name: @class_name, due: @due }
+    id = NewClass { assignment, join_code: @join_code }.add(user, edit db, edit tx)
+    teacher = access.teacher(db, user, id)
+    for question in pinned {
+      questions.save(edit db, teacher, tx.new_id(), question.details)
+    }
+
     id
   }
 }

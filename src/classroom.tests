@@ -3,7 +3,7 @@ import calls { Edit, ExportCall, Seen }
 import test_tabs { BrowserTab }
 import time
 import server/scenarios { TestClient }
-import ../share/book { Assignment, ClassName, PageNumber }
+import ../share/book { Assignment, PageNumber }
 import ./account { joined }
 import ./answers
 import ./classes
@@ -15,9 +15,15 @@ import ./responses
 import ./state { MessageText, QuestionText }
 
 // Scenes start on March 1, so this leaves ten days to read.
-pub fn gatsby(class_name: ClassName = "Period 3", length: PageNumber = 200) -> Assignment {
+pub fn gatsby(length: PageNumber = 200) -> Assignment {
   due = time.Date { year: 2027, month: 3, day: 10 }
-  Assignment { class_name, title: "The Great Gatsby", author: "F. Scott Fitzgerald", length, due }
+  Assignment {
+    class_name: "Period 3",
+    title: "The Great Gatsby",
+    author: "F. Scott Fitzgerald",
+    length,
+    due,
+  }
 }
 
 pub data Classroom { id: Text, teacher: TestClient }

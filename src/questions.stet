@@ -27,7 +27,9 @@ pub fn find(db: State, teacher: Teacher, id: Str) -> Question {
   Question { id, details: QuestionDetails { page, text }, answer_count }
 }
 
-pub fn save(edit db: State, class_id: Str, id: Str, details: QuestionDetails) {
+pub fn save(edit db: State, teacher: Teacher, id: Str, details: QuestionDetails) {
+  teacher.class.check_has_page(details.page, field: "page")
+  class_id = teacher.class_id
   db.pins.put((class_id, id), details.page)
   db.prompts.put((class_id, id), Private(class_id, Prompt { text: details.text }))
 }
@@ -40,9 +42,9 @@ export mutation pin(
   class_id: Text,
   details: QuestionDetails,
 ) -> Text {
-  access.teacher(db, user, class_id).class.check_has_page(details.page, field: "page")
+  teacher = access.teacher(db, user, class_id)
   id = tx.new_id()
-  save(edit db, class_id, id, details)
+  save(edit db, teacher, id, details)
   id
 }
 
@@ -55,8 +57,7 @@ export mutation update(
 ) -> QuestionDetails {
   teacher = access.teacher(db, user, class_id)
   details = change.over(find(db, teacher, id).details)
-  teacher.class.check_has_page(details.page, field: "page")
-  save(edit db, class_id, id, details)
+  save(edit db, teacher, id, details)
   details
 }
 

@@ -4,6 +4,7 @@ import server/http
 import ./account
 import ./account_mail
 import ./answers
+import ./class_settings
 import ./classes
 import ./logs
 import ./people
@@ -26,6 +27,7 @@ pub fn config() -> http.Config {
 pub fn add(edit router: backend.Router) {
   account.add_routes(edit router)
   answers.add_routes(edit router)
+  class_settings.add_routes(edit router)
   classes.add_routes(edit router)
   logs.add_routes(edit router)
   people.add_routes(edit router)

@@ -55,10 +55,13 @@ fn logs_only_grow_within_book(before: State, after: State, own: Reader) -> Bool 
   })
 }
 
+// A class's questions can come with it, as in a copy, or go with it.
 fn only_teacher_changes_questions(before: State, after: State, user_id: Str) -> Bool {
-  after.pins.all_changes(before.pins, ((class_id, _), _, _) => before.teaches(user_id, class_id))
+  after.pins.all_changes(before.pins, ((class_id, _), _, _) => {
+    before.teaches(user_id, class_id) or after.teaches(user_id, class_id)
+  })
     and after.prompts.all_changes(before.prompts, ((class_id, _), _, _) => {
-      before.teaches(user_id, class_id)
+      before.teaches(user_id, class_id) or after.teaches(user_id, class_id)
     })
 }
 
@@ -67,6 +70,11 @@ fn pins_fit_book(before: State, after: State) -> Bool {
     page = new_page else return true
     after.has_page(class_id, page)
   })
+    and after.classes.all_changes(before.classes, (id, old_class, new_class) => {
+      (some(was), some(now)) = (old_class, new_class) else return true
+      length = now.assignment.length
+      length >= was.assignment.length or after.pins_are_within(id, length)
+    })
 }
 
 fn only_own_open_answers(before: State, after: State, own: Reader) -> Bool {
@@ -86,7 +94,9 @@ fn only_own_open_answers(before: State, after: State, own: Reader) -> Bool {
 
 fn answers_stay(before: State, after: State) -> Bool {
   after.answers.all_changes(before.answers, ((class_id, question_id, _), _, new_answer) => {
-    new_answer is not none or not after.pins.has((class_id, question_id))
+    new_answer is not none
+      or not after.pins.has((class_id, question_id))
+      or not after.classes.has(class_id)
   })
 }
 

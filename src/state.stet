@@ -140,11 +140,27 @@ pub fn State.page_of(self, class_id: Str, question_id: Str) -> PageNumber {
   @pins.get((class_id, question_id)) else fail calls.not_found("That question has been deleted.")
 }
 
+pub fn State.pins_are_within(self, class_id: Str, length: PageNumber) -> Bool {
+  claim result == every id: Text { (@pins.get((class_id, id)) else 0) <= length }
+
+  @pins.keys_in(:under(class_id)).all(key => (@pins.get(key) else 0) <= length)
+}
+
 pub fn State.remove_question(edit self, class_id: Str, question_id: Str) {
   @pins.remove((class_id, question_id))
   @prompts.remove((class_id, question_id))
-  for key in @replies.all().under((class_id, question_id)).keys() { @replies.remove(key) }
-  for key in @answers.all().under((class_id, question_id)).keys() { @answers.remove(key) }
+  _ = @replies.remove_range(:under((class_id, question_id)))
+  _ = @answers.remove_range(:under((class_id, question_id)))
+}
+
+pub fn State.remove_class(edit self, class_id: Str) {
+  @classes.remove(class_id)
+  _ = @seats.remove_range(:under(class_id))
+  _ = @logs.remove_range(:under(class_id))
+  _ = @pins.remove_range(:under(class_id))
+  _ = @prompts.remove_range(:under(class_id))
+  _ = @answers.remove_range(:under(class_id))
+  _ = @replies.remove_range(:under(class_id))
 }
 
 pub const database = saved_state.Database<State>.new()
@@ -220,8 +236,10 @@ pub State is saved_state.Stored {
     )
     proved require kept_answers
 
-    kept_work =
-      tx.keeps_rule("an answer is only deleted with its question", answers_stay(before, after))
+    kept_work = tx.keeps_rule(
+      "an answer is only deleted with its question or its class",
+      answers_stay(before, after),
+    )
     proved require kept_work
 
     kept_replies = tx.keeps_rule(

@@ -87,6 +87,9 @@ test "only a class's teacher changes its questions" {
 test "every question is on a page of the book" {
   expect is_allowed("tess", db => db.pins.put(("c", "open"), 200))
   expect not is_allowed("tess", db => db.pins.put(("c", each("open", "new")), 201))
+
+  shortened = Class { ..class_of("tess"), assignment: gatsby(length: 29) }
+  expect not is_allowed("tess", db => db.classes.put("c", shortened))
 }
 
 fn may_answer(user_id: Str, question_id: Str) -> Bool {
@@ -99,8 +102,9 @@ test "a student answers only for themselves, and only an open question" {
   expect not may_answer("tess", "open")
 }
 
-test "an answer is only deleted with its question" {
+test "an answer is only deleted with its question or its class" {
   expect is_allowed("tess", db => db.remove_question("c", "open"))
+  expect is_allowed("tess", db => db.remove_class("c"))
   expect not is_allowed(each("ann", "tess"), db => db.answers.remove(("c", "open", "ann")))
 }
 
@@ -108,4 +112,14 @@ test "only a class's teacher writes its replies" {
   praise = message_for("ann", "Brilliant!")
   expect is_allowed("tess", db => db.replies.put(("c", "open", "ann"), praise))
   expect not is_allowed(each("ann", "tom"), db => db.replies.put(("c", "open", "ann"), praise))
+}
+
+test "a class that's removed leaves no rows behind" {
+  var db = sample_state()
+  db.prompts.put(("c", "open"), Private("c", Prompt { text: "Why?" }))
+  db.replies.put(("c", "open", "ann"), message_for("ann", "Whose?"))
+  db.remove_class("c")
+  State { names: _, classes, seats, logs, pins, prompts, answers, replies } = db
+  expect classes.size() + seats.size() + logs.size() == 0
+  expect pins.size() + prompts.size() + answers.size() + replies.size() == 0
 }

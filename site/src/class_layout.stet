@@ -11,6 +11,7 @@ table Section | label: Str {
   discussion  | "Discussion"
   students    | "Students"
   questions   | "Questions"
+  settings    | "Settings"
 }
 
 fn go_to(class_id: Str, section: Section) {

@@ -1,0 +1,80 @@
+import test_tabs { css }
+import server/scenarios
+import ./classes
+import ./classroom { Classroom, gatsby }
+import ./logs
+import ./main { play }
+import ./people { invited }
+import ./shelf
+
+with scenarios
+
+test "a corrected length and date change a student's pace, but can't cut off a question"
+    with test_tabs {
+  play(() => {
+    room = Classroom()
+    (ann, _) = (room.enroll("Ann", [(1, 40), (91, 150)]), room.pin(100, "Why?"))
+    desk = room.teacher_tab("/settings")
+    desk.type("Number of pages", "99")
+    desk.type("Finish by", "2027-03-02")
+    desk.click("Save changes")
+    expect desk.is_visible("A question is pinned after that page. Move it or delete it first.")
+    desk.type("Number of pages", "100")
+    desk.click("Save changes")
+    expect room.student_tab(ann).texts(css(".figure")) == ["25 pages a day", "50 of 100", "Page 40"]
+  })
+}
+
+test "a copy of a class has its questions, and none of its students or answers" with test_tabs {
+  play(() => {
+    room = Classroom()
+    id = room.pin(10, "Why?")
+    _ = room.enroll("Ann", [(1, 40)]).send(room.answer(id, "Pride."))
+    desk = room.teacher_tab("/settings")
+    desk.type("Their class name", "Period 5")
+    desk.type("They finish by", "2027-04-01")
+    desk.click("Make a copy")
+    expect desk.is_visible("Period 5") and desk.has_text(css("main"), "Finish by Apr 1, 2027")
+    expect desk.is_visible("Nobody has joined yet") and not desk.is_visible(room.code())
+    desk.click("Questions")
+    expect desk.texts(css(".prompt")) == ["Why?"] and desk.is_visible("0 answers")
+    desk.click("Delete the question on page 10")
+    desk.click("Delete it")
+    expect room.question(id).answer_count == 1
+  })
+}
+
+test "a teacher deletes a class, having seen all that would be lost" with test_tabs {
+  play(() => {
+    room = Classroom()
+    when_empty = Seen.of(room.teacher.send(Server.class_settings.contents(room.id)))
+    (id, _, ann) = (room.pin(10, "Why?"), room.pin(20, "Who?"), room.enroll("Ann", [(1, 40)]))
+    _ = ann.send(room.answer(id, "Pride."))
+    expect room.teacher.send(Server.class_settings.delete(room.id, when_empty)) fails e
+      and e.code == "changed_elsewhere"
+
+    desk = room.teacher_tab("/settings")
+    desk.click("Delete class")
+    expect desk.has_text(css("dialog"), "This deletes 1 student's log, 2 questions and 1 answer,")
+    desk.click("Delete it")
+    expect desk.address() == "/" and desk.is_visible("Nothing on your shelf yet")
+    expect ann.send(Server.shelf.mine()).reading.is_empty()
+    expect ann.send(Server.logs.add(room.id, 41, 50)) fails e and e.message.contains("deleted")
+  })
+}
+
+test "nobody but its teacher changes, copies or deletes a class" {
+  play(() => {
+    room = Classroom()
+    others = [room.enroll("Ann"), invited("Tom", :teacher).0]
+    seen = Seen.of(room.teacher.send(Server.class_settings.contents(room.id)))
+    shortening = Server.class_settings.update(room.id, Edit.of(gatsby(), gatsby(length: 1)))
+    copying = Server.classes.reuse(room.id, "Mine", gatsby().due)
+    for other in others {
+      expect other.send(shortening) fails e and e.kind is :not_found
+      expect other.send(copying) fails e and e.kind is :not_found
+      expect other.send(Server.class_settings.delete(room.id, seen)) fails e
+        and e.kind is :not_found
+    }
+  })
+}
