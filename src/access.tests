@@ -32,6 +32,8 @@ test "only an admin can tell what someone's email address is" with scenarios {
       () => admin.post_call(Server.people.invite("Ann", "ann@example.com", :student)),
       () => admin.post_call(Server.people.invite("Ann", "amy@example.com", :student)),
     )
+
+    _ = bo.send(Server.classes.join(Classroom().code()))
   })
 }
 

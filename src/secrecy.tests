@@ -1,0 +1,55 @@
+// Each of these plays a scene twice, changing only a secret. It fails if any query or mutation then
+// sends an outsider something different.
+import server/scenarios
+import server/two_worlds
+import ./classroom { Classroom }
+import ./logs
+import ./main { play }
+import ./questions { QuestionDetails }
+
+with scenarios
+
+test "nothing that a student reads or does tells them a locked question's text" {
+  set_time_limit(5m)
+  two_worlds.run(play, worlds => {
+    room = Classroom()
+    ann = room.enroll("Ann", [(1, 150), (152, 200)])
+    first = QuestionDetails { page: 180, text: "Why does Daisy stay?" }
+    second = QuestionDetails { page: 180, text: "Who dies?" }
+    _ = worlds.secretly_either(
+      owner: room.teacher,
+      outsiders: [ann],
+      () => room.teacher.post_call(Server.questions.pin(room.id, first)),
+      () => room.teacher.post_call(Server.questions.pin(room.id, second)),
+    )
+
+    // Her guess at the wording is right in one world, and wrong in the other.
+    id = copy ann.send(Server.answers.mine(room.id))[0].id
+    guess = calls.Seen<Text>.of(first.text)
+    _ = ann.post_call(Server.answers.write(room.id, id, guess, calls.Edit.of(none, "Money.")))
+  })
+}
+
+test "nothing that a student reads or does tells them a classmate's log, answer or reply" {
+  set_time_limit(5m)
+  two_worlds.run(play, worlds => {
+    room = Classroom()
+    (id, ann, bo) = (room.pin(10, "Why?"), room.enroll("Ann", [(1, 20)]), room.enroll("Bo"))
+    _ = worlds.secretly_either(
+      owner: bo,
+      outsiders: [ann],
+      () => {
+        bo.send(Server.logs.add(room.id, 1, 10))
+        _ = bo.send(room.answer(id, "Pride."))
+        room.teacher.post_call(room.reply(id, "Whose?"))
+      },
+      () => {
+        bo.send(Server.logs.add(room.id, 1, 200))
+        _ = bo.send(room.answer(id, "It's all about money."))
+        room.teacher.post_call(room.reply(id, "Well put."))
+      },
+    )
+
+    _ = ann.send(room.answer(id, "Pride."))
+  })
+}
