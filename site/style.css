@@ -39,18 +39,23 @@ h2 { font-size: 1.35rem }
 }
 .panel { --gap: 1.5rem }
 .dead-end { padding-block: 5rem }
-.short-form { max-width: 36rem }
+.short-form { max-width: 35rem }
 .pair { display: grid; grid-template-columns: repeat(2, minmax(0, 1fr)); gap: 1rem }
 
 .prompt { font: 1.2rem / 1.45 var(--font-heading); white-space: pre-line }
 .answer { padding-inline-start: .9rem; border-inline-start: 3px solid var(--read); white-space: pre-wrap }
 .reply { padding: .6rem .9rem; border-radius: var(--radius); background: var(--selected); white-space: pre-wrap }
 .question { --gap: .65rem }
+.card p, article p { margin-block: 0 }
+.prompt.lead { font-size: 1.5rem }
+.back { display: inline-flex; align-items: center; gap: .3rem; width: fit-content }
 .question form { max-width: none }
 textarea { min-height: 5.5rem }
+label + small { margin-top: -.6rem }
 
 /* A main column, with a form and a list beside it. On a phone the form comes first. */
 .desk { display: grid; grid-template-columns: minmax(0, 1fr); gap: 1.5rem 2rem; align-items: start }
+.flow > .desk { padding-top: .75rem }
 .desk-side form { max-width: none }
 
 @media (width >= 56rem) {
@@ -58,6 +63,9 @@ textarea { min-height: 5.5rem }
   .desk-main { grid-area: main }
   .desk-side { grid-area: form }
 }
+
+/* A teacher may put the code on a projector, and the screen behind it can have locked questions. */
+dialog.invite::backdrop { background: var(--background) }
 
 .sign-in { width: 100%; max-width: 24rem; margin-inline: auto }
 .signed-out { visibility: hidden }

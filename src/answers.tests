@@ -60,6 +60,7 @@ test "a student answers a question, and then improves the answer" with test_tabs
     tab.click("Save answer for page 20")
     expect tab.texts(css(".tally")) == ["1 answered · 2 open · 1 locked"]
     expect tab.is_visible("Question on page 20: answered")
+    expect tab.texts(css("article h3")) == ["Page 10", "Page 30", "Page 20", "Page 90"]
 
     tab.click("Edit your answer for page 20")
     expect tab.value("Your answer for page 20") == "Pride."

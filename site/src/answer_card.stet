@@ -2,6 +2,7 @@
 import calls
 import editing { Draft }
 import locale
+import widgets/toasts
 import ../../src/answers { OpenQuestion }
 
 pub view AnswerCard(class_id: Text, id: Text, page: Int, question: OpenQuestion) {
@@ -51,6 +52,7 @@ view AnswerForm(class_id: Text, id: Text, page: Int, question: OpenQuestion, on.
     key={id}
     on.submit={
       await Server.answers.write(class_id, id, @decision.seen, form)
+      toasts.show("Answer saved", kind: :success)
       on.close()
     }
   >

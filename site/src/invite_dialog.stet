@@ -6,7 +6,7 @@ import widgets/toasts
 import ../../src/classes { TaughtClass }
 
 pub view InviteDialog(taught: TaughtClass, on.close) {
-  <dialog.Dialog aria-label="How students join" on.close={on.close()}>
+  <dialog.Dialog class="invite" aria-label="How students join" on.close={on.close()}>
     <div class="stack">
       <h2>"Join {taught.assignment.class_name}"</h2>
       <p>"Students create an account, and then enter this code or open the link."</p>

@@ -39,7 +39,8 @@ pub view Shell(children: view()) in Layout {
   <div class="shell">
     <header>
       <a class="brand" href="/"><Icon name={icons.bookmark}/>"Bookmark"</a>
-      <nav>
+      // On a phone, a bar with one link isn't worth its room.
+      <nav class.wide-only={not @is_admin}>
         <a href="/" aria-current={if router.segments().is_empty() { "page" }}>
           <Icon name={icons.library}/>"Books"
         </a>
@@ -60,6 +61,7 @@ view AccountMenu(name: Str) {
     view label() {
       <Avatar name={name}/><span class="wide-only">{name}</span>
     }
+    <menus.MenuLink href="/">"All your books"</menus.MenuLink>
     <menus.MenuLink href="/account">"Your account"</menus.MenuLink>
     <menus.MenuItem on.click={Server.sign_out("/")}>"Sign out"</menus.MenuItem>
   </menus.Menu>

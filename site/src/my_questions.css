@@ -19,6 +19,7 @@
 .pin-open { z-index: 1; border-color: var(--primary); background: var(--primary); color: var(--primary-foreground) }
 .pin-answered { border-color: var(--success-mark); background: var(--success-soft); color: var(--success) }
 
+.anchor { scroll-margin-top: 5rem }
 .locked {
   padding: .8rem 1.25rem;
   border: 1px dashed var(--input);

@@ -52,6 +52,15 @@ fn tally(questions: [MyQuestion]) -> Text {
   parts.join(" · ")
 }
 
+// What needs an answer comes first, and then the latest answers, so neither is far to scroll to.
+fn place_in_list(question: MyQuestion) -> (Int, Int) {
+  match stage_of(question) {
+    :open => (0, question.page)
+    :answered => (1, -question.page)
+    :locked => (2, question.page)
+  }
+}
+
 pub view QuestionList(class_id: Text, questions: List<MyQuestion>, spans: List<Span>) {
   <div class="row">
     <h2>"Questions"</h2>
@@ -60,8 +69,8 @@ pub view QuestionList(class_id: Text, questions: List<MyQuestion>, spans: List<S
   if questions.is_empty() {
     <p class="muted">"Your teacher hasn't pinned any questions yet. Enjoy the book!"</p>
   }
-  for question in questions {
-    <div id="question-{question.id}">
+  for question in questions.sorted_by(place_in_list) {
+    <div class="anchor" id="question-{question.id}">
       if question.open is some(open) {
         <AnswerCard class_id={class_id} id={question.id} page={question.page} question={open}/>
       } else {

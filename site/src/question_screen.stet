@@ -1,5 +1,6 @@
 // Everyone's answers to one question.
 import avatar { Avatar }
+import icons { Icon }
 import ../../src/responses
 import ./class_layout { ClassLayout }
 import ./response { ResponseBody }
@@ -8,6 +9,9 @@ view QuestionScreen(class_id: Text, id: Text) at "/teach/{class_id}/questions/{i
   live review = await Server.responses.to_question(class_id, id)
 
   <title>"Answers for page {@review.question.details.page}"</title>
+  <a class="back" href="/teach/{class_id}/questions">
+    <Icon name={icons.arrow_left}/>"All questions"
+  </a>
   <div class="stack question">
     <h2 class="eyebrow">"Question on page {@review.question.details.page}"</h2>
     <p class="prompt lead">{@review.question.details.text}</p>

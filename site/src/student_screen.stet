@@ -1,5 +1,6 @@
 // One student's reading and answers, as their teacher sees it.
 import avatar { Avatar }
+import icons { Icon }
 import router
 import widgets/dialog
 import ../../src/classes
@@ -20,6 +21,9 @@ view StudentScreen(class_id: Text, id: Text) at "/teach/{class_id}/students/{id}
   live standing = Progress(@student.spans, @taught.assignment, today.date)
 
   <title>{@student.name}</title>
+  <a class="back" href="/teach/{class_id}/students">
+    <Icon name={icons.arrow_left}/>"All students"
+  </a>
   <div class="row">
     <Avatar name={@student.name}/>
     <h2>{@student.name}</h2>

@@ -11,6 +11,9 @@ import ./progress { Progress }
 import ./strip { Strip }
 import ./today
 
+// Enough for a whole class.
+const rows_at_first = 50
+
 data StudentRow {
   id: Text,
   name: Text,
@@ -70,6 +73,7 @@ view StudentsScreen(class_id: Text) at "/teach/{class_id}/students" in ClassLayo
 }
 
 view StudentTable(class_id: Text, members: List<ClassMember>, assignment: Assignment) {
+  var query = data_table.Query { page_size: rows_at_first }
   live rows = members.map(it => StudentRow(it, Progress(it.spans, assignment, today.date)))
   live columns = [
     data_table.column("name", "Student"),
@@ -80,16 +84,17 @@ view StudentTable(class_id: Text, members: List<ClassMember>, assignment: Assign
     data_table.column("answer_count", "Answers", searchable: false),
     data_table.column("last_logged_at", "Last logged", searchable: false),
   ]
-  live table =
-    data_table.table(@rows, row => row.id, @columns, default_sort: "name", is_paged: false)
+  live table = data_table.table(
+    @rows,
+    row => row.id,
+    @columns,
+    @query,
+    default_sort: "name",
+    on.query: @query = value,
+  )
 
   if not members.is_empty() { <data_table.Search table={@table} label="Find a student"/> }
-  <data_table.Table
-    table={@table}
-    label="Students' progress"
-    empty="Nobody has joined yet"
-    style.max-height="80dvh"
-  >
+  <data_table.Table table={@table} label="Students' progress" empty="Nobody has joined yet">
     view cell(row, field) {
       match field {
         "name" => <a class="row-link" href="/teach/{class_id}/students/{row.id}">{row.name}</a>
@@ -104,4 +109,5 @@ view StudentTable(class_id: Text, members: List<ClassMember>, assignment: Assign
       }
     }
   </data_table.Table>
+  if members.size > rows_at_first { <data_table.Footer table={@table}/> }
 }
