@@ -22,7 +22,8 @@ test "each route keeps users apart" with scenarios {
 
 // This plays a scene twice, changing only a secret, and fails if any route then sends an outsider
 // something different.
-test "only an admin can tell what someone's email address is" with scenarios {
+test "an email address is hidden from visitors, and from a teacher who doesn't teach its owner"
+    with scenarios {
   set_time_limit(5m)
   two_worlds.run(play, worlds => {
     (admin, (bo, _)) = (signed_in("admin"), invited("bo", :teacher))

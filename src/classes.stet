@@ -80,8 +80,12 @@ NewCode is backend.Change {
 }
 
 // Returns the class's id. Joining a second time changes nothing.
-export mutation join(user: User, edit db: State, code: Text) -> Text {
+export mutation join(user: User, edit db: State, edit tx: Tx, code: Text) -> Text {
   class_id = access.class_to_join(db, user, code)
-  db.seats.put((class_id, user.id), Seat { is_removed: false })
+  if not db.seats.has((class_id, user.id)) {
+    email = tx.members.get(user.id)?.name else panic("a caller has an account")
+    db.seats.insert((class_id, user.id), Seat { email, is_removed: false })
+  }
+
   class_id
 }

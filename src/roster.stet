@@ -40,14 +40,22 @@ fn member(db: State, teacher: Teacher, id: Str) -> ClassMember {
   }
 }
 
-pub data StudentRecord { name: Text, is_removed: Bool, spans: List<Span>, log: List<LoggedRange> }
+pub data StudentRecord {
+  name: Text,
+  email: Text,
+  is_removed: Bool,
+  spans: List<Span>,
+  log: List<LoggedRange>,
+}
 
 export query one(user: User, db: State, class_id: Text, student_id: Text) -> StudentRecord {
   teacher = access.teacher(db, user, class_id)
   log = access.students_log(db, teacher, student_id)
+  Seat { email, is_removed } = seat_of(db, teacher, student_id)
   StudentRecord {
-    is_removed: seat_of(db, teacher, student_id).is_removed,
     name: account.name_of(db, student_id),
+    email,
+    is_removed,
     spans: log.spans(),
     log: logs.newest_first(log),
   }

@@ -155,3 +155,15 @@ test "a student can't look up or remove a classmate, and a teacher can't add a s
     }
   })
 }
+
+test "a student can change their name, and the teacher can still tell who it is" with test_tabs {
+  play(() => {
+    room = Classroom()
+    tab = room.enroll("bo").open_tab("/account")
+    tab.type("The name your class knows you by", "Ann")
+    tab.click("Change name")
+    id = copy room.teacher.send(Server.roster.members(room.id))[0].id
+    desk = room.teacher_tab("/students/{id}")
+    expect desk.is_visible("Ann") and desk.is_visible("bo@example.com")
+  })
+}

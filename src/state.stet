@@ -40,8 +40,9 @@ pub ClassIndexes is store.Indexes<Text, Class> {
 // A class's id, and then a student's.
 pub type SeatKey = (Text, Text)
 
-// A student who is removed keeps their seat, so that the code doesn't let them back in.
-pub data Seat { is_removed: Bool }
+// A student who is removed keeps their seat, so that the code doesn't let them back in. People
+// choose their own names, so the teacher is also shown the confirmed address that they joined with.
+pub data Seat { email: Text, is_removed: Bool }
 
 pub data SeatIndexes { student: store.Index<Text> }
 
@@ -102,8 +103,7 @@ pub data Message { text: MessageText, written_at: Moment }
 pub type Messages = store.Table<AnswerKey, Private<Message>>
 
 pub type State {
-  // By user id. Show these to others, and not email addresses.
-  pub names: store.Table<Text, UserName> = store.Table(),
+  pub names: store.Table<Text, UserName> = store.Table(),  // by user id
   pub classes: store.Table<Text, Class, store.InMemory, ClassIndexes> = store.Table(),  // by id
   pub seats: store.Table<SeatKey, Seat, store.InMemory, SeatIndexes> = store.Table(),
   pub logs: store.Table<SeatKey, Private<ReadingLog>> = store.Table(),  // owned by the student

@@ -19,8 +19,8 @@ fn message_for(owner: Str, text: MessageText) -> Private<Message> {
 fn sample_state() -> State {
   var db = State {}
   db.classes.insert("c", class_of("tess"))
-  db.seats.insert(("c", "ann"), Seat { is_removed: false })
-  db.seats.insert(("c", "cy"), Seat { is_removed: true })
+  db.seats.insert(("c", "ann"), Seat { email: "", is_removed: false })
+  db.seats.insert(("c", "cy"), Seat { email: "", is_removed: true })
   db.logs.insert(("c", "ann"), log_of("ann", [(1, 20), (22, 60)]))
   db.pins.insert(("c", "open"), 20)
   db.pins.insert(("c", "locked"), 30)
@@ -51,7 +51,7 @@ test "only a teacher has a class, and only they change it" {
 }
 
 test "only a class's teacher removes a student or lets them back" {
-  seat = Seat { is_removed: false }
+  seat = Seat { email: "", is_removed: false }
   expect is_allowed("di", db => db.seats.put(("c", "di"), seat))
   expect not is_allowed("ann", db => db.seats.put(("c", "di"), seat))
   expect is_allowed("tess", db => db.seats.put(("c", "cy"), seat))

@@ -29,7 +29,7 @@ pub view JoinForm(code: Str = "") {
     />
     <div class="row">
       <button class="primary">"Join class"</button>
-      <small class="muted">"Its teacher will see your name, your log and your answers."</small>
+      <small class="muted">"Its teacher will see your name, email, log and answers."</small>
     </div>
   </form>
 }

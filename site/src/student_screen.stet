@@ -27,6 +27,7 @@ view StudentScreen(class_id: Text, id: Text) at "/teach/{class_id}/students/{id}
   <div class="row">
     <Avatar name={@student.name}/>
     <h2>{@student.name}</h2>
+    <span class="muted">{@student.email}</span>
     if @student.is_removed {
       <span class="badge warning">"Removed"</span>
     } else {
