@@ -1,3 +1,4 @@
+import tasks
 import test_tabs { css }
 import server/scenarios { becomes_true, wait }
 import ./classroom { Classroom }
@@ -56,6 +57,9 @@ test "a student answers a question, and then improves the answer" with test_tabs
     for page in [10, 20, 30, 90] { _ = room.pin(page, "Why?") }
     tab = room.student_tab(room.enroll("Ann", [(1, 30)]))
     expect tab.texts(css(".tally")) == ["3 open · 1 locked"]
+    tab.type("Your answer for page 20", "  ")
+    tab.click("Save answer for page 20")
+    expect tab.count(css(".field-error, .form-error")) == 1 and tab.count(css(".answer")) == 0
     tab.type("Your answer for page 20", "Pride.")
     tab.click("Save answer for page 20")
     expect tab.texts(css(".tally")) == ["1 answered · 2 open · 1 locked"]
@@ -138,5 +142,23 @@ test "a question's answers go with it, but not one that the teacher hasn't seen"
     room.teacher.send(Server.questions.delete(room.id, Seen.of(room.question(id))))
     expect room.questions().map(question => question.answer_count) == [1]
     expect ann.send(late_answer) fails e and e.message == "That question has been deleted."
+  })
+}
+
+test "when answers race with Delete, none is accepted and then lost" {
+  play(() => {
+    room = Classroom()
+    id = room.pin(30, "Why?")
+    students = [room.enroll("Ann", [(1, 30)]), room.enroll("Bo", [(1, 30)])]
+    answering = room.answer(id, "Pride.")
+    deleting = Server.questions.delete(room.id, Seen.of(room.question(id)))
+    replies = simulate(only: [], () => tasks.map_index(3, i => {
+      if i < 2 { students[i].post_call(answering) } else { room.teacher.post_call(deleting) }
+    }))
+
+    accepted = replies.map(reply => reply.status() == 200)
+    counts = room.questions().map(question => question.answer_count)
+    expect (accepted == [true, true, false] and counts == [2])
+      or (accepted == [false, false, true] and counts.is_empty())
   })
 }

@@ -87,6 +87,18 @@ test "ranges that arrive at once are all kept, and last through a restart" {
   })
 }
 
+test "a range is logged once, even if the server crashes or its disk fails" {
+  set_time_limit(120s)
+  play(() => {
+    room = Classroom()
+    ann = room.enroll("Ann")
+    same_call = ann.with_header("idempotency-key", "first-entry")
+    _ = simulate(() => same_call.post_call(Server.logs.add(room.id, 1, 20)))
+    same_call.send(Server.logs.add(room.id, 1, 20))
+    expect room.reading(ann).log.size == 1
+  })
+}
+
 test "a log that's full says so" {
   set_time_limit(120s)
   play(() => {
