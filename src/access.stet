@@ -23,6 +23,7 @@ pub check Teacher { pub readonly class_id: Text, pub readonly class: Class }
 pub fn teacher(db: State, user: User, class_id: Str) -> Teacher {
   claim succeeds
     == (user.role >= Role.teacher.rank() and db.classes.get(class_id)?.teacher_id == user.id)
+  claim if succeeds { result.class_id == class_id }
 
   class = db.classes.get(class_id) else fail calls.not_found(no_such_class)
   if class.teacher_id != user.id or not may_teach(user) { fail calls.not_found(no_such_class) }
@@ -68,6 +69,7 @@ pub check Student { pub readonly id: Text, pub readonly class_id: Text, pub read
 pub fn student(db: State, user: User, class_id: Str) -> Student {
   claim succeeds
     == (db.classes.has(class_id) and db.seats.get((class_id, user.id))?.is_removed == false)
+  claim if succeeds { result.id == user.id and result.class_id == class_id }
 
   class = db.classes.get(class_id) else fail calls.not_found(no_such_class)
   seat = db.seats.get((class_id, user.id)) else fail calls.not_found(no_such_class)

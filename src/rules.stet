@@ -1,5 +1,5 @@
-// The tests behind `State.rules`. Each says whether `user_id` may take the saved data from `before`
-// to `after`. They don't call access.stet, so a slip there can't get past them too.
+// The conditions behind `State.rules`. Each says whether the saved data may go from `before` to
+// `after`. They don't call access.stet, so a slip there can't get past them too.
 part of state
 
 fn State.teaches(self, user_id: Str, class_id: Str) -> Bool {
