@@ -8,7 +8,7 @@
 
 ## Rules that always hold
 Who may see and do what:
-- A visitor can only sign in, or create an account, which starts as a student's.
+- A visitor can only sign in, reset a password, or create an account, which starts as a student's.
 - A student joins a class with its code. They see its book, their own log, the page of each question, the questions that they've opened, their own answers and the teacher's replies to those.
 - A teacher starts classes. In their own, and in no other, they change the book, pin questions, read every log and answer, reply, and remove students.
 - An admin says who is a teacher, and can teach too. Being an admin opens nobody else's class.
@@ -32,3 +32,15 @@ Discussion:
 
 ## Other rules
 - A class reads one book, of up to 5,000 pages, numbered from 1. For the next book, the teacher starts another class.
+- The pace counts both today and the due date as days for reading, and goes by the date on the viewer's device. Skipped pages count as still to read.
+- After the due date, the pages that are left show as overdue. Logging and answering stay open. A teacher may set a date that has passed.
+- Discussion waits for everyone until the teacher chooses a smaller number. "Everyone" includes those who join later, and a number that's now more than the class means all of it.
+- A teacher can shorten the book, but not past a question. Logged pages beyond the new end stop counting.
+- A student can change an answer while its question is open. The teacher is shown if it has changed since their reply.
+- Rewording a question keeps its answers.
+- A removed student can't see the class or rejoin by its code, and doesn't count toward discussion. Their work is kept, and the teacher can let them back. A student can't leave by themselves, and one whose account is disabled counts until they're removed.
+- Changing a class's code stops the old one from working. Those who have joined stay.
+- Anyone can change their own name. A teacher also sees the email address of each of their students.
+- A teacher who is made a student can't open their classes until they're a teacher again.
+- A log has at most 500 entries, counting those that are crossed out. A question has at most 2,000 characters, and an answer or a reply 10,000.
+- Signing out erases anything that was typed on that device and not saved.
