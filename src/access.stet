@@ -113,10 +113,7 @@ pub fn open_question(db: State, student: Student, question_id: Str) -> QuestionT
   page = try db.pins.get((student.class_id, question_id))
   log = own_log(db, student)
   reached = pages.reached(log.spans(), page)
-  if reached < page {
-    prove not log.includes(reached + 1)
-    return none
-  }
+  if reached < page { return none }
 
   stored = try db.prompts.get((student.class_id, question_id))
   stored.read(private_rows.read_as(student.class_id))?.text
