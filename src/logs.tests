@@ -107,3 +107,13 @@ test "a log that's full says so" {
     expect ann.send(Server.logs.add(room.id, 1, 1)) fails e and e.message.contains("is full")
   })
 }
+
+test "a long log shows its latest entries, and the rest when asked" with test_tabs {
+  play(() => {
+    room = Classroom()
+    tab = room.student_tab(room.enroll("Ann", List.filled_by(7, i => (i + 1, i + 1))))
+    expect tab.texts(css(".log span")).last() == "Page 2"
+    tab.click("Show all 7 entries")
+    expect tab.texts(css(".log span")).last() == "Page 1"
+  })
+}

@@ -1,5 +1,5 @@
 import test_tabs { BrowserTab, css, role }
-import server/scenarios { TestClient, becomes_true }
+import server/scenarios { TestClient, becomes_true, wait }
 import ./classroom { Classroom }
 import ./logs
 import ./main { play }
@@ -21,7 +21,8 @@ fn safe_pages(tab: BrowserTab) -> Text { tab.texts(css(".safe-page")).join("") }
 test "the safe page follows the number of students, which is remembered" with test_tabs {
   play(() => {
     room = Classroom()
-    _ = (three_readers(room), room.pin(20, "Who?"), room.pin(60, "Why?"), room.pin(61, "How?"))
+    (first, _, _) = (room.pin(20, "Who?"), room.pin(60, "Why?"), room.pin(61, "How?"))
+    _ = three_readers(room).0.send(room.answer(first, "Tom."))
     tab = room.teacher_tab()
     expect safe_pages(tab) == "Through page 20" and tab.is_visible("Wait for all 3 students")
     expect tab.is_visible("Waiting on") and tab.texts(css(".behind div")) == ["Cy"]
@@ -34,6 +35,7 @@ test "the safe page follows the number of students, which is remembered" with te
     tab.reload()
     expect safe_pages(tab) == "Through page 60" and tab.is_visible("Wait for 2 of 3 students")
     expect tab.texts(css(".safe-questions .prompt")) == ["Why?", "Who?"]
+    expect tab.texts(css(".safe-questions small")) == ["Page 60 · 0 answers", "Page 20 · 1 answer"]
 
     tab.visit("/")
     expect tab.texts(css(".standing > *"))
@@ -101,6 +103,17 @@ test "the table has each student's figures, and sorts by them" with test_tabs {
     expect column(tab, 6) == ["2", "1", "0"]
     tab.click("Pace needed")
     expect column(tab, 1) == ["Cy", "Ann", "Bo"]
+  })
+}
+
+test "the table says when each student last logged anything" with test_tabs {
+  play(() => {
+    room = Classroom()
+    (ann, _, _) = (room.enroll("Ann", [(1, 5)]), room.enroll("Bo", [(1, 5)]), room.enroll("Cy"))
+    wait(2h)
+    ann.send(Server.logs.add(room.id, 6, 9))
+    wait(61m)
+    expect column(room.teacher_tab("/students"), 7) == ["1 hour ago", "3 hours ago", "Never"]
   })
 }
 
