@@ -37,6 +37,7 @@ h2 { font-size: 1.35rem }
   text-align: center;
   user-select: all;
 }
+.empty .join-code { margin-top: .75rem }
 .panel { --gap: 1.5rem }
 .dead-end { padding-block: 5rem }
 .short-form { max-width: 35rem }

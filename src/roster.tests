@@ -39,7 +39,7 @@ test "the safe page follows the number of students, which is remembered" with te
 
     tab.visit("/")
     expect tab.texts(css(".standing > *"))
-      == ["Through page 60", "Safe to discuss with 2 of 3 students"]
+      == ["Safe to discuss with 2 of 3 students", "Through page 60"]
   })
 }
 

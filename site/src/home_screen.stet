@@ -52,10 +52,10 @@ view TaughtCard(book: TaughtBook) {
     if book.class_size == 0 {
       <p class="muted">"Nobody has joined yet"</p>
     } else {
-      <strong>{words.safe_pages(book.safe_page, book.assignment.length)}</strong>
       <small class="muted">
         "Safe to discuss with {words.head_count(book.quorum, book.class_size)}"
       </small>
+      <strong>{words.safe_pages(book.safe_page, book.assignment.length)}</strong>
     }
   </BookCard>
 }
