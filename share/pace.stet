@@ -5,6 +5,11 @@ pub type Pace = finished | overdue | daily(pages: Int)
 
 // The days that are left for reading, counting both today and the due date.
 pub fn days_left(today: time.Date, due: time.Date) -> Int {
+  claim result == today.through(due).size
+
+  // A student has time left on the due date itself, and none after it.
+  claim (result > 0) == (today <= due)
+
   max(0, Int(due.day_number()) - today.day_number() + 1)
 }
 

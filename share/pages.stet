@@ -31,6 +31,7 @@ pub fn reached(spans: [Span], length: PageNumber) -> Int {
 pub fn count_read(spans: [Span], last: PageNumber) -> Int {
   claim result == range_list(1, last + 1).count(page => is_logged(spans, page))
   claim 0 <= result <= last
+  claim (result == last) == every page in 1..=last { is_logged(spans, page) }
 
   var count = 0
   for page in 1..=last {

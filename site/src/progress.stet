@@ -16,6 +16,19 @@ pub data Progress {
 }
 
 pub fn Progress.new(spans: [Span], assignment: Assignment, today: time.Date) -> Progress {
+  spec unread = range_list(1, assignment.length + 1).count(page => not pages.is_logged(spans, page))
+  spec days = today.through(assignment.due).size
+  claim result.pages_left == unread and result.pages_read == assignment.length - unread
+  claim result.days_left == days
+  claim result.reached == pages.reached(spans, assignment.length)
+  claim result.gaps == pages.gaps(spans, assignment.length)
+
+  // Nobody is told that they've finished while a page is unread, or that they're late too soon.
+  claim (result.pace is :finished)
+    == every page in 1..=assignment.length { pages.is_logged(spans, page) }
+  claim (result.pace is :overdue) == (unread > 0 and today > assignment.due)
+  claim if result.pace is :daily(count) { count * days >= unread > (count - 1) * days }
+
   pages_read = pages.count_read(spans, assignment.length)
   pages_left = assignment.length - pages_read
   days_left = pace.days_left(today, assignment.due)
