@@ -2,7 +2,7 @@
 import ./book { PageNumber }
 
 // The pages from `first` through `last`.
-pub data Span { first: Int, last: Int }
+pub data Span { first: Int, last: Int } where 1 <= first <= last
 
 pub fn Span.has(self, page: Int) -> Bool { @first <= page <= @last }
 
@@ -47,8 +47,40 @@ pub type Mark = read | reread | gap | ahead
 // Pages in a row that have the same mark.
 pub data Stretch { pages: Span, mark: Mark }
 
+pub spec fn is_gap(spans: [Span], page: Int, length: Int) -> Bool {
+  not is_logged(spans, page) and any later in page + 1..=length { is_logged(spans, later) }
+}
+
+// What each mark tells a student about a page.
+spec fn Mark.is_true_of(self, spans: [Span], page: Int, length: Int) -> Bool {
+  times = spans.count(span => span.first <= page <= span.last)
+  match self {
+    :read => times == 1
+    :reread => times > 1
+    :gap => is_gap(spans, page, length)
+    :ahead => every later in page..=length { not is_logged(spans, later) }
+  }
+}
+
 // Cuts the whole book into stretches, in order.
 pub fn stretches(spans: [Span], length: PageNumber) -> List<Stretch> {
+  // They run from the first page to the last, and none is left out or drawn twice.
+  claim result.first()?.pages.first == 1 and result.last()?.pages.last == length
+  claim every stretch in result { stretch.pages.last <= length }
+  claim every i in 1..result.size {
+    result[i].pages.first == result[i - 1].pages.last + 1 and result[i].mark != result[i - 1].mark
+  }
+
+  claim every page in 1..=length {
+    any stretch in result { stretch.pages.has(page) }
+  }
+
+  claim every stretch in result {
+    every page in stretch.pages.first..=stretch.pages.last {
+      stretch.mark.is_true_of(spans, page, length)
+    }
+  }
+
   var found = List<Stretch>()
   for page in 1..=length {
     mark = mark_of(spans, page, length)
@@ -64,6 +96,9 @@ pub fn stretches(spans: [Span], length: PageNumber) -> List<Stretch> {
 
 // A range can lie past the end of the book, if the teacher has corrected its length since.
 fn mark_of(spans: [Span], page: Int, length: Int) -> Mark {
+  claim result.is_true_of(spans, page, length)
+
+  prove every span in spans { is_logged(spans, span.first) }
   match spans.count(span => span.has(page)) {
     0 => if spans.any(span => page < span.first <= length) { :gap } else { :ahead }
     1 => :read
@@ -72,12 +107,22 @@ fn mark_of(spans: [Span], page: Int, length: Int) -> Mark {
 }
 
 pub fn gaps(spans: [Span], length: PageNumber) -> List<Span> {
+  claim every page in 1..=length {
+    (any gap in result { gap.first <= page <= gap.last }) == is_gap(spans, page, length)
+  }
+
+  // So pressing a gap puts a range in the form that can be logged.
+  claim every gap in result { gap.last <= length }
+
   stretches(spans, length).filter(stretch => stretch.mark is :gap).map(stretch => stretch.pages)
 }
 
 // The first unread page after the latest range, or else the first of all. It's none if all are
 // read.
 pub fn next_page(spans: [Span], length: PageNumber) -> Int? {
+  claim (result is none) == every page in 1..=length { is_logged(spans, page) }
+  claim if result is some(page) { 1 <= page <= length and not is_logged(spans, page) }
+
   for page in (spans.last()?.last else 0) + 1..=length {
     if not spans.any(span => span.has(page)) { return page }
   }
