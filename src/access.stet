@@ -2,11 +2,11 @@
 // test the user themselves.
 import calls
 import server/backend { User }
-import server/private_rows
+import server/private_rows { Private }
 import ../share/pages
 import ./join_codes
 import ./roles { Role }
-import ./state { Class, Message, Messages, QuestionText, ReadingLog, State }
+import ./state { Class, Message, Messages, Prompt, QuestionText, ReadingLog, State }
 
 pub fn may_teach(user: User) -> Bool { user.role >= Role.teacher.rank() }
 
@@ -23,7 +23,7 @@ pub check Teacher { pub readonly class_id: Text, pub readonly class: Class }
 pub fn teacher(db: State, user: User, class_id: Str) -> Teacher {
   claim succeeds
     == (user.role >= Role.teacher.rank() and db.classes.get(class_id)?.teacher_id == user.id)
-  claim if succeeds { result.class_id == class_id }
+  claim if succeeds { result.class_id == class_id and db.classes.get(class_id) == result.class }
 
   class = db.classes.get(class_id) else fail calls.not_found(no_such_class)
   if class.teacher_id != user.id or not may_teach(user) { fail calls.not_found(no_such_class) }
@@ -37,16 +37,16 @@ pub fn taught_classes(db: State, user: User) -> List<Text> {
 }
 
 pub fn any_question(db: State, teacher: Teacher, question_id: Str) -> QuestionText? {
-  claim if result is not none {
-    db.prompts.get((teacher.class_id, question_id))?.owner == teacher.class_id
-  }
+  spec saved = db.prompts.get((teacher.class_id, question_id))
+  claim (result is not none) == (saved?.owner == teacher.class_id)
+  claim if result is some(text) { saved == Private(teacher.class_id, Prompt { text }) }
 
   stored = try db.prompts.get((teacher.class_id, question_id))
   stored.read(private_rows.read_as(teacher.class_id))?.text
 }
 
 pub fn students_log(db: State, teacher: Teacher, student_id: Str) -> ReadingLog {
-  claim result.entries.is_empty() or db.logs.has((teacher.class_id, student_id))
+  claim result == db.saved_log(teacher.class_id, student_id)
 
   state.open_log(db.logs.get((teacher.class_id, student_id)), private_rows.read_as(student_id))
 }
@@ -57,7 +57,9 @@ pub fn students_message(
   question_id: Str,
   student_id: Str,
 ) -> Message? {
-  claim if result is not none { messages.has((teacher.class_id, question_id, student_id)) }
+  spec saved = messages.get((teacher.class_id, question_id, student_id))
+  claim (result is not none) == (saved?.owner == student_id)
+  claim if result is some(message) { saved == Private(student_id, message) }
 
   stored = try messages.get((teacher.class_id, question_id, student_id))
   stored.read(private_rows.read_as(student_id))
@@ -70,6 +72,7 @@ pub fn student(db: State, user: User, class_id: Str) -> Student {
   claim succeeds
     == (db.classes.has(class_id) and db.seats.get((class_id, user.id))?.is_removed == false)
   claim if succeeds { result.id == user.id and result.class_id == class_id }
+  claim if succeeds { db.classes.get(class_id) == result.class }
 
   class = db.classes.get(class_id) else fail calls.not_found(no_such_class)
   seat = db.seats.get((class_id, user.id)) else fail calls.not_found(no_such_class)
@@ -97,18 +100,17 @@ pub fn class_to_join(db: State, user: User, code: Str) -> Text {
 }
 
 pub fn own_log(db: State, student: Student) -> ReadingLog {
-  claim result.entries.is_empty()
-    or db.logs.get((student.class_id, student.id))?.owner == student.id
+  claim result == db.saved_log(student.class_id, student.id)
 
   state.open_log(db.logs.get((student.class_id, student.id)), private_rows.read_as(student.id))
 }
 
 // Returns none while the question is locked for this student.
 pub fn open_question(db: State, student: Student, question_id: Str) -> QuestionText? {
-  spec key = (student.class_id, question_id)
-  spec is_reached = db.pins.get(key) is some(pinned)
-    and every page in 1..=pinned { own_log(db, student).includes(page) }
-  claim (result is not none) == (is_reached and db.prompts.get(key)?.owner == student.class_id)
+  spec saved = db.prompts.get((student.class_id, question_id))
+  claim (result is not none)
+    == (db.is_open(student.class_id, question_id, student.id) and saved?.owner == student.class_id)
+  claim if result is some(text) { saved == Private(student.class_id, Prompt { text }) }
 
   page = try db.pins.get((student.class_id, question_id))
   log = own_log(db, student)
@@ -120,8 +122,9 @@ pub fn open_question(db: State, student: Student, question_id: Str) -> QuestionT
 }
 
 pub fn own_message(messages: Messages, student: Student, question_id: Str) -> Message? {
-  claim (result is not none)
-    == (messages.get((student.class_id, question_id, student.id))?.owner == student.id)
+  spec saved = messages.get((student.class_id, question_id, student.id))
+  claim (result is not none) == (saved?.owner == student.id)
+  claim if result is some(message) { saved == Private(student.id, message) }
 
   stored = try messages.get((student.class_id, question_id, student.id))
   stored.read(private_rows.read_as(student.id))

@@ -1,0 +1,18 @@
+// What the saved rows mean, in the words that claims use. None of this runs. It reads the tables
+// itself, so a slip in the code that a claim checks can't be in the claim too.
+part of state
+
+// A student who has no row has logged nothing.
+pub spec fn State.saved_log(self, class_id: Str, student_id: Str) -> ReadingLog {
+  stored = @logs.row((class_id, student_id)) else return ReadingLog {}
+  stored.read(private_rows.read_as(student_id)) else ReadingLog {}
+}
+
+// Whether a student has logged every page from 1 through `last`.
+pub spec fn State.has_reached(self, class_id: Str, student_id: Str, last: Int) -> Bool {
+  every page in 1..=last { @saved_log(class_id, student_id).includes(page) }
+}
+
+pub spec fn State.is_open(self, class_id: Str, question_id: Str, student_id: Str) -> Bool {
+  @pins.row((class_id, question_id)) is some(page) and @has_reached(class_id, student_id, page)
+}
