@@ -6,6 +6,14 @@ pub type Quorum = Int where it >= 1, "Choose at least one student."
 
 // `chosen` is none if the teacher waits for everyone. The class may have shrunk since they chose.
 pub fn quorum_for(chosen: Quorum?, class_size: Int) -> Quorum {
+  claim result == match chosen {
+    some(number) if number <= class_size => Int(number)
+    else => if class_size > 0 { class_size } else { 1 }
+  }
+
+  // Discussion never waits for a student who isn't there.
+  claim class_size <= 0 or result <= class_size
+
   max(1, min(chosen else class_size, class_size))
 }
 

@@ -23,7 +23,9 @@ pub check Teacher { pub readonly class_id: Text, pub readonly class: Class }
 pub fn teacher(db: State, user: User, class_id: Str) -> Teacher {
   claim succeeds
     == (user.role >= Role.teacher.rank() and db.classes.get(class_id)?.teacher_id == user.id)
-  claim if succeeds { result.class_id == class_id and db.classes.get(class_id) == result.class }
+  claim if succeeds {
+    result.class_id == class_id and db.classes.get(class_id) == result.class
+  }
 
   class = db.classes.get(class_id) else fail calls.not_found(no_such_class)
   if class.teacher_id != user.id or not may_teach(user) { fail calls.not_found(no_such_class) }

@@ -2,6 +2,15 @@
 // itself, so a slip in the code that a claim checks can't be in the claim too.
 part of state
 
+pub spec fn State.is_in_class(self, class_id: Str, user_id: Str) -> Bool {
+  @seats.row((class_id, user_id))?.is_removed == false
+}
+
+// Whether `ids` has each of the class's students once, and nobody else.
+pub spec fn State.is_roll(self, class_id: Str, ids: [Text]) -> Bool {
+  (every id: Text { ids.has(id) == @is_in_class(class_id, id) }) and ids.all_distinct(id => id)
+}
+
 // A student who has no row has logged nothing.
 pub spec fn State.saved_log(self, class_id: Str, student_id: Str) -> ReadingLog {
   stored = @logs.row((class_id, student_id)) else return ReadingLog {}

@@ -17,17 +17,42 @@ pub data ClassMember {
   last_logged_at: Moment?,
 }
 
+spec fn is_true_to_log(db: State, class_id: Str, member: ClassMember, length: Int) -> Bool {
+  0 <= member.reached <= length and every page in 1..=length {
+    (page <= member.reached) == db.has_reached(class_id, member.id, page)
+      and pages.is_logged(member.spans, page) == db.saved_log(class_id, member.id).includes(page)
+  }
+}
+
+spec fn is_whole_class(db: State, class_id: Str, listed: [ClassMember]) -> Bool {
+  db.is_roll(class_id, listed.map(member => member.id))
+    and db.classes.row(class_id) is some(class)
+    and every member in listed {
+      is_true_to_log(db, class_id, member, class.assignment.length)
+    }
+}
+
 export query members(user: User, db: State, class_id: Text) -> List<ClassMember> {
+  claim if succeeds { is_whole_class(db, class_id, result) }
+
   members_of(db, access.teacher(db, user, class_id))
 }
 
 // Those who are furthest on come first. Anyone who has been removed is left out.
 pub fn members_of(db: State, teacher: Teacher) -> List<ClassMember> {
+  claim is_permutation(result.map(it => it.id), db.students_in(teacher.class_id, is_removed: false))
+  claim every member in result {
+    is_true_to_log(db, teacher.class_id, member, teacher.class.assignment.length)
+  }
+
   ids = db.students_in(teacher.class_id, is_removed: false)
   ids.map(id => member(db, teacher, id)).sorted_by(it => (-it.reached, it.name[..]))
 }
 
 fn member(db: State, teacher: Teacher, id: Str) -> ClassMember {
+  claim result.id == id
+  claim is_true_to_log(db, teacher.class_id, result, teacher.class.assignment.length)
+
   log = access.students_log(db, teacher, id)
   pins = db.pins_in(teacher.class_id)
   ClassMember {

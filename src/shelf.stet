@@ -19,7 +19,24 @@ pub data JoinedBook { key class_id: Text, assignment: Assignment, spans: List<Sp
 
 pub data Shelf { may_teach: Bool, teaching: List<TaughtBook>, reading: List<JoinedBook> }
 
+// A page is safe exactly when enough of those in the class have logged every page up to it.
+spec fn is_true_of_class(db: State, book: TaughtBook) -> Bool {
+  class = db.classes.row(book.class_id) else return false
+  roll = db.students_in(book.class_id, is_removed: false)
+  book.class_size == roll.size
+    and book.quorum == discussion.quorum_for(class.quorum, roll.size)
+    and 0 <= book.safe_page <= class.assignment.length
+    and every page in 1..=class.assignment.length {
+      (page <= book.safe_page)
+        == (roll.count(id => db.has_reached(book.class_id, id, page)) >= book.quorum)
+    }
+}
+
 export query mine(user: User, db: State) -> Shelf {
+  claim if succeeds {
+    every book in result.teaching { is_true_of_class(db, book) }
+  }
+
   Shelf {
     may_teach: access.may_teach(user),
     teaching: access.taught_classes(db, user).map(id => taught_book(db, user, id)),
@@ -28,9 +45,21 @@ export query mine(user: User, db: State) -> Shelf {
 }
 
 fn taught_book(db: State, user: User, class_id: Str) -> TaughtBook {
+  claim if succeeds { is_true_of_class(db, result) }
+
   teacher = access.teacher(db, user, class_id)
   assignment = teacher.class.assignment
-  bookmarks = roster.members_of(db, teacher).map(member => member.reached)
+  members = roster.members_of(db, teacher)
+  bookmarks = members.map(member => member.reached)
+  spec roll = db.students_in(class_id, is_removed: false)
+  prove every page in 1..=assignment.length {
+    bookmarks.count(reached => reached >= page)
+      == roll.count(id => db.has_reached(class_id, id, page))
+  } by {
+    prove bookmarks.count(reached => reached >= page)
+      == members.map(it => it.id).count(id => db.has_reached(class_id, id, page))
+  }
+
   quorum = discussion.quorum_for(teacher.class.quorum, bookmarks.size)
   safe_page = discussion.safe_page(bookmarks, quorum, assignment.length)
   TaughtBook { class_id, assignment, class_size: bookmarks.size, quorum, safe_page }

@@ -121,12 +121,16 @@ pub State is store.Tables
 
 // The ids of those who are in a class, or else of those who have been removed from it.
 pub fn State.students_in(self, class_id: Str, is_removed: Bool) -> List<Text> {
-  var ids = List<Text>()
-  for row in @seats.all().under(class_id) {
-    if row.value().is_removed == is_removed { ids.push(row.key().1) }
+  claim every id: Text {
+    result.has(id) == (@seats.row((class_id, id))?.is_removed == is_removed)
   }
 
-  ids
+  claim result.all_distinct(id => id)
+
+  keys = @seats.keys_in(:under(class_id))
+  prove every id: Text { keys.has((Text(class_id), id)) == @seats.has((class_id, id)) }
+  prove keys.all_distinct(key => key.1)
+  keys.filter(key => @seats.get(key)?.is_removed == is_removed).map(key => key.1)
 }
 
 pub data Pin { question_id: Text, page: PageNumber }
