@@ -10,12 +10,14 @@
 Who may see and do what:
 - A visitor can only sign in, reset a password, or create an account, which starts as a student's.
 - A student joins a class with its code. They see its book, their own log, the page of each question, the questions that they've opened, their own answers and the teacher's replies to those.
+- Nobody is put in a class by someone else, or is a student in a class that they teach.
 - A teacher starts classes. In their own, and in no other, they change the book, pin questions, read every log and answer, reply, and remove students.
 - An admin says who is a teacher, and can teach too. Being an admin opens nobody else's class.
 
 Reading:
 - A page counts once, however many logged ranges include it.
 - Only a student writes in their own log, and only while they're in the class.
+- An entry has the time that it was logged. Its pages and its time never change.
 - Nobody logs a page that the book doesn't have.
 - Reading the daily pages that are shown finishes the book on time, and one fewer a day wouldn't.
 

@@ -23,9 +23,22 @@ fn only_own_classes(before: State, after: State, user_id: Str, rank: Int) -> Boo
     )
 }
 
-fn only_teacher_changes_seats(before: State, after: State, user_id: Str) -> Bool {
+fn only_own_new_seat(before: State, after: State, user_id: Str) -> Bool {
   after.seats.all_changes(before.seats, ((class_id, student_id), old_seat, _) => {
-    before.teaches(user_id, class_id) or (old_seat is none and student_id == user_id)
+    old_seat is not none or (student_id == user_id and not after.teaches(user_id, class_id))
+  })
+}
+
+fn only_teacher_changes_seats(before: State, after: State, user_id: Str) -> Bool {
+  after.seats.all_changes(before.seats, ((class_id, _), old_seat, _) => {
+    old_seat is none or before.teaches(user_id, class_id)
+  })
+}
+
+fn seats_stay(before: State, after: State) -> Bool {
+  after.seats.all_changes(before.seats, ((class_id, _), old_seat, new_seat) => {
+    was = old_seat else return true
+    new_seat?.email == was.email or not after.classes.has(class_id)
   })
 }
 
@@ -37,15 +50,15 @@ fn only_own_log(before: State, after: State, user_id: Str) -> Bool {
 }
 
 // `own` opens the rows of whoever is making the change.
-fn logs_only_grow_within_book(before: State, after: State, own: Reader) -> Bool {
+fn logs_only_grow_within_book(before: State, after: State, own: Reader, time: Moment) -> Bool {
   after.logs.all_changes(before.logs, ((class_id, _), old_log, new_log) => {
     if new_log is none { return not after.classes.has(class_id) }
     (was, now) = (open_log(old_log, own).entries, open_log(new_log, own).entries)
     if now.size < was.size { return false }
     for position, entry in now {
       is_fair = match was.get(position) {
-        some(earlier) => entry.first == earlier.first and entry.last == earlier.last
-        none => after.has_page(class_id, entry.last)
+        some(earlier) => entry == Entry { ..earlier, is_crossed_out: entry.is_crossed_out }
+        none => after.has_page(class_id, entry.last) and entry.logged_at == time
       }
 
       if not is_fair { return false }

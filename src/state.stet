@@ -206,6 +206,18 @@ pub State is saved_state.Stored {
     )
     proved require kept_classes
 
+    kept_joining = tx.keeps_rule(
+      "a student takes their own seat, and a teacher has none in their class",
+      only_own_new_seat(before, after, user_id),
+    )
+    proved require kept_joining
+
+    kept_roll = tx.keeps_rule(
+      "a seat keeps its address, and is only deleted with its class",
+      seats_stay(before, after),
+    )
+    proved require kept_roll
+
     kept_seats = tx.keeps_rule(
       "only a class's teacher removes a student or lets them back",
       only_teacher_changes_seats(before, after, user_id),
@@ -219,8 +231,8 @@ pub State is saved_state.Stored {
     proved require kept_logs
 
     kept_entries = tx.keeps_rule(
-      "a new entry is within the book, and an old one keeps its pages",
-      logs_only_grow_within_book(before, after, own),
+      "a new entry is within the book and dated now, and an old one keeps its pages and time",
+      logs_only_grow_within_book(before, after, own, tx.now),
     )
     proved require kept_entries
 

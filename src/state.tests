@@ -50,10 +50,21 @@ test "only a teacher has a class, and only they change it" {
   expect not is_allowed("tom", :admin, db => db.classes.put("c", class_of("tom")))
 }
 
-test "only a class's teacher removes a student or lets them back" {
+test "a student takes their own seat, and a teacher has none in their class" {
   seat = Seat { email: "", is_removed: false }
   expect is_allowed("di", db => db.seats.put(("c", "di"), seat))
-  expect not is_allowed("ann", db => db.seats.put(("c", "di"), seat))
+  expect not is_allowed(each("ann", "tess"), db => db.seats.put(("c", "di"), seat))
+  expect not is_allowed("tess", db => db.seats.put(("c", "tess"), seat))
+}
+
+test "a seat keeps its address, and is only deleted with its class" {
+  forged = Seat { email: "bo@example.com", is_removed: false }
+  expect not is_allowed("tess", db => db.seats.put(("c", "ann"), forged))
+  expect not is_allowed("tess", db => db.seats.remove(("c", "cy")))
+}
+
+test "only a class's teacher removes a student or lets them back" {
+  seat = Seat { email: "", is_removed: false }
   expect is_allowed("tess", db => db.seats.put(("c", "cy"), seat))
   expect not is_allowed(each("cy", "tom"), db => db.seats.put(("c", "cy"), seat))
   expect not is_allowed("cy", db => db.seats.remove(("c", "cy")))
@@ -74,6 +85,23 @@ test "a new entry is within the book, and an old one keeps its pages" {
   expect not may_log("ann", "ann", [(1, 20), (22, 60), (61, 201)])
   expect not may_log("ann", "ann", [(1, 21), (22, 60)])
   expect not may_log("ann", "ann", [(1, 20)])
+}
+
+fn may_edit_own_log(make_edit: fn(edit List<Entry>)) -> Bool {
+  var log = open_log(sample_state().logs.get(("c", "ann")), private_rows.read_as("ann"))
+  make_edit(edit log.entries)
+  is_allowed("ann", db => db.logs.put(("c", "ann"), Private("ann", log)))
+}
+
+test "an entry can be crossed out, but its time can't be made up or rewritten" {
+  other_time = Moment.epoch() + each(-1h, 1h)
+  expect may_edit_own_log(entries => { entries[0].is_crossed_out = true })
+  expect not may_edit_own_log(entries => { entries[0].logged_at = other_time })
+  expect not may_edit_own_log(entries => entries.push(Entry {
+    first: 1,
+    last: 2,
+    logged_at: other_time,
+  }))
 }
 
 test "only a class's teacher changes its questions" {
