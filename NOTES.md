@@ -27,7 +27,8 @@ Questions and answers:
 - A student never sees a classmate's answers, the replies to them, or their log.
 - Only a student writes their own answer, and only while that question is open for them.
 - An answer is only ever deleted along with its question or its class.
-- Every question is on a page that the book has.
+- Every question has a text, and is on a page that the book has.
+- Every answer is to a question, and every reply is to an answer. Nothing outlasts its class.
 
 Discussion:
 - The safe page is the furthest one that at least the chosen number of students have reached with no gaps.

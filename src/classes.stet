@@ -6,7 +6,7 @@ import ../share/discussion { Quorum }
 import ./access
 import ./join_codes
 import ./questions
-import ./state { Class, Seat, State }
+import ./state { Class, QuestionKey, Seat, State }
 
 pub data TaughtClass { key id: Text, assignment: Assignment, join_code: Text, quorum: Quorum? }
 
@@ -57,7 +57,12 @@ CopiedClass is backend.Change {
     assignment = Assignment { ..source.class.assignment, class_name: @class_name, due: @due }
     id = NewClass { assignment, join_code: @join_code }.add(user, edit db, edit tx)
     teacher = access.teacher(db, user, id)
+    spec earlier_pins = db.pins
     for question in pinned {
+      invariant every key: QuestionKey {
+        earlier_pins.row(key) is none or db.pins.row(key) is not none
+      }
+
       questions.save(edit db, teacher, tx.new_id(), question.details)
     }
 

@@ -1,5 +1,6 @@
 // What the server saves, and the rules that it follows. Rows are held in memory, and each change is
 // synced to a log on disk before the reply is sent.
+part invariants
 part meanings
 part rules
 
@@ -263,5 +264,41 @@ pub State is saved_state.Stored {
       only_teacher_replies(before, after, user_id),
     )
     proved require kept_replies
+  }
+
+  // This runs after `rules`. It also runs on all the rows, when a new release starts on older data.
+  fn invariants(before: State, after: State, edit checks: saved_state.Checks) {
+    kept_classes =
+      checks.keeps_rule("a seat or a question belongs to a class", rows_have_classes(before, after))
+    proved require kept_classes
+
+    kept_logs = checks.keeps_rule(
+      "a log belongs to a seat, and is owned by its student",
+      logs_have_students(before, after),
+    )
+    proved require kept_logs
+
+    kept_prompts = checks.keeps_rule(
+      "a question has both a page and a text, which its class owns",
+      pins_have_prompts(before, after),
+    )
+    proved require kept_prompts
+
+    kept_answers = checks.keeps_rule(
+      "an answer belongs to a question, and is owned by its student",
+      answers_have_questions(before, after),
+    )
+    proved require kept_answers
+
+    kept_replies = checks.keeps_rule(
+      "a reply belongs to an answer, and is owned by that answer's student",
+      replies_have_answers(before, after),
+    )
+    proved require kept_replies
+
+    // `is_valid` includes the first half, but the proof of a start isn't found unless it's stated.
+    proved require if before.is_valid() and checks.have_passed() {
+      (every key: SeatKey { after.is_valid_seat(key) }) and after.is_valid()
+    }
   }
 }

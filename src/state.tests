@@ -1,5 +1,6 @@
 // These tests break each rule in `State.rules` on purpose. The mutations never do, so nothing else
-// would notice if a rule were weakened or removed.
+// would notice if a rule were weakened or removed. Each names its rule, since another might refuse
+// the same change.
 import ./classroom { gatsby }
 
 fn class_of(teacher_id: Str) -> Class {
@@ -24,130 +25,202 @@ fn sample_state() -> State {
   db.logs.insert(("c", "ann"), log_of("ann", [(1, 20), (22, 60)]))
   db.pins.insert(("c", "open"), 20)
   db.pins.insert(("c", "locked"), 30)
+  for id in ["open", "locked"] {
+    db.prompts.insert(("c", id), Private("c", Prompt { text: "Who?" }))
+  }
+
   db.answers.insert(("c", "open", "ann"), message_for("ann", "Pride."))
+  db.replies.insert(("c", "open", "ann"), message_for("ann", "Whose?"))
   db
 }
 
 // Everyone is a teacher unless a test says otherwise, since that alone mustn't be enough.
-fn is_allowed(user_id: Str, role: Role = :teacher, make_edit: fn(edit State)) -> Bool {
+fn broken_by(user_id: Str, role: Role = :teacher, make_edit: fn(edit State)) -> Text? {
   before = sample_state()
   var after = copy before, tx = saved_state.fake_tx(user_id, Moment.epoch(), role.rank())
   make_edit(edit after)
   saved_state.run_rules(before, after, edit tx)
-  tx.broken_rule is none
+  tx.broken_rule.map(rule => "{rule}")
 }
 
 test "only an admin can set someone else's name" {
-  expect is_allowed("ann", db => db.names.put("ann", "Ann"))
-  expect not is_allowed("bo", db => db.names.put("ann", "Ann"))
-  expect is_allowed("bo", :admin, db => db.names.put("ann", "Ann"))
+  rule = "only an admin can set someone else's name"
+  expect broken_by("ann", db => db.names.put("ann", "Ann")) is none
+  expect broken_by("bo", db => db.names.put("ann", "Ann")) == rule
+  expect broken_by("bo", :admin, db => db.names.put("ann", "Ann")) is none
 }
 
 test "only a teacher has a class, and only they change it" {
-  expect is_allowed("tom", db => db.classes.put("d", class_of("tom")))
-  expect not is_allowed("ann", :student, db => db.classes.put("d", class_of("ann")))
-  expect not is_allowed("tom", db => db.classes.put("d", class_of("una")))
-  expect not is_allowed("tom", :admin, db => db.classes.put("c", class_of("tom")))
+  rule = "only a teacher has a class, and only they change it"
+  expect broken_by("tom", db => db.classes.put("d", class_of("tom"))) is none
+  expect broken_by("ann", :student, db => db.classes.put("d", class_of("ann"))) == rule
+  expect broken_by("tom", db => db.classes.put("d", class_of("una"))) == rule
+  expect broken_by("tom", :admin, db => db.classes.put("c", class_of("tom"))) == rule
 }
 
 test "a student takes their own seat, and a teacher has none in their class" {
+  rule = "a student takes their own seat, and a teacher has none in their class"
   seat = Seat { email: "", is_removed: false }
-  expect is_allowed("di", db => db.seats.put(("c", "di"), seat))
-  expect not is_allowed(each("ann", "tess"), db => db.seats.put(("c", "di"), seat))
-  expect not is_allowed("tess", db => db.seats.put(("c", "tess"), seat))
+  expect broken_by("di", db => db.seats.put(("c", "di"), seat)) is none
+  expect broken_by(each("ann", "tess"), db => db.seats.put(("c", "di"), seat)) == rule
+  expect broken_by("tess", db => db.seats.put(("c", "tess"), seat)) == rule
 }
 
 test "a seat keeps its address, and is only deleted with its class" {
+  rule = "a seat keeps its address, and is only deleted with its class"
   forged = Seat { email: "bo@example.com", is_removed: false }
-  expect not is_allowed("tess", db => db.seats.put(("c", "ann"), forged))
-  expect not is_allowed("tess", db => db.seats.remove(("c", "cy")))
+  expect broken_by("tess", db => db.seats.put(("c", "ann"), forged)) == rule
+  expect broken_by(each("tess", "cy"), db => db.seats.remove(("c", "cy"))) == rule
 }
 
 test "only a class's teacher removes a student or lets them back" {
+  rule = "only a class's teacher removes a student or lets them back"
   seat = Seat { email: "", is_removed: false }
-  expect is_allowed("tess", db => db.seats.put(("c", "cy"), seat))
-  expect not is_allowed(each("cy", "tom"), db => db.seats.put(("c", "cy"), seat))
-  expect not is_allowed("cy", db => db.seats.remove(("c", "cy")))
+  expect broken_by("tess", db => db.seats.put(("c", "cy"), seat)) is none
+  expect broken_by(each("cy", "tom"), db => db.seats.put(("c", "cy"), seat)) == rule
 }
 
-fn may_log(user_id: Str, owner: Str, ranges: [(Int, Int)]) -> Bool {
-  is_allowed(user_id, db => db.logs.put(("c", owner), log_of(owner, ranges)))
+fn broken_by_log(user_id: Str, owner: Str, ranges: [(Int, Int)]) -> Text? {
+  broken_by(user_id, db => db.logs.put(("c", owner), log_of(owner, ranges)))
 }
 
 test "only a student in the class writes in their own log" {
-  expect may_log("ann", "ann", [(1, 20), (22, 60), (61, 200)])
-  expect not may_log("tess", "ann", [(1, 20), (22, 60), (61, 200)])
-  expect not may_log("cy", "cy", [(1, 20)]) and not may_log("di", "di", [(1, 20)])
-  expect not is_allowed(each("ann", "tess"), db => db.logs.remove(("c", "ann")))
+  rule = "only a student in the class writes in their own log"
+  expect broken_by_log("ann", "ann", [(1, 20), (22, 60), (61, 200)]) is none
+  expect broken_by_log("tess", "ann", [(1, 20), (22, 60), (61, 200)]) == rule
+  expect broken_by_log("cy", "cy", [(1, 20)]) == rule
+  expect broken_by_log("di", "di", [(1, 20)]) == rule
+  expect broken_by(each("ann", "tess"), db => db.logs.remove(("c", "ann"))) == rule
 }
+
+const entry_rule =
+  "a new entry is within the book and dated now, and an old one keeps its pages and time"
 
 test "a new entry is within the book, and an old one keeps its pages" {
-  expect not may_log("ann", "ann", [(1, 20), (22, 60), (61, 201)])
-  expect not may_log("ann", "ann", [(1, 21), (22, 60)])
-  expect not may_log("ann", "ann", [(1, 20)])
+  expect broken_by_log("ann", "ann", [(1, 20), (22, 60), (61, 201)]) == entry_rule
+  expect broken_by_log("ann", "ann", [(1, 21), (22, 60)]) == entry_rule
+  expect broken_by_log("ann", "ann", [(1, 20)]) == entry_rule
 }
 
-fn may_edit_own_log(make_edit: fn(edit List<Entry>)) -> Bool {
+fn broken_by_own_log(make_edit: fn(edit List<Entry>)) -> Text? {
   var log = open_log(sample_state().logs.get(("c", "ann")), private_rows.read_as("ann"))
   make_edit(edit log.entries)
-  is_allowed("ann", db => db.logs.put(("c", "ann"), Private("ann", log)))
+  broken_by("ann", db => db.logs.put(("c", "ann"), Private("ann", log)))
 }
 
 test "an entry can be crossed out, but its time can't be made up or rewritten" {
   other_time = Moment.epoch() + each(-1h, 1h)
-  expect may_edit_own_log(entries => { entries[0].is_crossed_out = true })
-  expect not may_edit_own_log(entries => { entries[0].logged_at = other_time })
-  expect not may_edit_own_log(entries => entries.push(Entry {
-    first: 1,
-    last: 2,
-    logged_at: other_time,
-  }))
+  expect broken_by_own_log(entries => { entries[0].is_crossed_out = true }) is none
+  expect broken_by_own_log(entries => { entries[0].logged_at = other_time }) == entry_rule
+  misdated = Entry { first: 1, last: 2, logged_at: other_time }
+  expect broken_by_own_log(entries => entries.push(misdated)) == entry_rule
 }
 
 test "only a class's teacher changes its questions" {
+  rule = "only a class's teacher changes its questions"
   prompt = Private("c", Prompt { text: "Why?" })
-  expect is_allowed("tess", db => db.prompts.put(("c", "open"), prompt))
+  expect broken_by("tess", db => db.prompts.put(("c", "open"), prompt)) is none
   other = each("ann", "tom")
-  expect not is_allowed(other, db => db.prompts.put(("c", "open"), prompt))
-  expect not is_allowed(other, db => db.pins.put(("c", "locked"), 1))
+  expect broken_by(other, db => db.prompts.put(("c", "open"), prompt)) == rule
+  expect broken_by(other, db => db.pins.put(("c", "locked"), 1)) == rule
 }
 
 test "every question is on a page of the book" {
-  expect is_allowed("tess", db => db.pins.put(("c", "open"), 200))
-  expect not is_allowed("tess", db => db.pins.put(("c", each("open", "new")), 201))
+  rule = "every question is on a page of the book"
+  expect broken_by("tess", db => db.pins.put(("c", "open"), 200)) is none
+  expect broken_by("tess", db => db.pins.put(("c", each("open", "new")), 201)) == rule
 
   shortened = Class { ..class_of("tess"), assignment: gatsby(length: 29) }
-  expect not is_allowed("tess", db => db.classes.put("c", shortened))
+  expect broken_by("tess", db => db.classes.put("c", shortened)) == rule
 }
 
-fn may_answer(user_id: Str, question_id: Str) -> Bool {
-  is_allowed(user_id, db => db.answers.put(("c", question_id, "ann"), message_for("ann", "Money.")))
+fn broken_by_answer(user_id: Str, question_id: Str) -> Text? {
+  broken_by(user_id, db => db.answers.put(("c", question_id, "ann"), message_for("ann", "Money.")))
 }
 
 test "a student answers only for themselves, and only an open question" {
-  expect may_answer("ann", "open")
-  expect not may_answer("ann", "locked") and not may_answer("ann", "missing")
-  expect not may_answer("tess", "open")
+  rule = "a student answers only for themselves, and only an open question"
+  expect broken_by_answer("ann", "open") is none
+  expect broken_by_answer("ann", "locked") == rule
+  expect broken_by_answer("ann", "missing") == rule
+  expect broken_by_answer("tess", "open") == rule
 }
 
 test "an answer is only deleted with its question or its class" {
-  expect is_allowed("tess", db => db.remove_question("c", "open"))
-  expect is_allowed("tess", db => db.remove_class("c"))
-  expect not is_allowed(each("ann", "tess"), db => db.answers.remove(("c", "open", "ann")))
+  rule = "an answer is only deleted with its question or its class"
+  expect broken_by("tess", db => db.remove_question("c", "open")) is none
+  expect broken_by("tess", db => db.remove_class("c")) is none
+  expect broken_by(each("ann", "tess"), db => db.answers.remove(("c", "open", "ann"))) == rule
 }
 
 test "only a class's teacher writes its replies" {
+  rule = "only a class's teacher writes its replies"
   praise = message_for("ann", "Brilliant!")
-  expect is_allowed("tess", db => db.replies.put(("c", "open", "ann"), praise))
-  expect not is_allowed(each("ann", "tom"), db => db.replies.put(("c", "open", "ann"), praise))
+  expect broken_by("tess", db => db.replies.put(("c", "open", "ann"), praise)) is none
+  expect broken_by(each("ann", "tom"), db => db.replies.put(("c", "open", "ann"), praise)) == rule
 }
 
 test "a class that's removed leaves no rows behind" {
   var db = sample_state()
-  db.prompts.put(("c", "open"), Private("c", Prompt { text: "Why?" }))
-  db.replies.put(("c", "open", "ann"), message_for("ann", "Whose?"))
   db.remove_class("c")
   State { names: _, classes, seats, logs, pins, prompts, answers, replies } = db
   expect classes.size() + seats.size() + logs.size() == 0
   expect pins.size() + prompts.size() + answers.size() + replies.size() == 0
+}
+
+// The rest break `State.invariants`. The teacher makes each change, so `rules` has no objection.
+test "a class that's deleted can't leave a seat, a question or a log" {
+  rule = "a seat or a question belongs to a class"
+  leaving_seat = broken_by("tess", db => {
+    db.remove_class("c")
+    db.seats.put(("c", "cy"), Seat { email: "", is_removed: true })
+  })
+
+  expect leaving_seat == rule
+
+  leaving_pin = broken_by("tess", db => {
+    db.remove_class("c")
+    db.pins.put(("c", "open"), 20)
+  })
+
+  expect leaving_pin == rule
+
+  leaving_log = broken_by("tess", db => {
+    db.remove_class("c")
+    db.logs.put(("c", "ann"), log_of("ann", [(1, 20), (22, 60)]))
+  })
+
+  expect leaving_log == "a log belongs to a seat, and is owned by its student"
+}
+
+test "a question has both a page and a text, which its class owns" {
+  rule = "a question has both a page and a text, which its class owns"
+  prompt = Prompt { text: "Why?" }
+  expect broken_by("tess", db => db.pins.put(("c", "new"), 5)) == rule
+  expect broken_by("tess", db => db.pins.remove(("c", "locked"))) == rule
+  expect broken_by("tess", db => db.prompts.put(("c", "new"), Private("c", prompt))) == rule
+  expect broken_by("tess", db => db.prompts.put(("c", "open"), Private("ann", prompt))) == rule
+  expect broken_by("tess", db => db.prompts.remove(("c", "open"))) == rule
+}
+
+test "a question that's deleted can't leave an answer" {
+  leaving_answer = broken_by("tess", db => {
+    db.remove_question("c", "open")
+    db.answers.put(("c", "open", "ann"), message_for("ann", "Pride."))
+  })
+
+  expect leaving_answer == "an answer belongs to a question, and is owned by its student"
+}
+
+test "a reply belongs to an answer, and is owned by that answer's student" {
+  rule = "a reply belongs to an answer, and is owned by that answer's student"
+  for_cy = message_for("cy", "Whose?")
+  expect broken_by("tess", db => db.replies.put(("c", "open", each("ann", "cy")), for_cy)) == rule
+
+  leaving_reply = broken_by("tess", db => {
+    db.remove_question("c", "open")
+    db.replies.put(("c", "open", "ann"), message_for("ann", "Whose?"))
+  })
+
+  expect leaving_reply == rule
 }
