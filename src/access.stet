@@ -43,6 +43,9 @@ pub fn any_question(db: State, teacher: Teacher, question_id: Str) -> QuestionTe
   claim (result is not none) == (saved?.owner == teacher.class_id)
   claim if result is some(text) { saved == Private(teacher.class_id, Prompt { text }) }
 
+  // So `questions.find` never panics for want of a text.
+  claim if db.is_valid() and db.pins.has((teacher.class_id, question_id)) { result is not none }
+
   stored = try db.prompts.get((teacher.class_id, question_id))
   stored.read(private_rows.read_as(teacher.class_id))?.text
 }

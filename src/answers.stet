@@ -4,7 +4,7 @@ import server/backend { Tx, User }
 import server/private_rows { Private }
 import ../share/book { PageNumber }
 import ./access { Student }
-import ./state { Message, MessageText, State }
+import ./state { AnswerKey, Message, Messages, MessageText, State }
 
 pub data ShownMessage { text: MessageText, written_at: Moment }
 
@@ -17,7 +17,34 @@ pub data OpenQuestion { text: Text, answer: ShownMessage?, reply: ShownMessage? 
 // `open` is none while the question is locked, so its page is all that's sent.
 pub data MyQuestion { key id: Text, page: PageNumber, open: OpenQuestion? }
 
+pub spec fn is_as_saved(message: ShownMessage?, messages: Messages, key: AnswerKey) -> Bool {
+  sent = message else return messages.row(key) is none
+  messages.row(key) == Private(key.2, Message { text: sent.text, written_at: sent.written_at })
+}
+
+spec fn MyQuestion.is_true_for(self, db: State, class_id: Text, student_id: Text) -> Bool {
+  key = (class_id, @id, student_id)
+  db.pins.row((class_id, @id)) == @page
+    and (@open is not none) == db.has_reached(class_id, student_id, @page)
+    and if @open is some(open) {
+      db.saved_question(class_id, @id) == open.text
+        and is_as_saved(open.answer, db.answers, key)
+        and is_as_saved(open.reply, db.replies, key)
+    }
+}
+
 export query mine(user: User, db: State, class_id: Text) -> List<MyQuestion> {
+  claim if db.is_valid() { succeeds == db.is_in_class(class_id, user.id) }
+  claim if db.is_valid() and succeeds {
+    every question in result { question.is_true_for(db, class_id, user.id) }
+  }
+
+  claim every id: Text {
+    if succeeds and db.pins.has((class_id, id)) {
+      any question in result { question.id == id }
+    }
+  }
+
   student = access.student(db, user, class_id)
   db.pins_in(class_id).map(pin => MyQuestion {
     id: pin.question_id,

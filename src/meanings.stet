@@ -17,6 +17,11 @@ pub spec fn State.saved_log(self, class_id: Str, student_id: Str) -> ReadingLog 
   stored.read(private_rows.read_as(student_id)) else ReadingLog {}
 }
 
+pub spec fn State.saved_question(self, class_id: Str, question_id: Str) -> QuestionText? {
+  stored = try @prompts.row((class_id, question_id))
+  stored.read(private_rows.read_as(class_id))?.text
+}
+
 // Whether a student has logged every page from 1 through `last`.
 pub spec fn State.has_reached(self, class_id: Str, student_id: Str, last: Int) -> Bool {
   every page in 1..=last { @saved_log(class_id, student_id).includes(page) }

@@ -21,6 +21,12 @@ pub fn in_page_order(db: State, teacher: Teacher) -> List<Question> {
 }
 
 pub fn find(db: State, teacher: Teacher, id: Str) -> Question {
+  claim succeeds == db.pins.has((teacher.class_id, id))
+  claim if succeeds {
+    db.pins.row((teacher.class_id, id)) == result.details.page
+      and db.saved_question(teacher.class_id, id) == result.details.text
+  }
+
   page = db.page_of(teacher.class_id, id)
   text = access.any_question(db, teacher, id) else panic("every pin has a prompt")
   answer_count = db.answers.count_under((teacher.class_id, id))

@@ -15,6 +15,10 @@ pub data Reading {
 }
 
 export query mine(user: User, db: State, class_id: Text) -> Reading {
+  claim if db.is_valid() { succeeds == db.is_in_class(class_id, user.id) }
+  claim if succeeds { db.classes.row(class_id)?.assignment == result.assignment }
+  claim if succeeds { result.spans == db.saved_log(class_id, user.id).spans() }
+
   student = access.student(db, user, class_id)
   log = access.own_log(db, student)
   Reading {

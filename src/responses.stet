@@ -55,6 +55,12 @@ export query by_student(
 }
 
 fn find(db: State, teacher: Teacher, question_id: Str, student_id: Str) -> Response? {
+  spec key = (teacher.class_id, Text(question_id), Text(student_id))
+  claim if db.is_valid() {
+    answers.is_as_saved(result?.answer, db.answers, key)
+      and answers.is_as_saved(result?.reply, db.replies, key)
+  }
+
   answer = try access.students_message(db.answers, teacher, question_id, student_id)
   Response {
     question_id,

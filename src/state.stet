@@ -74,6 +74,12 @@ pub spec fn ReadingLog.includes(self, page: Int) -> Bool {
 pub fn ReadingLog.spans(self) -> List<Span> {
   claim every page: Int { pages.is_logged(result, page) == @includes(page) }
 
+  // So a page only shows as reread if it was.
+  claim every page: Int {
+    result.count(it => it.first <= page <= it.last)
+      == @entries.count(it => not it.is_crossed_out and it.first <= page <= it.last)
+  }
+
   @entries.filter(it => not it.is_crossed_out).map(it => Span { first: it.first, last: it.last })
 }
 
@@ -138,6 +144,13 @@ pub data Pin { question_id: Text, page: PageNumber }
 
 // In page order. Those on one page are in the order that they were pinned.
 pub fn State.pins_in(self, class_id: Str) -> List<Pin> {
+  claim every pin in result { @pins.row((class_id, pin.question_id)) == pin.page }
+  claim every id: Text {
+    if @pins.row((class_id, id)) is not none {
+      any pin in result { pin.question_id == id }
+    }
+  }
+
   pins = @pins.all().under(class_id).map(row => Pin { question_id: row.key().1, page: row.value() })
   pins.sorted_by(pin => pin.page)
 }
