@@ -72,6 +72,24 @@ export mutation write(
   wording: Seen<Text>,
   change: Edit<MessageText?>,
 ) -> MessageText? {
+  spec key = (class_id, question_id, user.id)
+  spec earlier = state.saved_message((old db).answers, key)?.text
+  spec may_answer = (old db).is_in_class(class_id, user.id)
+    and (old db).is_open(class_id, question_id, user.id)
+    and (old db).saved_question(class_id, question_id) == wording.value
+  claim if (old db).is_valid() and may_answer and change.over(earlier) returns some(text) {
+    succeeds and result == text
+  }
+
+  claim if succeeds {
+    may_answer and state.saved_message(db.answers, key)?.text == result
+  }
+
+  // The teacher goes by this time to see that an answer has changed since their reply.
+  claim if succeeds and result != earlier {
+    state.saved_message(db.answers, key)?.written_at == tx.now
+  }
+
   student = access.student(db, user, class_id)
   page = db.page_of(class_id, question_id)
 

@@ -86,6 +86,12 @@ NewCode is backend.Change {
 
 // Returns the class's id. Joining a second time changes nothing.
 export mutation join(user: User, edit db: State, edit tx: Tx, code: Text) -> Text {
+  claim if succeeds {
+    db.is_in_class(result, user.id)
+      and db.classes.row(result) is some(class)
+      and join_codes.lookup_key(class.join_code) == join_codes.lookup_key(code)
+  }
+
   class_id = access.class_to_join(db, user, code)
   if not db.seats.has((class_id, user.id)) {
     email = tx.members.get(user.id)?.name else panic("a caller has an account")

@@ -31,6 +31,15 @@ export mutation add(
   first: PageNumber,
   last: PageNumber,
 ) {
+  spec earlier = (old db).saved_log(class_id, user.id).entries
+  claim succeeds
+    == ((old db).is_in_class(class_id, user.id)
+      and first <= last <= (old db).book_length(class_id)
+      and earlier.size < 500)
+  claim if succeeds {
+    db.saved_log(class_id, user.id).entries == earlier + [Entry { first, last, logged_at: tx.now }]
+  }
+
   student = access.student(db, user, class_id)
   if last < first {
     fail calls.invalid("The last page can't come before the first.", field: "last")
@@ -55,6 +64,16 @@ export mutation set_crossed_out(
   position: Int,
   is_crossed_out: Bool,
 ) {
+  spec earlier = (old db).saved_log(class_id, user.id).entries
+  claim if (old db).is_valid() {
+    succeeds == ((old db).is_in_class(class_id, user.id) and 0 <= position < earlier.size)
+  }
+
+  claim if succeeds {
+    db.saved_log(class_id, user.id).entries
+      == earlier.with_item_at(position, Entry { ..earlier[position], is_crossed_out })
+  }
+
   var log = access.own_log(db, access.student(db, user, class_id))
   if not (0 <= position < log.entries.size) { fail calls.not_found("That isn't in your log.") }
   log.entries[position].is_crossed_out = is_crossed_out

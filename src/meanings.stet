@@ -2,6 +2,15 @@
 // itself, so a slip in the code that a claim checks can't be in the claim too.
 part of state
 
+pub spec fn State.is_taught_by(self, class_id: Str, user_id: Str, rank: Int) -> Bool {
+  rank >= Role.teacher.rank() and @classes.row(class_id)?.teacher_id == user_id
+}
+
+// This is 0 if there's no such class.
+pub spec fn State.book_length(self, class_id: Str) -> Int {
+  @classes.row(class_id)?.assignment.length else 0
+}
+
 pub spec fn State.is_in_class(self, class_id: Str, user_id: Str) -> Bool {
   @seats.row((class_id, user_id))?.is_removed == false
 }
@@ -20,6 +29,11 @@ pub spec fn State.saved_log(self, class_id: Str, student_id: Str) -> ReadingLog 
 pub spec fn State.saved_question(self, class_id: Str, question_id: Str) -> QuestionText? {
   stored = try @prompts.row((class_id, question_id))
   stored.read(private_rows.read_as(class_id))?.text
+}
+
+pub spec fn saved_message(messages: Messages, key: AnswerKey) -> Message? {
+  stored = try messages.row(key)
+  stored.read(private_rows.read_as(key.2))
 }
 
 // Whether a student has logged every page from 1 through `last`.

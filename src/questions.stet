@@ -8,6 +8,10 @@ import ./state { Prompt, QuestionText, State }
 
 pub data QuestionDetails { page: PageNumber, text: QuestionText }
 
+spec fn QuestionDetails.is_saved_as(self, db: State, class_id: Str, id: Str) -> Bool {
+  db.pins.row((class_id, id)) == @page and db.saved_question(class_id, id) == @text
+}
+
 // The count is here so that Delete is refused if an answer has come in that the teacher hasn't
 // seen.
 pub data Question { key id: Text, details: QuestionDetails, answer_count: Int }
@@ -22,10 +26,7 @@ pub fn in_page_order(db: State, teacher: Teacher) -> List<Question> {
 
 pub fn find(db: State, teacher: Teacher, id: Str) -> Question {
   claim succeeds == db.pins.has((teacher.class_id, id))
-  claim if succeeds {
-    db.pins.row((teacher.class_id, id)) == result.details.page
-      and db.saved_question(teacher.class_id, id) == result.details.text
-  }
+  claim if succeeds { result.details.is_saved_as(db, teacher.class_id, id) }
 
   page = db.page_of(teacher.class_id, id)
   text = access.any_question(db, teacher, id) else panic("every pin has a prompt")
@@ -48,6 +49,11 @@ export mutation pin(
   class_id: Text,
   details: QuestionDetails,
 ) -> Text {
+  claim succeeds
+    == ((old db).is_taught_by(class_id, user.id, user.role)
+      and details.page <= (old db).book_length(class_id))
+  claim if succeeds { details.is_saved_as(db, class_id, result) }
+
   teacher = access.teacher(db, user, class_id)
   id = tx.new_id()
   save(edit db, teacher, id, details)
@@ -61,6 +67,8 @@ export mutation update(
   id: Text,
   change: Edit<QuestionDetails>,
 ) -> QuestionDetails {
+  claim if succeeds { result.is_saved_as(db, class_id, id) }
+
   teacher = access.teacher(db, user, class_id)
   details = change.over(find(db, teacher, id).details)
   save(edit db, teacher, id, details)

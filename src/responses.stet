@@ -82,6 +82,15 @@ export mutation reply(
   answer: Seen<ShownMessage>,
   change: Edit<MessageText?>,
 ) -> MessageText? {
+  spec place = (class_id, question_id, student_id)
+  spec earlier = state.saved_message((old db).replies, place)?.text
+  spec may_reply = (old db).is_taught_by(class_id, user.id, user.role)
+    and answers.is_as_saved(answer.value, (old db).answers, place)
+  claim if may_reply and change.over(earlier) returns text { succeeds and result == text }
+  claim if succeeds {
+    may_reply and state.saved_message(db.replies, place)?.text == result
+  }
+
   response = find(db, access.teacher(db, user, class_id), question_id, student_id)
     else fail calls.not_found("That answer is no longer there.")
   answer.check_unchanged(response.answer)
