@@ -37,6 +37,27 @@ export query mine(user: User, db: State) -> Shelf {
     every book in result.teaching { is_true_of_class(db, book) }
   }
 
+  claim if succeeds {
+    every book in result.reading {
+      db.is_in_class(book.class_id, user.id)
+        and book.spans == db.saved_log(book.class_id, user.id).spans()
+    }
+  }
+
+  // Nobody's book goes missing from their shelf.
+  claim if db.is_valid() { succeeds }
+  claim every id: Text {
+    if succeeds and db.is_in_class(id, user.id) {
+      any book in result.reading { book.class_id == id }
+    }
+  }
+
+  claim every id: Text {
+    if succeeds {
+      db.is_taught_by(id, user.id, user.role) == any book in result.teaching { book.class_id == id }
+    }
+  }
+
   Shelf {
     may_teach: access.may_teach(user),
     teaching: access.taught_classes(db, user).map(id => taught_book(db, user, id)),
