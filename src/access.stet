@@ -17,6 +17,10 @@ pub fn check_may_teach(user: User) {
 // A stranger is told the same as if there were no such class.
 const no_such_class = "That class has been deleted, or isn't one of yours."
 
+pub spec fn tells_nothing(refusal: calls.CallError) -> Bool {
+  identical(refusal, calls.not_found(no_such_class))
+}
+
 // A user in a class that they teach. Only this module can make one.
 pub check Teacher { pub readonly class_id: Text, pub readonly class: Class }
 

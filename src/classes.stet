@@ -1,4 +1,5 @@
 // Starting a class, and joining one by its code.
+import calls { CallError }
 import time
 import server/backend { After, Tx, User }
 import ../share/book { Assignment, ClassName }
@@ -52,6 +53,10 @@ data CopiedClass { source_id: Text, class_name: ClassName, due: time.Date, join_
 
 CopiedClass is backend.Change {
   fn save(self, user: User, edit db: State, edit tx: Tx) -> Text {
+    claim if not (old db).is_taught_by(@source_id, user.id, user.role) {
+      fails CallError(refusal) and access.tells_nothing(refusal)
+    }
+
     source = access.teacher(db, user, @source_id)
     pinned = questions.in_page_order(db, source)
     assignment = Assignment { ..source.class.assignment, class_name: @class_name, due: @due }
@@ -79,6 +84,10 @@ data NewCode { class_id: Text, join_code: Text }
 
 NewCode is backend.Change {
   fn save(self, user: User, edit db: State, edit _tx: Tx) {
+    claim if not (old db).is_taught_by(@class_id, user.id, user.role) {
+      fails CallError(refusal) and access.tells_nothing(refusal)
+    }
+
     teacher = access.teacher(db, user, @class_id)
     db.classes.put(@class_id, Class { ..teacher.class, join_code: @join_code })
   }

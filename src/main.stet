@@ -13,10 +13,20 @@ import server/http
 import server/private_rows
 import server/saved_state
 import ./access
+import ./answers
+import ./class_settings
+import ./classes
+import ./logs
 import ./people
+import ./questions
+import ./reading
+import ./responses
+import ./roster
 import ./routes
 import ./secrecy  // so that a release proves it
+import ./shelf
 import ./state { database }
+import ./teachers_only  // so that a release proves it
 
 // Nothing else can look inside a private row. This doesn't cover a copy of what's in one.
 claim never uses private_rows.read_as except [
@@ -27,6 +37,26 @@ claim never uses private_rows.read_as except [
   access.students_log,
   access.students_message,
   state.State.rules,
+]
+
+// Each of those in access.stet takes a Student or a Teacher, so these are all the routes that can
+// reach a private row. Before you list another, add it to secrecy.stet or teachers_only.stet.
+claim never uses access.student except [
+  answers.mine,
+  answers.write,
+  logs.add,
+  logs.set_crossed_out,
+  reading.mine,
+  shelf.mine,
+]
+
+claim never uses access.teacher except [
+  class_settings.contents, class_settings.delete, class_settings.update,
+  classes.CopiedClass.save, classes.NewCode.save, classes.taught,
+  questions.delete, questions.list, questions.pin, questions.update,
+  responses.by_student, responses.reply, responses.to_question,
+  roster.members, roster.one, roster.removed, roster.set_quorum, roster.set_removed,
+  shelf.mine,
 ]
 
 fn main() {
