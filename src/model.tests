@@ -1,0 +1,199 @@
+// Plays generated actions on the server and on a plain model of NOTES.md, and compares them after
+// each one. The book is short, so that ranges often overlap and questions often open.
+import calls { Edit, Seen }
+import server/scenarios { TestClient, kill, start }
+import ./answers
+import ./class_settings
+import ./classroom { Classroom, gatsby }
+import ./logs
+import ./main { play }
+import ./questions { QuestionDetails }
+import ./responses
+import ./roster
+import ./shelf
+import ./state { MessageText }
+
+with scenarios
+
+type Who = ann | bo | cy
+type Page = Int where 1 <= it <= 6
+type Choice = Int where 0 <= it <= 3
+
+type Action =
+  | log(Who, Page, Page)
+  | cross_out(Who, Choice, Bool)
+  | answer(Who, Choice)
+  | set_removed(Who, Bool)
+  | pin(Page)
+  | move(Choice, Page)
+  | delete(Choice)
+  | set_length(Page)
+  | wait_for(Page?)
+  | crash
+
+type Actions = List<Action> where it.size <= 16
+
+data Line { first: Int, last: Int, counts: Bool = true }
+data Pupil { id: Text, client: TestClient, log: List<Line>, is_removed: Bool = false }
+
+// `answers` has a place for each pupil.
+data Asked { id: Text, page: Int, text: Text, answers: List<MessageText?> }
+
+data Model {
+  room: Classroom,
+  pupils: List<Pupil>,
+  asked: List<Asked> = [],
+  length: Int = 200,
+  quorum: Int? = none,
+}
+
+fn Pupil.has_reached(self, last: Int) -> Bool {
+  for page in 1..=last {
+    if not @log.any(line => line.counts and line.first <= page <= line.last) { return false }
+  }
+
+  true
+}
+
+fn Model.new() -> Model {
+  room = Classroom()
+  clients = Who.all.map(who => room.enroll(who.name))
+  listed = room.teacher.send(Server.roster.members(room.id))
+  Model {
+    room,
+    pupils: List.filled_by(3, i => Pupil { id: listed[i].id, client: clients[i], log: [] }),
+  }
+}
+
+// Makes a call, and expects it to be accepted if it's fair, and otherwise refused without a fault.
+fn attempt<T: Owned>(client: TestClient, call: calls.ExportCall<T>, is_fair: Bool) -> Bool {
+  status = client.post_call(call).status()
+  expect status / 100 == if is_fair { 2 } else { 4 }
+  is_fair
+}
+
+// `text` is for a new question or answer.
+fn Model.act(edit self, action: Action, text: MessageText) {
+  room = copy @room
+  match action {
+    :log(who, first, last) => {
+      edit pupil = @pupils[Int(who)]
+      is_fair = not pupil.is_removed and first <= last <= @length
+      if attempt(pupil.client, Server.logs.add(room.id, first, last), is_fair) {
+        pupil.log.push(Line { first, last })
+      }
+    }
+    :cross_out(who, position, is_crossed_out) => {
+      edit pupil = @pupils[Int(who)]
+      call = Server.logs.set_crossed_out(room.id, position, is_crossed_out)
+      if attempt(pupil.client, call, not pupil.is_removed and position < pupil.log.size) {
+        pupil.log[position].counts = not is_crossed_out
+      }
+    }
+    :answer(who, choice) => if choice < @asked.size {
+      pupil = @pupils[Int(who)]
+      edit asked = @asked[choice]
+      change = Edit.of(asked.answers[Int(who)], text)
+      call = Server.answers.write(room.id, asked.id, Seen.of(asked.text), change)
+      if attempt(pupil.client, call, not pupil.is_removed and pupil.has_reached(asked.page)) {
+        asked.answers[Int(who)] = text
+      }
+    }
+    :set_removed(who, is_removed) => {
+      room.teacher.send(Server.roster.set_removed(room.id, @pupils[Int(who)].id, is_removed))
+      @pupils[Int(who)].is_removed = is_removed
+    }
+    :pin(page) => {
+      call = Server.questions.pin(room.id, QuestionDetails { page, text })
+      if attempt(room.teacher, call, page <= @length) {
+        id = room.questions().first_where(it => it.details.text == text)?.id
+          else panic("not pinned")
+        @asked.push(Asked { id, page, text, answers: [none, none, none] })
+      }
+    }
+    :move(choice, page) => if choice < @asked.size {
+      edit asked = @asked[choice]
+      change = Edit.of(room.question(asked.id).details, QuestionDetails { page, text: asked.text })
+      call = Server.questions.update(room.id, asked.id, change)
+      if attempt(room.teacher, call, page <= @length) { asked.page = page }
+    }
+    :delete(choice) => if choice < @asked.size {
+      seen = Seen.of(room.question(@asked.remove(choice).id))
+      room.teacher.send(Server.questions.delete(room.id, seen))
+    }
+    :set_length(length) => {
+      change = Edit.of(gatsby(length: @length), gatsby(length: length))
+      call = Server.class_settings.update(room.id, change)
+      if attempt(room.teacher, call, @asked.all(it => it.page <= length)) { @length = length }
+    }
+    :wait_for(number) => {
+      room.teacher.send(Server.roster.set_quorum(room.id, number))
+      @quorum = number
+    }
+    :crash => {
+      kill()
+      start([])
+    }
+  }
+}
+
+fn Model.check_pupil(self, index: Int) {
+  (pupil, in_order) = (@pupils[index], @asked.sorted_by(it => it.page))
+  work = @room.teacher.send(Server.responses.by_student(@room.id, pupil.id))
+  expect work.map(it => it.response?.answer.text) == in_order.map(it => it.answers[index])
+
+  if pupil.is_removed {
+    expect pupil.client.send(Server.answers.mine(@room.id)) fails e and e.kind is :forbidden
+    return
+  }
+
+  sent = pupil.client.send(Server.answers.mine(@room.id))
+  expect sent.map(it => it.id) == in_order.map(it => it.id)
+  for position, asked in in_order {
+    is_open = pupil.has_reached(asked.page)
+    expect sent[position].open?.text == if is_open { some(asked.text) } else { none }
+    expect sent[position].open?.answer?.text == if is_open { asked.answers[index] } else { none }
+  }
+}
+
+fn Model.check_discussion(self) {
+  present = @pupils.filter(pupil => not pupil.is_removed)
+  var safe_page = 0
+  for page in 1..=@length {
+    there = present.count(pupil => pupil.has_reached(page))
+    is_enough = there == present.size or (@quorum is some(number) and there >= number)
+    if there > 0 and is_enough { safe_page = page }
+  }
+
+  expect @room.teacher.send(Server.shelf.mine()).teaching[0].safe_page == safe_page
+}
+
+fn play_actions(actions: [Action]) {
+  opening: List<Action> = [
+    :set_length(6), :pin(2), :pin(4), :log(:ann, 1, 5), :log(:bo, 1, 3), :log(:cy, 1, 1),
+    :log(:cy, 3, 6),
+  ]
+  play(() => {
+    var model = Model()
+    for step, action in opening + actions {
+      model.act(action, "Step {step}")
+      for index in 0..3 { model.check_pupil(index) }
+      model.check_discussion()
+    }
+  })
+}
+
+test "the server agrees with a plain model of a class" (actions: Actions) {
+  set_time_limit(5m)
+  play_actions(actions)
+}
+
+test "the model also agrees as a class shrinks to nobody, and a book shrinks and grows" {
+  play_actions([
+    :answer(:ann, 1), :answer(:cy, 0), :log(:cy, 2, 2), :answer(:cy, 0), :answer(:cy, 0),
+    :wait_for(3), :set_removed(:bo, true), :set_length(3), :set_length(4), :log(:ann, 5, 5),
+    :pin(5), :move(0, 5), :set_length(6), :move(0, 4), :cross_out(:ann, 0, true), :crash,
+    :set_removed(:ann, true), :set_removed(:cy, true), :delete(0), :set_removed(:ann, false),
+    :cross_out(:ann, 0, false),
+  ])
+}
