@@ -36,7 +36,10 @@ fn sample_state() -> State {
 
 // Everyone is a teacher unless a test says otherwise, since that alone mustn't be enough.
 fn broken_by(user_id: Str, role: Role = :teacher, make_edit: fn(edit State)) -> Text? {
-  before = sample_state()
+  broken_from(sample_state(), user_id, role, make_edit)
+}
+
+fn broken_from(before: State, user_id: Str, role: Role, make_edit: fn(edit State)) -> Text? {
   var after = copy before, tx = saved_state.fake_tx(user_id, Moment.epoch(), role.rank())
   make_edit(edit after)
   saved_state.run_rules(before, after, edit tx)
@@ -90,6 +93,8 @@ test "only a student in the class writes in their own log" {
   expect broken_by_log("tess", "ann", [(1, 20), (22, 60), (61, 200)]) == rule
   expect broken_by_log("cy", "cy", [(1, 20)]) == rule
   expect broken_by_log("di", "di", [(1, 20)]) == rule
+  expect broken_by("ann", db => db.logs.put(("c", "cy"), log_of("ann", [(1, 20)]))) == rule
+  expect broken_by("ann", db => db.logs.put(("c", "ann"), log_of("cy", [(1, 20)]))) == rule
   expect broken_by(each("ann", "tess"), db => db.logs.remove(("c", "ann"))) == rule
 }
 
@@ -99,6 +104,7 @@ const entry_rule =
 test "a new entry is within the book, and an old one keeps its pages" {
   expect broken_by_log("ann", "ann", [(1, 20), (22, 60), (61, 201)]) == entry_rule
   expect broken_by_log("ann", "ann", [(1, 21), (22, 60)]) == entry_rule
+  expect broken_by_log("ann", "ann", [(1, 20), (21, 60)]) == entry_rule
   expect broken_by_log("ann", "ann", [(1, 20)]) == entry_rule
 }
 
@@ -144,6 +150,20 @@ test "a student answers only for themselves, and only an open question" {
   expect broken_by_answer("ann", "locked") == rule
   expect broken_by_answer("ann", "missing") == rule
   expect broken_by_answer("tess", "open") == rule
+  expect broken_by("ann", db => db.answers.put(("c", "open", "ann"), message_for("cy", "Money.")))
+    == rule
+
+  // Ann has been removed, has crossed out her reading, or is one page short.
+  var removed = sample_state(), crossed_out = sample_state(), short = sample_state()
+  removed.seats.put(("c", "ann"), Seat { email: "", is_removed: true })
+  mistake = Entry { first: 1, last: 20, logged_at: Moment.epoch(), is_crossed_out: true }
+  crossed_out.logs.put(("c", "ann"), Private("ann", ReadingLog { entries: [mistake] }))
+  short.pins.put(("c", "open"), 21)
+  answer = message_for("ann", "Money.")
+  for before in [removed, crossed_out, short] {
+    expect broken_from(before, "ann", :student, db => db.answers.put(("c", "open", "ann"), answer))
+      == rule
+  }
 }
 
 test "an answer is only deleted with its question or its class" {
