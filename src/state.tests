@@ -136,6 +136,8 @@ test "every question is on a page of the book" {
   expect broken_by("tess", db => db.pins.put(("c", "open"), 200)) is none
   expect broken_by("tess", db => db.pins.put(("c", each("open", "new")), 201)) == rule
 
+  just_fits = Class { ..class_of("tess"), assignment: gatsby(length: 30) }
+  expect broken_by("tess", db => db.classes.put("c", just_fits)) is none
   shortened = Class { ..class_of("tess"), assignment: gatsby(length: 29) }
   expect broken_by("tess", db => db.classes.put("c", shortened)) == rule
 }
