@@ -5,8 +5,6 @@ import error
 import server/backend { Tx, User }
 import server/private_rows { Private }
 import ../share/book { PageNumber }
-import ../share/pages
-import ./access
 import ./answers { MyQuestion }
 import ./classes
 import ./logs
@@ -14,80 +12,7 @@ import ./reading { Reading }
 import ./shelf
 import ./state { AnswerKey, Message, MessageText, Prompt, QuestionKey, ReadingLog, SeatKey, State }
 
-type Screen = shown(Reading, List<MyQuestion>) | refused(CallError) | broken(error.Error)
-
-fn screen(db: State, user: User, class_id: Text) -> Screen {
-  Screen.shown(reading.mine(user, db, class_id), answers.mine(user, db, class_id)) catch failure {
-    match failure {
-      CallError(refusal) => :refused(refusal)
-      error.Error(fault) => :broken(fault)
-    }
-  }
-}
-
-// A question's text makes no difference to someone who has `skipped` any page up to its own.
-pub fn hides_locked_question(
-  edit db: State,
-  user: User,
-  class_id: Text,
-  question_id: Text,
-  skipped: Int,
-  other_text: Private<Prompt>,
-) -> ProofOnly<Bool> fails nothing {
-  claim result
-
-  student = access.student(db, user, class_id) catch _ { return proof_only(true) }
-  page = db.pins.get((class_id, question_id)) else return proof_only(true)
-  spans = access.own_log(db, student).spans()
-  is_logged = spans.any(span => span.first <= skipped <= span.last)
-  if is_logged or not (1 <= skipped <= page) { return proof_only(true) }
-
-  before = screen(db, user, class_id)
-  prove not pages.is_logged(spans, skipped)
-  prove pages.reached(spans, page) < page
-  db.prompts.put((class_id, question_id), other_text)
-  after = screen(db, user, class_id)
-  proof_only(identical(before, after))
-}
-
-// Nor does someone else's answer, or the reply to it.
-pub fn hides_others_answers(
-  edit db: State,
-  user: User,
-  class_id: Text,
-  key: AnswerKey,
-  answer: Private<Message>,
-  reply: Private<Message>,
-) -> ProofOnly<Bool> fails nothing {
-  claim result
-
-  if key.2 == user.id { return proof_only(true) }
-  before = screen(db, user, class_id)
-  db.answers.put(key, answer)
-  db.replies.put(key, reply)
-  after = screen(db, user, class_id)
-  proof_only(identical(before, after))
-}
-
-// Nor does someone else's log.
-pub fn hides_others_logs(
-  edit db: State,
-  user: User,
-  class_id: Text,
-  key: SeatKey,
-  log: Private<ReadingLog>,
-) -> ProofOnly<Bool> fails nothing {
-  claim result
-
-  if key.1 == user.id { return proof_only(true) }
-  before = screen(db, user, class_id)
-  db.logs.put(key, log)
-  after = screen(db, user, class_id)
-  proof_only(identical(before, after))
-}
-
-// For the other calls, one proof covers every kind of secret. Each is a row to save under its key,
-// whether or not one is there.
+// A row to save under its key, in any class, and whether or not one is there.
 pub type Secret =
   | question(QuestionKey, Private<Prompt>)
   | log(SeatKey, Private<ReadingLog>)
@@ -118,6 +43,30 @@ type Outcome<T, E> = replied(T) | refused(E)
 
 fn outcome<T, E>(call: fn() -> T fails E) -> Outcome<T, E> {
   :replied(call() catch failure { return :refused(failure) })
+}
+
+type Screen = shown(Reading, List<MyQuestion>) | refused(CallError) | broken(error.Error)
+
+fn screen(db: State, user: User, class_id: Text) -> Screen {
+  Screen.shown(reading.mine(user, db, class_id), answers.mine(user, db, class_id)) catch failure {
+    match failure {
+      CallError(refusal) => :refused(refusal)
+      error.Error(fault) => :broken(fault)
+    }
+  }
+}
+
+pub fn screen_hides_secrets(
+  db: State,
+  user: User,
+  secret: Secret,
+  class_id: Text,
+) -> ProofOnly<Bool> fails nothing {
+  claim result
+
+  before = screen(db, user, class_id)
+  after = screen(with_secret(db, secret), user, class_id)
+  proof_only(if secret.is_kept_from(user, db) { identical(before, after) })
 }
 
 // A teacher's home screen has their classes' safe pages, so it does depend on their students' logs.
