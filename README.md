@@ -18,28 +18,56 @@ Open http://127.0.0.1:8081, sign in as that admin, and start a class. To be a st
     stet prove --thorough
     stet test --thorough --scripts    # also needs Chromium and Python 3
 
-The server is in src/, where state.stet and rules.stet say what may be saved, and access.stet says who may see it. The page is in site/. Both use the arithmetic in share/.
+The server is in src/, where state.stet, rules.stet and invariants.stet say what may be saved, and access.stet says who may see it. The page is in site/. Both use the arithmetic in share/.
 
 ## What's proved
+The proofs are about calls that return. They take Stet's store on trust, and its word for who is signed in.
+
 For every change that the server can save (src/rules.stet):
 - Only a teacher starts a class. Only they change it, its questions or its replies, or remove a student and let them back.
-- Only a student in the class writes in their own log. A new entry is within the book, and an old one keeps its pages until the class is deleted.
+- Nobody is put in a class by someone else, or joins one that they teach. The address that they joined with stays until the class is deleted.
+- Only a student in the class writes in their own log. A new entry is within the book, and has the time that it was saved. An old one keeps its pages and its time until the class is deleted.
 - Only a student in the class writes their own answer, and only once they've logged every page up to the question's. It's deleted only with its question or its class.
 - No question is pinned past the end of the book, and no book is shortened past a question.
 
-For what a student is sent (src/access.stet, src/secrecy.stet):
-- The two queries behind a student's screen for a book give the same reply whatever a locked question says, and whatever is in anyone else's log, answers or replies.
-- The function that hands a student a question's text does so exactly when every page up to its own is logged.
+For the saved data as a whole (src/invariants.stet):
+- Every question has both a page and a text, every answer has its question, and every reply has its answer.
+- A log, an answer and the reply to it are owned by the student that they're filed under.
+- A deleted class leaves nothing behind.
 
-For the arithmetic (share/):
+For what's accepted (the claims on each mutation):
+- A student's range is added to their log exactly when they're in the class, it runs forward within the book, and the log isn't full. They can cross out or restore any entry, which changes no other.
+- An answer to an open question, or a teacher's reply to an answer, is accepted if it isn't from a screen that's out of date, and is saved as it was written.
+- A teacher's new question is saved as it was written, if the book has its page.
+- Joining a class takes its current code. That a right code is accepted, however it's typed, is only tested.
+
+For what a student is sent (src/answers.stet, src/reading.stet, src/shelf.stet):
+- They get each of their books and no other, the ranges that they've logged and not crossed out, and the page of every question.
+- They get a question's text exactly when they've logged every page up to its own. It's the saved text, and comes with their saved answer and the reply.
+
+For what's kept from them, which is a locked question's text, and anyone else's log, answers and replies (src/secrecy.stet, src/teachers_only.stet):
+- None of those makes any difference to their screen for a book, or to the result or the refusal when they join, log pages, cross out an entry or answer.
+- Nor does it to their home screen, unless they also teach a class.
+- Each query and mutation for a class's teacher refuses everyone else, in the same words as if there were no such class.
+- The compiler checks that no other route can open a saved question, log, answer or reply (src/main.stet).
+
+For the figures (share/, src/roster.stet, src/shelf.stet, site/src/progress.stet):
 - Each page counts once, and a bookmark is the last page before the first unlogged one.
-- Given the bookmarks, a page is safe exactly when the chosen number of students have reached it. If that's all of them, the safe page is past nobody's bookmark.
-- Given the pages and days that are left, the daily pace is the least that finishes on time.
+- The strip's stretches cover the book once, in order, and mark each page truly as read, reread, a gap or still to come. The gaps are exactly the unlogged pages that have a logged one later in the book.
+- Given today's date, the daily pace is the least that finishes the unlogged pages by the due date, counting both days. A book is finished exactly when every page is logged, and otherwise overdue exactly when the date has passed.
+- The teacher is sent each student who is in the class, once, and nobody else, with the bookmark that their saved log gives.
+- On the teacher's home screen, a page is safe exactly when the chosen number of those students have reached it. That's all of them if no number was chosen or the class is smaller, and then the safe page is past nobody's bookmark.
+
+## What's checked as it runs
+- The rules for changes and for the saved data are also checked on every change, which isn't saved if it breaks one. Those for the saved data are checked on all the rows when a release first starts on older data, and it doesn't start if one fails.
+- Only an admin sets someone else's name. That's checked on every change, and isn't proved.
 
 ## What's only tested
-- That no other query or mutation gives away a locked question or a classmate's work, and that classes are kept apart. The compiler does check that only six functions in access.stet, and the rules, can open a saved question, log, answer or reply.
-- Everything on the page, including the strip, the gaps, the chart and the count of days, and that the right logs and numbers are passed to the proved arithmetic.
-- Accounts, roles and class codes.
+- What the page draws, which date it takes for today, and what it passes to the proved arithmetic. That includes the safe page on a class's Discussion screen, which the page works out as the slider moves.
+- That what someone is sent as a teacher of one class says nothing of another, and that the routes for accounts and for starting a class give nothing away by a count or a refusal. Nothing checks how long a reply takes.
+- How a teacher's lists of questions and answers are put together, and a student's list of entries.
+- That a teacher's other changes are accepted and saved: starting, copying and deleting a class, changing its book, its code or the number to wait for, editing or deleting a question, and removing a student. src/model.tests plays several of these in generated orders, along with students' work, against a plain model.
+- Accounts and roles.
 - Screens that are out of date, people acting at once, lost replies, crashes and restarts.
 
 ## Stet's parts
