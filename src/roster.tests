@@ -76,6 +76,30 @@ test "waiting for everyone includes a latecomer, and the screen keeps up" with t
   })
 }
 
+// Presses the slider at the first stop, and lets go at the last. Each is a percentage of its width.
+pub fn slide(tab: BrowserTab, stops: [Int]) {
+  track = tab.bounding_box("Students to wait for")
+  for index, stop in stops {
+    x = 4.0 + (track.width - 8.0) * F64(stop) / 100.0
+    tab.point_at("Students to wait for", x, track.height / 2.0)
+    if index == 0 { tab.pointer_down() }
+  }
+
+  tab.pointer_up()
+}
+
+test "a teacher who slides away from everyone and back still waits for a latecomer" with test_tabs {
+  play(() => {
+    room = Classroom()
+    _ = three_readers(room)
+    tab = room.teacher_tab()
+    slide(tab, [100, 0, 100])
+    _ = room.enroll("Di")
+    expect becomes_true(5s, () => tab.count(css(".lane")) == 4)
+    expect safe_pages(tab) == "Nothing yet" and tab.is_visible("Wait for all 4 students")
+  })
+}
+
 test "a student can't see the class's progress, or choose how many to wait for" with test_tabs {
   play(() => {
     room = Classroom()
