@@ -1,3 +1,4 @@
+import random
 import test_tabs { BrowserTab, css, role }
 import server/scenarios { TestClient, becomes_true, wait }
 import ./classroom { Classroom }
@@ -202,5 +203,34 @@ test "a student can change their name, and the teacher can still tell who it is"
     id = copy room.teacher.send(Server.roster.members(room.id))[0].id
     desk = room.teacher_tab("/students/{id}")
     expect desk.is_visible("Ann") and desk.is_visible("bo@example.com")
+  })
+}
+
+// The home screen's figures are proved, and Discussion works out its own.
+test "Discussion agrees with the home screen, whatever is done to the slider or the class"
+    with test_tabs {
+  set_time_limit(5m)
+  play(() => {
+    room = Classroom()
+    _ = (three_readers(room), room.enroll("Di", [(1, 5)]))
+    ids = room.teacher.send(Server.roster.members(room.id)).map(member => member.id)
+    tab = room.teacher_tab()
+    var draws = random.new(each(1, 2))
+    for _ in 0..30 {
+      match draws.below(4) {
+        0 => room.teacher.send(Server.roster.set_quorum(room.id, Quorum.of(draws.below(5))))
+        1 => {
+          // The first student stays, since an empty class has no slider.
+          (id, is_removed) = (ids[1 + draws.below(3)], draws.below(2) == 0)
+          room.teacher.send(Server.roster.set_removed(room.id, id, is_removed))
+        }
+        else => slide(tab, [draws.below(101), draws.below(101), draws.below(101)])
+      }
+
+      wait(2s)
+      book = copy room.teacher.send(Server.shelf.mine()).teaching[0]
+      expect safe_pages(tab) == "Through page {book.safe_page}"
+      expect tab.value("Students to wait for") == "{book.quorum}"
+    }
   })
 }
