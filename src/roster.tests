@@ -78,7 +78,7 @@ test "waiting for everyone includes a latecomer, and the screen keeps up" with t
 }
 
 // Presses the slider at the first stop, and lets go at the last. Each is a percentage of its width.
-pub fn slide(tab: BrowserTab, stops: [Int]) {
+fn slide(tab: BrowserTab, stops: [Int]) {
   track = tab.bounding_box("Students to wait for")
   for index, stop in stops {
     x = 4.0 + (track.width - 8.0) * F64(stop) / 100.0

@@ -26,22 +26,19 @@ view DiscussionScreen(class_id: Text) at "/teach/{class_id}" in ClassLayout {
 }
 
 view Discussion(taught: TaughtClass, members: List<ClassMember>, pinned: List<Question>) {
-  // The screen follows the slider as it's dragged, and the choice is saved when it's let go.
-  var dragged_to: Quorum? = none
-  live saved = if Server.roster.set_quorum.pending_for(taught.id) is some(call) {
+  // Each move of the slider is saved, since a drag that ends where it began has no change event.
+  live chosen = if Server.roster.set_quorum.pending_for(taught.id) is some(call) {
     call.quorum
   } else {
     taught.quorum
   }
 
-  live quorum =
-    discussion.quorum_for(if @dragged_to is none { @saved } else { @dragged_to }, members.size)
+  live quorum = discussion.quorum_for(@chosen, members.size)
   live length = taught.assignment.length
   live safe_page = discussion.safe_page(members.map(member => member.reached), @quorum, @length)
 
   fn choose(count: Int) {
     Server.roster.set_quorum(taught.id, if count < members.size { Quorum.of(count) } else { none })
-    @dragged_to = none
   }
 
   <div class="card stack panel">
@@ -58,8 +55,7 @@ view Discussion(taught: TaughtClass, members: List<ClassMember>, pinned: List<Qu
           min="1"
           max={members.size}
           value={Int(@quorum)}
-          on.input={@dragged_to = Quorum.of(value)}
-          on.change={choose(value)}
+          on.input={choose(value)}
         />
         <small>"A student counts only as far as they've read with no gaps."</small>
       </label>
