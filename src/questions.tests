@@ -43,6 +43,16 @@ test "a teacher moves a question, but not out of the book, and then deletes it" 
   })
 }
 
+test "a half-written question is still there after a look at the students" with test_tabs {
+  play(() => {
+    tab = Classroom().teacher_tab("/questions")
+    tab.type("Question", "Why does Daisy")
+    tab.click("Students")
+    tab.click("Questions")
+    expect tab.value("Question") == "Why does Daisy"
+  })
+}
+
 test "a screen that's out of date can't overwrite a question, or bring one back" {
   play(() => {
     room = Classroom()
