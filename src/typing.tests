@@ -1,0 +1,52 @@
+// Looking at another screen mustn't lose what someone was writing.
+import test_tabs { BrowserTab }
+import server/scenarios
+import ./classroom { Classroom }
+import ./main { play }
+
+with scenarios, test_tabs
+
+// Leaves by pressing each of `way_out`. After Back, the text is in its field, or quoted in a
+// notice.
+fn expect_kept(tab: BrowserTab, field: Str, way_out: [Str]) {
+  tab.type(field, "Half a thought")
+  began_at = tab.address()
+  for control in way_out { tab.click(control) }
+  if tab.address() != began_at { tab.back() }
+  expect tab.screen().contains("Half a thought")
+}
+
+test "a teacher's typing outlasts each way of leaving each of a class's forms" {
+  set_time_limit(5m)
+  play(() => {
+    room = Classroom()
+    id = room.pin(10, "Why?")
+    _ = room.enroll("Ann", [(1, 10)]).send(room.answer(id, "Pride."))
+    forms: List<(Text, Text)> = [
+      ("/questions", "Question"),
+      ("/questions", "Wording"),
+      ("/questions/{id}", "Your reply"),
+      ("/settings", "Book title"),
+      ("/settings", "Their class name"),
+    ]
+    (section, field) = forms[each(0..forms.size)]
+    tab = room.teacher_tab(section)
+    if field == "Wording" { tab.click("Edit the question on page 10") }
+    if field == "Your reply" { tab.click("Reply to Ann") }
+    expect_kept(tab, field, [each("Books", "Discussion", "Students", "Questions", "Settings")])
+  })
+}
+
+test "a student's unsaved answer outlasts each way of leaving their book" {
+  play(() => {
+    room = Classroom()
+    _ = room.pin(10, "Why?")
+    tab = room.student_tab(room.enroll("Ann", [(1, 10)]))
+    ways_out: List<List<Str>> = [
+      ["Books"],
+      ["Account: Ann", "All your books"],
+      ["Account: Ann", "Your account"],
+    ]
+    expect_kept(tab, "Your answer for page 10", ways_out[each(0..ways_out.size)])
+  })
+}
