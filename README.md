@@ -71,7 +71,7 @@ For the figures (share/, src/roster.stet, src/shelf.stet, site/src/progress.stet
 - Screens that are out of date, people acting at once, lost replies, crashes and restarts.
 
 ## Stet's parts
-The page uses the starter's look, data_table, dialog, menus, tabs, toasts, tooltips, relative_time, avatar and icons. It leaves out range_slider for logging pages, since one exact page among hundreds is easier to type than to drag to. There's no part for charts, so the strip and the class's chart are plain markup.
+The page uses the starter's look, data_table, dialog, menus, toasts, tooltips, relative_time, avatar and icons. It leaves out range_slider for logging pages, since one exact page among hundreds is easier to type than to drag to. It leaves out tabs for a class's sections, which are links, since a screen that's left by a tab loses its unsaved typing. There's no part for charts, so the strip and the class's chart are plain markup.
 
 ## Putting it online
 Stet's pages are experimental, and `stet doc KNOWN.pages` lists their known bugs.

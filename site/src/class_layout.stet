@@ -1,7 +1,6 @@
 // The heading and the tabs that go around a teacher's screens for one class.
 import icons { Icon }
 import router
-import widgets/tabs
 import ../../src/classes
 import ./cover { BookHeader }
 import ./invite_dialog { InviteDialog }
@@ -14,12 +13,8 @@ table Section | label: Str {
   settings    | "Settings"
 }
 
-fn go_to(class_id: Str, section: Section) {
-  if section is :discussion {
-    router.push("/teach/{class_id}")
-  } else {
-    router.push("/teach/{class_id}/{section.name}")
-  }
+fn Section.address(self, class_id: Str) -> Href {
+  if self is :discussion { "/teach/{class_id}" } else { "/teach/{class_id}/{@name}" }
 }
 
 pub view ClassLayout(class_id: Text, children: view()) at "/teach/{class_id}" in Shell {
@@ -31,16 +26,15 @@ pub view ClassLayout(class_id: Text, children: view()) at "/teach/{class_id}" in
   <BookHeader assignment={@taught.assignment}>
     <button on.click={@is_inviting = true}><Icon name={icons.user_plus}/>"Invite students"</button>
   </BookHeader>
-  <tabs.Tabs
-    id="sections"
-    aria-label="Class"
-    items={Section.all}
-    selected={@current}
-    on.select={go_to(class_id, value)}
-  >
-    view label(section) { {section.label} }
-  </tabs.Tabs>
-  <tabs.Panel id="sections" class="stack panel">children()</tabs.Panel>
+  // These are links, since leaving by `router.push` discards what's been typed in a form.
+  <nav class="sections" aria-label="Class">
+    for section in Section.all {
+      <a href={section.address(class_id)} aria-current={if section == @current { "page" }}>
+        {section.label}
+      </a>
+    }
+  </nav>
+  <div class="stack panel">children()</div>
   if @is_inviting {
     <InviteDialog taught={@taught} on.close={@is_inviting = false}/>
   }
