@@ -30,7 +30,7 @@ test "the strip draws each stretch in its place, at its size" with test_tabs {
     expect tab.count(css(".strip span")) == expected.size
     for index, (mark, width) in expected {
       style = tab.attribute(css(".strip .mark-{mark}:nth-child({index + 1})"), "style")
-      expect style == "width: {width}%;"
+      expect style == "--start: {expected[..index].sum(it => it.1)}%; width: {width}%;"
     }
 
     expect tab.attribute(css(".ribbon"), "style") == "left: 20%;"

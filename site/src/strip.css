@@ -1,5 +1,6 @@
 .strip {
-  display: flex;
+  display: grid;
+  grid-template-columns: minmax(0, 1fr);
   height: .8rem;
   min-width: 9rem;
   overflow: hidden;
@@ -7,8 +8,11 @@
   print-color-adjust: exact;
 }
 
-/* One skipped page has to show, even in a long book. */
-.strip span { min-width: 2px }
+/* Each stretch is placed by its own first page, so widening one doesn't move the rest. */
+.strip span { grid-area: 1 / 1; margin-left: min(var(--start), 100% - 2px) }
+
+/* One unread page has to show, even in a long book, so it's drawn over its neighbors. */
+.strip :is(.mark-gap, .mark-ahead) { order: 1; min-width: 2px }
 
 .mark-read { background: var(--read) }
 .mark-reread { background: var(--reread) }

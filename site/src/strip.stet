@@ -24,6 +24,7 @@ pub view Strip(spans: List<Span>, length: PageNumber) {
     for stretch in @stretches key stretch.pages.first {
       <span
         class="mark-{stretch.mark.name}"
+        style.--start="{percent(stretch.pages.first - 1, length)}%"
         style.width="{percent(stretch.pages.size(), length)}%"
         data-tip={describe(stretch)}
       ></span>
