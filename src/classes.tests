@@ -58,6 +58,14 @@ test "a student joins with the code, however they type it" with scenarios, test_
   })
 }
 
+test "a student joins with a code that's pasted from a handout" with scenarios {
+  play(() => {
+    room = Classroom()
+    pasted = room.code().replace("-", " – ") + "\u{a0}"
+    expect joined("Ann").send(Server.classes.join(pasted)) == room.id
+  })
+}
+
 test "the teacher's link brings in someone who has no account yet" with scenarios, test_tabs {
   play(() => {
     room = Classroom()
