@@ -13,7 +13,9 @@ pub fn random() -> Text {
   code
 }
 
-// What a code is looked up by, so that its case, hyphens and spaces don't matter.
-pub fn lookup_key(code: Str) -> Text { code.trim().upper_ascii().replace("-", "").replace(" ", "") }
+// What a code is looked up by. Only its letters and digits matter, and not their case.
+pub fn lookup_key(code: Str) -> Text {
+  code.bytes.filter(byte => byte.is_letter() or byte.is_digit()).utf8_lossy().upper_ascii()
+}
 
 expect lookup_key(" k7qm 2x9d\n") == lookup_key("K7QM-2X9D")
