@@ -181,6 +181,19 @@ test "a removed student is shut out and isn't waited for, until they're let back
   })
 }
 
+test "a teacher can read a removed student's log before letting them back" with test_tabs {
+  play(() => {
+    room = Classroom()
+    _ = room.enroll("Cy", [(1, 200)])
+    tab = room.teacher_tab("/students")
+    tab.click(role(:link, "Cy"))
+    tab.click("Remove from class")
+    tab.click("Remove")
+    tab.click(role(:link, "Cy"))
+    expect tab.is_visible("Removed") and tab.texts(css(".log span")) == ["Pages 1–200"]
+  })
+}
+
 test "a student can't look up or remove a classmate, and a teacher can't add a stranger" {
   play(() => {
     room = Classroom()
