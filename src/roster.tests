@@ -194,6 +194,23 @@ test "a teacher can read a removed student's log before letting them back" with 
   })
 }
 
+test "the Students screen leads to the address of everyone who has joined" with test_tabs {
+  play(() => {
+    room = Classroom()
+    _ = three_readers(room)
+    for member in room.teacher.send(Server.roster.members(room.id)) {
+      room.teacher.send(Server.roster.set_removed(room.id, member.id, each(false, true)))
+    }
+
+    tab = room.teacher_tab("/students")
+    for name in ["Ann", "Bo", "Cy"] {
+      tab.click(role(:link, name))
+      expect tab.is_visible("{name}@example.com")
+      tab.back()
+    }
+  })
+}
+
 test "a student can't look up or remove a classmate, and a teacher can't add a stranger" {
   play(() => {
     room = Classroom()
