@@ -57,7 +57,7 @@ view StudentsScreen(class_id: Text) at "/teach/{class_id}/students" in ClassLayo
       <ul class="list">
         for student in @removed {
           <li>
-            <div>{student.name}</div>
+            <div><a href="/teach/{class_id}/students/{student.id}">{student.name}</a></div>
             <button
               class="small"
               aria-label="Let {student.name} back in"
