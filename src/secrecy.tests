@@ -2,6 +2,7 @@
 // sends an outsider something different.
 import server/scenarios
 import server/two_worlds
+import ./classes
 import ./classroom { Classroom }
 import ./logs
 import ./main { play }
@@ -51,5 +52,30 @@ test "nothing that a student reads or does tells them a classmate's log, answer 
     )
 
     _ = ann.send(room.answer(id, "Pride."))
+  })
+}
+
+// secrecy.stet leaves out this person's home screen, and what they're sent as a teacher.
+test "teaching one class tells someone no secret of another, in which they're a student" {
+  set_time_limit(5m)
+  two_worlds.run(play, worlds => {
+    (room, toms) = (Classroom(), Classroom("Tom"))
+    (id, bo, _) = (room.pin(10, "Why?"), room.enroll("Bo"), toms.pin(10, "Who?"))
+    _ = toms.teacher.send(Server.classes.join(room.code()))
+    _ = bo.send(Server.classes.join(toms.code()))
+    _ = worlds.secretly_either(
+      owner: room.teacher,
+      outsiders: [toms.teacher],
+      () => {
+        bo.send(Server.logs.add(room.id, 1, 10))
+        _ = (room.pin(180, "Why does Daisy stay?"), bo.send(room.answer(id, "Pride.")))
+        room.teacher.post_call(room.reply(id, "Whose?"))
+      },
+      () => {
+        bo.send(Server.logs.add(room.id, 1, 200))
+        _ = (room.pin(180, "Who dies?"), bo.send(room.answer(id, "It's all about money.")))
+        room.teacher.post_call(room.reply(id, "Well put."))
+      },
+    )
   })
 }
