@@ -26,6 +26,7 @@ pub view ClassLayout(class_id: Text, children: view()) at "/teach/{class_id}" in
   <BookHeader assignment={@taught.assignment}>
     <button on.click={@is_inviting = true}><Icon name={icons.user_plus}/>"Invite students"</button>
   </BookHeader>
+
   // These are links, since leaving by `router.push` discards what's been typed in a form.
   <nav class="sections" aria-label="Class">
     for section in Section.all {
