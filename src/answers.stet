@@ -85,6 +85,10 @@ export mutation write(
     may_answer and state.saved_message(db.answers, key)?.text == result
   }
 
+  claim every other: AnswerKey {
+    if other != key { db.answers.row(other) == (old db).answers.row(other) }
+  }
+
   // The teacher goes by this time to see that an answer has changed since their reply.
   claim if succeeds and result != earlier {
     state.saved_message(db.answers, key)?.written_at == tx.now

@@ -7,7 +7,7 @@ import ./account
 import ./answers { ShownMessage }
 import ./questions { Question }
 import ./roster
-import ./state { Message, MessageText, State }
+import ./state { AnswerKey, Message, MessageText, State }
 
 pub data Response {
   question_id: Text,
@@ -89,6 +89,10 @@ export mutation reply(
   claim if may_reply and change.over(earlier) returns text { succeeds and result == text }
   claim if succeeds {
     may_reply and state.saved_message(db.replies, place)?.text == result
+  }
+
+  claim every other: AnswerKey {
+    if other != place { db.replies.row(other) == (old db).replies.row(other) }
   }
 
   response = find(db, access.teacher(db, user, class_id), question_id, student_id)

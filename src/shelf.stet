@@ -23,7 +23,8 @@ pub data Shelf { may_teach: Bool, teaching: List<TaughtBook>, reading: List<Join
 spec fn is_true_of_class(db: State, book: TaughtBook) -> Bool {
   class = db.classes.row(book.class_id) else return false
   roll = db.students_in(book.class_id, is_removed: false)
-  book.class_size == roll.size
+  book.assignment == class.assignment
+    and book.class_size == roll.size
     and book.quorum == discussion.quorum_for(class.quorum, roll.size)
     and 0 <= book.safe_page <= class.assignment.length
     and every page in 1..=class.assignment.length {
@@ -40,6 +41,7 @@ export query mine(user: User, db: State) -> Shelf {
   claim if succeeds {
     every book in result.reading {
       db.is_in_class(book.class_id, user.id)
+        and db.classes.row(book.class_id)?.assignment == book.assignment
         and book.spans == db.saved_log(book.class_id, user.id).spans()
     }
   }
