@@ -1,10 +1,16 @@
 # Notes
 
 ## Open questions
-- **Should anything check that a student really read what they log?** Today the log is on their honor. Someone can log the whole book to peek at the questions, so an entry can be crossed out but never erased, and the teacher sees it either way.
+- **Should anything check that a student really read what they log?** Today the log is on their honor. Someone can log the whole book to peek at the questions, so an entry can be crossed out but never erased, and the teacher sees it in that student's log. The Students table gives no sign of it, and may say that they've never logged anything.
 - **Should a question stay open once it has been opened?** Today it locks again if a crossed-out entry leaves a gap before it, or if the teacher moves it further on. The answer is kept. The teacher still sees it, and the student does when the question reopens.
 - **Should students see how far discussion can go?** Today only the teacher does, since in a small class it tells how far a classmate has read.
 - **Who takes over when a teacher leaves?** Today nobody. A class has one teacher, and its students carry on without them.
+- **Should the teacher approve each student who joins?** Today the code is enough, and wrong guesses at it aren't limited. So someone can peek from a second account, or come back in one after being removed, until the code is changed.
+- **Should an answer keep the wording that it was written for, and its earlier versions?** Today it's shown under the latest wording, with no sign of a change, and editing it replaces the old text.
+- **Should deleting stop for work that has changed since the teacher looked?** Today it stops if the number of answers, students or questions has changed. It doesn't for a rewritten answer or newly logged pages.
+- **Should a chosen number become "everyone" when the class shrinks to it?** Today it stays a number. A teacher who chose 2 of 3 and removed one is shown "all 2 students", but a newcomer makes that "2 of 3" again.
+- **Should a due date that's years ago be refused?** Today a year that's entered as 27 is saved as the year 27, and everyone is overdue until it's corrected.
+- **What should a student do once their log is full?** Today they can log nothing more for that book, and crossing out frees no room. It takes 500 entries, as from logging a long book a page at a time.
 
 ## Rules that always hold
 Who may see and do what:
@@ -41,7 +47,8 @@ Discussion:
 - A teacher can shorten the book, but not past a question. Logged pages beyond the new end stop counting.
 - A student can change an answer while its question is open. The teacher is shown if it has changed since their reply.
 - Rewording a question keeps its answers.
-- A removed student can't see the class or rejoin by its code, and doesn't count toward discussion. Their work is kept, and the teacher can let them back. A student can't leave by themselves, and one whose account is disabled counts until they're removed.
+- A removed student can't see the class or rejoin by its code, and doesn't count toward discussion. Their work is kept, and the teacher can read it or let them back. A student can't leave by themselves, and one whose account is disabled counts until they're removed.
+- Only a code's letters and digits count, in either case. Teachers and admins have no field for one, and join a class by its link.
 - Changing a class's code stops the old one from working. Those who have joined stay.
 - Anyone can change their own name. A teacher also sees the email address of each of their students.
 - A teacher who is made a student can't open their classes until they're a teacher again.

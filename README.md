@@ -37,12 +37,12 @@ For the saved data as a whole (src/invariants.stet):
 
 For what's accepted (the claims on each mutation):
 - A student's range is added to their log exactly when they're in the class, it runs forward within the book, and the log isn't full. They can cross out or restore any entry, which changes no other.
-- An answer to an open question, or a teacher's reply to an answer, is accepted if it isn't from a screen that's out of date, and is saved as it was written.
+- An answer to an open question, or a teacher's reply to an answer, is accepted if it isn't from a screen that's out of date. It's saved as it was written, and replaces no other.
 - A teacher's new question is saved as it was written, if the book has its page.
-- Joining a class takes its current code. That a right code is accepted, however it's typed, is only tested.
+- Joining a class takes a code that matches its current one. What counts as a match, and that a right code is accepted, are only tested.
 
 For what a student is sent (src/answers.stet, src/reading.stet, src/shelf.stet):
-- They get each of their books and no other, the ranges that they've logged and not crossed out, and the page of every question.
+- They get each of their books and no other, with its saved length and date, the ranges that they've logged and not crossed out, and the page of every question.
 - They get a question's text exactly when they've logged every page up to its own. It's the saved text, and comes with their saved answer and the reply.
 
 For what's kept from them, which is a locked question's text, and anyone else's log, answers and replies (src/secrecy.stet, src/teachers_only.stet):
@@ -63,12 +63,13 @@ For the figures (share/, src/roster.stet, src/shelf.stet, site/src/progress.stet
 - Only an admin sets someone else's name. That's checked on every change, and isn't proved.
 
 ## What's only tested
-- What the page draws, which date it takes for today, and what it passes to the proved arithmetic. That includes the safe page on a class's Discussion screen, which the page works out as the slider moves.
+- What the page draws, which date it takes for today, and what it passes to the proved arithmetic. That includes the safe page on a class's Discussion screen, which the page works out as the slider moves, and where the strip's stretches fall. Both are tested in Chromium.
 - That what someone is sent as a teacher of one class says nothing of another, and that the routes for accounts and for starting a class give nothing away by a count or a refusal. Nothing checks how long a reply takes.
+- That no change copies a secret into a row that someone else may see.
 - How a teacher's lists of questions and answers are put together, and a student's list of entries.
 - That a teacher's other changes are accepted and saved: starting, copying and deleting a class, changing its book, its code or the number to wait for, editing or deleting a question, and removing a student. src/model.tests plays several of these in generated orders, along with students' work, against a plain model.
 - Accounts and roles.
-- Screens that are out of date, people acting at once, lost replies, crashes and restarts.
+- Unsaved typing, screens that are out of date, people acting at once, lost replies, crashes and restarts.
 
 ## Stet's parts
 The page uses the starter's look, data_table, dialog, menus, toasts, tooltips, relative_time, avatar and icons. It leaves out range_slider for logging pages, since one exact page among hundreds is easier to type than to drag to. It leaves out tabs for a class's sections, which are links, since a screen that's left by a tab loses its unsaved typing. There's no part for charts, so the strip and the class's chart are plain markup.
