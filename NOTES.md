@@ -1,13 +1,7 @@
 # Notes
 
 ## Open questions
-- **Should anything check that a student really read what they log?** Today the log is on their honor. Someone can log the whole book to peek at the questions, so an entry can be crossed out but never erased, and the teacher sees it in that student's log. The Students table gives no sign of it, and may say that they've never logged anything.
-- **Should a question stay open once it has been opened?** Today it locks again if a crossed-out entry leaves a gap before it, or if the teacher moves it further on. The answer is kept. The teacher still sees it, and the student does when the question reopens.
-- **Should students see how far discussion can go?** Today only the teacher does, since in a small class it tells how far a classmate has read.
-- **Who takes over when a teacher leaves?** Today nobody. A class has one teacher, and its students carry on without them.
-- **Should the teacher approve each student who joins?** Today the code is enough, and wrong guesses at it aren't limited. So someone can peek from a second account, or come back in one after being removed, until the code is changed.
 - **Should an answer keep the wording that it was written for, and its earlier versions?** Today it's shown under the latest wording, with no sign of a change, and editing it replaces the old text.
-- **Should deleting stop for work that has changed since the teacher looked?** Today it stops if the number of answers, students or questions has changed. It doesn't for a rewritten answer or newly logged pages.
 - **Should a chosen number become "everyone" when the class shrinks to it?** Today it stays a number. A teacher who chose 2 of 3 and removed one is shown "all 2 students", but a newcomer makes that "2 of 3" again.
 - **Should a due date that's years ago be refused?** Today a year that's entered as 27 is saved as the year 27, and everyone is overdue until it's corrected.
 - **What should a student do once their log is full?** Today they can log nothing more for that book, and crossing out frees no room. It takes 500 entries, as from logging a long book a page at a time.
@@ -18,6 +12,7 @@ Who may see and do what:
 - A student joins a class with its code. They see its book, their own log, the page of each question, the questions that they've opened, their own answers and the teacher's replies to those.
 - Nobody is put in a class by someone else, or is a student in a class that they teach.
 - A teacher starts classes. In their own, and in no other, they change the book, pin questions, read every log and answer, reply, and remove students.
+- A class has one teacher. If they leave, nobody takes over, and its students carry on without them.
 - An admin says who is a teacher, and can teach too. Being an admin opens nobody else's class.
 
 Reading:
@@ -38,18 +33,23 @@ Questions and answers:
 
 Discussion:
 - The safe page is the furthest one that at least the chosen number of students have reached with no gaps.
+- Students don't see the safe page, since in a small class it tells how far a classmate has read.
 
 ## Other rules
 - A class reads one book, of up to 5,000 pages, numbered from 1. For the next book, the teacher starts another class.
+- A log is on its student's honor, and nothing checks that they read the pages. An entry can be crossed out but never erased, so the teacher can see a peek.
 - The pace counts both today and the due date as days for reading, and goes by the date on the viewer's device. Skipped pages count as still to read.
 - After the due date, the pages that are left show as overdue. Logging and answering stay open. A teacher may set a date that has passed.
 - Discussion waits for everyone until the teacher chooses a smaller number. "Everyone" includes those who join later, and a number that's now more than the class means all of it.
 - A teacher can shorten the book, but not past a question. Logged pages beyond the new end stop counting.
+- A question locks again if a crossed-out entry leaves a gap before it, or if the teacher moves it further on. The answer is kept. The teacher still sees it, and the student does when the question reopens.
 - A student can change an answer while its question is open. The teacher is shown if it has changed since their reply.
 - Rewording a question keeps its answers.
 - A removed student can't see the class or rejoin by its code, and doesn't count toward discussion. Their work is kept, and the teacher can read it or let them back. A student can't leave by themselves, and one whose account is disabled counts until they're removed.
+- The code is enough to join. The teacher doesn't approve anyone, and wrong guesses aren't limited.
 - Only a code's letters and digits count, in either case. Teachers and admins have no field for one, and join a class by its link.
 - Changing a class's code stops the old one from working. Those who have joined stay.
+- Deleting a class stops only if its count of students, questions or answers has changed since the teacher looked. Deleting a question stops if its count of answers has, or if the question itself was edited. Neither stops for a rewritten answer or newly logged pages.
 - Anyone can change their own name. A teacher also sees the email address of each of their students.
 - A teacher who is made a student can't open their classes until they're a teacher again.
 - A log has at most 500 entries, counting those that are crossed out. A question has at most 2,000 characters, and an answer or a reply 10,000.

@@ -8,6 +8,11 @@ A reading log for a book that a class shares.
 
 NOTES.md has the rules, and the questions that the brief leaves open.
 
+## Limits
+- The code is enough to join, so a second account can join until the code is changed. Someone could use one to peek at the questions, or to come back after being removed.
+- A signed-in person's calls aren't limited, so one person can keep the server busy or fill its disk.
+- Very long logs slow the Students screen.
+
 ## Starting it
 It needs Stet, and Node 22.15 or later.
 
