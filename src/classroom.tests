@@ -12,6 +12,7 @@ import ./people { invited }
 import ./questions { Question, QuestionDetails }
 import ./reading { Reading }
 import ./responses
+import ./roster
 import ./state { MessageText, QuestionText }
 
 // Scenes start on March 1, so this leaves ten days to read.
@@ -42,6 +43,12 @@ pub fn Classroom.enroll(self, name: Str, ranges: [(Int, Int)] = []) -> TestClien
   _ = student.send(Server.classes.join(@code()))
   for (first, last) in ranges { student.send(Server.logs.add(@id, first, last)) }
   student
+}
+
+pub fn Classroom.remove(self, name: Str) {
+  listed = @teacher.send(Server.roster.members(@id))
+  member = listed.first_where(it => it.name == name) else panic("not in the class")
+  @teacher.send(Server.roster.set_removed(@id, member.id, true))
 }
 
 pub fn Classroom.reading(self, student: TestClient) -> Reading {

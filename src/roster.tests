@@ -101,6 +101,48 @@ test "a teacher who slides away from everyone and back still waits for a latecom
   })
 }
 
+// The teacher chooses 2 of 3 students, and then removes the one who has read least.
+fn shrink_to_chosen_number(room: Classroom) -> BrowserTab {
+  for (name, last) in [("Ann", 60), ("Bo", 20), ("Cy", 5)] { _ = room.enroll(name, [(1, last)]) }
+  tab = room.teacher_tab()
+  tab.type("Students to wait for", "2")
+  room.remove("Cy")
+  wait(2s)
+  tab
+}
+
+fn home_card(room: Classroom) -> List<Text> {
+  room.teacher.open_tab("/").texts(css(".standing > *"))
+}
+
+test "a chosen number stays a number when the class shrinks to it" with test_tabs {
+  play(() => {
+    room = Classroom()
+    tab = shrink_to_chosen_number(room)
+    expect tab.texts(css(".quorum")) == ["Wait for 2 students"]
+    expect safe_pages(tab) == "Through page 20"
+    expect home_card(room) == ["Safe to discuss with 2 students", "Through page 20"]
+
+    _ = room.enroll("Di")
+    expect becomes_true(5s, () => tab.is_visible("Wait for 2 of 3 students"))
+    expect safe_pages(tab) == "Through page 20"
+  })
+}
+
+test "one press turns that number into everyone, which includes a newcomer" with test_tabs {
+  play(() => {
+    room = Classroom()
+    tab = shrink_to_chosen_number(room)
+    tab.click("Wait for everyone")
+    expect safe_pages(tab) == "Through page 20" and tab.is_visible("Wait for all 2 students")
+    expect home_card(room) == ["Safe to discuss with all 2 students", "Through page 20"]
+
+    _ = room.enroll("Di")
+    expect becomes_true(5s, () => tab.is_visible("Wait for all 3 students"))
+    expect safe_pages(tab) == "Nothing yet"
+  })
+}
+
 test "a student can't see the class's progress, or choose how many to wait for" with test_tabs {
   play(() => {
     room = Classroom()
