@@ -143,6 +143,30 @@ test "one press turns that number into everyone, which includes a newcomer" with
   })
 }
 
+test "each screen says \"all\" just when a newcomer is waited for, and else the number that was chosen"
+    with test_tabs {
+  set_time_limit(5m)
+  (class_size, chosen) = (each(3, 2, 1, 0), Quorum.of(each(0..=3)))
+  play(() => {
+    room = Classroom()
+    for name in ["Ann", "Bo", "Cy"][..class_size] { _ = room.enroll(name, [(1, 20)]) }
+    room.teacher.send(Server.roster.set_quorum(room.id, chosen))
+    tab = room.teacher_tab()
+    for shown in [tab.texts(css(".quorum")).join(" "), home_card(room).join(" ")] {
+      says_all = shown.contains("all") or shown.contains("your one student")
+      expect says_all == (chosen is none and class_size > 0)
+      if chosen is some(number) {
+        expect shown.words().list().filter_map(word => word.to_int()).first() == number
+      }
+    }
+
+    expect tab.is_visible("Wait for everyone") == (chosen is some(number) and number >= class_size)
+    _ = room.enroll("Di")
+    is_waited_for = room.teacher.send(Server.shelf.mine()).teaching[0].safe_page == 0
+    expect is_waited_for == (chosen is none or (chosen is some(number) and number > class_size))
+  })
+}
+
 test "a student can't see the class's progress, or choose how many to wait for" with test_tabs {
   play(() => {
     room = Classroom()
