@@ -2,7 +2,6 @@
 
 ## Open questions
 - **Should an answer keep the wording that it was written for, and its earlier versions?** Today it's shown under the latest wording, with no sign of a change, and editing it replaces the old text.
-- **Should a chosen number become "everyone" when the class shrinks to it?** Today it stays a number. A teacher who chose 2 of 3 and removed one is shown "all 2 students", but a newcomer makes that "2 of 3" again.
 - **Should a due date that's years ago be refused?** Today a year that's entered as 27 is saved as the year 27, and everyone is overdue until it's corrected.
 - **What should a student do once their log is full?** Today they can log nothing more for that book, and crossing out frees no room. It takes 500 entries, as from logging a long book a page at a time.
 
@@ -33,6 +32,7 @@ Questions and answers:
 
 Discussion:
 - The safe page is the furthest one that at least the chosen number of students have reached with no gaps.
+- When a screen says that discussion waits for all students, it also waits for anyone who joins next.
 - Students don't see the safe page, since in a small class it tells how far a classmate has read.
 
 ## Other rules
@@ -40,7 +40,8 @@ Discussion:
 - A log is on its student's honor, and nothing checks that they read the pages. An entry can be crossed out but never erased, so the teacher can see a peek.
 - The pace counts both today and the due date as days for reading, and goes by the date on the viewer's device. Skipped pages count as still to read.
 - After the due date, the pages that are left show as overdue. Logging and answering stay open. A teacher may set a date that has passed.
-- Discussion waits for everyone until the teacher chooses a smaller number. "Everyone" includes those who join later, and a number that's now more than the class means all of it.
+- Discussion waits for everyone until the teacher chooses a smaller number. Moving the slider to its end means everyone again.
+- A chosen number stays a number. While it's as large as the class or larger, even an empty class, Discussion and the home screen give that number and never say "all" or "your one student", and Discussion has a button to wait for everyone. The safe page then goes by all of those who are in the class.
 - A teacher can shorten the book, but not past a question. Logged pages beyond the new end stop counting.
 - A question locks again if a crossed-out entry leaves a gap before it, or if the teacher moves it further on. The answer is kept. The teacher still sees it, and the student does when the question reopens.
 - A student can change an answer while its question is open. The teacher is shown if it has changed since their reply.

@@ -326,7 +326,8 @@ test "Discussion agrees with the home screen, whatever is done to the slider or 
       wait(2s)
       book = copy room.teacher.send(Server.shelf.mine()).teaching[0]
       expect safe_pages(tab) == "Through page {book.safe_page}"
-      expect tab.value("Students to wait for") == "{book.quorum}"
+      needed = discussion.quorum_for(book.quorum, book.class_size)
+      expect tab.value("Students to wait for") == "{needed}"
     }
   })
 }

@@ -1,17 +1,18 @@
 // The books on someone's home screen.
 import server/backend { User }
 import ../share/book { Assignment }
-import ../share/discussion
+import ../share/discussion { Quorum }
 import ../share/pages { Span }
 import ./access
 import ./roster
 import ./state { State }
 
+// `quorum` is as the teacher chose it, so it may be more than the class.
 pub data TaughtBook {
   key class_id: Text,
   assignment: Assignment,
   class_size: Int,
-  quorum: Int,
+  quorum: Quorum?,
   safe_page: Int,
 }
 
@@ -23,13 +24,14 @@ pub data Shelf { may_teach: Bool, teaching: List<TaughtBook>, reading: List<Join
 spec fn is_true_of_class(db: State, book: TaughtBook) -> Bool {
   class = db.classes.row(book.class_id) else return false
   roll = db.students_in(book.class_id, is_removed: false)
+  needed = discussion.quorum_for(class.quorum, roll.size)
   book.assignment == class.assignment
     and book.class_size == roll.size
-    and book.quorum == discussion.quorum_for(class.quorum, roll.size)
+    and book.quorum == class.quorum
     and 0 <= book.safe_page <= class.assignment.length
     and every page in 1..=class.assignment.length {
       (page <= book.safe_page)
-        == (roll.count(id => db.has_reached(book.class_id, id, page)) >= book.quorum)
+        == (roll.count(id => db.has_reached(book.class_id, id, page)) >= needed)
     }
 }
 
@@ -83,8 +85,9 @@ fn taught_book(db: State, user: User, class_id: Str) -> TaughtBook {
       == members.map(it => it.id).count(id => db.has_reached(class_id, id, page))
   }
 
-  quorum = discussion.quorum_for(teacher.class.quorum, bookmarks.size)
-  safe_page = discussion.safe_page(bookmarks, quorum, assignment.length)
+  quorum = teacher.class.quorum
+  needed = discussion.quorum_for(quorum, bookmarks.size)
+  safe_page = discussion.safe_page(bookmarks, needed, assignment.length)
   TaughtBook { class_id, assignment, class_size: bookmarks.size, quorum, safe_page }
 }
 

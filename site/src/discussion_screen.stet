@@ -19,6 +19,10 @@ view DiscussionScreen(class_id: Text) at "/teach/{class_id}" in ClassLayout {
       <h2>"Nobody has joined yet"</h2>
       <p>"Students create an account, and then join with this code."</p>
       <p class="join-code">{@taught.join_code}</p>
+      if @taught.quorum is not none {
+        <HeadCount chosen={@taught.quorum} class_size={0}/>
+        <EveryoneButton class_id={class_id}/>
+      }
     </div>
   } else {
     <Discussion taught={@taught} members={@members} pinned={@pinned}/>
@@ -47,18 +51,23 @@ view Discussion(taught: TaughtClass, members: List<ClassMember>, pinned: List<Qu
         <p class="eyebrow">"Safe to discuss"</p>
         <p class="safe-page" role="status">{words.safe_pages(@safe_page, @length)}</p>
       </div>
-      <label>
-        <span class="quorum">"Wait for " <b>{words.head_count(@quorum, members.size)}</b></span>
-        <input
-          type="range"
-          aria-label="Students to wait for"
-          min="1"
-          max={members.size}
-          value={Int(@quorum)}
-          on.input={choose(value)}
-        />
-        <small>"A student counts only as far as they've read with no gaps."</small>
-      </label>
+      <div class="choice">
+        <label>
+          <HeadCount chosen={@chosen} class_size={members.size}/>
+          <input
+            type="range"
+            aria-label="Students to wait for"
+            min="1"
+            max={members.size}
+            value={Int(@quorum)}
+            on.input={choose(value)}
+          />
+          <small>"A student counts only as far as they've read with no gaps."</small>
+        </label>
+        if @chosen is some(number) and number >= members.size {
+          <EveryoneButton class_id={taught.id}/>
+        }
+      </div>
     </div>
     <ClassChart members={members} safe_page={@safe_page} length={@length}/>
   </div>
@@ -70,6 +79,17 @@ view Discussion(taught: TaughtClass, members: List<ClassMember>, pinned: List<Qu
       <LeftBehind class_id={taught.id} members={members} safe_page={@safe_page}/>
     </div>
   </div>
+}
+
+view HeadCount(chosen: Quorum?, class_size: Int) {
+  <span class="quorum">"Wait for " <b>{words.head_count(chosen, class_size)}</b></span>
+}
+
+// The slider's end means everyone too, but it can't be moved there if that's where it is.
+view EveryoneButton(class_id: Text) {
+  <button class="small" on.click={Server.roster.set_quorum(class_id, none)}>
+    "Wait for everyone"
+  </button>
 }
 
 // The latest come first, since the earlier ones have probably been discussed.

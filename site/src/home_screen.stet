@@ -51,6 +51,9 @@ view TaughtCard(book: TaughtBook) {
   <BookCard assignment={book.assignment} href="/teach/{book.class_id}">
     if book.class_size == 0 {
       <p class="muted">"Nobody has joined yet"</p>
+      if book.quorum is not none {
+        <small class="muted">"Discussion waits for {words.head_count(book.quorum, 0)}"</small>
+      }
     } else {
       <small class="muted">
         "Safe to discuss with {words.head_count(book.quorum, book.class_size)}"

@@ -1,4 +1,5 @@
 // How pages and counts are written in a sentence.
+import ../../share/discussion { Quorum }
 import ../../share/pages { Span }
 
 // Gives "7" or "7–12".
@@ -24,7 +25,15 @@ pub fn safe_pages(safe_page: Int, length: Int) -> Text {
   if safe_page == length { "The whole book" } else { "Through page {safe_page}" }
 }
 
-pub fn head_count(count: Int, class_size: Int) -> Text {
-  if class_size == 1 { return "your one student" }
-  if count == class_size { "all {count} students" } else { "{count} of {class_size} students" }
+// Only none is "all", since a number that's as large as the class won't grow with it.
+pub fn head_count(chosen: Quorum?, class_size: Int) -> Text {
+  match chosen {
+    none if class_size == 1 => "your one student"
+    none => "all {class_size} students"
+    some(number) if number < class_size => "{number} of {class_size} students"
+    some(number) if number == class_size => student_count(number)
+    some(number) => "{student_count(number)} (the class has {class_size})"
+  }
 }
+
+fn student_count(count: Int) -> Text { count.with_noun("student", "students") }
