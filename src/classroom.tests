@@ -85,6 +85,12 @@ pub fn Classroom.move_question(self, question_id: Str, page: PageNumber) {
   _ = @teacher.send(Server.questions.update(@id, question_id, change))
 }
 
+// The call that changes a question's text.
+pub fn Classroom.reword(self, question_id: Str, text: QuestionText) -> ExportCall<QuestionDetails> {
+  details = @question(question_id).details
+  Server.questions.update(@id, question_id, Edit.of(details, QuestionDetails { ..details, text }))
+}
+
 pub fn Classroom.teacher_tab(self, section: Str = "") -> BrowserTab {
   @teacher.open_tab("/teach/{@id}{section}")
 }

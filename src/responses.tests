@@ -1,5 +1,5 @@
 import test_tabs { css, role }
-import server/scenarios { becomes_true, wait }
+import server/scenarios { TestClient, becomes_true, kill, start, wait }
 import ./classroom { Classroom }
 import ./main { play }
 
@@ -87,5 +87,46 @@ test "a reply is refused from a student, or to an answer that has changed since 
       Server.answers.write(room.id, id, Seen.of("Why?"), Edit.of("Pride.", "Who cares?"))
     )
     expect room.teacher.send(praise) fails e and e.code == "changed_elsewhere"
+  })
+}
+
+const mark = "The question was reworded after this answer"
+
+// Looks at the question's screen, each student's record and their own screen. `students` are in
+// order of name.
+fn expect_marks(room: Classroom, id: Str, students: [TestClient], marked: [Bool]) {
+  listed = room.teacher.send(Server.responses.to_question(room.id, id)).responses
+  cards = room.teacher_tab("/questions/{id}").texts(css("article"))
+  expect cards.map(card => card.contains(mark)) == marked
+  expect listed.map(it => room.teacher_tab("/students/{it.student_id}").is_visible(mark)) == marked
+  expect students.map(student => room.student_tab(student).is_visible(mark)) == marked
+}
+
+test "rewording a question marks each of its answers, until that's changed" with test_tabs {
+  set_time_limit(120s)
+  play(() => {
+    room = Classroom()
+    id = room.pin(10, "Who is the narrator?")
+    students = [room.enroll("Ann", [(1, 20)]), room.enroll("Bo", [(1, 20)])]
+    for student in students { _ = student.send(room.answer(id, "Nick")) }
+    room.move_question(id, 12)
+    expect_marks(room, id, students, [false, false])
+
+    _ = room.teacher.send(room.reword(id, "Who is Daisy's husband?"))
+    expect_marks(room, id, students, [true, true])
+
+    tab = room.student_tab(students[0])
+    tab.click("Edit your answer for page 12")
+    expect tab.is_visible(mark)
+    tab.type("Your answer for page 12", "Tom")
+    tab.click("Save answer for page 12")
+    expect_marks(room, id, students, [false, true])
+
+    kill()
+    start([])
+    expect_marks(room, id, students, [false, true])
+    desk = room.teacher_tab("/questions/{id}")
+    desk.click("Reply to Bo")
+    expect desk.is_visible(mark)
   })
 }
