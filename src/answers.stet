@@ -12,7 +12,8 @@ pub fn shown(message: Message) -> ShownMessage {
   ShownMessage { text: message.text, written_at: message.written_at }
 }
 
-pub data OpenQuestion { text: Text, answer: ShownMessage?, reply: ShownMessage? }
+// `is_reworded` says that the text has changed since the answer was written.
+pub data OpenQuestion { text: Text, answer: ShownMessage?, is_reworded: Bool, reply: ShownMessage? }
 
 // `open` is none while the question is locked, so its page is all that's sent.
 pub data MyQuestion { key id: Text, page: PageNumber, open: OpenQuestion? }
@@ -58,6 +59,7 @@ fn opened(db: State, student: Student, question_id: Str) -> OpenQuestion? {
   OpenQuestion {
     text,
     answer: access.own_message(db.answers, student, question_id).map(shown),
+    is_reworded: false,
     reply: access.own_message(db.replies, student, question_id).map(shown),
   }
 }

@@ -16,6 +16,7 @@ import ./state { MessageText }
 with scenarios
 
 type Who = ann | bo | cy
+type Wording = why | how
 type Page = Int where 1 <= it <= 6
 type Choice = Int where 0 <= it <= 3
 
@@ -23,9 +24,11 @@ type Action =
   | log(Who, Page, Page)
   | cross_out(Who, Choice, Bool)
   | answer(Who, Choice)
+  | save_again(Who, Choice)
   | set_removed(Who, Bool)
   | pin(Page)
   | move(Choice, Page)
+  | reword(Choice, Wording)
   | delete(Choice)
   | set_length(Page)
   | wait_for(Page?)
@@ -36,8 +39,14 @@ type Actions = List<Action> where it.size <= 16
 data Line { first: Int, last: Int, counts: Bool = true }
 data Pupil { id: Text, client: TestClient, log: List<Line>, is_removed: Bool = false }
 
-// `answers` has a place for each pupil.
-data Asked { id: Text, page: Int, text: Text, answers: List<MessageText?> }
+// `answers` and `marks` have a place for each pupil.
+data Asked {
+  id: Text,
+  page: Int,
+  text: Text,
+  answers: List<MessageText?>,
+  marks: List<Bool> = [false, false, false],
+}
 
 data Model {
   room: Classroom,
@@ -96,8 +105,13 @@ fn Model.act(edit self, action: Action, text: MessageText) {
       change = Edit.of(asked.answers[Int(who)], text)
       call = Server.answers.write(room.id, asked.id, Seen.of(asked.text), change)
       if attempt(pupil.client, call, not pupil.is_removed and pupil.has_reached(asked.page)) {
+        if asked.answers[Int(who)] != text { asked.marks[Int(who)] = false }
         asked.answers[Int(who)] = text
       }
+    }
+    :save_again(who, choice) => if choice < @asked.size {
+      same = copy (@asked[choice].answers[Int(who)] else text)
+      @act(:answer(who, choice), same)
     }
     :set_removed(who, is_removed) => {
       room.teacher.send(Server.roster.set_removed(room.id, @pupils[Int(who)].id, is_removed))
@@ -116,6 +130,12 @@ fn Model.act(edit self, action: Action, text: MessageText) {
       change = Edit.of(room.question(asked.id).details, QuestionDetails { page, text: asked.text })
       call = Server.questions.update(room.id, asked.id, change)
       if attempt(room.teacher, call, page <= @length) { asked.page = page }
+    }
+    :reword(choice, wording) => if choice < @asked.size {
+      edit asked = @asked[choice]
+      _ = room.teacher.send(room.reword(asked.id, wording.name))
+      if asked.text != wording.name { asked.marks = asked.answers.map(it => it is not none) }
+      asked.text = wording.name
     }
     :delete(choice) => if choice < @asked.size {
       seen = Seen.of(room.question(@asked.remove(choice).id))
@@ -141,6 +161,7 @@ fn Model.check_pupil(self, index: Int) {
   (pupil, in_order) = (@pupils[index], @asked.sorted_by(it => it.page))
   work = @room.teacher.send(Server.responses.by_student(@room.id, pupil.id))
   expect work.map(it => it.response?.answer.text) == in_order.map(it => it.answers[index])
+  expect work.map(it => it.response?.is_reworded == true) == in_order.map(it => it.marks[index])
 
   if pupil.is_removed {
     expect pupil.client.send(Server.answers.mine(@room.id)) fails e and e.kind is :forbidden
@@ -153,6 +174,7 @@ fn Model.check_pupil(self, index: Int) {
     is_open = pupil.has_reached(asked.page)
     expect sent[position].open?.text == if is_open { some(asked.text) } else { none }
     expect sent[position].open?.answer?.text == if is_open { asked.answers[index] } else { none }
+    expect sent[position].open?.is_reworded == if is_open { some(asked.marks[index]) } else { none }
   }
 }
 
@@ -171,7 +193,7 @@ fn Model.check_discussion(self) {
 fn play_actions(actions: [Action]) {
   opening: List<Action> = [
     :set_length(6), :pin(2), :pin(4), :log(:ann, 1, 5), :log(:bo, 1, 3), :log(:cy, 1, 1),
-    :log(:cy, 3, 6),
+    :log(:cy, 3, 6), :answer(:bo, 0),
   ]
   play(() => {
     var model = Model()
@@ -195,5 +217,14 @@ test "the model also agrees as a class shrinks to nobody, and a book shrinks and
     :pin(5), :move(0, 5), :set_length(6), :move(0, 4), :cross_out(:ann, 0, true), :crash,
     :set_removed(:ann, true), :set_removed(:cy, true), :delete(0), :set_removed(:ann, false),
     :cross_out(:ann, 0, false),
+  ])
+}
+
+test "the model also agrees as a question is reworded, put back, and reworded while it's locked" {
+  play_actions([
+    :reword(0, :why), :answer(:ann, 0), :answer(:ann, 1), :reword(0, :why), :reword(0, :how),
+    :reword(0, :why), :save_again(:ann, 0), :move(0, 3), :answer(:bo, 0), :move(0, 4),
+    :reword(0, :how), :answer(:bo, 0), :crash, :log(:bo, 4, 4), :answer(:bo, 0),
+    :set_removed(:ann, true), :reword(1, :why), :set_removed(:ann, false),
   ])
 }

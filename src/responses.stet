@@ -9,11 +9,13 @@ import ./questions { Question }
 import ./roster
 import ./state { AnswerKey, Message, MessageText, State }
 
+// `is_reworded` says that the question's text has changed since the answer was written.
 pub data Response {
   question_id: Text,
   student_id: Text,
   student_name: Text,
   answer: ShownMessage,
+  is_reworded: Bool,
   reply: ShownMessage?,
 }
 
@@ -67,6 +69,7 @@ fn find(db: State, teacher: Teacher, question_id: Str, student_id: Str) -> Respo
     student_id,
     student_name: account.name_of(db, student_id),
     answer: answers.shown(answer),
+    is_reworded: false,
     reply: access.students_message(db.replies, teacher, question_id, student_id).map(answers.shown),
   }
 }
