@@ -1,7 +1,6 @@
 # Notes
 
 ## Open questions
-- **Should an answer keep the wording that it was written for, and its earlier versions?** Today it's shown under the latest wording, with no sign of a change, and editing it replaces the old text.
 - **Should a due date that's years ago be refused?** Today a year that's entered as 27 is saved as the year 27, and everyone is overdue until it's corrected.
 - **What should a student do once their log is full?** Today they can log nothing more for that book, and crossing out frees no room. It takes 500 entries, as from logging a long book a page at a time.
 
@@ -23,7 +22,7 @@ Reading:
 
 Questions and answers:
 - A question opens for a student only when they've logged every page from 1 through its own.
-- A student never sees the text of a question that's locked for them.
+- A student sees nothing of the wording of a question that's locked for them, not even the mark that it was reworded.
 - A student never sees a classmate's answers, the replies to them, or their log.
 - Only a student writes their own answer, and only while that question is open for them.
 - An answer is only ever deleted along with its question or its class.
@@ -45,7 +44,8 @@ Discussion:
 - A teacher can shorten the book, but not past a question. Logged pages beyond the new end stop counting.
 - A question locks again if a crossed-out entry leaves a gap before it, or if the teacher moves it further on. The answer is kept. The teacher still sees it, and the student does when the question reopens.
 - A student can change an answer while its question is open. The teacher is shown if it has changed since their reply.
-- Rewording a question keeps its answers.
+- Changing a question's text keeps its answers, and marks each "The question was reworded after this answer", for the teacher and for that student. Only moving it marks nothing.
+- That mark goes when the student next changes the answer. It stays if they save the same words, if the teacher replies, or if the old wording is put back, since no earlier version of a question or an answer is kept. Answers that were saved before there were marks start unmarked.
 - A removed student can't see the class or rejoin by its code, and doesn't count toward discussion. Their work is kept, and the teacher can read it or let them back. A student can't leave by themselves, and one whose account is disabled counts until they're removed.
 - The code is enough to join. The teacher doesn't approve anyone, and wrong guesses aren't limited.
 - Only a code's letters and digits count, in either case. Teachers and admins have no field for one, and join a class by its link.

@@ -6,7 +6,7 @@ import server/private_rows { Private }
 import ../share/pages
 import ./join_codes
 import ./roles { Role }
-import ./state { Class, Message, Messages, Prompt, QuestionText, ReadingLog, State }
+import ./state { Class, Message, Messages, Prompt, ReadingLog, State }
 
 pub fn may_teach(user: User) -> Bool { user.role >= Role.teacher.rank() }
 
@@ -42,16 +42,16 @@ pub fn taught_classes(db: State, user: User) -> List<Text> {
   db.classes.all_with_key(it => it.teacher, user.id).reversed().keys()
 }
 
-pub fn any_question(db: State, teacher: Teacher, question_id: Str) -> QuestionText? {
+pub fn any_question(db: State, teacher: Teacher, question_id: Str) -> Prompt? {
   spec saved = db.prompts.get((teacher.class_id, question_id))
   claim (result is not none) == (saved?.owner == teacher.class_id)
-  claim if result is some(text) { saved == Private(teacher.class_id, Prompt { text }) }
+  claim if result is some(prompt) { saved == Private(teacher.class_id, prompt) }
 
   // So `questions.find` never panics for want of a text.
   claim if db.is_valid() and db.pins.has((teacher.class_id, question_id)) { result is not none }
 
   stored = try db.prompts.get((teacher.class_id, question_id))
-  stored.read(private_rows.read_as(teacher.class_id))?.text
+  stored.read(private_rows.read_as(teacher.class_id))
 }
 
 pub fn students_log(db: State, teacher: Teacher, student_id: Str) -> ReadingLog {
@@ -115,11 +115,11 @@ pub fn own_log(db: State, student: Student) -> ReadingLog {
 }
 
 // Returns none while the question is locked for this student.
-pub fn open_question(db: State, student: Student, question_id: Str) -> QuestionText? {
+pub fn open_question(db: State, student: Student, question_id: Str) -> Prompt? {
   spec saved = db.prompts.get((student.class_id, question_id))
   claim (result is not none)
     == (db.is_open(student.class_id, question_id, student.id) and saved?.owner == student.class_id)
-  claim if result is some(text) { saved == Private(student.class_id, Prompt { text }) }
+  claim if result is some(prompt) { saved == Private(student.class_id, prompt) }
 
   page = try db.pins.get((student.class_id, question_id))
   log = own_log(db, student)
@@ -127,7 +127,7 @@ pub fn open_question(db: State, student: Student, question_id: Str) -> QuestionT
   if reached < page { return none }
 
   stored = try db.prompts.get((student.class_id, question_id))
-  stored.read(private_rows.read_as(student.class_id))?.text
+  stored.read(private_rows.read_as(student.class_id))
 }
 
 pub fn own_message(messages: Messages, student: Student, question_id: Str) -> Message? {

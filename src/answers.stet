@@ -20,7 +20,9 @@ pub data MyQuestion { key id: Text, page: PageNumber, open: OpenQuestion? }
 
 pub spec fn is_as_saved(message: ShownMessage?, messages: Messages, key: AnswerKey) -> Bool {
   sent = message else return messages.row(key) is none
-  messages.row(key) == Private(key.2, Message { text: sent.text, written_at: sent.written_at })
+  state.saved_message(messages, key) is some(saved)
+    and saved.text == sent.text
+    and saved.written_at == sent.written_at
 }
 
 spec fn MyQuestion.is_true_for(self, db: State, class_id: Text, student_id: Text) -> Bool {
@@ -28,8 +30,9 @@ spec fn MyQuestion.is_true_for(self, db: State, class_id: Text, student_id: Text
   db.pins.row((class_id, @id)) == @page
     and (@open is not none) == db.has_reached(class_id, student_id, @page)
     and if @open is some(open) {
-      db.saved_question(class_id, @id) == open.text
+      db.saved_question(class_id, @id)?.text == open.text
         and is_as_saved(open.answer, db.answers, key)
+        and open.is_reworded == db.is_reworded_after(key)
         and is_as_saved(open.reply, db.replies, key)
     }
 }
@@ -55,11 +58,12 @@ export query mine(user: User, db: State, class_id: Text) -> List<MyQuestion> {
 }
 
 fn opened(db: State, student: Student, question_id: Str) -> OpenQuestion? {
-  text = try access.open_question(db, student, question_id)
+  prompt = try access.open_question(db, student, question_id)
+  answer = access.own_message(db.answers, student, question_id)
   OpenQuestion {
-    text,
-    answer: access.own_message(db.answers, student, question_id).map(shown),
-    is_reworded: false,
+    text: prompt.text,
+    answer: answer.map(shown),
+    is_reworded: answer is some(written) and prompt.is_reworded_since(written),
     reply: access.own_message(db.replies, student, question_id).map(shown),
   }
 }
@@ -78,7 +82,7 @@ export mutation write(
   spec earlier = state.saved_message((old db).answers, key)?.text
   spec may_answer = (old db).is_in_class(class_id, user.id)
     and (old db).is_open(class_id, question_id, user.id)
-    and (old db).saved_question(class_id, question_id) == wording.value
+    and (old db).saved_question(class_id, question_id)?.text == wording.value
   claim if (old db).is_valid() and may_answer and change.over(earlier) returns some(text) {
     succeeds and result == text
   }
@@ -96,12 +100,21 @@ export mutation write(
     state.saved_message(db.answers, key)?.written_at == tx.now
   }
 
+  // A changed answer is for today's wording, so it has no mark until the next rewording.
+  claim if succeeds and result != earlier {
+    state.saved_message(db.answers, key)?.revision
+        == db.saved_question(class_id, question_id)?.revision
+      and not db.is_reworded_after(key)
+  }
+
+  claim if succeeds and result == earlier { db.answers.row(key) == (old db).answers.row(key) }
+
   student = access.student(db, user, class_id)
   page = db.page_of(class_id, question_id)
 
   // This comes before the wording is compared, so that nobody can test a guess at a locked
   // question.
-  question = opened(db, student, question_id) else fail calls.forbidden(
+  question = access.open_question(db, student, question_id) else fail calls.forbidden(
     "This question is locked until you've logged every page up to {page}."
   )
   wording.check_unchanged(
@@ -109,9 +122,10 @@ export mutation write(
     message: "Your teacher has reworded this question. Read it, and then save again.",
   )
 
-  text = change.over(question.answer?.text) else fail calls.invalid("Write your answer first.")
-  if text != question.answer?.text {
-    answer = Message { text, written_at: tx.now }
+  saved = access.own_message(db.answers, student, question_id)?.text
+  text = change.over(saved) else fail calls.invalid("Write your answer first.")
+  if text != saved {
+    answer = Message { text, written_at: tx.now, revision: question.revision }
     db.answers.put((class_id, question_id, user.id), Private(user.id, answer))
   }
 

@@ -26,14 +26,21 @@ pub spec fn State.saved_log(self, class_id: Str, student_id: Str) -> ReadingLog 
   stored.read(private_rows.read_as(student_id)) else ReadingLog {}
 }
 
-pub spec fn State.saved_question(self, class_id: Str, question_id: Str) -> QuestionText? {
+pub spec fn State.saved_question(self, class_id: Str, question_id: Str) -> Prompt? {
   stored = try @prompts.row((class_id, question_id))
-  stored.read(private_rows.read_as(class_id))?.text
+  stored.read(private_rows.read_as(class_id))
 }
 
 pub spec fn saved_message(messages: Messages, key: AnswerKey) -> Message? {
   stored = try messages.row(key)
   stored.read(private_rows.read_as(key.2))
+}
+
+// Whether there's an answer, and it was written for an earlier wording of its question.
+pub spec fn State.is_reworded_after(self, key: AnswerKey) -> Bool {
+  saved_message(@answers, key) is some(answer)
+    and @saved_question(key.0, key.1) is some(prompt)
+    and answer.revision < prompt.revision
 }
 
 // Whether a student has logged every page from 1 through `last`.

@@ -9,7 +9,7 @@ import ./state { Prompt, QuestionText, State }
 pub data QuestionDetails { page: PageNumber, text: QuestionText }
 
 spec fn QuestionDetails.is_saved_as(self, db: State, class_id: Str, id: Str) -> Bool {
-  db.pins.row((class_id, id)) == @page and db.saved_question(class_id, id) == @text
+  db.pins.row((class_id, id)) == @page and db.saved_question(class_id, id)?.text == @text
 }
 
 // The count is here so that Delete is refused if an answer has come in that the teacher hasn't
@@ -29,7 +29,7 @@ pub fn find(db: State, teacher: Teacher, id: Str) -> Question {
   claim if succeeds { result.details.is_saved_as(db, teacher.class_id, id) }
 
   page = db.page_of(teacher.class_id, id)
-  text = access.any_question(db, teacher, id) else panic("every pin has a prompt")
+  text = access.any_question(db, teacher, id)?.text else panic("every pin has a prompt")
   answer_count = db.answers.count_under((teacher.class_id, id))
   Question { id, details: QuestionDetails { page, text }, answer_count }
 }
@@ -37,8 +37,14 @@ pub fn find(db: State, teacher: Teacher, id: Str) -> Question {
 pub fn save(edit db: State, teacher: Teacher, id: Str, details: QuestionDetails) {
   teacher.class.check_has_page(details.page, field: "page")
   class_id = teacher.class_id
+  revision = match access.any_question(db, teacher, id) {
+    none => 0
+    some(earlier) if earlier.text == details.text => earlier.revision
+    some(earlier) => earlier.revision + 1
+  }
+
   db.pins.put((class_id, id), details.page)
-  db.prompts.put((class_id, id), Private(class_id, Prompt { text: details.text }))
+  db.prompts.put((class_id, id), Private(class_id, Prompt { text: details.text, revision }))
 }
 
 // Returns the new question's id.
@@ -68,6 +74,13 @@ export mutation update(
   change: Edit<QuestionDetails>,
 ) -> QuestionDetails {
   claim if succeeds { result.is_saved_as(db, class_id, id) }
+
+  // So a new text marks every answer to an earlier one, and a move neither adds nor clears a mark.
+  claim if succeeds {
+    (old db).saved_question(class_id, id) is some(was)
+      and db.saved_question(class_id, id) is some(now)
+      and now.revision == was.revision + if now.text == was.text { 0 } else { 1 }
+  }
 
   teacher = access.teacher(db, user, class_id)
   details = change.over(find(db, teacher, id).details)

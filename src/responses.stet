@@ -63,13 +63,16 @@ fn find(db: State, teacher: Teacher, question_id: Str, student_id: Str) -> Respo
       and answers.is_as_saved(result?.reply, db.replies, key)
   }
 
+  claim if result is some(response) { response.is_reworded == db.is_reworded_after(key) }
+
   answer = try access.students_message(db.answers, teacher, question_id, student_id)
+  prompt = access.any_question(db, teacher, question_id) else panic("every answer has a question")
   Response {
     question_id,
     student_id,
     student_name: account.name_of(db, student_id),
     answer: answers.shown(answer),
-    is_reworded: false,
+    is_reworded: prompt.is_reworded_since(answer),
     reply: access.students_message(db.replies, teacher, question_id, student_id).map(answers.shown),
   }
 }

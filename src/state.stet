@@ -95,7 +95,8 @@ pub type QuestionText = Text
   where not it.is_blank() and it.char_count() <= 2_000,
     "Write a question of up to 2,000 characters."
 
-pub data Prompt { text: QuestionText }
+// `revision` counts the changes to the text. Unlike a time, it can't tie or go backward.
+pub data Prompt { text: QuestionText, revision: Int = 0 }
 
 // The ids of a class, a question and a student.
 pub type AnswerKey = (Text, Text, Text)
@@ -104,8 +105,11 @@ pub type MessageText = Text
   where not it.is_blank() and it.char_count() <= 10_000,
     "Write something, in up to 10,000 characters."
 
-// A student's answer, or their teacher's reply to it.
-pub data Message { text: MessageText, written_at: Moment }
+// A student's answer, or their teacher's reply to it. An answer has the `revision` of the question
+// that it was written for, and a reply leaves that at 0.
+pub data Message { text: MessageText, written_at: Moment, revision: Int = 0 }
+
+pub fn Prompt.is_reworded_since(self, answer: Message) -> Bool { answer.revision < @revision }
 
 // Each row is owned by the student in its key.
 pub type Messages = store.Table<AnswerKey, Private<Message>>

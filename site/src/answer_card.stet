@@ -4,6 +4,7 @@ import editing { Draft }
 import locale
 import widgets/toasts
 import ../../src/answers { OpenQuestion }
+import ./reworded_mark { RewordedMark }
 
 pub view AnswerCard(class_id: Text, id: Text, page: Int, question: OpenQuestion) {
   var is_editing = question.answer is none
@@ -18,6 +19,7 @@ pub view AnswerCard(class_id: Text, id: Text, page: Int, question: OpenQuestion)
       }
     </div>
     <p class="prompt">{question.text}</p>
+    if question.is_reworded { <RewordedMark/> }
     if not @is_editing and question.answer is some(answer) {
       <p class="answer">{answer.text}</p>
       <div class="row">

@@ -3,11 +3,13 @@ import calls
 import editing { Draft }
 import locale
 import ../../src/responses { Response }
+import ./reworded_mark { RewordedMark }
 
 pub view ResponseBody(class_id: Text, response: Response) {
   var is_replying = false
   live verb = if response.reply is none { "Reply" } else { "Edit reply" }
 
+  if response.is_reworded { <RewordedMark/> }
   <p class="answer">{response.answer.text}</p>
   if @is_replying {
     <ReplyForm class_id={class_id} response={response} on.close={@is_replying = false}/>
