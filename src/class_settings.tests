@@ -1,5 +1,6 @@
 import test_tabs { css }
-import server/scenarios
+import time
+import server/scenarios { stored_rows }
 import ./classes
 import ./classroom { Classroom, gatsby }
 import ./logs
@@ -76,5 +77,20 @@ test "nobody but its teacher changes, copies or deletes a class" {
       expect other.send(Server.class_settings.delete(room.id, seen)) fails e
         and e.kind is :not_found
     }
+  })
+}
+
+test "no class is started, copied or changed to be due in the year 27, 1999 or 2100" {
+  due = time.Date.parse(each("0027-03-10", "1999-12-31", "2100-01-01")) else panic("not a date")
+  play(() => {
+    room = Classroom()
+    (before, misdated) = (stored_rows("classes"), Assignment { ..gatsby(), due })
+    message = "Enter a year from 2000 to 2099."
+    expect room.teacher.send(Server.classes.start(misdated)) fails e and e.message == message
+    expect room.teacher.send(Server.classes.reuse(room.id, "Period 5", due)) fails e
+      and e.message == message
+    changing = Server.class_settings.update(room.id, Edit.of(gatsby(), misdated))
+    expect room.teacher.send(changing) fails e and e.message == message
+    expect stored_rows("classes") == before
   })
 }
