@@ -94,3 +94,46 @@ test "no class is started, copied or changed to be due in the year 27, 1999 or 2
     expect stored_rows("classes") == before
   })
 }
+
+type DateForm = starting | copying | changing
+
+test "each form saves a date from 2000 to 2099, and refuses any other at its field" with test_tabs {
+  set_time_limit(5m)
+  refusals: List<(Text, Text?)> = [
+    ("2000-01-01", none),
+    ("2099-12-31", none),
+    ("0027-03-10", "Enter the year in full."),  // Stet's form says this, and sends nothing.
+    ("1999-12-31", "Enter a year from 2000 to 2099."),
+    ("2100-01-01", "Enter a year from 2000 to 2099."),
+  ]
+  (date, refusal) = refusals[each(0..refusals.size)]
+  form = DateForm.all[each(0..3)]
+  play(() => {
+    room = Classroom()
+    tab = room.teacher_tab("/settings")
+    (name_field, date_field, button) = match form {
+      :starting => ("Class name", "Finish by", "Start the class")
+      :copying => ("Their class name", "They finish by", "Make a copy")
+      :changing => ("Class name", "Finish by", "Save changes")
+    }
+
+    if form is :starting {
+      tab.visit("/new-class")
+      tab.type("Book title", "Emma")
+      tab.type("Number of pages", "200")
+    }
+
+    before = stored_rows("classes")
+    tab.type(name_field, "Period 5")
+    tab.type(date_field, date)
+    tab.click(button)
+    if refusal is some(message) {
+      expect tab.texts(css(".field-error")) == [message]
+      expect tab.attribute(date_field, "aria-invalid") == "true"
+      expect tab.value(date_field) == date and tab.value(name_field) == "Period 5"
+      expect stored_rows("classes") == before
+    } else {
+      expect "{room.teacher.send(Server.shelf.mine()).teaching[0].assignment.due}" == date
+    }
+  })
+}

@@ -23,6 +23,15 @@ fn only_own_classes(before: State, after: State, user_id: Str, rank: Int) -> Boo
     )
 }
 
+// This isn't a `where` or an invariant, since older data with any other year still has to open.
+fn due_this_century(before: State, after: State) -> Bool {
+  after.classes.all_new_values(
+    before.classes,
+    class => class.assignment,
+    assignment => 2000 <= assignment.due.year <= 2099,
+  )
+}
+
 fn only_own_new_seat(before: State, after: State, user_id: Str) -> Bool {
   after.seats.all_changes(before.seats, ((class_id, student_id), old_seat, _) => {
     old_seat is not none or (student_id == user_id and not after.teaches(user_id, class_id))

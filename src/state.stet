@@ -224,6 +224,12 @@ pub State is saved_state.Stored {
     )
     proved require kept_classes
 
+    kept_dates = tx.keeps_rule(
+      "a book that's set or changed is due in a year from 2000 to 2099",
+      due_this_century(before, after),
+    )
+    proved require kept_dates
+
     kept_joining = tx.keeps_rule(
       "a student takes their own seat, and a teacher has none in their class",
       only_own_new_seat(before, after, user_id),

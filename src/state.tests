@@ -1,6 +1,7 @@
 // These tests break each rule in `State.rules` on purpose. The mutations never do, so nothing else
 // would notice if a rule were weakened or removed. Each names its rule, since another might refuse
 // the same change.
+import time
 import ./classroom { gatsby }
 
 fn class_of(teacher_id: Str) -> Class {
@@ -59,6 +60,24 @@ test "only a teacher has a class, and only they change it" {
   expect broken_by("ann", :student, db => db.classes.put("d", class_of("ann"))) == rule
   expect broken_by("tom", db => db.classes.put("d", class_of("una"))) == rule
   expect broken_by("tom", :admin, db => db.classes.put("c", class_of("tom"))) == rule
+}
+
+fn due_in(year: Int) -> Class {
+  var class = class_of("tess")
+  class.assignment.due = time.Date { year, month: 3, day: 10 }
+  class
+}
+
+test "a book that's set or changed is due in a year from 2000 to 2099" {
+  rule = "a book that's set or changed is due in a year from 2000 to 2099"
+  expect broken_by("tess", db => db.classes.put("c", due_in(each(2000, 2099)))) is none
+  expect broken_by("tess", db => db.classes.put("c", due_in(each(1999, 2100)))) == rule
+  expect broken_from(State {}, "tess", :teacher, db => db.classes.put("c", due_in(27))) == rule
+
+  var older = sample_state()
+  older.classes.put("c", due_in(27))
+  waiting = Class { ..due_in(27), quorum: 1 }
+  expect broken_from(older, "tess", :teacher, db => db.classes.put("c", waiting)) is none
 }
 
 test "a student takes their own seat, and a teacher has none in their class" {
