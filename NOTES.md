@@ -1,7 +1,6 @@
 # Notes
 
 ## Open questions
-- **Should a due date that's years ago be refused?** Today a year that's entered as 27 is saved as the year 27, and everyone is overdue until it's corrected.
 - **What should a student do once their log is full?** Today they can log nothing more for that book, and crossing out frees no room. It takes 500 entries, as from logging a long book a page at a time.
 
 ## Rules that always hold
@@ -38,7 +37,8 @@ Discussion:
 - A class reads one book, of up to 5,000 pages, numbered from 1. For the next book, the teacher starts another class.
 - A log is on its student's honor, and nothing checks that they read the pages. An entry can be crossed out but never erased, so the teacher can see a peek.
 - The pace counts both today and the due date as days for reading, and goes by the date on the viewer's device. Skipped pages count as still to read.
-- After the due date, the pages that are left show as overdue. Logging and answering stay open. A teacher may set a date that has passed.
+- After the due date, the pages that are left show as overdue. Logging and answering stay open.
+- Starting, copying or changing a class takes a due date from 2000 to 2099, even one that has passed. Any other is refused at its field, and what was typed stays. A class that's already saved with another year works as usual, but its Settings can't be saved until the date is corrected.
 - Discussion waits for everyone until the teacher chooses a smaller number. Moving the slider to its end means everyone again.
 - A chosen number stays a number. While it's as large as the class or larger, even an empty class, Discussion and the home screen give that number and never say "all" or "your one student", and Discussion has a button to wait for everyone. The safe page then goes by all of those who are in the class.
 - A teacher can shorten the book, but not past a question. Logged pages beyond the new end stop counting.

@@ -14,6 +14,7 @@ export mutation update(
 ) -> Assignment {
   teacher = access.teacher(db, user, class_id)
   assignment = change.over(teacher.class.assignment)
+  state.check_due(assignment.due)
   if not db.pins_are_within(class_id, assignment.length) {
     fail calls.invalid(
       "A question is pinned after that page. Move it or delete it first.",

@@ -29,6 +29,7 @@ NewClass is backend.Change {
 
 fn NewClass.add(self, user: User, edit db: State, edit tx: Tx) -> Text {
   access.check_may_teach(user)
+  state.check_due(@assignment.due)
   id = tx.new_id()
   db.classes.insert(id, Class {
     teacher_id: user.id,

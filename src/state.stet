@@ -5,6 +5,7 @@ part meanings
 part rules
 
 import calls
+import time
 import server/members
 import server/private_rows { Private, Reader }
 import server/saved_state
@@ -27,6 +28,14 @@ pub fn Class.check_has_page(self, page: PageNumber, field: Str) {
   length = @assignment.length
   if page > length {
     fail calls.invalid("The book ends at page {length}.", field: field)
+  }
+}
+
+pub fn check_due(due: time.Date) {
+  claim succeeds == (2000 <= due.year <= 2099)
+
+  if due.year < 2000 or due.year > 2099 {
+    fail calls.invalid("Enter a year from 2000 to 2099.", field: "due")
   }
 }
 

@@ -1,55 +1,11 @@
 #!/usr/bin/env python3
 """Runs the built server with the longest book, full logs, the longest answer and 200 questions."""
-import http.cookiejar, json, os, re, subprocess, tempfile, time, urllib.request, uuid
-
-URL = os.environ["URL"].rstrip("/")
-PASSWORD = "a-long-test-password"
-
-
-class Client:
-    def __init__(self):
-        cookies = urllib.request.HTTPCookieProcessor(http.cookiejar.CookieJar())
-        self.opener = urllib.request.build_opener(cookies, urllib.request.ProxyHandler({}))
-
-    def call(self, export, **arguments):
-        headers = {"Content-Type": "application/json", "Idempotency-Key": str(uuid.uuid4())}
-        body = json.dumps(arguments, ensure_ascii=False).encode()
-        request = urllib.request.Request(f"{URL}/_calls/{export}", body, headers)
-        with self.opener.open(request, timeout=30) as reply:
-            return json.loads(reply.read() or "null")
-
-
-def wait_for(what, attempt):
-    for _ in range(300):
-        if found := attempt():
-            return found
-        time.sleep(0.1)
-    raise SystemExit(f"gave up waiting for {what}")
-
-
-def sign_in_admin():
-    admin = Client()
-    try:
-        admin.call("account/sign_in", email="admin@example.com", password=PASSWORD)
-    except urllib.error.URLError:
-        return None
-    return admin
-
-
-def sign_up(name, server_log):
-    def mailed_code():
-        with open(server_log) as log:
-            return re.search(rf"{name}@example\.com.*?mail:   (\S+)\n", log.read(), re.DOTALL)
-
-    student = Client()
-    details = {"name": name, "email": f"{name}@example.com", "password": PASSWORD}
-    student.call("account/join", **details, code=None)
-    student.call("account/join", **details, code=wait_for("a code", mailed_code)[1])
-    return student
+import tempfile, time
+from built_server import serving, sign_in, sign_up
 
 
 def check(server_log):
-    teacher = wait_for("the server", sign_in_admin)
+    teacher = sign_in("admin")
     book = {"class_name": "A", "title": "Clarissa", "author": "", "length": 5000, "due": "2099-01-01"}
     class_id = teacher.call("classes/start", assignment=book)
     code = teacher.call("classes/taught", class_id=class_id)["join_code"]
@@ -79,16 +35,5 @@ def check(server_log):
     teacher.call("class_settings/delete", class_id=class_id, seen=contents)
 
 
-with tempfile.TemporaryDirectory() as folder, open(f"{folder}/log", "w") as output:
-    settings = os.environ | {
-        "DATA": f"{folder}/data",
-        "SMTP": "log",
-        "ADMIN_EMAIL": "admin@example.com",
-        "ADMIN_PASSWORD": PASSWORD,
-    }
-    server = subprocess.Popen([os.environ["PROGRAM"]], env=settings, stdout=output, stderr=output)
-    try:
-        check(output.name)
-    finally:
-        server.terminate()
-        server.wait()
+with tempfile.TemporaryDirectory() as folder, serving(folder) as server_log:
+    check(server_log)

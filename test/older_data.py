@@ -1,0 +1,42 @@
+#!/usr/bin/env python3
+"""Runs the built server on data that it saved before answers had marks or due years had limits.
+
+The admin teaches a class that's due 0027-03-10. Ann logged 1-20 and answered its one question, which
+the admin then reworded and replied to.
+"""
+import os, tarfile, tempfile
+from built_server import serving, sign_in
+
+FIXTURE = os.path.join(os.path.dirname(__file__), "fixtures", "saved-0002.tar.gz")
+
+
+def check():
+    teacher, ann = sign_in("admin"), sign_in("ann")
+    [book] = teacher.call("shelf/mine")["teaching"]
+    class_id, assignment = book["class_id"], book["assignment"]
+    assert assignment["due"] == "0027-03-10"
+
+    ann.call("logs/add", class_id=class_id, first=21, last=30)
+    teacher.call("roster/set_quorum", class_id=class_id, quorum=1)
+    teacher.call("classes/change_code", class_id=class_id)
+    assert teacher.call("shelf/mine")["teaching"][0]["safe_page"] == 30
+
+    [question] = ann.call("answers/mine", class_id=class_id)
+    shown = question["open"]
+    assert (shown["answer"]["text"], shown["reply"]["text"]) == ("Nick", "Yes.")
+    assert not shown["is_reworded"]
+    details = {"page": 10, "text": shown["text"]}
+    rewording = {"was": details, "now": details | {"text": "Who is Daisy's husband?"}}
+    teacher.call("questions/update", class_id=class_id, id=question["id"], change=rewording)
+    assert ann.call("answers/mine", class_id=class_id)[0]["open"]["is_reworded"]
+
+    correction = {"was": assignment, "now": assignment | {"due": "2027-03-10"}}
+    teacher.call("class_settings/update", class_id=class_id, change=correction)
+    assert ann.call("reading/mine", class_id=class_id)["assignment"]["due"] == "2027-03-10"
+
+
+with tempfile.TemporaryDirectory() as folder:
+    with tarfile.open(FIXTURE) as saved:
+        saved.extractall(f"{folder}/data")
+    with serving(folder):
+        check()
