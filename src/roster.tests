@@ -208,6 +208,34 @@ test "the table says when each student last logged anything" with test_tabs {
   })
 }
 
+// Di has logged the whole book and crossed it out, and Ed has logged nothing.
+fn enroll_di_and_ed(room: Classroom) {
+  room.enroll("Di", [(1, 200)]).send(Server.logs.set_crossed_out(room.id, 0, true))
+  _ = room.enroll("Ed")
+}
+
+test "the table tells a student who crossed everything out from one who never logged"
+    with test_tabs {
+  play(() => {
+    room = Classroom()
+    enroll_di_and_ed(room)
+    wait(61m)
+    tab = room.teacher_tab("/students")
+    expect column(tab, 4) == ["0", "0"]
+    expect column(tab, 7) == ["1 hour ago 1 crossed out", "Never"]
+  })
+}
+
+test "a student who skipped the first pages has started" with test_tabs {
+  play(() => {
+    room = Classroom()
+    _ = (room.enroll("Ann", [(1, 40)]), room.enroll("Bo", [(3, 120)]))
+    enroll_di_and_ed(room)
+    tab = room.teacher_tab()
+    expect safe_pages(tab) == "Nothing yet" and tab.has_text(css(".caption"), "2 of 4 started.")
+  })
+}
+
 fn column(tab: BrowserTab, number: Int) -> List<Text> {
   tab.texts(css("tbody tr:has(.row-link) > :nth-child({number})"))
 }
