@@ -24,11 +24,18 @@ spec fn is_true_to_log(db: State, class_id: Str, member: ClassMember, length: In
   }
 }
 
+// Crossing an entry out doesn't hide from the teacher that it was logged.
+spec fn shows_all_logging(db: State, class_id: Str, member: ClassMember) -> Bool {
+  entries = db.saved_log(class_id, member.id).entries
+  member.last_logged_at == entries.last()?.logged_at
+}
+
 spec fn is_whole_class(db: State, class_id: Str, listed: [ClassMember]) -> Bool {
   db.is_roll(class_id, listed.map(member => member.id))
     and db.classes.row(class_id) is some(class)
     and every member in listed {
       is_true_to_log(db, class_id, member, class.assignment.length)
+        and shows_all_logging(db, class_id, member)
     }
 }
 
@@ -43,6 +50,7 @@ pub fn members_of(db: State, teacher: Teacher) -> List<ClassMember> {
   claim is_permutation(result.map(it => it.id), db.students_in(teacher.class_id, is_removed: false))
   claim every member in result {
     is_true_to_log(db, teacher.class_id, member, teacher.class.assignment.length)
+      and shows_all_logging(db, teacher.class_id, member)
   }
 
   ids = db.students_in(teacher.class_id, is_removed: false)
@@ -52,6 +60,7 @@ pub fn members_of(db: State, teacher: Teacher) -> List<ClassMember> {
 fn member(db: State, teacher: Teacher, id: Str) -> ClassMember {
   claim result.id == id
   claim is_true_to_log(db, teacher.class_id, result, teacher.class.assignment.length)
+  claim shows_all_logging(db, teacher.class_id, result)
 
   log = access.students_log(db, teacher, id)
   pins = db.pins_in(teacher.class_id)

@@ -1,7 +1,8 @@
 import random
 import test_tabs { BrowserTab, css, role }
 import server/scenarios { TestClient, becomes_true, wait }
-import ./classroom { Classroom }
+import ./class_settings
+import ./classroom { Classroom, gatsby }
 import ./logs
 import ./main { play }
 import ./people { invited }
@@ -233,6 +234,20 @@ test "a student who skipped the first pages has started" with test_tabs {
     enroll_di_and_ed(room)
     tab = room.teacher_tab()
     expect safe_pages(tab) == "Nothing yet" and tab.has_text(css(".caption"), "2 of 4 started.")
+  })
+}
+
+test "a student has started just when they have a page read, wherever it is" with test_tabs {
+  set_time_limit(5m)
+  (first, is_crossed_out, length) = (each(1, 2, 100, 101), each(false, true), each(100, 200))
+  play(() => {
+    room = Classroom()
+    (ann, _) = (room.enroll("Ann", [(first, 150)]), room.enroll("Ed"))
+    ann.send(Server.logs.set_crossed_out(room.id, 0, is_crossed_out))
+    correction = calls.Edit.of(gatsby(), gatsby(length: length))
+    _ = room.teacher.send(Server.class_settings.update(room.id, correction))
+    readers = column(room.teacher_tab("/students"), 4).count(pages_read => pages_read != "0")
+    expect room.teacher_tab().has_text(css(".caption"), "{readers} of 2 started.")
   })
 }
 
