@@ -36,6 +36,8 @@ Discussion:
 ## Other rules
 - A class reads one book, of up to 5,000 pages, numbered from 1. For the next book, the teacher starts another class.
 - A log is on its student's honor, and nothing checks that they read the pages. An entry can be crossed out but never erased, so the teacher can see a peek.
+- "Last logged" is the time of a student's newest entry, crossed out or not. Their row also says how many entries are crossed out, if any.
+- A student has started once they have any page of the book read, even if it isn't the first.
 - The pace counts both today and the due date as days for reading, and goes by the date on the viewer's device. Skipped pages count as still to read.
 - After the due date, the pages that are left show as overdue. Logging and answering stay open.
 - Starting, copying or changing a class takes a due date from 2000 to 2099, even one that has passed. Any other is refused at its field, and what was typed stays. A class that's already saved with another year works as usual, but its Settings can't be saved until the date is corrected.

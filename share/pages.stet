@@ -41,6 +41,13 @@ pub fn count_read(spans: [Span], last: PageNumber) -> Int {
   count
 }
 
+pub fn has_started(spans: [Span], length: PageNumber) -> Bool {
+  claim result == any page in 1..=length { is_logged(spans, page) }
+
+  prove every span in spans { is_logged(spans, span.first) }
+  spans.any(span => span.first <= length)
+}
+
 // A gap is an unread page that has a read one somewhere after it.
 pub type Mark = read | reread | gap | ahead
 

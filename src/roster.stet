@@ -15,6 +15,7 @@ pub data ClassMember {
   reached: Int,
   answer_count: Int,
   last_logged_at: Moment?,
+  crossed_out_count: Int,
 }
 
 spec fn is_true_to_log(db: State, class_id: Str, member: ClassMember, length: Int) -> Bool {
@@ -28,6 +29,7 @@ spec fn is_true_to_log(db: State, class_id: Str, member: ClassMember, length: In
 spec fn shows_all_logging(db: State, class_id: Str, member: ClassMember) -> Bool {
   entries = db.saved_log(class_id, member.id).entries
   member.last_logged_at == entries.last()?.logged_at
+    and member.crossed_out_count == entries.count(entry => entry.is_crossed_out)
 }
 
 spec fn is_whole_class(db: State, class_id: Str, listed: [ClassMember]) -> Bool {
@@ -70,7 +72,8 @@ fn member(db: State, teacher: Teacher, id: Str) -> ClassMember {
     spans: log.spans(),
     reached: pages.reached(log.spans(), teacher.class.assignment.length),
     answer_count: pins.count(pin => db.answers.has((teacher.class_id, pin.question_id, id))),
-    last_logged_at: log.entries.last_where(entry => not entry.is_crossed_out)?.logged_at,
+    last_logged_at: log.entries.last()?.logged_at,
+    crossed_out_count: log.entries.count(entry => entry.is_crossed_out),
   }
 }
 

@@ -1,11 +1,14 @@
 // A bar for each student, as long as what they've read with no gaps, and a line at the safe page.
 import ../../share/book { PageNumber }
+import ../../share/pages
 import ../../src/roster { ClassMember }
 import ./strip { percent }
 import ./words
 
 pub view ClassChart(members: List<ClassMember>, safe_page: Int, length: PageNumber) {
-  live there = members.count(member => member.reached >= max(1, safe_page))
+  live there = members.count(member => {
+    if safe_page == 0 { pages.has_started(member.spans, length) } else { member.reached >= safe_page }
+  })
   live milestone = if safe_page == 0 { "started" } else { "reached page {safe_page}" }
 
   <figure class="class-chart">

@@ -24,12 +24,13 @@ data StudentRow {
   pace: Text,
   answer_count: Int,
   last_logged_at: Moment?,
+  crossed_out_count: Int,
 }
 
 StudentRow is fields.Fields
 
 fn StudentRow.new(member: ClassMember, standing: Progress) -> StudentRow {
-  ClassMember { id, name, spans, reached, answer_count, last_logged_at } = member
+  ClassMember { id, name, spans, reached, answer_count, last_logged_at, crossed_out_count } = member
   Progress { pages_read, pages_left, .. } = standing
   pace = standing.pace_text()
   StudentRow {
@@ -42,6 +43,7 @@ fn StudentRow.new(member: ClassMember, standing: Progress) -> StudentRow {
     pace,
     answer_count,
     last_logged_at,
+    crossed_out_count,
   }
 }
 
@@ -102,6 +104,9 @@ view StudentTable(class_id: Text, members: List<ClassMember>, assignment: Assign
         "pages_left" => "{row.pace}"
         "last_logged_at" => if row.last_logged_at is some(moment) {
           <RelativeTime at={moment} is_past={true}/>
+          if row.crossed_out_count > 0 {
+            <div><small class="muted">"{row.crossed_out_count} crossed out"</small></div>
+          }
         } else {
           "Never"
         }
