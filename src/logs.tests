@@ -108,6 +108,31 @@ test "a log that's full says so" {
   })
 }
 
+const full_log = "Your log is full, so only new pages fit now. A crossed-out entry can be restored."
+
+test "a student whose log is full can still finish the book" with test_tabs {
+  set_time_limit(5m)
+  play(() => {
+    room = Classroom()
+    ann = room.enroll("Ann", List.filled(499, (1, 10)) + [(11, 20)])
+    ann.send(Server.logs.set_crossed_out(room.id, 499, true))
+    for (first, last) in [(1, 10), (11, 20)] {
+      expect ann.send(Server.logs.add(room.id, first, last)) fails e and e.kind is :invalid
+    }
+
+    tab = room.student_tab(ann)
+    log_by_form(tab, "15", "30")
+    expect tab.texts(css(".figure"))[1..] == ["26 of 200", "Page 10"]
+    log_by_form(tab, "15", "30")
+    expect tab.is_visible(full_log)
+
+    tab.click("Restore pages 11–20")
+    expect tab.texts(css(".bookmark .figure")) == ["Page 30"]
+    log_by_form(tab, "31", "200")
+    expect tab.is_visible("Finished") and room.reading(ann).log.size == 502
+  })
+}
+
 test "a long log shows its latest entries, and the rest when asked" with test_tabs {
   play(() => {
     room = Classroom()
