@@ -7,8 +7,13 @@ import ./words
 
 pub view ClassChart(members: List<ClassMember>, safe_page: Int, length: PageNumber) {
   live there = members.count(member => {
-    if safe_page == 0 { pages.has_started(member.spans, length) } else { member.reached >= safe_page }
+    if safe_page == 0 {
+      pages.has_started(member.spans, length)
+    } else {
+      member.reached >= safe_page
+    }
   })
+
   live milestone = if safe_page == 0 { "started" } else { "reached page {safe_page}" }
 
   <figure class="class-chart">
