@@ -32,12 +32,17 @@ export mutation add(
   last: PageNumber,
 ) {
   spec earlier = (old db).saved_log(class_id, user.id).entries
-  claim succeeds
-    == ((old db).is_in_class(class_id, user.id)
-      and first <= last <= (old db).book_length(class_id)
-      and earlier.size < 500)
+  spec is_valid =
+    (old db).is_in_class(class_id, user.id) and first <= last <= (old db).book_length(class_id)
+  claim succeeds == (is_valid and earlier.size < 500)
   claim if succeeds {
     db.saved_log(class_id, user.id).entries == earlier + [Entry { first, last, logged_at: tx.now }]
+  }
+
+  // However full the log is, each of these pages now counts, or is in an entry that can be
+  // restored.
+  claim if is_valid {
+    every page in first..=last { db.saved_log(class_id, user.id).has_entry_for(page) }
   }
 
   student = access.student(db, user, class_id)

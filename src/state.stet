@@ -79,6 +79,11 @@ pub spec fn ReadingLog.includes(self, page: Int) -> Bool {
   }
 }
 
+// Whether any entry has the page, crossed out or not.
+pub spec fn ReadingLog.has_entry_for(self, page: Int) -> Bool {
+  any entry in @entries { entry.first <= page <= entry.last }
+}
+
 // The ranges that count.
 pub fn ReadingLog.spans(self) -> List<Span> {
   claim every page: Int { pages.is_logged(result, page) == @includes(page) }
