@@ -1,7 +1,7 @@
 # Notes
 
 ## Open questions
-- **What should a student do once their log is full?** Today they can log nothing more for that book, and crossing out frees no room. It takes 500 entries, as from logging a long book a page at a time.
+None.
 
 ## Rules that always hold
 Who may see and do what:
@@ -17,6 +17,7 @@ Reading:
 - Only a student writes in their own log, and only while they're in the class.
 - An entry has the time that it was logged. Its pages and its time never change.
 - Nobody logs a page that the book doesn't have.
+- However full their log is, a student in the class can still get every page counted.
 - Reading the daily pages that are shown finishes the book on time, and one fewer a day wouldn't.
 
 Questions and answers:
@@ -55,5 +56,6 @@ Discussion:
 - Deleting a class stops only if its count of students, questions or answers has changed since the teacher looked. Deleting a question stops if its count of answers has, or if the question itself was edited. Neither stops for a rewritten answer or newly logged pages.
 - Anyone can change their own name. A teacher also sees the email address of each of their students.
 - A teacher who is made a student can't open their classes until they're a teacher again.
-- A log has at most 500 entries, counting those that are crossed out. A question has at most 2,000 characters, and an answer or a reply 10,000.
+- A log is full at 500 entries, counting those that are crossed out. It then takes only a range with a page that none of its entries has, crossed out or not. Any other is refused, saying that only new pages fit now and that a crossed-out entry can be restored.
+- A question has at most 2,000 characters, and an answer or a reply 10,000.
 - Signing out erases anything that was typed on that device and not saved.

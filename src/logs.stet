@@ -7,8 +7,9 @@ import ../share/pages { Span }
 import ./access
 import ./state { Entry, ReadingLog, State }
 
-// Far more than anyone needs for one book. It keeps a prank from slowing the teacher's screens.
-const max_entries = 500
+// A log this long only takes entries that have a new page. That keeps a prank from growing it
+// without end, and still lets its student finish.
+const full_size = 500
 
 // Entries are never erased, so an entry's position in its log identifies it.
 pub data LoggedRange { key position: Int, pages: Span, logged_at: Moment, is_crossed_out: Bool }
@@ -34,7 +35,11 @@ export mutation add(
   spec earlier = (old db).saved_log(class_id, user.id).entries
   spec is_valid =
     (old db).is_in_class(class_id, user.id) and first <= last <= (old db).book_length(class_id)
-  claim succeeds == (is_valid and earlier.size < 500)
+  spec is_new = any page in first..=last {
+    not (old db).saved_log(class_id, user.id).has_entry_for(page)
+  }
+
+  claim succeeds == (is_valid and (earlier.size < 500 or is_new))
   claim if succeeds {
     db.saved_log(class_id, user.id).entries == earlier + [Entry { first, last, logged_at: tx.now }]
   }
@@ -53,12 +58,25 @@ export mutation add(
   student.class.check_has_page(last, field: "last")
 
   var log = access.own_log(db, student)
-  if log.entries.size >= max_entries {
-    fail calls.invalid("Your log for this book is full, at {max_entries} entries.")
+  if log.entries.size >= full_size and not has_new_page(log, first, last) {
+    fail calls.invalid(
+      "Your log is full, so only new pages fit now. A crossed-out entry can be restored."
+    )
   }
 
   log.entries.push(Entry { first, last, logged_at: tx.now })
   db.logs.put((class_id, user.id), Private(user.id, log))
+}
+
+// A crossed-out entry's pages aren't new, or crossing out would make room without end.
+fn has_new_page(log: ReadingLog, first: PageNumber, last: PageNumber) -> Bool {
+  claim result == any page in first..=last { not log.has_entry_for(page) }
+
+  for page in first..=last {
+    if not log.entries.any(entry => entry.first <= page <= entry.last) { return true }
+  }
+
+  false
 }
 
 // For an entry that was a mistake. It stops counting, but stays in the log.

@@ -1,5 +1,5 @@
 #!/usr/bin/env python3
-"""Runs the built server with the longest book, full logs, the longest answer and 200 questions."""
+"""Runs the built server with the longest book, the longest log and answer, and 200 questions."""
 import tempfile, time
 from built_server import serving, sign_in, sign_up
 
@@ -29,9 +29,21 @@ def check(server_log):
             change={"was": None, "now": "📖" * 10_000},
         )
 
+    # Cy fills a log with the last page, and then logs each of the others by itself.
+    student = sign_up("cy", server_log)
+    student.call("classes/join", code=code)
+    for page in [5000] * 500 + list(range(4999, 0, -1)):
+        student.call("logs/add", class_id=class_id, first=page, last=page)
+    assert len(student.call("reading/mine", class_id=class_id)["log"]) == 5499
+    began = time.monotonic()
+    assert all(it.get("open") for it in student.call("answers/mine", class_id=class_id))
+    print(f"cy's questions took {time.monotonic() - began:.3f} s")
+    members = teacher.call("roster/members", class_id=class_id)
+    assert [member["reached"] for member in members] == [5000, 5000, 2500]
+
     assert teacher.call("shelf/mine")["teaching"][0]["safe_page"] == 2500
     contents = teacher.call("class_settings/contents", class_id=class_id)
-    assert contents == {"students": 2, "questions": 200, "answers": 2}
+    assert contents == {"students": 3, "questions": 200, "answers": 2}
     teacher.call("class_settings/delete", class_id=class_id, seen=contents)
 
 
