@@ -3,10 +3,11 @@
 import server/scenarios
 import server/two_worlds
 import ./classes
-import ./classroom { Classroom }
+import ./classroom { Classroom, gatsby }
 import ./logs
 import ./main { play }
 import ./questions { QuestionDetails }
+import ./state { MessageText }
 
 with scenarios
 
@@ -28,6 +29,44 @@ test "nothing that a student reads or does tells them a locked question's text" 
     id = copy ann.send(Server.answers.mine(room.id))[0].id
     guess = calls.Seen<Text>.of(first.text)
     _ = ann.post_call(Server.answers.write(room.id, id, guess, calls.Edit.of(none, "Money.")))
+  })
+}
+
+test "nothing tells a student how a locked question was reworded, whatever is done with it next" {
+  set_time_limit(5m)
+  two_worlds.run(play, worlds => {
+    room = Classroom()
+    (id, ann) = (room.pin(180, "Why?"), room.enroll("Ann", [(1, 150)]))
+    _ = worlds.secretly_either(
+      owner: room.teacher,
+      outsiders: [ann],
+      () => room.teacher.post_call(room.reword(id, "Who dies?")),
+      () => room.teacher.post_call(room.reword(id, "Why does Daisy stay?")),
+    )
+
+    _ = room.reading(ann)
+    room.move_question(id, 190)
+    copy_id = room.teacher.send(Server.classes.reuse(room.id, "Period 5", gatsby().due))
+    copied = Classroom { ..room, id: copy_id }
+    room.teacher.send(Server.questions.delete(copy_id, calls.Seen.of(copied.questions()[0])))
+  })
+}
+
+test "nothing tells a student whether a question was reworded once it had locked again" {
+  set_time_limit(5m)
+  two_worlds.run(play, worlds => {
+    room = Classroom()
+    (id, ann) = (room.pin(100, "Why?"), room.enroll("Ann", [(1, 150)]))
+    _ = ann.send(room.answer(id, "Pride."))
+    room.move_question(id, 180)
+    _ = worlds.secretly(
+      owner: room.teacher,
+      outsiders: [ann],
+      () => room.teacher.post_call(room.reword(id, "Who dies?")),
+    )
+
+    change = calls.Edit<MessageText?>.of("Pride.", "Money.")
+    _ = ann.post_call(Server.answers.write(room.id, id, calls.Seen.of("Why?"), change))
   })
 }
 
