@@ -91,9 +91,8 @@ export mutation write(
     may_answer and state.saved_message(db.answers, key)?.text == result
   }
 
-  claim every other: AnswerKey {
-    if other != key { db.answers.row(other) == (old db).answers.row(other) }
-  }
+  claim if succeeds { change.over(earlier) returns typed and result == typed }
+  claim db.differs_only_in_answer(old db, key)
 
   // The teacher goes by this time to see that an answer has changed since their reply.
   claim if succeeds and result != earlier {

@@ -42,6 +42,8 @@ fn contents_of(db: State, teacher: access.Teacher) -> Contents {
 }
 
 export mutation delete(user: User, edit db: State, class_id: Text, seen: Seen<Contents>) {
+  claim if succeeds { db.lacks_only_class(old db, class_id) }
+
   seen.check_unchanged(contents_of(db, access.teacher(db, user, class_id)))
   db.remove_class(class_id)
 }

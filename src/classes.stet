@@ -52,12 +52,40 @@ export mutation reuse(
 
 data CopiedClass { source_id: Text, class_name: ClassName, due: time.Date, join_code: Text }
 
+// Whether each of a class's questions has the page and the text of one that the source had.
+spec fn has_only_copies(db: State, class_id: Text, before: State, source_id: Text) -> Bool {
+  every id: Text {
+    db.pins.row((class_id, id)) is none or any original: Text {
+      db.pins.row((class_id, id)) == before.pins.row((source_id, original))
+        and db.saved_question(class_id, id)?.text
+          == before.saved_question(source_id, original)?.text
+    }
+  }
+}
+
 CopiedClass is backend.Change {
   fn save(self, user: User, edit db: State, edit tx: Tx) -> Text {
     claim if not (old db).is_taught_by(@source_id, user.id, user.role) {
       fails CallError(refusal) and access.tells_nothing(refusal)
     }
 
+    claim if succeeds {
+      (old db).classes.row(result) is none
+        and db.differs_only_in_class_and_questions(old db, result)
+    }
+
+    claim if succeeds and (old db).classes.row(@source_id) is some(original) {
+      db.classes.row(result) == Class {
+        teacher_id: user.id,
+        assignment: Assignment { ..original.assignment, class_name: @class_name, due: @due },
+        join_code: @join_code,
+      }
+    }
+
+    // No text lands on an earlier page than its own, where it would open too soon.
+    claim if succeeds and (old db).is_valid() { has_only_copies(db, result, old db, @source_id) }
+
+    spec before = db
     source = access.teacher(db, user, @source_id)
     pinned = questions.in_page_order(db, source)
     assignment = Assignment { ..source.class.assignment, class_name: @class_name, due: @due }
@@ -68,6 +96,9 @@ CopiedClass is backend.Change {
       invariant every key: QuestionKey {
         earlier_pins.row(key) is none or db.pins.row(key) is not none
       }
+
+      invariant db.differs_only_in_class_and_questions(before, id)
+      invariant if before.is_valid() { has_only_copies(db, id, before, @source_id) }
 
       questions.save(edit db, teacher, tx.new_id(), question.details)
     }
@@ -101,6 +132,8 @@ export mutation join(user: User, edit db: State, edit tx: Tx, code: Text) -> Tex
       and db.classes.row(result) is some(class)
       and join_codes.lookup_key(class.join_code) == join_codes.lookup_key(code)
   }
+
+  claim if succeeds { db.differs_only_in_seat(old db, (result, user.id)) }
 
   class_id = access.class_to_join(db, user, code)
   if not db.seats.has((class_id, user.id)) {

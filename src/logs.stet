@@ -44,6 +44,8 @@ export mutation add(
     db.saved_log(class_id, user.id).entries == earlier + [Entry { first, last, logged_at: tx.now }]
   }
 
+  claim db.differs_only_in_log(old db, (class_id, user.id))
+
   // However full the log is, each of these pages now counts, or is in an entry that can be
   // restored.
   claim if is_valid {
@@ -96,6 +98,8 @@ export mutation set_crossed_out(
     db.saved_log(class_id, user.id).entries
       == earlier.with_item_at(position, Entry { ..earlier[position], is_crossed_out })
   }
+
+  claim db.differs_only_in_log(old db, (class_id, user.id))
 
   var log = access.own_log(db, access.student(db, user, class_id))
   if not (0 <= position < log.entries.size) { fail calls.not_found("That isn't in your log.") }

@@ -59,6 +59,7 @@ export mutation pin(
     == ((old db).is_taught_by(class_id, user.id, user.role)
       and details.page <= (old db).book_length(class_id))
   claim if succeeds { details.is_saved_as(db, class_id, result) }
+  claim if succeeds { db.differs_only_in_question(old db, (class_id, result)) }
 
   teacher = access.teacher(db, user, class_id)
   id = tx.new_id()
@@ -74,6 +75,12 @@ export mutation update(
   change: Edit<QuestionDetails>,
 ) -> QuestionDetails {
   claim if succeeds { result.is_saved_as(db, class_id, id) }
+  claim if succeeds { db.differs_only_in_question(old db, (class_id, id)) }
+  claim every was: QuestionDetails {
+    if succeeds and was.is_saved_as(old db, class_id, id) {
+      change.over(was) returns typed and result == typed
+    }
+  }
 
   // So a new text marks every answer to an earlier one, and a move neither adds nor clears a mark.
   claim if succeeds {
@@ -89,6 +96,8 @@ export mutation update(
 }
 
 export mutation delete(user: User, edit db: State, class_id: Text, seen: Seen<Question>) {
+  claim if succeeds { db.lacks_only_question(old db, (class_id, seen.value.id)) }
+
   teacher = access.teacher(db, user, class_id)
   seen.check_unchanged(find(db, teacher, seen.value.id))
   db.remove_question(class_id, seen.value.id)

@@ -97,8 +97,15 @@ export mutation reply(
     may_reply and state.saved_message(db.replies, place)?.text == result
   }
 
-  claim every other: AnswerKey {
-    if other != place { db.replies.row(other) == (old db).replies.row(other) }
+  claim if succeeds { change.over(earlier) returns text and result == text }
+  claim db.differs_only_in_reply(old db, place)
+  claim if succeeds and result is some(text) {
+    state.saved_message(db.replies, place)
+      == if text == earlier {
+        state.saved_message((old db).replies, place)
+      } else {
+        some(Message { text, written_at: tx.now })
+      }
   }
 
   response = find(db, access.teacher(db, user, class_id), question_id, student_id)
