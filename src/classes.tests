@@ -1,9 +1,10 @@
 import test_tabs { css, open_tab }
-import server/scenarios
+import server/scenarios { StoredRow, stored_rows }
 import ./account { join_by_form, joined, signed_in }
 import ./classroom { Classroom, gatsby }
 import ./main { play }
 import ./people { invited }
+import ./roster
 import ./shelf
 
 test "a teacher starts a class, and is told of a mistake first" with scenarios, test_tabs {
@@ -92,6 +93,28 @@ test "a changed code stops working, and those who joined with it stay" with scen
     expect desk.texts(css("dialog .join-code")) == [room.code()]
     expect joined("Bo").send(Server.classes.join(old_code)) fails e and e.kind is :invalid
     expect ann.send(Server.shelf.mine()).reading.size == 1
+  })
+}
+
+// All of the app's rows, with a class's code blanked out.
+fn rows_without(code: Str) -> List<StoredRow> {
+  tables = ["names", "classes", "seats", "logs", "pins", "prompts", "answers", "replies"]
+  tables
+    .flat_map(name => stored_rows(name))
+    .map(row => StoredRow { ..row, value: row.value.replace(code, "") })
+}
+
+test "changing a class's code changes nothing else" with scenarios, test_tabs {
+  play(() => {
+    room = Classroom()
+    for (name, last) in [("Ann", 60), ("Bo", 20), ("Cy", 5)] { _ = room.enroll(name, [(1, last)]) }
+    room.teacher.send(Server.roster.set_quorum(room.id, 2))
+    old_code = room.code()
+    before = rows_without(old_code)
+    room.teacher.send(Server.classes.change_code(room.id))
+    desk = room.teacher_tab()
+    expect desk.is_visible("Wait for 2 of 3 students") and desk.is_visible("Through page 20")
+    expect room.code() != old_code and rows_without(room.code()) == before
   })
 }
 
