@@ -9,6 +9,7 @@ Who may see and do what:
 - A student joins a class with its code. They see its book, their own log, the page of each question, the questions that they've opened, their own answers and the teacher's replies to those.
 - Nobody is put in a class by someone else, or is a student in a class that they teach.
 - A teacher starts classes. In their own, and in no other, they change the book, pin questions, read every log and answer, reply, and remove students.
+- A teacher's change alters only what they asked for.
 - A class has one teacher. If they leave, nobody takes over, and its students carry on without them.
 - An admin says who is a teacher, and can teach too. Being an admin opens nobody else's class.
 

@@ -15,6 +15,13 @@ export query my_name(user: User, db: State) -> UserName {
 }
 
 export mutation rename(user: User, edit db: State, change: Edit<UserName>) -> UserName {
+  claim db.differs_only_in_name(old db, user.id)
+  claim if succeeds {
+    (old db).names.row(user.id) is some(was)
+      and change.over(was) returns typed
+      and db.names.row(user.id) == typed
+  }
+
   name = change.over(my_name(user, db))
   db.names.put(user.id, name)
   name

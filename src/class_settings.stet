@@ -12,6 +12,13 @@ export mutation update(
   class_id: Text,
   change: Edit<Assignment>,
 ) -> Assignment {
+  claim db.differs_only_in_class(old db, class_id)
+  claim if succeeds {
+    (old db).classes.row(class_id) is some(was)
+      and change.over(was.assignment) returns typed
+      and db.classes.row(class_id) == Class { ..was, assignment: typed }
+  }
+
   teacher = access.teacher(db, user, class_id)
   assignment = change.over(teacher.class.assignment)
   state.check_due(assignment.due)

@@ -24,7 +24,18 @@ export mutation start(_user: User, assignment: Assignment) -> After<NewClass, Te
 data NewClass { assignment: Assignment, join_code: Text }
 
 NewClass is backend.Change {
-  fn save(self, user: User, edit db: State, edit tx: Tx) -> Text { @add(user, edit db, edit tx) }
+  fn save(self, user: User, edit db: State, edit tx: Tx) -> Text {
+    claim if succeeds {
+      (old db).classes.row(result) is none and db.differs_only_in_class(old db, result)
+    }
+
+    claim if succeeds {
+      db.classes.row(result)
+        == Class { teacher_id: user.id, assignment: @assignment, join_code: @join_code }
+    }
+
+    @add(user, edit db, edit tx)
+  }
 }
 
 fn NewClass.add(self, user: User, edit db: State, edit tx: Tx) -> Text {
@@ -118,6 +129,12 @@ NewCode is backend.Change {
   fn save(self, user: User, edit db: State, edit _tx: Tx) {
     claim if not (old db).is_taught_by(@class_id, user.id, user.role) {
       fails CallError(refusal) and access.tells_nothing(refusal)
+    }
+
+    claim db.differs_only_in_class(old db, @class_id)
+    claim if succeeds {
+      (old db).classes.row(@class_id) is some(was)
+        and db.classes.row(@class_id) == Class { ..was, join_code: @join_code }
     }
 
     teacher = access.teacher(db, user, @class_id)

@@ -3,6 +3,16 @@
 // so it covers a table that's added later. None of this runs.
 part of state
 
+pub spec fn State.differs_only_in_name(self, before: State, user_id: Text) -> Bool {
+  identical(self, State { ..before, names: @names })
+    and @names.differs_only_at(before.names, user_id)
+}
+
+pub spec fn State.differs_only_in_class(self, before: State, id: Text) -> Bool {
+  identical(self, State { ..before, classes: @classes })
+    and @classes.differs_only_at(before.classes, id)
+}
+
 pub spec fn State.differs_only_in_seat(self, before: State, key: SeatKey) -> Bool {
   identical(self, State { ..before, seats: @seats }) and @seats.differs_only_at(before.seats, key)
 }

@@ -117,6 +117,12 @@ export mutation set_removed(
   student_id: Text,
   is_removed: Bool,
 ) {
+  spec key = (class_id, student_id)
+  claim db.differs_only_in_seat(old db, key)
+  claim if succeeds {
+    (old db).seats.row(key) is some(was) and db.seats.row(key) == Seat { ..was, is_removed }
+  }
+
   var seat = seat_of(db, access.teacher(db, user, class_id), student_id)
   seat.is_removed = is_removed
   db.seats.put((class_id, student_id), seat)
@@ -124,6 +130,12 @@ export mutation set_removed(
 
 // With none, the teacher waits for everyone, including those who join later.
 export mutation set_quorum(user: User, edit db: State, class_id: Text, quorum: Quorum?) {
+  claim db.differs_only_in_class(old db, class_id)
+  claim if succeeds {
+    (old db).classes.row(class_id) is some(was)
+      and db.classes.row(class_id) == Class { ..was, quorum }
+  }
+
   teacher = access.teacher(db, user, class_id)
   db.classes.put(class_id, Class { ..teacher.class, quorum })
 }
