@@ -12,19 +12,54 @@ pub spec fn is_logged(spans: [Span], page: Int) -> Bool {
   any span in spans { span.first <= page <= span.last }
 }
 
+// Says whether each page up to `last` is logged, at the index that's its number. A log can have
+// more ranges than its book has pages, so this doesn't search them for each page.
+fn logged_pages(spans: [Span], last: PageNumber) -> List<Bool> {
+  claim result.size == last + 1
+  claim every page in 0..=last { result[page] == is_logged(spans, page) }
+
+  ends = furthest_ends(spans, last)
+  var logged = List<Bool>(), covered_to = -1
+  for page in 0..=last {
+    invariant every span in spans { span.first >= page or span.last <= covered_to }
+    invariant covered_to == -1
+      or any span in spans { span.first < page and span.last == covered_to }
+
+    covered_to = max(covered_to, ends[page])
+    logged.push(page <= covered_to)
+  }
+
+  logged
+}
+
+// For each page, where the longest range that starts on it ends, or -1 if none does.
+fn furthest_ends(spans: [Span], last: PageNumber) -> List<Int> {
+  claim result.size == last + 1
+  claim every span in spans { span.first > last or span.last <= result[span.first] }
+  claim every page in 0..=last {
+    result[page] == -1 or any span in spans { span.first == page and span.last == result[page] }
+  }
+
+  var ends = List.filled(last + 1, -1)
+  for span in spans {
+    if span.first <= last and span.last > ends[span.first] { ends[span.first] = span.last }
+  }
+
+  ends
+}
+
 // The page that a student has reached with no gaps, which is 0 until they've logged the first.
 pub fn reached(spans: [Span], length: PageNumber) -> Int {
   claim 0 <= result <= length
   claim every page in 1..=result { is_logged(spans, page) }
   claim result == length or not is_logged(spans, result + 1)
 
-  var so_far = 0
-  while so_far < length {
-    next = spans.first_where(span => span.has(so_far + 1)) else break
-    so_far = min(next.last, length)
+  logged = logged_pages(spans, length)
+  for page in 1..=length {
+    if not logged[page] { return page - 1 }
   }
 
-  so_far
+  length
 }
 
 // How many of the pages from 1 through `last` have been logged. Each counts once.
@@ -33,9 +68,10 @@ pub fn count_read(spans: [Span], last: PageNumber) -> Int {
   claim 0 <= result <= last
   claim (result == last) == every page in 1..=last { is_logged(spans, page) }
 
+  logged = logged_pages(spans, last)
   var count = 0
   for page in 1..=last {
-    if spans.any(span => span.has(page)) { count += 1 }
+    if logged[page] { count += 1 }
   }
 
   count
