@@ -1,0 +1,21 @@
+// The reason that a field was refused has to be readable. These run in Chromium, which has layout.
+import test_tabs { BrowserTab, css }
+import server/scenarios
+import ./classroom { Classroom }
+import ./main { play }
+
+with scenarios, test_tabs
+
+fn expect_reason_below(tab: BrowserTab, field: Str, mistake: Str, button: Str) {
+  tab.type(field, mistake)
+  tab.click(button)
+  box = tab.bounding_box(field)
+  expect tab.bounding_box(css(".field-error")).y >= box.y + box.height
+}
+
+test "the reason that a due date was refused is clear of its field" {
+  play(() => {
+    tab = Classroom().teacher_tab("/settings")
+    expect_reason_below(tab, "Finish by", "1999-12-31", "Save changes")
+  })
+}
