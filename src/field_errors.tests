@@ -19,3 +19,25 @@ test "the reason that a due date was refused is clear of its field" {
     expect_reason_below(tab, "Finish by", "1999-12-31", "Save changes")
   })
 }
+
+test "a reason is clear of each kind of field, on a wide screen and on a phone" {
+  set_time_limit(5m)
+  mistakes: List<(Text, Text, Text, Text)> = [
+    ("/settings", "Book title", "", "Save changes"),
+    ("/settings", "Number of pages", "0", "Save changes"),
+    ("/questions", "Page", "201", "Pin it"),
+    ("/questions", "Question", "", "Pin it"),
+  ]
+  (section, field, mistake, button) = mistakes[each(0..mistakes.size)]
+  width = each(1280, 390)
+  play(() => {
+    tab = Classroom().teacher_tab(section)
+    tab.resize(width, 800)
+    if section == "/questions" {
+      tab.type("Page", "10")
+      tab.type("Question", "Why?")
+    }
+
+    expect_reason_below(tab, field, mistake, button)
+  })
+}
