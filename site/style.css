@@ -52,7 +52,7 @@ h2 { font-size: 1.35rem }
 .back { display: inline-flex; align-items: center; gap: .3rem; width: fit-content }
 .question form { max-width: none }
 textarea { min-height: 5.5rem }
-label + small { margin-top: -.6rem }
+label + small.muted { margin-top: -.6rem }
 
 /* A main column, with a form and a list beside it. On a phone the form comes first. */
 .desk { display: grid; grid-template-columns: minmax(0, 1fr); gap: 1.5rem 2rem; align-items: start }
