@@ -6,7 +6,7 @@ A reading log for a book that a class shares.
 - **Teachers** pin questions to pages, and choose how many students to wait for. They see how far discussion can go, who would hear spoilers, and everyone's reading and answers, which they can reply to. A book and its questions can be copied for another class.
 - **Admins** say who is a teacher, and can teach too. Any admin can demote or disable another.
 
-NOTES.md has the rules, and the questions that the brief leaves open.
+NOTES.md has the rules.
 
 ## Limits
 - The code is enough to join, so a second account can join until the code is changed. Someone could use one to peek at the questions, or to come back after being removed.
@@ -30,6 +30,7 @@ The proofs are about calls that return. They take Stet's store on trust, and its
 
 For every change that the server can save (src/rules.stet):
 - Only a teacher starts a class. Only they change it, its questions or its replies, or remove a student and let them back.
+- A class is only started, or its book changed, with a due date from 2000 to 2099.
 - Nobody is put in a class by someone else, or joins one that they teach. The address that they joined with stays until the class is deleted.
 - Only a student in the class writes in their own log. A new entry is within the book, and has the time that it was saved. An old one keeps its pages and its time until the class is deleted.
 - Only a student in the class writes their own answer, and only once they've logged every page up to the question's. It's deleted only with its question or its class.
@@ -41,27 +42,35 @@ For the saved data as a whole (src/invariants.stet):
 - A deleted class leaves nothing behind.
 
 For what's accepted (the claims on each mutation):
-- A student's range is added to their log exactly when they're in the class, it runs forward within the book, and the log isn't full. They can cross out or restore any entry, which changes no other.
+- A student's range is added to their log exactly when they're in the class, it runs forward within the book, and either the log has under 500 entries or the range has a page that's in none of them. They can cross out or restore any entry, which changes no other.
+- However full their log is, each page of a valid range that they send ends up in an entry, which counts or can be restored.
 - An answer to an open question, or a teacher's reply to an answer, is accepted if it isn't from a screen that's out of date. It's saved as it was written, and replaces no other.
 - A teacher's new question is saved as it was written, if the book has its page.
+- Editing a question counts as a rewording exactly when its text changes. A changed answer is filed under the latest wording, and one that's saved unchanged stays as it was.
 - Joining a class takes a code that matches its current one. What counts as a match, and that a right code is accepted, are only tested.
+
+For what a change leaves alone (the claims on each mutation, in the words of src/differences.stet):
+- Changing a class's book, its code or the number to wait for, removing a student or letting them back, and changing one's own name each save what was asked for, and alter nothing else in the app's tables. Starting a class adds just that class.
+- Pinning or editing a question, logging, crossing out, answering and replying each save what was sent in its own place, and nothing anywhere else. So none copies a secret to where someone else could see it. Joining touches only that student's seat.
+- Copying a class adds just a class and its questions, each with the page and the text of one in the original.
+- Deleting a question or a class removes it and what belongs to it, and alters nothing else.
 
 For what a student is sent (src/answers.stet, src/reading.stet, src/shelf.stet):
 - They get each of their books and no other, with its saved length and date, the ranges that they've logged and not crossed out, and the page of every question.
-- They get a question's text exactly when they've logged every page up to its own. It's the saved text, and comes with their saved answer and the reply.
+- They get a question's text exactly when they've logged every page up to its own. It's the saved text, and comes with their saved answer and the reply. The answer is marked exactly when it's filed under an earlier wording.
 
-For what's kept from them, which is a locked question's text, and anyone else's log, answers and replies (src/secrecy.stet, src/teachers_only.stet):
+For what's kept from them, which is a locked question's text and whether it was reworded, and anyone else's log, answers and replies (src/secrecy.stet, src/teachers_only.stet):
 - None of those makes any difference to their screen for a book, or to the result or the refusal when they join, log pages, cross out an entry or answer.
 - Nor does it to their home screen, unless they also teach a class.
 - Each query and mutation for a class's teacher refuses everyone else, in the same words as if there were no such class.
 - The compiler checks that no other route can open a saved question, log, answer or reply (src/main.stet).
 
 For the figures (share/, src/roster.stet, src/shelf.stet, site/src/progress.stet):
-- Each page counts once, and a bookmark is the last page before the first unlogged one.
+- Each page counts once, and a bookmark is the last page before the first unlogged one. A student has started exactly when some page of the book counts.
 - The strip's stretches cover the book once, in order, and mark each page truly as read, reread, a gap or still to come. The gaps are exactly the unlogged pages that have a logged one later in the book.
 - Given today's date, the daily pace is the least that finishes the unlogged pages by the due date, counting both days. A book is finished exactly when every page is logged, and otherwise overdue exactly when the date has passed.
-- The teacher is sent each student who is in the class, once, and nobody else, with the bookmark that their saved log gives.
-- On the teacher's home screen, a page is safe exactly when the chosen number of those students have reached it. That's all of them if no number was chosen or the class is smaller, and then the safe page is past nobody's bookmark.
+- The teacher is sent each student who is in the class, once, and nobody else, with the bookmark that their saved log gives, the time of its last entry, and how many entries are crossed out.
+- On the teacher's home screen, a page is safe exactly when the chosen number of those students have reached it. That's all of them if no number was chosen or the class is smaller, and then the safe page is past nobody's bookmark. The choice is sent as it was saved.
 
 ## What's checked as it runs
 - The rules for changes and for the saved data are also checked on every change, which isn't saved if it breaks one. Those for the saved data are checked on all the rows when a release first starts on older data, and it doesn't start if one fails.
@@ -69,10 +78,13 @@ For the figures (share/, src/roster.stet, src/shelf.stet, site/src/progress.stet
 
 ## What's only tested
 - What the page draws, which date it takes for today, and what it passes to the proved arithmetic. That includes the safe page on a class's Discussion screen, which the page works out as the slider moves, and where the strip's stretches fall. Both are tested in Chromium.
+- That a screen says "all" only when discussion waits for everyone, and shows the mark with each answer that has one.
 - That what someone is sent as a teacher of one class says nothing of another, and that the routes for accounts and for starting a class give nothing away by a count or a refusal. Nothing checks how long a reply takes.
-- That no change copies a secret into a row that someone else may see.
+- That the routes for accounts copy no secret. The claims about what a change leaves alone cover the app's tables, and not Stet's own accounts, mail or log.
+- That a rewording marks every existing answer, which also takes it that none is filed under a wording still to come.
 - How a teacher's lists of questions and answers are put together, and a student's list of entries.
-- That a teacher's other changes are accepted and saved: starting, copying and deleting a class, changing its book, its code or the number to wait for, editing or deleting a question, and removing a student. src/model.tests plays several of these in generated orders, along with students' work, against a plain model.
+- That a teacher's changes are accepted, apart from pinning and replying, and that a copy has every question. Starting or copying a class and changing its code each draw a code first, and the proofs begin after that. src/model.tests plays several of a teacher's changes in generated orders, along with students' work, against a plain model.
+- That older data opens, with its answers unmarked and a mistyped due year that can be corrected (test/older_data.py).
 - Accounts and roles.
 - Unsaved typing, screens that are out of date, people acting at once, lost replies, crashes and restarts.
 
