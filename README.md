@@ -81,9 +81,9 @@ For the figures (share/, src/roster.stet, src/shelf.stet, site/src/progress.stet
 - That a screen says "all" only when discussion waits for everyone, and shows the mark with each answer that has one.
 - That what someone is sent as a teacher of one class says nothing of another, and that the routes for accounts and for starting a class give nothing away by a count or a refusal. Nothing checks how long a reply takes.
 - That the routes for accounts copy no secret. The claims about what a change leaves alone cover the app's tables, and not Stet's own accounts, mail or log.
-- That a rewording marks every existing answer, which also takes it that none is filed under a wording still to come.
+- That a rewording marks every existing answer. The proofs cover each edit and each answer, but not a whole history of them.
 - How a teacher's lists of questions and answers are put together, and a student's list of entries.
-- That a teacher's changes are accepted, apart from pinning and replying, and that a copy has every question. Starting or copying a class and changing its code each draw a code first, and the proofs begin after that. src/model.tests plays several of a teacher's changes in generated orders, along with students' work, against a plain model.
+- That a teacher's changes are accepted, apart from pinning and replying, that a new question gets an id of its own, and that a copy has every question. Starting or copying a class and changing its code each draw a code first, and the proofs begin after that. src/model.tests plays several of a teacher's changes in generated orders, along with students' work, against a plain model.
 - That older data opens, with its answers unmarked and a mistyped due year that can be corrected (test/older_data.py).
 - Accounts and roles.
 - Unsaved typing, screens that are out of date, people acting at once, lost replies, crashes and restarts.
