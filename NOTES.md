@@ -6,9 +6,9 @@ None.
 ## Rules that always hold
 Who may see and do what:
 - A visitor can only sign in, reset a password, or create an account, which starts as a student's.
-- A student joins a class with its code. They see its book, their own log, the page of each question, the questions that they've opened, their own answers and the teacher's replies to those.
+- A student joins a class with its code. They see its book and schedule, their own extension, their own log, the page of each question, the questions that they've opened, their own answers and the teacher's replies to those.
 - Nobody is put in a class by someone else, or is a student in a class that they teach.
-- A teacher starts classes. In their own, and in no other, they change the book, pin questions, read every log and answer, reply, and remove students.
+- A teacher starts classes. In their own, and in no other, they change the book and its schedule, give extensions, pin questions, read every log and answer, reply, and remove students.
 - A teacher's change alters only what they asked for.
 - A class has one teacher. If they leave, nobody takes over, and its students carry on without them.
 - An admin says who is a teacher, and can teach too. Being an admin opens nobody else's class.
@@ -19,7 +19,12 @@ Reading:
 - An entry has the time that it was logged. Its pages and its time never change.
 - Nobody logs a page that the book doesn't have.
 - However full their log is, a student in the class can still get every page counted.
-- Reading the daily pages that are shown finishes the book on time, and one fewer a day wouldn't.
+
+The schedule:
+- Reading the daily pages that are shown, lowest unlogged first, on each reading day meets every checkpoint that's still to come, and one fewer a day wouldn't. The book's last page and its due date are always the final checkpoint.
+- The teacher's checkpoints run forward in both page and date, and each is before the book's last page and its due date.
+- A student learns nothing of a classmate's extension.
+- The schedule never affects which questions open, or the safe page.
 
 Questions and answers:
 - A question opens for a student only when they've logged every page from 1 through its own.
@@ -40,8 +45,20 @@ Discussion:
 - A log is on its student's honor, and nothing checks that they read the pages. An entry can be crossed out but never erased, so the teacher can see a peek.
 - "Last logged" is the time of a student's newest entry, crossed out or not. Their row also says how many entries are crossed out, if any.
 - A student has started once they have any page of the book read, even if it isn't the first.
-- The pace counts both today and the due date as days for reading, and goes by the date on the viewer's device. Skipped pages count as still to read.
-- After the due date, the pages that are left show as overdue. Logging and answering stay open.
+- A class has up to 100 checkpoints, each a page and a date. Settings refuses a length or a due date that isn't after all of them, and changing the due date moves none.
+- A class has up to six weekdays off, and up to 50 breaks, which may overlap or repeat. A break is corrected by deleting it and adding another. Every other day is a reading day. Logging stays open on a day off, and a checkpoint may fall on one.
+- The dates of checkpoints and breaks are from 2000 to 2099, and may have passed. Whatever breaks a rule of the schedule is refused at its field with the reason, and what was typed stays.
+- An extension is 1 to 60 calendar days, and can be changed or taken back. It moves every checkpoint and the due date for that student, wherever their progress is shown, but no day off. It's kept while they're removed. It can take a date past 2099, but not past the calendar's end in 9999.
+- Copying a class moves its checkpoints by as many days as the due date moved, and is refused if one would leave the years 2000 to 2099. Days off are copied unmoved, and extensions aren't copied.
+- A checkpoint is still to come through its own date, on the viewer's device. It's reached once every page up to it is logged, however late, and otherwise missed once it has passed.
+- For each checkpoint still to come, the unlogged pages up to it are divided by the reading days from today through its date, and rounded up. The pace is the largest, and names its checkpoint, the earliest on a tie. Skipped pages count as still to read.
+- If a checkpoint still to come has unlogged pages and no reading day left, those pages show as due by its date in place of a pace. The earliest such checkpoint is shown.
+- A student is behind by their unlogged pages up to the latest checkpoint that has passed.
+- After a student's own due date, the pages that are left show as overdue. Students and Discussion count those as behind, even in a class with no schedule, and the student's own figures give them just once, as overdue. Logging and answering stay open.
+- On Students, "Pace needed" sorts those who have finished first, then by pages a day, then those with pages due and no reading day, and then those who are overdue.
+- Discussion gives the next checkpoint by the class's own dates, and how many of those in the class have reached it with no gaps. It lists who is behind by each student's own dates, most pages first and then by name.
+- "Waiting on" names the first gap of anyone there who has one.
+- No question's pin or checkpoint's flag on a strip covers another. Those that are too close are stacked.
 - Starting, copying or changing a class takes a due date from 2000 to 2099, even one that has passed. Any other is refused at its field, and what was typed stays. A class that's already saved with another year works as usual, but its Settings can't be saved until the date is corrected.
 - Discussion waits for everyone until the teacher chooses a smaller number. Moving the slider to its end means everyone again.
 - A chosen number stays a number. While it's as large as the class or larger, even an empty class, Discussion and the home screen give that number and never say "all" or "your one student", and Discussion has a button to wait for everyone. The safe page then goes by all of those who are in the class.
