@@ -1,6 +1,7 @@
 import server/access_test { Customer }
 import server/scenarios { TestClient, anonymous }
 import server/two_worlds
+import ../share/schedule { by_march }
 import ./account { joined, signed_in }
 import ./classes
 import ./classroom { Classroom }
@@ -53,6 +54,7 @@ fn set_up_class(name: Str) -> Customer {
   room.move_question(question_id, 12)
   _ = student.send(room.answer(question_id, "{name} would run."))
   _ = room.teacher.send(room.reply(question_id, "Where would {name} go?"))
+  room.add_checkpoint(by_march(15, 5))
   Customer {
     people: [copy room.teacher, student],
     staff: [copy admin],

@@ -3,6 +3,7 @@ import calls { Edit, Seen }
 import server/backend { User }
 import ../share/book { Assignment }
 import ./access
+import ./checkpoints
 import ./state { Class, State }
 
 // A student's log never stops the length from being corrected. Pages past the end just don't count.
@@ -21,7 +22,7 @@ export mutation update(
 
   teacher = access.teacher(db, user, class_id)
   assignment = change.over(teacher.class.assignment)
-  state.check_due(assignment.due)
+  state.check_year(assignment.due, field: "due")
   if not db.pins_are_within(class_id, assignment.length) {
     fail calls.invalid(
       "A question is pinned after that page. Move it or delete it first.",
@@ -29,6 +30,7 @@ export mutation update(
     )
   }
 
+  checkpoints.check_all_before(teacher.class.schedule.checkpoints, assignment)
   db.classes.put(class_id, Class { ..teacher.class, assignment })
   assignment
 }

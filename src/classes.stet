@@ -4,16 +4,17 @@ import time
 import server/backend { After, Tx, User }
 import ../share/book { Assignment, ClassName }
 import ../share/discussion { Quorum }
+import ../share/schedule { Schedule }
 import ./access
 import ./join_codes
 import ./questions
 import ./state { Class, QuestionKey, Seat, State }
 
-pub data TaughtClass { key id: Text, assignment: Assignment, join_code: Text, quorum: Quorum? }
+pub data TaughtClass { key id: Text, assignment: Assignment, join_code: Text, quorum: Quorum?, schedule: Schedule }
 
 export query taught(user: User, db: State, class_id: Text) -> TaughtClass {
-  Class { assignment, join_code, quorum, .. } = access.teacher(db, user, class_id).class
-  TaughtClass { id: class_id, assignment, join_code, quorum }
+  Class { assignment, join_code, quorum, schedule, .. } = access.teacher(db, user, class_id).class
+  TaughtClass { id: class_id, assignment, join_code, quorum, schedule }
 }
 
 // Returns the new class's id. A transaction can't draw random numbers, so the code comes first.
@@ -40,7 +41,7 @@ NewClass is backend.Change {
 
 fn NewClass.add(self, user: User, edit db: State, edit tx: Tx) -> Text {
   access.check_may_teach(user)
-  state.check_due(@assignment.due)
+  state.check_year(@assignment.due, field: "due")
   id = tx.new_id()
   db.classes.insert(id, Class {
     teacher_id: user.id,

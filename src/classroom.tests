@@ -4,8 +4,10 @@ import test_tabs { BrowserTab }
 import time
 import server/scenarios { TestClient }
 import ../share/book { Assignment, PageNumber }
+import ../share/schedule { Checkpoint, Schedule, by_march, march }
 import ./account { joined }
 import ./answers
+import ./checkpoints
 import ./classes
 import ./logs
 import ./people { invited }
@@ -33,6 +35,22 @@ pub data Classroom { id: Text, teacher: TestClient }
 pub fn Classroom.new(teacher_name: Str = "Tess") -> Classroom {
   (teacher, _) = invited(teacher_name, :teacher)
   Classroom { id: teacher.send(Server.classes.start(gatsby())), teacher }
+}
+
+// The book is due March 19, with page 80 by March 5 and page 140 by March 12.
+pub fn Classroom.scheduled() -> Classroom {
+  (teacher, _) = invited("Tess", :teacher)
+  book = Assignment { ..gatsby(), due: march(19) }
+  room = Classroom { id: teacher.send(Server.classes.start(book)), teacher }
+  room.add_checkpoint(by_march(140, 12))
+  room.add_checkpoint(by_march(80, 5))
+  room
+}
+
+pub fn Classroom.schedule(self) -> Schedule { @teacher.send(Server.classes.taught(@id)).schedule }
+
+pub fn Classroom.add_checkpoint(self, checkpoint: Checkpoint) {
+  @teacher.send(Server.checkpoints.add(@id, checkpoint))
 }
 
 pub fn Classroom.code(self) -> Text { @teacher.send(Server.classes.taught(@id)).join_code }

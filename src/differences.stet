@@ -13,6 +13,12 @@ pub spec fn State.differs_only_in_class(self, before: State, id: Text) -> Bool {
     and @classes.differs_only_at(before.classes, id)
 }
 
+pub spec fn State.differs_only_in_schedule(self, before: State, id: Text, now: Schedule) -> Bool {
+  @differs_only_in_class(before, id)
+    and before.classes.row(id) is some(was)
+    and @classes.row(id) == Class { ..was, schedule: now }
+}
+
 pub spec fn State.differs_only_in_seat(self, before: State, key: SeatKey) -> Bool {
   identical(self, State { ..before, seats: @seats }) and @seats.differs_only_at(before.seats, key)
 }

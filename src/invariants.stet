@@ -4,9 +4,14 @@ part of state
 
 // What those conditions add up to. Every state that the server saves or starts on is valid.
 pub spec fn State.is_valid(self) -> Bool {
-  (every key: SeatKey { @is_valid_seat(key) })
+  (every id: Text { @is_valid_class(id) })
+    and (every key: SeatKey { @is_valid_seat(key) })
     and (every key: QuestionKey { @is_valid_question(key) })
     and every key: AnswerKey { @is_valid_answer(key) }
+}
+
+spec fn State.is_valid_class(self, id: Text) -> Bool {
+  if @classes.row(id) is some(class) { class.checkpoints_fit() }
 }
 
 spec fn State.is_valid_seat(self, key: SeatKey) -> Bool {
@@ -79,4 +84,31 @@ fn replies_have_answers(before: State, after: State) -> Bool {
     and after.answers.all_changes(before.answers, (key, _, answer) => {
       answer is not none or not after.replies.has(key)
     })
+}
+
+fn checkpoints_fit_books(before: State, after: State) -> Bool {
+  after.classes.all_changes(before.classes, (_, _, new_class) => {
+    class = new_class else return true
+    class.checkpoints_fit()
+  })
+}
+
+fn Class.checkpoints_fit(self) -> Bool {
+  all = @schedule.checkpoints
+  all.size <= 100
+    and all.all(it => it.page < @assignment.length and it.date < @assignment.due)
+    and all.all(it => 2000 <= it.date.year <= 2099)
+    and runs_forward(all)
+}
+
+fn runs_forward(all: [Checkpoint]) -> Bool {
+  claim result == every j in 0..all.size {
+    every i in 0..j { all[i].page < all[j].page and all[i].date < all[j].date }
+  }
+
+  for j in 1..all.size {
+    if all[j - 1].page >= all[j].page or all[j - 1].date >= all[j].date { return false }
+  }
+
+  true
 }

@@ -14,6 +14,7 @@ import server/private_rows
 import server/saved_state
 import ./access
 import ./answers
+import ./checkpoints
 import ./class_settings
 import ./classes
 import ./logs
@@ -51,6 +52,7 @@ claim never uses access.student except [
 ]
 
 claim never uses access.teacher except [
+  checkpoints.add, checkpoints.delete, checkpoints.update,
   class_settings.contents, class_settings.delete, class_settings.update,
   classes.CopiedClass.save, classes.NewCode.save, classes.taught,
   questions.delete, questions.list, questions.pin, questions.update,

@@ -11,6 +11,11 @@ pub spec fn State.book_length(self, class_id: Str) -> Int {
   @classes.row(class_id)?.assignment.length else 0
 }
 
+// This is empty if there's no such class.
+pub spec fn State.saved_schedule(self, class_id: Str) -> Schedule {
+  @classes.row(class_id)?.schedule else Schedule {}
+}
+
 pub spec fn State.is_in_class(self, class_id: Str, user_id: Str) -> Bool {
   @seats.row((class_id, user_id))?.is_removed == false
 }

@@ -4,6 +4,7 @@ import server/http
 import ./account
 import ./account_mail
 import ./answers
+import ./checkpoints
 import ./class_settings
 import ./classes
 import ./logs
@@ -27,6 +28,7 @@ pub fn config() -> http.Config {
 pub fn add(edit router: backend.Router) {
   account.add_routes(edit router)
   answers.add_routes(edit router)
+  checkpoints.add_routes(edit router)
   class_settings.add_routes(edit router)
   classes.add_routes(edit router)
   logs.add_routes(edit router)

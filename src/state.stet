@@ -14,6 +14,7 @@ import server/store
 import ../share/book { Assignment, PageNumber }
 import ../share/discussion { Quorum }
 import ../share/pages { Span }
+import ../share/schedule { Checkpoint, Schedule }
 import ./join_codes
 import ./roles { Role }
 
@@ -22,7 +23,13 @@ pub type UserName = Text
   where not it.is_blank() and it.char_count() <= 100, "Enter a name of up to 100 characters."
 
 // `quorum` is none if discussion waits for every student.
-pub data Class { teacher_id: Text, assignment: Assignment, join_code: Text, quorum: Quorum? = none }
+pub data Class {
+  teacher_id: Text,
+  assignment: Assignment,
+  join_code: Text,
+  quorum: Quorum? = none,
+  schedule: Schedule = Schedule {},
+}
 
 // `field` is the form's field that the page was typed in.
 pub fn Class.check_has_page(self, page: PageNumber, field: Str) {
@@ -32,11 +39,11 @@ pub fn Class.check_has_page(self, page: PageNumber, field: Str) {
   }
 }
 
-pub fn check_due(due: time.Date) {
-  claim succeeds == (2000 <= due.year <= 2099)
+pub fn check_year(date: time.Date, field: Str) {
+  claim succeeds == (2000 <= date.year <= 2099)
 
-  if due.year < 2000 or due.year > 2099 {
-    fail calls.invalid("Enter a year from 2000 to 2099.", field: "due")
+  if date.year < 2000 or date.year > 2099 {
+    fail calls.invalid("Enter a year from 2000 to 2099.", field: field)
   }
 }
 
@@ -333,6 +340,12 @@ pub State is saved_state.Stored {
       replies_have_answers(before, after),
     )
     proved require kept_replies
+
+    kept_checkpoints = checks.keeps_rule(
+      "up to 100 checkpoints run forward, inside the book and before its due date",
+      checkpoints_fit_books(before, after),
+    )
+    proved require kept_checkpoints
 
     // `is_valid` includes the first half, but the proof of a start isn't found unless it's stated.
     proved require if before.is_valid() and checks.have_passed() {

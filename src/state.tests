@@ -2,6 +2,7 @@
 // would notice if a rule were weakened or removed. Each names its rule, since another might refuse
 // the same change.
 import time
+import ../share/schedule { by_march }
 import ./classroom { gatsby }
 
 fn class_of(teacher_id: Str) -> Class {
@@ -264,4 +265,22 @@ test "a reply belongs to an answer, and is owned by that answer's student" {
   })
 
   expect leaving_reply == rule
+}
+
+fn broken_by_schedule(schedule: Schedule) -> Text? {
+  broken_by("tess", db => db.classes.put("c", Class { ..class_of("tess"), schedule }))
+}
+
+fn broken_by_checkpoints(pages_and_days: [(Int, Int)]) -> Text? {
+  checkpoints = pages_and_days.map(((page, day)) => by_march(page, day))
+  broken_by_schedule(Schedule { checkpoints })
+}
+
+test "up to 100 checkpoints run forward, inside the book and before its due date" {
+  rule = "up to 100 checkpoints run forward, inside the book and before its due date"
+  expect broken_by_checkpoints([(1, 1), (2, 2), (199, 9)]) is none
+  expect broken_by_checkpoints([(1, 1), (80, 5), each((80, 6), (79, 6), (81, 5), (81, 4))]) == rule
+  expect broken_by_checkpoints([each((200, 9), (199, 10), (1, -10_000))]) == rule
+  expect broken_by_checkpoints(List.filled_by(100, i => (i + 1, i - 100))) is none
+  expect broken_by_checkpoints(List.filled_by(101, i => (i + 1, i - 100))) == rule
 }

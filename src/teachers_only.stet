@@ -1,10 +1,12 @@
 // A proof that a teacher's queries and mutations tell nobody else anything. Nothing calls it.
 import calls { CallError, Edit, Seen }
 import server/backend { Tx, User }
-import ../share/book { Assignment }
+import ../share/book { Assignment, PageNumber }
 import ../share/discussion { Quorum }
+import ../share/schedule { Checkpoint }
 import ./access
 import ./answers { ShownMessage }
+import ./checkpoints
 import ./class_settings { Contents }
 import ./classes
 import ./questions { Question, QuestionDetails }
@@ -31,6 +33,9 @@ pub type TeacherCall =
   | removed
   | set_removed(student_id: Text, is_removed: Bool)
   | set_quorum(quorum: Quorum?)
+  | add_checkpoint(checkpoint: Checkpoint)
+  | update_checkpoint(page: PageNumber, change: Edit<Checkpoint>)
+  | delete_checkpoint(seen: Seen<Checkpoint>)
 
 pub fn refuses_others(
   user: User,
@@ -71,5 +76,8 @@ fn make_call(user: User, edit db: State, edit tx: Tx, class_id: Text, call: Teac
     :removed => _ = roster.removed(user, db, class_id)
     :set_removed(id, is_removed) => roster.set_removed(user, edit db, class_id, id, is_removed)
     :set_quorum(quorum) => roster.set_quorum(user, edit db, class_id, quorum)
+    :add_checkpoint(checkpoint) => checkpoints.add(user, edit db, class_id, checkpoint)
+    :update_checkpoint(page, change) => _ = checkpoints.update(user, edit db, class_id, page, change)
+    :delete_checkpoint(seen) => checkpoints.delete(user, edit db, class_id, seen)
   }
 }

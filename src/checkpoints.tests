@@ -1,0 +1,92 @@
+import tasks
+import test_tabs { css }
+import server/scenarios
+import ../share/schedule { by_march }
+import ./classroom { Classroom }
+import ./main { play }
+import ./people { invited }
+
+with scenarios
+
+test "Settings keeps the book's end and due date after every checkpoint, and moves none"
+    with test_tabs {
+  play(() => {
+    room = Classroom.scheduled()
+    tab = room.teacher_tab("/settings")
+    for (field, refused, accepted, words) in [
+      ("Number of pages", "140", "141", "end"),
+      ("Finish by", "2027-03-12", "2027-03-13", "be due"),
+    ] {
+      tab.type(field, refused)
+      tab.click("Save changes")
+      expect tab.texts(css(".field-error"))
+        == ["The book has to {words} after the checkpoint at page 140. Move it or delete it first."]
+      expect tab.attribute(field, "aria-invalid") == "true" and tab.value(field) == refused
+      tab.type(field, accepted)
+      tab.click("Save changes")
+    }
+
+    expect tab.has_text(css(".book-header"), "141 pages · Finish by Mar 13, 2027")
+    expect room.schedule().checkpoints == [by_march(80, 5), by_march(140, 12)]
+  })
+}
+
+test "a class has up to 100 checkpoints, which can still be changed" {
+  set_time_limit(120s)
+  play(() => {
+    room = Classroom()
+    for page in reverse 1..=100 { room.add_checkpoint(by_march(page, page - 100)) }
+    expect room.add_checkpoint(by_march(101, 1)) fails e
+      and e.message == "A class can have up to 100 checkpoints."
+
+    moving = Edit.of(by_march(1, -99), by_march(101, 1))
+    _ = room.teacher.send(Server.checkpoints.update(room.id, 1, moving))
+    expect room.schedule().checkpoints == List.filled_by(100, i => by_march(i + 2, i - 98))
+  })
+}
+
+test "a screen that's out of date can't overwrite a checkpoint, or bring one back" {
+  play(() => {
+    (room, seen) = (Classroom.scheduled(), by_march(80, 5))
+    _ = room.teacher.send(Server.checkpoints.update(room.id, 80, Edit.of(seen, by_march(80, 6))))
+    late_edit = Server.checkpoints.update(room.id, 80, Edit.of(seen, by_march(90, 5)))
+    expect room.teacher.send(late_edit) fails e and e.code == "changed_elsewhere"
+    expect room.teacher.send(Server.checkpoints.delete(room.id, Seen.of(seen))) fails e
+      and e.code == "changed_elsewhere"
+
+    room.teacher.send(Server.checkpoints.delete(room.id, Seen.of(by_march(80, 6))))
+    expect room.teacher.send(late_edit) fails e
+      and e.message == "That checkpoint has been moved or deleted."
+    expect room.schedule().checkpoints == [by_march(140, 12)]
+  })
+}
+
+test "of checkpoints that clash and arrive at once, just one is saved" {
+  play(() => {
+    room = Classroom()
+    rivals = [by_march(10, 7), by_march(20, 6), by_march(30, 5)]
+    replies = simulate(only: [], () => tasks.map_index(3, i => {
+      room.teacher.post_call(Server.checkpoints.add(room.id, rivals[i]))
+    }))
+
+    winner = replies.find_where(reply => reply.status() == 200) else panic("none was saved")
+    expect replies.count(reply => reply.status() / 100 == 4) == 2
+    expect room.schedule().checkpoints == [rivals[winner]]
+  })
+}
+
+test "nobody but its teacher adds, changes or deletes a class's checkpoints" {
+  play(() => {
+    (room, first) = (Classroom.scheduled(), by_march(80, 5))
+    adding = Server.checkpoints.add(room.id, by_march(100, 7))
+    moving = Server.checkpoints.update(room.id, 80, Edit.of(first, by_march(70, 5)))
+    deleting = Server.checkpoints.delete(room.id, Seen.of(first))
+    for other in [room.enroll("Ann"), invited("Tom", :teacher).0, invited("Ada", :admin).0] {
+      expect other.send(adding) fails e and e.kind is :not_found
+      expect other.send(moving) fails e and e.kind is :not_found
+      expect other.send(deleting) fails e and e.kind is :not_found
+    }
+
+    expect room.schedule().checkpoints == [first, by_march(140, 12)]
+  })
+}
