@@ -1,5 +1,5 @@
 import tasks
-import test_tabs { css }
+import test_tabs { BrowserTab, css }
 import server/scenarios
 import ../share/schedule { by_march }
 import ./classroom { Classroom }
@@ -7,6 +7,78 @@ import ./main { play }
 import ./people { invited }
 
 with scenarios
+
+fn add_by_form(tab: BrowserTab, page: Str, date: Str) {
+  tab.type("Read to page", page)
+  tab.type("By", date)
+  tab.click("Add checkpoint")
+}
+
+fn listed(tab: BrowserTab) -> List<Text> { tab.texts(css(".checkpoints span")) }
+
+test "a teacher adds a checkpoint on a Sunday, which is listed in its place" with test_tabs {
+  play(() => {
+    tab = Classroom.scheduled().teacher_tab()
+    tab.click("Schedule")
+    add_by_form(tab, "100", "2027-03-07")
+    expect listed(tab) == [
+      "Page 80 by Fri, Mar 5, 2027",
+      "Page 100 by Sun, Mar 7, 2027",
+      "Page 140 by Fri, Mar 12, 2027",
+      "Page 200 by Fri, Mar 19, 2027",
+    ]
+
+    expect tab.value("Read to page") == "" and tab.value("By") == ""
+  })
+}
+
+test "a checkpoint that doesn't fit is refused at its field, and what was typed stays"
+    with test_tabs {
+  play(() => {
+    room = Classroom.scheduled()
+    (tab, before) = (room.teacher_tab("/schedule"), room.schedule())
+    for (page, date, field, reason) in [
+      ("80", "2027-03-08", "Read to page", "Page 80 already has a checkpoint."),
+      ("100", "2027-03-05", "By", "Page 80 is already due that day."),
+      ("100", "2027-03-15", "By", "Enter an earlier date than page 140 has."),
+      ("100", "2027-03-04", "By", "Enter a later date than page 80 has."),
+      ("200", "2027-03-18", "Read to page", "Enter a page before the book's last, which is 200."),
+      ("180", "2027-03-19", "By", "Enter a date before the book's due date."),
+      ("10", "1999-03-01", "By", "Enter a year from 2000 to 2099."),
+    ] {
+      add_by_form(tab, page, date)
+      expect tab.texts(css(".field-error")) == [reason]
+      expect tab.attribute(field, "aria-invalid") == "true"
+      expect tab.value("Read to page") == page and tab.value("By") == date
+    }
+
+    expect room.schedule() == before
+  })
+}
+
+test "a teacher changes a checkpoint, moves it past another, and deletes it" with test_tabs {
+  play(() => {
+    room = Classroom.scheduled()
+    tab = room.teacher_tab("/schedule")
+    tab.click("Edit the checkpoint at page 80")
+    tab.type("Date", "2027-03-04")
+    tab.click("Save")
+    expect listed(tab)[0] == "Page 80 by Thu, Mar 4, 2027"
+
+    tab.click("Edit the checkpoint at page 80")
+    tab.type("Page", "150")
+    tab.click("Save")
+    expect tab.texts(css(".field-error")) == ["Enter a later date than page 140 has."]
+    tab.type("Date", "2027-03-15")
+    tab.click("Save")
+    expect listed(tab)[..2] == ["Page 140 by Fri, Mar 12, 2027", "Page 150 by Mon, Mar 15, 2027"]
+    expect tab.count(css("#notices > *")) == 0
+
+    tab.click("Delete the checkpoint at page 150")
+    tab.click("Delete it")
+    expect room.schedule().checkpoints == [by_march(140, 12)] and listed(tab).size == 2
+  })
+}
 
 test "Settings keeps the book's end and due date after every checkpoint, and moves none"
     with test_tabs {

@@ -26,6 +26,7 @@ test "a teacher's typing outlasts each way of leaving each of a class's forms" {
       ("/questions", "Question"),
       ("/questions", "Wording"),
       ("/questions/{id}", "Your reply"),
+      ("/schedule", "Read to page"),
       ("/settings", "Book title"),
       ("/settings", "Their class name"),
     ]
@@ -33,7 +34,8 @@ test "a teacher's typing outlasts each way of leaving each of a class's forms" {
     tab = room.teacher_tab(section)
     if field == "Wording" { tab.click("Edit the question on page 10") }
     if field == "Your reply" { tab.click("Reply to Ann") }
-    expect_kept(tab, field, [each("Books", "Discussion", "Students", "Questions", "Settings")])
+    way_out = each("Books", "Discussion", "Students", "Questions", "Schedule", "Settings")
+    expect_kept(tab, field, [way_out])
   })
 }
 

@@ -13,6 +13,7 @@ import ./question_screen
 import ./questions_screen
 import ./reading_screen
 import ./reset_screens
+import ./schedule_screen
 import ./settings_screen
 import ./student_screen
 import ./students_screen

@@ -10,6 +10,7 @@ table Section | label: Str {
   discussion  | "Discussion"
   students    | "Students"
   questions   | "Questions"
+  schedule    | "Schedule"
   settings    | "Settings"
 }
 

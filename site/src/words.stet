@@ -1,6 +1,8 @@
 // How pages and counts are written in a sentence.
+import locale
 import ../../share/discussion { Quorum }
 import ../../share/pages { Span }
+import ../../share/schedule { Checkpoint }
 
 // Gives "7" or "7–12".
 pub fn numbers(span: Span) -> Text {
@@ -15,6 +17,12 @@ pub fn page_range(span: Span) -> Text {
 pub fn page_count(count: Int) -> Text { count.with_noun("page", "pages") }
 
 pub fn answer_count(count: Int) -> Text { count.with_noun("answer", "answers") }
+
+// Gives "Page 80 by Fri, Mar 5, 2027".
+pub fn checkpoint_in_full(checkpoint: Checkpoint) -> Text {
+  Checkpoint { page, date } = checkpoint
+  "Page {page} by {locale.date(date, :short_weekday)}, {locale.date(date)}"
+}
 
 pub fn bookmark(reached: Int) -> Text {
   if reached == 0 { "before page 1" } else { "page {reached}" }

@@ -1,0 +1,1 @@
+.editor { flex: 1; padding-block: .5rem }

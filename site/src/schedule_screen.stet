@@ -1,0 +1,29 @@
+// Where a teacher plans a class's reading.
+import ../../src/classes
+import ./checkpoint_forms { CheckpointRow, NewCheckpointForm }
+import ./class_layout { ClassLayout }
+import ../../share/schedule { Checkpoint }
+import ./words
+
+view ScheduleScreen(class_id: Text) at "/teach/{class_id}/schedule" in ClassLayout {
+  live taught = await Server.classes.taught(class_id)
+  live final = Checkpoint { page: @taught.assignment.length, date: @taught.assignment.due }
+
+  <div class="desk">
+    <div class="desk-side"><NewCheckpointForm class_id={class_id}/></div>
+    <div class="desk-main stack">
+      <h2>"Checkpoints"</h2>
+      <ul class="list checkpoints">
+        for checkpoint in @taught.schedule.checkpoints key checkpoint.page {
+          <CheckpointRow class_id={class_id} checkpoint={checkpoint}/>
+        }
+        <li>
+          <div>
+            <span>{words.checkpoint_in_full(@final)}</span>
+            <small>"The end of the book, which is changed in Settings"</small>
+          </div>
+        </li>
+      </ul>
+    </div>
+  </div>
+}
