@@ -3,9 +3,18 @@ import time
 import ./book { PageNumber }
 
 pub const max_checkpoints = 100
+pub const max_breaks = 50
 
 // Every page through `page` is to be read by the end of `date`.
 pub data Checkpoint { page: PageNumber, date: time.Date }
 
+pub type Weekday = monday | tuesday | wednesday | thursday | friday | saturday | sunday
+
+// The days from `first` through `last`.
+pub data Break { first: time.Date, last: time.Date }
+
+// Every other day is a reading day. `breaks` may overlap.
+pub data DaysOff { weekdays: List<Weekday> = [], breaks: List<Break> = [] }
+
 // `checkpoints` are in order, and leave out the final one, which is the book's end and due date.
-pub data Schedule { checkpoints: List<Checkpoint> = [] }
+pub data Schedule { checkpoints: List<Checkpoint> = [], days_off: DaysOff = DaysOff {} }

@@ -4,3 +4,5 @@ pub fn march(day: Int) -> time.Date {
 }
 
 pub fn by_march(page: PageNumber, day: Int) -> Checkpoint { Checkpoint { page, date: march(day) } }
+
+pub fn march_break(first: Int, last: Int) -> Break { Break { first: march(first), last: march(last) } }

@@ -1,7 +1,7 @@
 import server/access_test { Customer }
 import server/scenarios { TestClient, anonymous }
 import server/two_worlds
-import ../share/schedule { by_march }
+import ../share/schedule { by_march, march_break }
 import ./account { joined, signed_in }
 import ./classes
 import ./classroom { Classroom }
@@ -55,6 +55,8 @@ fn set_up_class(name: Str) -> Customer {
   _ = student.send(room.answer(question_id, "{name} would run."))
   _ = room.teacher.send(room.reply(question_id, "Where would {name} go?"))
   room.add_checkpoint(by_march(15, 5))
+  room.set_weekdays([:sunday])
+  room.add_break(march_break(3, 4))
   Customer {
     people: [copy room.teacher, student],
     staff: [copy admin],

@@ -4,11 +4,12 @@ import test_tabs { BrowserTab }
 import time
 import server/scenarios { TestClient }
 import ../share/book { Assignment, PageNumber }
-import ../share/schedule { Checkpoint, Schedule, by_march, march }
+import ../share/schedule { Break, Checkpoint, Schedule, Weekday, by_march, march }
 import ./account { joined }
 import ./answers
 import ./checkpoints
 import ./classes
+import ./days_off
 import ./logs
 import ./people { invited }
 import ./questions { Question, QuestionDetails }
@@ -37,13 +38,14 @@ pub fn Classroom.new(teacher_name: Str = "Tess") -> Classroom {
   Classroom { id: teacher.send(Server.classes.start(gatsby())), teacher }
 }
 
-// The book is due March 19, with page 80 by March 5 and page 140 by March 12.
+// The book is due March 19, with page 80 by March 5 and page 140 by March 12. Weekends are off.
 pub fn Classroom.scheduled() -> Classroom {
   (teacher, _) = invited("Tess", :teacher)
   book = Assignment { ..gatsby(), due: march(19) }
   room = Classroom { id: teacher.send(Server.classes.start(book)), teacher }
   room.add_checkpoint(by_march(140, 12))
   room.add_checkpoint(by_march(80, 5))
+  room.set_weekdays([:saturday, :sunday])
   room
 }
 
@@ -52,6 +54,13 @@ pub fn Classroom.schedule(self) -> Schedule { @teacher.send(Server.classes.taugh
 pub fn Classroom.add_checkpoint(self, checkpoint: Checkpoint) {
   @teacher.send(Server.checkpoints.add(@id, checkpoint))
 }
+
+pub fn Classroom.set_weekdays(self, weekdays: List<Weekday>) {
+  change = Edit.of(@schedule().days_off.weekdays, weekdays)
+  _ = @teacher.send(Server.days_off.set_weekdays(@id, change))
+}
+
+pub fn Classroom.add_break(self, dates: Break) { @teacher.send(Server.days_off.add_break(@id, dates)) }
 
 pub fn Classroom.code(self) -> Text { @teacher.send(Server.classes.taught(@id)).join_code }
 

@@ -11,7 +11,9 @@ pub spec fn State.is_valid(self) -> Bool {
 }
 
 spec fn State.is_valid_class(self, id: Text) -> Bool {
-  if @classes.row(id) is some(class) { class.checkpoints_fit() }
+  if @classes.row(id) is some(class) {
+    class.checkpoints_fit() and fits_limits(class.schedule.days_off)
+  }
 }
 
 spec fn State.is_valid_seat(self, key: SeatKey) -> Bool {
@@ -111,4 +113,18 @@ fn runs_forward(all: [Checkpoint]) -> Bool {
   }
 
   true
+}
+
+fn days_off_fit_limits(before: State, after: State) -> Bool {
+  after.classes.all_changes(before.classes, (_, _, new_class) => {
+    class = new_class else return true
+    fits_limits(class.schedule.days_off)
+  })
+}
+
+fn fits_limits(days_off: DaysOff) -> Bool {
+  DaysOff { weekdays, breaks } = days_off
+  weekdays.size <= 6
+    and breaks.size <= 50
+    and breaks.all(it => 2000 <= it.first.year and it.first <= it.last and it.last.year <= 2099)
 }

@@ -17,6 +17,7 @@ import ./answers
 import ./checkpoints
 import ./class_settings
 import ./classes
+import ./days_off
 import ./logs
 import ./people
 import ./questions
@@ -55,6 +56,7 @@ claim never uses access.teacher except [
   checkpoints.add, checkpoints.delete, checkpoints.update,
   class_settings.contents, class_settings.delete, class_settings.update,
   classes.CopiedClass.save, classes.NewCode.save, classes.taught,
+  days_off.add_break, days_off.delete_break, days_off.set_weekdays,
   questions.delete, questions.list, questions.pin, questions.update,
   responses.by_student, responses.reply, responses.to_question,
   roster.members, roster.one, roster.removed, roster.set_quorum, roster.set_removed,

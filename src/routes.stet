@@ -7,6 +7,7 @@ import ./answers
 import ./checkpoints
 import ./class_settings
 import ./classes
+import ./days_off
 import ./logs
 import ./people
 import ./questions
@@ -31,6 +32,7 @@ pub fn add(edit router: backend.Router) {
   checkpoints.add_routes(edit router)
   class_settings.add_routes(edit router)
   classes.add_routes(edit router)
+  days_off.add_routes(edit router)
   logs.add_routes(edit router)
   people.add_routes(edit router)
   questions.add_routes(edit router)

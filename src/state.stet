@@ -14,7 +14,7 @@ import server/store
 import ../share/book { Assignment, PageNumber }
 import ../share/discussion { Quorum }
 import ../share/pages { Span }
-import ../share/schedule { Checkpoint, Schedule }
+import ../share/schedule { Checkpoint, DaysOff, Schedule }
 import ./join_codes
 import ./roles { Role }
 
@@ -346,6 +346,12 @@ pub State is saved_state.Stored {
       checkpoints_fit_books(before, after),
     )
     proved require kept_checkpoints
+
+    kept_days_off = checks.keeps_rule(
+      "a class has up to six weekdays off, and up to 50 breaks that run forward",
+      days_off_fit_limits(before, after),
+    )
+    proved require kept_days_off
 
     // `is_valid` includes the first half, but the proof of a start isn't found unless it's stated.
     proved require if before.is_valid() and checks.have_passed() {

@@ -2,7 +2,7 @@
 // would notice if a rule were weakened or removed. Each names its rule, since another might refuse
 // the same change.
 import time
-import ../share/schedule { by_march }
+import ../share/schedule { Weekday, by_march, march_break }
 import ./classroom { gatsby }
 
 fn class_of(teacher_id: Str) -> Class {
@@ -283,4 +283,16 @@ test "up to 100 checkpoints run forward, inside the book and before its due date
   expect broken_by_checkpoints([each((200, 9), (199, 10), (1, -10_000))]) == rule
   expect broken_by_checkpoints(List.filled_by(100, i => (i + 1, i - 100))) is none
   expect broken_by_checkpoints(List.filled_by(101, i => (i + 1, i - 100))) == rule
+}
+
+fn broken_by_days_off(days_off: DaysOff) -> Text? { broken_by_schedule(Schedule { days_off }) }
+
+test "a class has up to six weekdays off, and up to 50 breaks that run forward" {
+  rule = "a class has up to six weekdays off, and up to 50 breaks that run forward"
+  most = DaysOff { weekdays: Weekday.all[1..], breaks: List.filled(50, march_break(3, 3)) }
+  expect broken_by_days_off(most) is none
+  expect broken_by_days_off(DaysOff { weekdays: Weekday.all }) == rule
+  expect broken_by_days_off(DaysOff { breaks: List.filled(51, march_break(3, 3)) }) == rule
+  (first, last) = each((4, 3), (-10_000, 3), (3, 30_000))
+  expect broken_by_days_off(DaysOff { breaks: [march_break(first, last)] }) == rule
 }

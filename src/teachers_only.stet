@@ -3,12 +3,13 @@ import calls { CallError, Edit, Seen }
 import server/backend { Tx, User }
 import ../share/book { Assignment, PageNumber }
 import ../share/discussion { Quorum }
-import ../share/schedule { Checkpoint }
+import ../share/schedule { Break, Checkpoint, Weekday }
 import ./access
 import ./answers { ShownMessage }
 import ./checkpoints
 import ./class_settings { Contents }
 import ./classes
+import ./days_off
 import ./questions { Question, QuestionDetails }
 import ./responses
 import ./roster
@@ -36,6 +37,9 @@ pub type TeacherCall =
   | add_checkpoint(checkpoint: Checkpoint)
   | update_checkpoint(page: PageNumber, change: Edit<Checkpoint>)
   | delete_checkpoint(seen: Seen<Checkpoint>)
+  | set_weekdays(change: Edit<List<Weekday>>)
+  | add_break(dates: Break)
+  | delete_break(dates: Break)
 
 pub fn refuses_others(
   user: User,
@@ -79,5 +83,8 @@ fn make_call(user: User, edit db: State, edit tx: Tx, class_id: Text, call: Teac
     :add_checkpoint(checkpoint) => checkpoints.add(user, edit db, class_id, checkpoint)
     :update_checkpoint(page, change) => _ = checkpoints.update(user, edit db, class_id, page, change)
     :delete_checkpoint(seen) => checkpoints.delete(user, edit db, class_id, seen)
+    :set_weekdays(change) => _ = days_off.set_weekdays(user, edit db, class_id, change)
+    :add_break(dates) => days_off.add_break(user, edit db, class_id, dates)
+    :delete_break(dates) => days_off.delete_break(user, edit db, class_id, dates)
   }
 }

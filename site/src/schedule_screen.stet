@@ -1,8 +1,9 @@
 // Where a teacher plans a class's reading.
+import ../../share/schedule { Checkpoint }
 import ../../src/classes
 import ./checkpoint_forms { CheckpointRow, NewCheckpointForm }
 import ./class_layout { ClassLayout }
-import ../../share/schedule { Checkpoint }
+import ./days_off_forms { BreakList, NewBreakForm, WeekdaysForm }
 import ./words
 
 view ScheduleScreen(class_id: Text) at "/teach/{class_id}/schedule" in ClassLayout {
@@ -25,5 +26,14 @@ view ScheduleScreen(class_id: Text) at "/teach/{class_id}/schedule" in ClassLayo
         </li>
       </ul>
     </div>
+  </div>
+  <div class="desk">
+    <div class="desk-main stack">
+      <h2>"Days off"</h2>
+      <p class="muted">"The daily pace leaves these out. Students can still log pages on them."</p>
+      <WeekdaysForm class_id={class_id} weekdays={@taught.schedule.days_off.weekdays}/>
+      <BreakList class_id={class_id} breaks={@taught.schedule.days_off.breaks}/>
+    </div>
+    <div class="desk-side"><NewBreakForm class_id={class_id}/></div>
   </div>
 }

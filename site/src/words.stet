@@ -2,7 +2,7 @@
 import locale
 import ../../share/discussion { Quorum }
 import ../../share/pages { Span }
-import ../../share/schedule { Checkpoint }
+import ../../share/schedule { Break, Checkpoint, Weekday }
 
 // Gives "7" or "7–12".
 pub fn numbers(span: Span) -> Text {
@@ -22,6 +22,13 @@ pub fn answer_count(count: Int) -> Text { count.with_noun("answer", "answers") }
 pub fn checkpoint_in_full(checkpoint: Checkpoint) -> Text {
   Checkpoint { page, date } = checkpoint
   "Page {page} by {locale.date(date, :short_weekday)}, {locale.date(date)}"
+}
+
+pub fn weekday(day: Weekday) -> Text { locale.weekday_name(Int(day) + 1) }
+
+pub fn break_dates(dates: Break) -> Text {
+  Break { first, last } = dates
+  if first == last { locale.date(first) } else { "{locale.date(first)} – {locale.date(last)}" }
 }
 
 pub fn bookmark(reached: Int) -> Text {
