@@ -1,5 +1,6 @@
 // The pages that a teacher sets a date for. No two share a page, so that identifies one.
 import calls { Edit, Seen }
+import time
 import server/backend { User }
 import ../share/book { Assignment, PageNumber }
 import ../share/schedule { Checkpoint, Schedule, max_checkpoints }
@@ -138,4 +139,26 @@ pub fn check_all_before(checkpoints: [Checkpoint], book: Assignment) {
       field: "due",
     )
   }
+}
+
+// Whether `now` has the same pages as `was`, each that many days later.
+pub spec fn are_moved(now: [Checkpoint], was: [Checkpoint], days: Int) -> Bool {
+  now.size == was.size and every i in 0..was.size {
+    now[i].page == was[i].page and time.days_between(was[i].date, now[i].date) == days
+  }
+}
+
+// The checkpoints for a copy of a class, which is due `days` later.
+pub fn moved(checkpoints: [Checkpoint], days: Int) -> List<Checkpoint> {
+  claim if succeeds {
+    are_moved(result, checkpoints, days) and every it in result { 2000 <= it.date.year <= 2099 }
+  }
+
+  checkpoints.map(it => match it.date.plus_days(days) {
+    some(date) if 2000 <= date.year <= 2099 => Checkpoint { page: it.page, date }
+    else => fail calls.invalid(
+      "That would move the checkpoint at page {it.page} out of the years 2000 to 2099.",
+      field: "due",
+    )
+  })
 }

@@ -1,6 +1,7 @@
 import test_tabs { css }
 import time
 import server/scenarios { stored_rows }
+import ../share/schedule { march_break }
 import ./classes
 import ./classroom { Classroom, gatsby }
 import ./logs
@@ -42,6 +43,53 @@ test "a copy of a class has its questions, and none of its students or answers" 
     desk.click("Delete the question on page 10")
     desk.click("Delete it")
     expect room.question(id).answer_count == 1
+  })
+}
+
+test "a copy's checkpoints move with its due date, and its days off don't" with test_tabs {
+  play(() => {
+    room = Classroom.scheduled()
+    room.add_break(march_break(3, 4))
+    (desk, original) = (room.teacher_tab("/settings"), room.schedule())
+    desk.type("Their class name", "Period 5")
+    desk.type("They finish by", "2027-04-16")
+    desk.click("Make a copy")
+    desk.click("Schedule")
+    expect desk.texts(css(".checkpoints span")) == [
+      "Page 80 by Fri, Apr 2, 2027",
+      "Page 140 by Fri, Apr 9, 2027",
+      "Page 200 by Fri, Apr 16, 2027",
+    ]
+    expect desk.is_checked("Saturday")
+      and desk.is_checked("Sunday")
+      and not desk.is_checked("Friday")
+    expect desk.texts(css(".breaks span")) == ["Mar 3, 2027 – Mar 4, 2027"]
+    expect room.schedule() == original
+  })
+}
+
+test "a copy is refused if a checkpoint would fall before 2000" with test_tabs {
+  play(() => {
+    room = Classroom.scheduled()
+    (desk, before) = (room.teacher_tab("/settings"), stored_rows("classes"))
+    too_early = "That would move the checkpoint at page 80 out of the years 2000 to 2099."
+    desk.type("Their class name", "Period 5")
+    for (due, reason) in [
+      ("2000-01-10", too_early),
+      ("2000-01-14", too_early),
+      ("1999-12-31", "Enter a year from 2000 to 2099."),
+    ] {
+      desk.type("They finish by", due)
+      desk.click("Make a copy")
+      expect desk.texts(css(".field-error")) == [reason] and stored_rows("classes") == before
+      expect desk.attribute("They finish by", "aria-invalid") == "true"
+      expect desk.value("They finish by") == due
+    }
+
+    desk.type("They finish by", "2000-01-15")
+    desk.click("Make a copy")
+    desk.click("Schedule")
+    expect desk.texts(css(".checkpoints span"))[0] == "Page 80 by Sat, Jan 1, 2000"
   })
 }
 

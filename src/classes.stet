@@ -6,6 +6,7 @@ import ../share/book { Assignment, ClassName }
 import ../share/discussion { Quorum }
 import ../share/schedule { Schedule }
 import ./access
+import ./checkpoints
 import ./join_codes
 import ./questions
 import ./state { Class, QuestionKey, Seat, State }
@@ -35,11 +36,11 @@ NewClass is backend.Change {
         == Class { teacher_id: user.id, assignment: @assignment, join_code: @join_code }
     }
 
-    @add(user, edit db, edit tx)
+    @add(user, edit db, edit tx, Schedule {})
   }
 }
 
-fn NewClass.add(self, user: User, edit db: State, edit tx: Tx) -> Text {
+fn NewClass.add(self, user: User, edit db: State, edit tx: Tx, schedule: Schedule) -> Text {
   access.check_may_teach(user)
   state.check_year(@assignment.due, field: "due")
   id = tx.new_id()
@@ -47,12 +48,13 @@ fn NewClass.add(self, user: User, edit db: State, edit tx: Tx) -> Text {
     teacher_id: user.id,
     assignment: @assignment,
     join_code: @join_code,
+    schedule,
   })
 
   id
 }
 
-// Starts a class with a copy of another's book and questions, and returns its id.
+// Starts a class with a copy of another's book, schedule and questions, and returns its id.
 export mutation reuse(
   _user: User,
   class_id: Text,
@@ -91,7 +93,16 @@ CopiedClass is backend.Change {
         teacher_id: user.id,
         assignment: Assignment { ..original.assignment, class_name: @class_name, due: @due },
         join_code: @join_code,
+        schedule: Schedule { ..original.schedule, checkpoints: db.saved_schedule(result).checkpoints },
       }
+    }
+
+    claim if succeeds and (old db).classes.row(@source_id) is some(original) {
+      checkpoints.are_moved(
+        db.saved_schedule(result).checkpoints,
+        original.schedule.checkpoints,
+        time.days_between(original.assignment.due, @due),
+      )
     }
 
     // No text lands on an earlier page than its own, where it would open too soon.
@@ -101,7 +112,8 @@ CopiedClass is backend.Change {
     source = access.teacher(db, user, @source_id)
     pinned = questions.in_page_order(db, source)
     assignment = Assignment { ..source.class.assignment, class_name: @class_name, due: @due }
-    id = NewClass { assignment, join_code: @join_code }.add(user, edit db, edit tx)
+    schedule = moved_schedule(source.class, @due)
+    id = NewClass { assignment, join_code: @join_code }.add(user, edit db, edit tx, schedule)
     teacher = access.teacher(db, user, id)
     spec earlier_pins = db.pins
     for question in pinned {
@@ -117,6 +129,13 @@ CopiedClass is backend.Change {
 
     id
   }
+}
+
+// A mistyped year is refused as that, before it's blamed on a checkpoint.
+fn moved_schedule(original: Class, due: time.Date) -> Schedule {
+  state.check_year(due, field: "due")
+  days = time.days_between(original.assignment.due, due)
+  Schedule { ..original.schedule, checkpoints: checkpoints.moved(original.schedule.checkpoints, days) }
 }
 
 // The old code stops working, and those who joined with it stay.
