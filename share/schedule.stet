@@ -16,5 +16,10 @@ pub data Break { first: time.Date, last: time.Date }
 // Every other day is a reading day. `breaks` may overlap.
 pub data DaysOff { weekdays: List<Weekday> = [], breaks: List<Break> = [] }
 
+pub fn DaysOff.has(self, date: time.Date) -> Bool {
+  @weekdays.any(day => Int(day) + 1 == date.weekday())
+    or @breaks.any(it => it.first <= date <= it.last)
+}
+
 // `checkpoints` are in order, and leave out the final one, which is the book's end and due date.
 pub data Schedule { checkpoints: List<Checkpoint> = [], days_off: DaysOff = DaysOff {} }
