@@ -1,27 +1,91 @@
-// How fast a student has to read to finish on time.
+// How fast a student has to read to meet each checkpoint, and how far behind they are.
 import time
+import ./pages { Span }
+import ./reading_days
+import ./schedule { Checkpoint, Plan }
 
-pub type Pace = finished | overdue | daily(pages: Int)
+pub type Status = reached | missed | to_come
 
-// The days that are left for reading, counting both today and the due date.
-pub fn days_left(today: time.Date, due: time.Date) -> Int {
-  claim result == today.through(due).size
+// What one checkpoint asks of a student. `days_left` are the reading days, from today.
+pub data Goal { checkpoint: Checkpoint, pages_left: Int, days_left: Int, status: Status }
 
-  // A student has time left on the due date itself, and none after it.
-  claim (result > 0) == (today <= due)
+// `due` is for pages that have no reading day left before their date.
+pub type Pace = finished | overdue | due(goal: Goal) | daily(pages: Int, goal: Goal)
 
-  max(0, Int(due.day_number()) - today.day_number() + 1)
+pub spec fn unlogged_to(spans: [Span], last: Int) -> Int {
+  range_list(1, last + 1).count(page => not pages.is_logged(spans, page))
 }
 
-pub fn needed(pages_left: Int, days: Int) -> Pace {
-  claim (result is :finished) == (pages_left <= 0)
-  claim (result is :overdue) == (pages_left > 0 and days <= 0)
+pub spec fn Goal.is_true_of(self, spans: [Span], plan: Plan, today: time.Date) -> Bool {
+  is_read = every page in 1..=@checkpoint.page { pages.is_logged(spans, page) }
+  @pages_left == unlogged_to(spans, @checkpoint.page)
+    and @days_left == today.through(@checkpoint.date).count(date => not plan.days_off.has(date))
+    and (@pages_left == 0) == is_read
+    and (@status is :reached) == is_read
+    and (@status is :missed) == (not is_read and @checkpoint.date < today)
+}
 
-  // A student who keeps to the pace isn't late, and isn't asked for a page a day more than it
-  // takes.
-  claim if result is :daily(pages) { pages * days >= pages_left > (pages - 1) * days }
+// One for each checkpoint, including the final one.
+pub fn goals(spans: [Span], plan: Plan, today: time.Date) -> List<Goal> {
+  claim result.map(goal => goal.checkpoint) == plan.checkpoints + [plan.final]
+  claim every goal in result { goal.is_true_of(spans, plan, today) }
 
-  if pages_left <= 0 { return :finished }
-  if days <= 0 { return :overdue }
-  :daily(pages_left.ceil_div(days))
+  plan.all().map(checkpoint => goal_for(checkpoint, spans, plan, today))
+}
+
+fn goal_for(checkpoint: Checkpoint, spans: [Span], plan: Plan, today: time.Date) -> Goal {
+  claim result.checkpoint == checkpoint and result.is_true_of(spans, plan, today)
+
+  pages_left = checkpoint.page - pages.count_read(spans, checkpoint.page)
+  unmet: Status = if checkpoint.date < today { :missed } else { :to_come }
+  Goal {
+    checkpoint,
+    pages_left,
+    days_left: reading_days.count(today, checkpoint.date, plan.days_off),
+    status: if pages_left == 0 { :reached } else { unmet },
+  }
+}
+
+// Whether this many pages on each reading day are enough, if the goal is still to be met.
+pub spec fn Goal.is_met_by(self, daily: Int) -> Bool {
+  @status is not :to_come or daily * @days_left >= @pages_left
+}
+
+// `goals` are in order of their dates.
+pub fn needed(goals: [Goal]) -> Pace {
+  claim (result is :finished) == every goal in goals { goal.status is :reached }
+  claim (result is :finished | :overdue) == every goal in goals { goal.status is not :to_come }
+
+  spec stuck = goals.first_where(goal => goal.status is :to_come and goal.days_left <= 0)
+  claim (result is :due(_)) == (stuck is not none)
+  claim if result is :due(named) { stuck == named }
+
+  // A student who keeps to the pace is late for nothing, and isn't asked for a page a day more than
+  // it takes. It's named for the first checkpoint that they'd miss with one fewer.
+  claim if result is :daily(pages, named) {
+    (every goal in goals { goal.is_met_by(pages) })
+      and goals.first_where(goal => not goal.is_met_by(pages - 1)) == named
+  }
+
+  var pace: Pace = if goals.all(goal => goal.status is :reached) { :finished } else { :overdue }
+  for goal in goals {
+    if goal.status is not :to_come { continue }
+    if goal.days_left <= 0 { return :due(goal) }
+    pages = goal.pages_left.ceil_div(goal.days_left)
+    if pace is :daily(most, _) and most >= pages { continue }
+    pace = :daily(pages, goal)
+  }
+
+  pace
+}
+
+// The unlogged pages up to the latest checkpoint that has passed.
+pub fn pages_behind(spans: [Span], plan: Plan, today: time.Date) -> Int {
+  claim result == match (plan.checkpoints + [plan.final]).last_where(it => it.date < today) {
+    some(latest) => unlogged_to(spans, latest.page)
+    none => 0
+  }
+
+  page = plan.all().last_where(checkpoint => checkpoint.date < today)?.page else return 0
+  page - pages.count_read(spans, page)
 }

@@ -1,6 +1,6 @@
 // What a teacher plans between the start of a book and its due date.
 import time
-import ./book { PageNumber }
+import ./book { Assignment, PageNumber }
 
 pub const max_checkpoints = 100
 pub const max_breaks = 50
@@ -21,5 +21,17 @@ pub fn DaysOff.has(self, date: time.Date) -> Bool {
     or @breaks.any(it => it.first <= date <= it.last)
 }
 
+pub fn DaysOff.is_empty(self) -> Bool { @weekdays.is_empty() and @breaks.is_empty() }
+
 // `checkpoints` are in order, and leave out the final one, which is the book's end and due date.
 pub data Schedule { checkpoints: List<Checkpoint> = [], days_off: DaysOff = DaysOff {} }
+
+// The dates that someone reads by. `final` is the book's last page and their due date.
+pub data Plan { checkpoints: List<Checkpoint>, final: Checkpoint, days_off: DaysOff }
+
+pub fn Plan.new(assignment: Assignment, schedule: Schedule) -> Plan {
+  final = Checkpoint { page: assignment.length, date: assignment.due }
+  Plan { checkpoints: schedule.checkpoints, final, days_off: schedule.days_off }
+}
+
+pub fn Plan.all(self) -> List<Checkpoint> { @checkpoints + [@final] }

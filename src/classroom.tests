@@ -2,7 +2,7 @@
 import calls { Edit, ExportCall, Seen }
 import test_tabs { BrowserTab }
 import time
-import server/scenarios { TestClient }
+import server/scenarios { TestClient, wait }
 import ../share/book { Assignment, PageNumber }
 import ../share/schedule { Break, Checkpoint, Schedule, Weekday, by_march, march }
 import ./account { joined }
@@ -49,6 +49,24 @@ pub fn Classroom.scheduled() -> Classroom {
   room
 }
 
+// Ann, Bo, Cy and Di, in that order.
+pub fn Classroom.enroll_four(self) -> List<TestClient> {
+  [
+    @enroll("Ann", [(1, 20)]),
+    @enroll("Bo", [(1, 10), (31, 150)]),
+    @enroll("Cy"),
+    @enroll("Di", [(1, 90)]),
+  ]
+}
+
+// Lets time pass until that day in March. Close any tabs first, or it's slow.
+pub fn wait_until(day: Int) { wait(march(day).start_of_day() + 10h - Clock.now()) }
+
+pub fn Classroom.student_id(self, name: Str) -> Text {
+  listed = @teacher.send(Server.roster.members(@id))
+  copy (listed.first_where(it => it.name == name) else panic("not in the class")).id
+}
+
 pub fn Classroom.schedule(self) -> Schedule { @teacher.send(Server.classes.taught(@id)).schedule }
 
 pub fn Classroom.add_checkpoint(self, checkpoint: Checkpoint) {
@@ -73,9 +91,7 @@ pub fn Classroom.enroll(self, name: Str, ranges: [(Int, Int)] = []) -> TestClien
 }
 
 pub fn Classroom.remove(self, name: Str) {
-  listed = @teacher.send(Server.roster.members(@id))
-  member = listed.first_where(it => it.name == name) else panic("not in the class")
-  @teacher.send(Server.roster.set_removed(@id, member.id, true))
+  @teacher.send(Server.roster.set_removed(@id, @student_id(name), true))
 }
 
 pub fn Classroom.reading(self, student: TestClient) -> Reading {

@@ -2,6 +2,7 @@
 import server/backend { User }
 import ../share/book { Assignment }
 import ../share/pages { Span }
+import ../share/schedule { Schedule }
 import ./access
 import ./account
 import ./logs { LoggedRange }
@@ -9,6 +10,7 @@ import ./state { State }
 
 pub data Reading {
   assignment: Assignment,
+  schedule: Schedule,
   teacher_name: Text,
   spans: List<Span>,
   log: List<LoggedRange>,
@@ -17,12 +19,14 @@ pub data Reading {
 export query mine(user: User, db: State, class_id: Text) -> Reading {
   claim if db.is_valid() { succeeds == db.is_in_class(class_id, user.id) }
   claim if succeeds { db.classes.row(class_id)?.assignment == result.assignment }
+  claim if succeeds { result.schedule == db.saved_schedule(class_id) }
   claim if succeeds { result.spans == db.saved_log(class_id, user.id).spans() }
 
   student = access.student(db, user, class_id)
   log = access.own_log(db, student)
   Reading {
     assignment: student.class.assignment,
+    schedule: student.class.schedule,
     teacher_name: account.name_of(db, student.class.teacher_id),
     spans: log.spans(),
     log: logs.newest_first(log),

@@ -1,6 +1,7 @@
 // The books that someone is teaching or reading.
 import icons { Icon }
 import ../../share/book { Assignment }
+import ../../share/schedule { Plan }
 import ../../src/shelf { JoinedBook, TaughtBook }
 import ./cover { Cover, length_and_due }
 import ./join_screen { JoinForm }
@@ -64,11 +65,15 @@ view TaughtCard(book: TaughtBook) {
 }
 
 view JoinedCard(book: JoinedBook) {
-  live standing = Progress(book.spans, book.assignment, today.date)
+  live standing = Progress(book.spans, Plan(book.assignment, book.schedule), today.date)
 
   <BookCard assignment={book.assignment} href="/read/{book.class_id}">
     <Strip spans={book.spans} length={book.assignment.length}/>
-    <p>"{@standing.pages_read} of {book.assignment.length} read · {@standing.pace_text()}"</p>
+    <p>
+      "{@standing.pages_read} of {book.assignment.length} read · {@standing.pace_text()}"
+      if @standing.aim() is some(aim) { " for {aim}" }
+    </p>
+    if @standing.behind_text() is some(behind) { <div><span class="badge warning">{behind}</span></div> }
   </BookCard>
 }
 

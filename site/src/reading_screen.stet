@@ -1,5 +1,6 @@
 // A student's screen for one book.
 import ../../share/pages
+import ../../share/schedule { Plan }
 import ../../src/answers
 import ../../src/logs { LoggedRange }
 import ../../src/reading
@@ -18,12 +19,12 @@ view ReadingScreen(class_id: Text) at "/read/{class_id}" in Shell {
   live mine = await Server.reading.mine(class_id)
   live questions = await Server.answers.mine(class_id)
   live length = @mine.assignment.length
-  live standing = Progress(@mine.spans, @mine.assignment, today.date)
+  live standing = Progress(@mine.spans, Plan(@mine.assignment, @mine.schedule), today.date)
 
   <title>{@mine.assignment.title}</title>
   <BookHeader assignment={@mine.assignment} teacher_name={@mine.teacher_name}/>
   <div class="card stack panel">
-    <Figures progress={@standing} assignment={@mine.assignment}/>
+    <Figures progress={@standing}/>
     <BookStrip spans={@mine.spans} length={@length}>
       <QuestionPins questions={@questions} length={@length}/>
     </BookStrip>

@@ -3,6 +3,7 @@ import avatar { Avatar }
 import icons { Icon }
 import router
 import widgets/dialog
+import ../../share/schedule { Plan }
 import ../../src/classes
 import ../../src/responses { StudentWork }
 import ../../src/roster
@@ -18,7 +19,7 @@ view StudentScreen(class_id: Text, id: Text) at "/teach/{class_id}/students/{id}
   live taught = await Server.classes.taught(class_id)
   live student = await Server.roster.one(class_id, id)
   live all_work = await Server.responses.by_student(class_id, id)
-  live standing = Progress(@student.spans, @taught.assignment, today.date)
+  live standing = Progress(@student.spans, Plan(@taught.assignment, @taught.schedule), today.date)
 
   <title>{@student.name}</title>
   <a class="back" href="/teach/{class_id}/students">
@@ -37,7 +38,7 @@ view StudentScreen(class_id: Text, id: Text) at "/teach/{class_id}/students/{id}
     }
   </div>
   <div class="card stack panel">
-    <Figures progress={@standing} assignment={@taught.assignment}/>
+    <Figures progress={@standing}/>
     <BookStrip spans={@student.spans} length={@taught.assignment.length}/>
     if not @standing.gaps.is_empty() {
       <p>"Skipped {@standing.gaps.map(words.page_range).join(", ")}"</p>

@@ -2,9 +2,9 @@
 import fields
 import extra/data_table
 import widgets/relative_time { RelativeTime }
-import ../../share/book { Assignment }
 import ../../share/pages { Span }
-import ../../src/classes
+import ../../share/schedule { Plan }
+import ../../src/classes { TaughtClass }
 import ../../src/roster { ClassMember }
 import ./class_layout { ClassLayout }
 import ./progress { Progress }
@@ -52,7 +52,7 @@ view StudentsScreen(class_id: Text) at "/teach/{class_id}/students" in ClassLayo
   live members = await Server.roster.members(class_id)
   live removed = await Server.roster.removed(class_id)
 
-  <StudentTable class_id={class_id} members={@members} assignment={@taught.assignment}/>
+  <StudentTable taught={@taught} members={@members}/>
   if not @removed.is_empty() {
     <div class="stack short-form">
       <h2>"Removed from the class"</h2>
@@ -74,9 +74,13 @@ view StudentsScreen(class_id: Text) at "/teach/{class_id}/students" in ClassLayo
   }
 }
 
-view StudentTable(class_id: Text, members: List<ClassMember>, assignment: Assignment) {
+view StudentTable(taught: TaughtClass, members: List<ClassMember>) {
   var query = data_table.Query { page_size: rows_at_first }
-  live rows = members.map(it => StudentRow(it, Progress(it.spans, assignment, today.date)))
+  live rows = members.map(member => {
+    plan = Plan(taught.assignment, taught.schedule)
+    StudentRow(member, Progress(member.spans, plan, today.date))
+  })
+
   live columns = [
     data_table.column("name", "Student"),
     data_table.column("strip", "The book", width: 320, has_data: false),
@@ -99,8 +103,8 @@ view StudentTable(class_id: Text, members: List<ClassMember>, assignment: Assign
   <data_table.Table table={@table} label="Students' progress" empty="Nobody has joined yet">
     view cell(row, field) {
       match field {
-        "name" => <a class="row-link" href="/teach/{class_id}/students/{row.id}">{row.name}</a>
-        "strip" => <Strip spans={row.spans} length={assignment.length}/>
+        "name" => <a class="row-link" href="/teach/{taught.id}/students/{row.id}">{row.name}</a>
+        "strip" => <Strip spans={row.spans} length={taught.assignment.length}/>
         "pages_left" => "{row.pace}"
         "last_logged_at" => if row.last_logged_at is some(moment) {
           <RelativeTime at={moment} is_past={true}/>

@@ -1,5 +1,6 @@
 // How pages and counts are written in a sentence.
 import locale
+import time
 import ../../share/discussion { Quorum }
 import ../../share/pages { Span }
 import ../../share/schedule { Break, Checkpoint, Weekday }
@@ -18,13 +19,17 @@ pub fn page_count(count: Int) -> Text { count.with_noun("page", "pages") }
 
 pub fn answer_count(count: Int) -> Text { count.with_noun("answer", "answers") }
 
+pub fn day(date: time.Date) -> Text { locale.date(date, :month_and_day) }
+
+// Gives "page 80 by Mar 5".
+pub fn checkpoint(it: Checkpoint) -> Text { "page {it.page} by {day(it.date)}" }
+
 // Gives "Page 80 by Fri, Mar 5, 2027".
-pub fn checkpoint_in_full(checkpoint: Checkpoint) -> Text {
-  Checkpoint { page, date } = checkpoint
-  "Page {page} by {locale.date(date, :short_weekday)}, {locale.date(date)}"
+pub fn checkpoint_in_full(it: Checkpoint) -> Text {
+  "Page {it.page} by {locale.date(it.date, :short_weekday)}, {locale.date(it.date)}"
 }
 
-pub fn weekday(day: Weekday) -> Text { locale.weekday_name(Int(day) + 1) }
+pub fn weekday(it: Weekday) -> Text { locale.weekday_name(Int(it) + 1) }
 
 pub fn break_dates(dates: Break) -> Text {
   Break { first, last } = dates

@@ -1,0 +1,106 @@
+// What the screens say of each student in a class that has a schedule.
+import calls
+import test_tabs { BrowserTab, css }
+import server/scenarios { TestClient }
+import ../share/schedule { march_break }
+import ./checkpoints
+import ./classroom { Classroom, wait_until }
+import ./logs
+import ./main { play }
+
+with scenarios, test_tabs
+
+// Reads some texts and closes the tab, so that days can pass quickly.
+pub fn glance(tab: BrowserTab, selector: Str) -> List<Text> {
+  texts = tab.texts(css(selector))
+  tab.close()
+  texts
+}
+
+// What a student's book says of their pace, which their teacher has to be shown too.
+pub fn pace(room: Classroom, student: TestClient, name: Str) -> List<Text> {
+  own = glance(room.student_tab(student), ".pace > *")
+  expect glance(room.teacher_tab("/students/{room.student_id(name)}"), ".pace > *") == own
+  own
+}
+
+pub fn home(student: TestClient) -> List<Text> {
+  glance(student.open_tab("/"), ".standing p, .standing .badge")
+}
+
+test "each student's pace is for the checkpoint that asks most of them" {
+  set_time_limit(120s)
+  play(() => {
+    room = Classroom.scheduled()
+    students = room.enroll_four()
+    expect pace(room, students[0], "Ann") == [
+      "To reach page 80 by Mar 5",
+      "12 pages a day",
+      "60 to go in 5 reading days, counting today",
+    ]
+    expect students.flat_map(home) == [
+      "20 of 200 read · 12 pages a day for page 80 by Mar 5",
+      "130 of 200 read · 5 pages a day for page 200 by Mar 19",
+      "0 of 200 read · 16 pages a day for page 80 by Mar 5",
+      "90 of 200 read · 8 pages a day for page 200 by Mar 19",
+    ]
+
+    room.add_break(march_break(3, 4))
+    room.add_break(march_break(4, 7))
+    expect students.flat_map(home) == [
+      "20 of 200 read · 30 pages a day for page 80 by Mar 5",
+      "130 of 200 read · 10 pages a day for page 80 by Mar 5",
+      "0 of 200 read · 40 pages a day for page 80 by Mar 5",
+      "90 of 200 read · 10 pages a day for page 200 by Mar 19",
+    ]
+  })
+}
+
+test "with its checkpoints and days off gone, a class has the plain pace again" {
+  play(() => {
+    room = Classroom.scheduled()
+    students = room.enroll_four()
+    room.set_weekdays([])
+    for checkpoint in room.schedule().checkpoints {
+      room.teacher.send(Server.checkpoints.delete(room.id, calls.Seen.of(checkpoint)))
+    }
+
+    expect students.flat_map(home) == [
+      "20 of 200 read · 10 pages a day",
+      "130 of 200 read · 4 pages a day",
+      "0 of 200 read · 11 pages a day",
+      "90 of 200 read · 6 pages a day",
+    ]
+
+    expect pace(room, students[0], "Ann")
+      == ["To finish on time", "10 pages a day", "180 to go in 19 days, counting today"]
+  })
+}
+
+test "a student is behind from the day after a checkpoint, until they catch up" {
+  set_time_limit(120s)
+  play(() => {
+    room = Classroom.scheduled()
+    [ann, bo, _, di] = room.enroll_four() else panic("four students")
+    wait_until(5)
+    expect pace(room, ann, "Ann")
+      == ["To reach page 80 by Mar 5", "60 pages a day", "Today is the last day"]
+
+    for (day, note) in [(6, ". Today is a day off"), (8, ", counting today")] {
+      wait_until(day)
+      expect pace(room, ann, "Ann") == [
+        "To reach page 140 by Mar 12",
+        "24 pages a day",
+        "120 to go in 5 reading days{note}",
+        "60 pages behind",
+      ]
+
+      expect home(bo)
+        == ["130 of 200 read · 7 pages a day for page 200 by Mar 19", "20 pages behind"]
+      expect home(di) == ["90 of 200 read · 11 pages a day for page 200 by Mar 19"]
+    }
+
+    bo.send(Server.logs.add(room.id, 11, 30))
+    expect home(bo) == ["150 of 200 read · 5 pages a day for page 200 by Mar 19"]
+  })
+}
