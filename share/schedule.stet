@@ -29,9 +29,36 @@ pub data Schedule { checkpoints: List<Checkpoint> = [], days_off: DaysOff = Days
 // The dates that someone reads by. `final` is the book's last page and their due date.
 pub data Plan { checkpoints: List<Checkpoint>, final: Checkpoint, days_off: DaysOff }
 
-pub fn Plan.new(assignment: Assignment, schedule: Schedule) -> Plan {
+// The calendar days that one student is given beyond each of the class's dates.
+pub type Extension = Int where 1 <= it <= 60, "Enter a number of days from 1 to 60."
+
+pub fn Plan.new(assignment: Assignment, schedule: Schedule, extension: Extension?) -> Plan {
+  spec extra = extension else 0
+  claim result.days_off == schedule.days_off
+  claim result.final.is_after(Checkpoint { page: assignment.length, date: assignment.due }, extra)
+  claim result.checkpoints.size == schedule.checkpoints.size
+  claim every i, own in result.checkpoints { own.is_after(schedule.checkpoints[i], extra) }
+
   final = Checkpoint { page: assignment.length, date: assignment.due }
-  Plan { checkpoints: schedule.checkpoints, final, days_off: schedule.days_off }
+  Plan {
+    checkpoints: schedule.checkpoints.map(checkpoint => checkpoint.extended(extension)),
+    final: final.extended(extension),
+    days_off: schedule.days_off,
+  }
 }
 
 pub fn Plan.all(self) -> List<Checkpoint> { @checkpoints + [@final] }
+
+// Older data can have a mistyped due date that's within 60 days of this.
+const calendar_end = time.Date { year: 9999, month: 12, day: 31 }
+
+spec fn Checkpoint.is_after(self, original: Checkpoint, days: Int) -> Bool {
+  @page == original.page
+    and time.days_between(original.date, @date)
+      == min(days, time.days_between(original.date, calendar_end))
+}
+
+fn Checkpoint.extended(self, extension: Extension?) -> Checkpoint {
+  days = extension else return self
+  Checkpoint { page: @page, date: @date.plus_days(days) else calendar_end }
+}

@@ -4,6 +4,7 @@ import calls
 import server/backend { User }
 import server/private_rows { Private }
 import ../share/pages
+import ../share/schedule { Extension }
 import ./join_codes
 import ./roles { Role }
 import ./state { Class, Message, Messages, Prompt, ReadingLog, State }
@@ -60,6 +61,13 @@ pub fn students_log(db: State, teacher: Teacher, student_id: Str) -> ReadingLog 
   state.open_log(db.logs.get((teacher.class_id, student_id)), private_rows.read_as(student_id))
 }
 
+pub fn students_extension(db: State, teacher: Teacher, student_id: Str) -> Extension? {
+  claim result == db.saved_extension(teacher.class_id, student_id)
+
+  stored = try db.extensions.get((teacher.class_id, student_id))
+  stored.read(private_rows.read_as(student_id))
+}
+
 pub fn students_message(
   messages: Messages,
   teacher: Teacher,
@@ -112,6 +120,13 @@ pub fn own_log(db: State, student: Student) -> ReadingLog {
   claim result == db.saved_log(student.class_id, student.id)
 
   state.open_log(db.logs.get((student.class_id, student.id)), private_rows.read_as(student.id))
+}
+
+pub fn own_extension(db: State, student: Student) -> Extension? {
+  claim result == db.saved_extension(student.class_id, student.id)
+
+  stored = try db.extensions.get((student.class_id, student.id))
+  stored.read(private_rows.read_as(student.id))
 }
 
 // Returns none while the question is locked for this student.

@@ -57,6 +57,7 @@ fn set_up_class(name: Str) -> Customer {
   room.add_checkpoint(by_march(15, 5))
   room.set_weekdays([:sunday])
   room.add_break(march_break(3, 4))
+  _ = room.teacher.send(room.extend("reader-{name}", 3))
   Customer {
     people: [copy room.teacher, student],
     staff: [copy admin],

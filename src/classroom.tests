@@ -4,7 +4,7 @@ import test_tabs { BrowserTab }
 import time
 import server/scenarios { TestClient, wait }
 import ../share/book { Assignment, PageNumber }
-import ../share/schedule { Break, Checkpoint, Schedule, Weekday, by_march, march }
+import ../share/schedule { Break, Checkpoint, Extension, Schedule, Weekday, by_march, march }
 import ./account { joined }
 import ./answers
 import ./checkpoints
@@ -79,6 +79,11 @@ pub fn Classroom.set_weekdays(self, weekdays: List<Weekday>) {
 }
 
 pub fn Classroom.add_break(self, dates: Break) { @teacher.send(Server.days_off.add_break(@id, dates)) }
+
+// The call that gives a student a first extension.
+pub fn Classroom.extend(self, name: Str, days: Extension) -> ExportCall<Extension?> {
+  Server.roster.set_extension(@id, @student_id(name), Edit.of(none, days))
+}
 
 pub fn Classroom.code(self) -> Text { @teacher.send(Server.classes.taught(@id)).join_code }
 

@@ -27,6 +27,11 @@ pub spec fn State.differs_only_in_log(self, before: State, key: SeatKey) -> Bool
   identical(self, State { ..before, logs: @logs }) and @logs.differs_only_at(before.logs, key)
 }
 
+pub spec fn State.differs_only_in_extension(self, before: State, key: SeatKey) -> Bool {
+  identical(self, State { ..before, extensions: @extensions })
+    and @extensions.differs_only_at(before.extensions, key)
+}
+
 pub spec fn State.differs_only_in_question(self, before: State, key: QuestionKey) -> Bool {
   identical(self, State { ..before, pins: @pins, prompts: @prompts })
     and @pins.differs_only_at(before.pins, key)
@@ -70,7 +75,18 @@ pub spec fn State.lacks_only_question(self, before: State, question: QuestionKey
 // Whether a class has gone with all that was in it, and every other row is as it was.
 pub spec fn State.lacks_only_class(self, before: State, id: Text) -> Bool {
   // A new table won't compile until it's listed here.
-  State { names, classes, seats: _, logs: _, pins: _, prompts: _, answers: _, replies: _ } = self
+  State {
+    names,
+    classes,
+    seats: _,
+    logs: _,
+    pins: _,
+    prompts: _,
+    answers: _,
+    replies: _,
+    extensions: _,
+  } = self
+
   identical(names, before.names)
     and classes.row(id) is none
     and classes.differs_only_at(before.classes, id)
@@ -80,8 +96,13 @@ pub spec fn State.lacks_only_class(self, before: State, id: Text) -> Bool {
 }
 
 spec fn State.keeps_seat_unless(self, before: State, key: SeatKey, is_deleted: Bool) -> Bool {
-  if is_deleted { return @seats.row(key) is none and @logs.row(key) is none }
-  @seats.row(key) == before.seats.row(key) and @logs.row(key) == before.logs.row(key)
+  if is_deleted {
+    return @seats.row(key) is none and @logs.row(key) is none and @extensions.row(key) is none
+  }
+
+  @seats.row(key) == before.seats.row(key)
+    and @logs.row(key) == before.logs.row(key)
+    and @extensions.row(key) == before.extensions.row(key)
 }
 
 spec fn State.keeps_question_unless(

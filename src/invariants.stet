@@ -17,8 +17,13 @@ spec fn State.is_valid_class(self, id: Text) -> Bool {
 }
 
 spec fn State.is_valid_seat(self, key: SeatKey) -> Bool {
-  if @seats.row(key) is none { return @logs.row(key) is none }
-  @classes.row(key.0) is not none and if @logs.row(key) is some(log) { log.owner == key.1 }
+  if @seats.row(key) is none {
+    return @logs.row(key) is none and @extensions.row(key) is none
+  }
+
+  @classes.row(key.0) is not none
+    and (if @logs.row(key) is some(log) { log.owner == key.1 })
+    and if @extensions.row(key) is some(extension) { extension.owner == key.1 }
 }
 
 spec fn State.is_valid_question(self, key: QuestionKey) -> Bool {
@@ -52,6 +57,15 @@ fn logs_have_students(before: State, after: State) -> Bool {
   })
     and after.seats.all_changes(before.seats, (key, _, seat) => {
       seat is not none or not after.logs.has(key)
+    })
+}
+
+fn extensions_have_students(before: State, after: State) -> Bool {
+  after.extensions.all_changes(before.extensions, (key, _, extension) => {
+    extension is none or (extension?.owner == key.1 and after.seats.has(key))
+  })
+    and after.seats.all_changes(before.seats, (key, _, seat) => {
+      seat is not none or not after.extensions.has(key)
     })
 }
 

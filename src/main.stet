@@ -34,8 +34,10 @@ import ./teachers_only  // so that a release proves it
 claim never uses private_rows.read_as except [
   access.any_question,
   access.open_question,
+  access.own_extension,
   access.own_message,
   access.own_log,
+  access.students_extension,
   access.students_log,
   access.students_message,
   state.State.rules,
@@ -59,7 +61,8 @@ claim never uses access.teacher except [
   days_off.add_break, days_off.delete_break, days_off.set_weekdays,
   questions.delete, questions.list, questions.pin, questions.update,
   responses.by_student, responses.reply, responses.to_question,
-  roster.members, roster.one, roster.removed, roster.set_quorum, roster.set_removed,
+  roster.members, roster.one, roster.removed,
+  roster.set_extension, roster.set_quorum, roster.set_removed,
   shelf.mine,
 ]
 

@@ -31,6 +31,11 @@ pub spec fn State.saved_log(self, class_id: Str, student_id: Str) -> ReadingLog 
   stored.read(private_rows.read_as(student_id)) else ReadingLog {}
 }
 
+pub spec fn State.saved_extension(self, class_id: Str, student_id: Str) -> Extension? {
+  stored = try @extensions.row((class_id, student_id))
+  stored.read(private_rows.read_as(student_id))
+}
+
 pub spec fn State.saved_question(self, class_id: Str, question_id: Str) -> Prompt? {
   stored = try @prompts.row((class_id, question_id))
   stored.read(private_rows.read_as(class_id))

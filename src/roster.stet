@@ -1,8 +1,10 @@
 // A class's students, as its teacher sees them.
-import calls
+import calls { Edit }
 import server/backend { User }
+import server/private_rows { Private }
 import ../share/discussion { Quorum }
 import ../share/pages { Span }
+import ../share/schedule { Extension }
 import ./access { Teacher }
 import ./account
 import ./logs { LoggedRange }
@@ -16,6 +18,7 @@ pub data ClassMember {
   answer_count: Int,
   last_logged_at: Moment?,
   crossed_out_count: Int,
+  extension: Extension?,
 }
 
 spec fn is_true_to_log(db: State, class_id: Str, member: ClassMember, length: Int) -> Bool {
@@ -38,6 +41,7 @@ spec fn is_whole_class(db: State, class_id: Str, listed: [ClassMember]) -> Bool 
     and every member in listed {
       is_true_to_log(db, class_id, member, class.assignment.length)
         and shows_all_logging(db, class_id, member)
+        and member.extension == db.saved_extension(class_id, member.id)
     }
 }
 
@@ -53,6 +57,7 @@ pub fn members_of(db: State, teacher: Teacher) -> List<ClassMember> {
   claim every member in result {
     is_true_to_log(db, teacher.class_id, member, teacher.class.assignment.length)
       and shows_all_logging(db, teacher.class_id, member)
+      and member.extension == db.saved_extension(teacher.class_id, member.id)
   }
 
   ids = db.students_in(teacher.class_id, is_removed: false)
@@ -63,6 +68,7 @@ fn member(db: State, teacher: Teacher, id: Str) -> ClassMember {
   claim result.id == id
   claim is_true_to_log(db, teacher.class_id, result, teacher.class.assignment.length)
   claim shows_all_logging(db, teacher.class_id, result)
+  claim result.extension == db.saved_extension(teacher.class_id, id)
 
   log = access.students_log(db, teacher, id)
   pins = db.pins_in(teacher.class_id)
@@ -74,6 +80,7 @@ fn member(db: State, teacher: Teacher, id: Str) -> ClassMember {
     answer_count: pins.count(pin => db.answers.has((teacher.class_id, pin.question_id, id))),
     last_logged_at: log.entries.last()?.logged_at,
     crossed_out_count: log.entries.count(entry => entry.is_crossed_out),
+    extension: access.students_extension(db, teacher, id),
   }
 }
 
@@ -83,9 +90,12 @@ pub data StudentRecord {
   is_removed: Bool,
   spans: List<Span>,
   log: List<LoggedRange>,
+  extension: Extension?,
 }
 
 export query one(user: User, db: State, class_id: Text, student_id: Text) -> StudentRecord {
+  claim if succeeds { result.extension == db.saved_extension(class_id, student_id) }
+
   teacher = access.teacher(db, user, class_id)
   log = access.students_log(db, teacher, student_id)
   Seat { email, is_removed } = seat_of(db, teacher, student_id)
@@ -95,6 +105,7 @@ export query one(user: User, db: State, class_id: Text, student_id: Text) -> Stu
     is_removed,
     spans: log.spans(),
     log: logs.newest_first(log),
+    extension: access.students_extension(db, teacher, student_id),
   }
 }
 
@@ -126,6 +137,38 @@ export mutation set_removed(
   var seat = seat_of(db, access.teacher(db, user, class_id), student_id)
   seat.is_removed = is_removed
   db.seats.put((class_id, student_id), seat)
+}
+
+// Gives, changes or takes back a student's extension.
+export mutation set_extension(
+  user: User,
+  edit db: State,
+  class_id: Text,
+  student_id: Text,
+  change: Edit<Extension?>,
+) -> Extension? {
+  spec earlier = (old db).saved_extension(class_id, student_id)
+  claim succeeds
+    == ((old db).is_taught_by(class_id, user.id, user.role)
+      and (old db).seats.has((class_id, student_id))
+      and change.over(earlier) returns _)
+  claim if succeeds {
+    change.over(earlier) returns typed
+      and result == typed
+      and db.saved_extension(class_id, student_id) == typed
+  }
+
+  claim db.differs_only_in_extension(old db, (class_id, student_id))
+
+  teacher = access.teacher(db, user, class_id)
+  _ = seat_of(db, teacher, student_id)
+  extension = change.over(access.students_extension(db, teacher, student_id))
+  match extension {
+    some(days) => db.extensions.put((class_id, student_id), Private(student_id, days))
+    none => db.extensions.remove((class_id, student_id))
+  }
+
+  extension
 }
 
 // With none, the teacher waits for everyone, including those who join later.

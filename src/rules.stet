@@ -127,3 +127,9 @@ fn only_teacher_replies(before: State, after: State, user_id: Str) -> Bool {
     before.teaches(user_id, class_id)
   })
 }
+
+fn only_teacher_extends(before: State, after: State, user_id: Str) -> Bool {
+  after.extensions.all_changes(before.extensions, ((class_id, _), _, _) => {
+    before.teaches(user_id, class_id)
+  })
+}

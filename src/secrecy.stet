@@ -5,6 +5,7 @@ import error
 import server/backend { Tx, User }
 import server/private_rows { Private }
 import ../share/book { PageNumber }
+import ../share/schedule { Extension }
 import ./answers { MyQuestion }
 import ./classes
 import ./logs
@@ -16,14 +17,15 @@ import ./state { AnswerKey, Message, MessageText, Prompt, QuestionKey, ReadingLo
 pub type Secret =
   | question(QuestionKey, Private<Prompt>)
   | log(SeatKey, Private<ReadingLog>)
+  | extension(SeatKey, Private<Extension>)
   | answer(AnswerKey, Private<Message>)
   | reply(AnswerKey, Private<Message>)
 
 spec fn Secret.is_kept_from(self, user: User, db: State) -> Bool {
   match self {
     :question((class_id, question_id), _) => not db.is_open(class_id, question_id, user.id)
-    :log((_, student_id), _) | :answer((_, _, student_id), _) | :reply((_, _, student_id), _) =>
-      student_id != user.id
+    :log((_, student_id), _) | :extension((_, student_id), _) => student_id != user.id
+    :answer((_, _, student_id), _) | :reply((_, _, student_id), _) => student_id != user.id
   }
 }
 
@@ -32,6 +34,7 @@ fn with_secret(db: State, secret: Secret) -> State {
   match secret {
     :question(key, row) => other.prompts.put(key, row)
     :log(key, row) => other.logs.put(key, row)
+    :extension(key, row) => other.extensions.put(key, row)
     :answer(key, row) => other.answers.put(key, row)
     :reply(key, row) => other.replies.put(key, row)
   }

@@ -1,6 +1,6 @@
 // Each of these plays a scene twice, changing only a secret. It fails if any query or mutation then
 // sends an outsider something different.
-import server/scenarios
+import server/scenarios { TestClient }
 import server/two_worlds
 import ./classes
 import ./classroom { Classroom, gatsby }
@@ -10,6 +10,9 @@ import ./questions { QuestionDetails }
 import ./state { MessageText }
 
 with scenarios
+
+// two_worlds tries the other mutations itself, but finds no arguments for this one.
+fn try_extending(room: Classroom, ann: TestClient) { _ = ann.post_call(room.extend("Ann", 3)) }
 
 test "nothing that a student reads or does tells them a locked question's text" {
   set_time_limit(5m)
@@ -29,6 +32,7 @@ test "nothing that a student reads or does tells them a locked question's text" 
     id = copy ann.send(Server.answers.mine(room.id))[0].id
     guess = calls.Seen<Text>.of(first.text)
     _ = ann.post_call(Server.answers.write(room.id, id, guess, calls.Edit.of(none, "Money.")))
+    try_extending(room, ann)
   })
 }
 
@@ -45,6 +49,7 @@ test "nothing tells a student how a locked question was reworded, whatever is do
     )
 
     _ = room.reading(ann)
+    try_extending(room, ann)
     room.move_question(id, 190)
     copy_id = room.teacher.send(Server.classes.reuse(room.id, "Period 5", gatsby().due))
     copied = Classroom { ..room, id: copy_id }
@@ -67,6 +72,7 @@ test "nothing tells a student whether a question was reworded once it had locked
 
     change = calls.Edit<MessageText?>.of("Pride.", "Money.")
     _ = ann.post_call(Server.answers.write(room.id, id, calls.Seen.of("Why?"), change))
+    try_extending(room, ann)
   })
 }
 
@@ -91,6 +97,24 @@ test "nothing that a student reads or does tells them a classmate's log, answer 
     )
 
     _ = ann.send(room.answer(id, "Pride."))
+    try_extending(room, ann)
+  })
+}
+
+test "everything that a student is sent is the same with or without a classmate's extension" {
+  set_time_limit(5m)
+  two_worlds.run(play, worlds => {
+    room = Classroom.scheduled()
+    (_, bo) = (room.enroll("Ann", [(1, 20)]), room.enroll("Bo", [(1, 10), (31, 150)]))
+    extending = room.extend("Ann", 3)
+    _ = worlds.secretly(
+      owner: room.teacher,
+      outsiders: [bo],
+      () => room.teacher.post_call(extending),
+    )
+    _ = (room.reading(bo), bo.post_call(extending))
+    room.set_weekdays([:sunday])
+    _ = room.teacher.send(room.extend("Bo", 5))
   })
 }
 

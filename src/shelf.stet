@@ -3,7 +3,7 @@ import server/backend { User }
 import ../share/book { Assignment }
 import ../share/discussion { Quorum }
 import ../share/pages { Span }
-import ../share/schedule { Schedule }
+import ../share/schedule { Extension, Schedule }
 import ./access
 import ./roster
 import ./state { State }
@@ -17,7 +17,7 @@ pub data TaughtBook {
   safe_page: Int,
 }
 
-pub data JoinedBook { key class_id: Text, assignment: Assignment, schedule: Schedule, spans: List<Span> }
+pub data JoinedBook { key class_id: Text, assignment: Assignment, schedule: Schedule, extension: Extension?, spans: List<Span> }
 
 pub data Shelf { may_teach: Bool, teaching: List<TaughtBook>, reading: List<JoinedBook> }
 
@@ -46,6 +46,7 @@ export query mine(user: User, db: State) -> Shelf {
       db.is_in_class(book.class_id, user.id)
         and db.classes.row(book.class_id)?.assignment == book.assignment
         and book.schedule == db.saved_schedule(book.class_id)
+        and book.extension == db.saved_extension(book.class_id, user.id)
         and book.spans == db.saved_log(book.class_id, user.id).spans()
     }
   }
@@ -95,6 +96,11 @@ fn taught_book(db: State, user: User, class_id: Str) -> TaughtBook {
 
 fn joined_book(db: State, user: User, class_id: Str) -> JoinedBook {
   student = access.student(db, user, class_id)
-  spans = access.own_log(db, student).spans()
-  JoinedBook { class_id, assignment: student.class.assignment, schedule: student.class.schedule, spans }
+  JoinedBook {
+    class_id,
+    assignment: student.class.assignment,
+    schedule: student.class.schedule,
+    extension: access.own_extension(db, student),
+    spans: access.own_log(db, student).spans(),
+  }
 }

@@ -14,7 +14,7 @@ import server/store
 import ../share/book { Assignment, PageNumber }
 import ../share/discussion { Quorum }
 import ../share/pages { Span }
-import ../share/schedule { Checkpoint, DaysOff, Schedule }
+import ../share/schedule { Checkpoint, DaysOff, Extension, Schedule }
 import ./join_codes
 import ./roles { Role }
 
@@ -148,6 +148,9 @@ pub type State {
 
   pub answers: Messages = store.Table(),
   pub replies: Messages = store.Table(),
+
+  // Each is owned by its student.
+  pub extensions: store.Table<SeatKey, Private<Extension>> = store.Table(),
 }
 
 pub State is store.Tables
@@ -202,6 +205,7 @@ pub fn State.remove_class(edit self, class_id: Str) {
   @classes.remove(class_id)
   _ = @seats.remove_range(:under(class_id))
   _ = @logs.remove_range(:under(class_id))
+  _ = @extensions.remove_range(:under(class_id))
   _ = @pins.remove_range(:under(class_id))
   _ = @prompts.remove_range(:under(class_id))
   _ = @answers.remove_range(:under(class_id))
@@ -229,8 +233,18 @@ pub State is saved_state.Stored {
   // nothing is saved. Each `proved require` has `stet prove` show that no mutation breaks its rule.
   fn rules(before: State, after: State, edit tx: saved_state.Tx) {
     // A new table won't compile until it's listed here.
-    State { names, classes: _, seats: _, logs: _, pins: _, prompts: _, answers: _, replies: _ } =
-      after
+    State {
+      names,
+      classes: _,
+      seats: _,
+      logs: _,
+      pins: _,
+      prompts: _,
+      answers: _,
+      replies: _,
+      extensions: _,
+    } = after
+
     user_id = copy tx.user_id
     own = private_rows.read_as(user_id)
 
@@ -309,6 +323,12 @@ pub State is saved_state.Stored {
       only_teacher_replies(before, after, user_id),
     )
     proved require kept_replies
+
+    kept_extensions = tx.keeps_rule(
+      "only a class's teacher changes its extensions",
+      only_teacher_extends(before, after, user_id),
+    )
+    proved require kept_extensions
   }
 
   // This runs after `rules`. It also runs on all the rows, when a new release starts on older data.
@@ -340,6 +360,12 @@ pub State is saved_state.Stored {
       replies_have_answers(before, after),
     )
     proved require kept_replies
+
+    kept_extensions = checks.keeps_rule(
+      "an extension belongs to a seat, and is owned by its student",
+      extensions_have_students(before, after),
+    )
+    proved require kept_extensions
 
     kept_checkpoints = checks.keeps_rule(
       "up to 100 checkpoints run forward, inside the book and before its due date",

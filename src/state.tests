@@ -25,6 +25,7 @@ fn sample_state() -> State {
   db.seats.insert(("c", "ann"), Seat { email: "", is_removed: false })
   db.seats.insert(("c", "cy"), Seat { email: "", is_removed: true })
   db.logs.insert(("c", "ann"), log_of("ann", [(1, 20), (22, 60)]))
+  db.extensions.insert(("c", "ann"), Private("ann", 3))
   db.pins.insert(("c", "open"), 20)
   db.pins.insert(("c", "locked"), 30)
   for id in ["open", "locked"] {
@@ -202,11 +203,19 @@ test "only a class's teacher writes its replies" {
   expect broken_by(each("ann", "tom"), db => db.replies.put(("c", "open", "ann"), praise)) == rule
 }
 
+test "only a class's teacher changes its extensions" {
+  rule = "only a class's teacher changes its extensions"
+  expect broken_by("tess", db => db.extensions.put(("c", "ann"), Private("ann", 60))) is none
+  other = each("ann", "tom")
+  expect broken_by(other, :admin, db => db.extensions.put(("c", "ann"), Private("ann", 60))) == rule
+  expect broken_by(other, db => db.extensions.remove(("c", "ann"))) == rule
+}
+
 test "a class that's removed leaves no rows behind" {
   var db = sample_state()
   db.remove_class("c")
-  State { names: _, classes, seats, logs, pins, prompts, answers, replies } = db
-  expect classes.size() + seats.size() + logs.size() == 0
+  State { names: _, classes, seats, logs, pins, prompts, answers, replies, extensions } = db
+  expect classes.size() + seats.size() + logs.size() + extensions.size() == 0
   expect pins.size() + prompts.size() + answers.size() + replies.size() == 0
 }
 
@@ -265,6 +274,19 @@ test "a reply belongs to an answer, and is owned by that answer's student" {
   })
 
   expect leaving_reply == rule
+}
+
+test "an extension belongs to a seat, and is owned by its student" {
+  rule = "an extension belongs to a seat, and is owned by its student"
+  expect broken_by("tess", db => db.extensions.put(("c", "di"), Private("di", 3))) == rule
+  expect broken_by("tess", db => db.extensions.put(("c", "ann"), Private("cy", 3))) == rule
+
+  leaving_extension = broken_by("tess", db => {
+    db.remove_class("c")
+    db.extensions.put(("c", "ann"), Private("ann", 3))
+  })
+
+  expect leaving_extension == rule
 }
 
 fn broken_by_schedule(schedule: Schedule) -> Text? {

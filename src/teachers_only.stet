@@ -3,7 +3,7 @@ import calls { CallError, Edit, Seen }
 import server/backend { Tx, User }
 import ../share/book { Assignment, PageNumber }
 import ../share/discussion { Quorum }
-import ../share/schedule { Break, Checkpoint, Weekday }
+import ../share/schedule { Break, Checkpoint, Extension, Weekday }
 import ./access
 import ./answers { ShownMessage }
 import ./checkpoints
@@ -33,6 +33,7 @@ pub type TeacherCall =
   | student(id: Text)
   | removed
   | set_removed(student_id: Text, is_removed: Bool)
+  | set_extension(student_id: Text, change: Edit<Extension?>)
   | set_quorum(quorum: Quorum?)
   | add_checkpoint(checkpoint: Checkpoint)
   | update_checkpoint(page: PageNumber, change: Edit<Checkpoint>)
@@ -79,6 +80,7 @@ fn make_call(user: User, edit db: State, edit tx: Tx, class_id: Text, call: Teac
     :student(id) => _ = roster.one(user, db, class_id, id)
     :removed => _ = roster.removed(user, db, class_id)
     :set_removed(id, is_removed) => roster.set_removed(user, edit db, class_id, id, is_removed)
+    :set_extension(id, change) => _ = roster.set_extension(user, edit db, class_id, id, change)
     :set_quorum(quorum) => roster.set_quorum(user, edit db, class_id, quorum)
     :add_checkpoint(checkpoint) => checkpoints.add(user, edit db, class_id, checkpoint)
     :update_checkpoint(page, change) => _ = checkpoints.update(user, edit db, class_id, page, change)

@@ -65,9 +65,9 @@ view TaughtCard(book: TaughtBook) {
 }
 
 view JoinedCard(book: JoinedBook) {
-  live standing = Progress(book.spans, Plan(book.assignment, book.schedule), today.date)
+  live standing = Progress(book.spans, Plan(book.assignment, book.schedule, book.extension), today.date)
 
-  <BookCard assignment={book.assignment} href="/read/{book.class_id}">
+  <BookCard assignment={Assignment { ..book.assignment, due: @standing.plan.final.date }} href="/read/{book.class_id}">
     <Strip spans={book.spans} length={book.assignment.length}/>
     <p>
       "{@standing.pages_read} of {book.assignment.length} read · {@standing.pace_text()}"

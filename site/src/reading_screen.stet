@@ -1,4 +1,5 @@
 // A student's screen for one book.
+import ../../share/book { Assignment }
 import ../../share/pages
 import ../../share/schedule { Plan }
 import ../../src/answers
@@ -19,10 +20,11 @@ view ReadingScreen(class_id: Text) at "/read/{class_id}" in Shell {
   live mine = await Server.reading.mine(class_id)
   live questions = await Server.answers.mine(class_id)
   live length = @mine.assignment.length
-  live standing = Progress(@mine.spans, Plan(@mine.assignment, @mine.schedule), today.date)
+  live plan = Plan(@mine.assignment, @mine.schedule, @mine.extension)
+  live standing = Progress(@mine.spans, @plan, today.date)
 
   <title>{@mine.assignment.title}</title>
-  <BookHeader assignment={@mine.assignment} teacher_name={@mine.teacher_name}/>
+  <BookHeader assignment={Assignment { ..@mine.assignment, due: @plan.final.date }} teacher_name={@mine.teacher_name}/>
   <div class="card stack panel">
     <Figures progress={@standing}/>
     <BookStrip spans={@mine.spans} length={@length}>

@@ -8,7 +8,7 @@ import ./words
 
 view ScheduleScreen(class_id: Text) at "/teach/{class_id}/schedule" in ClassLayout {
   live taught = await Server.classes.taught(class_id)
-  live final = Plan(@taught.assignment, @taught.schedule).final
+  live final = Plan(@taught.assignment, @taught.schedule, extension: none).final
 
   <div class="desk">
     <div class="desk-side"><NewCheckpointForm class_id={class_id}/></div>

@@ -19,7 +19,8 @@ view StudentScreen(class_id: Text, id: Text) at "/teach/{class_id}/students/{id}
   live taught = await Server.classes.taught(class_id)
   live student = await Server.roster.one(class_id, id)
   live all_work = await Server.responses.by_student(class_id, id)
-  live standing = Progress(@student.spans, Plan(@taught.assignment, @taught.schedule), today.date)
+  live plan = Plan(@taught.assignment, @taught.schedule, @student.extension)
+  live standing = Progress(@student.spans, @plan, today.date)
 
   <title>{@student.name}</title>
   <a class="back" href="/teach/{class_id}/students">

@@ -30,7 +30,7 @@ data StudentRow {
 StudentRow is fields.Fields
 
 fn StudentRow.new(member: ClassMember, standing: Progress) -> StudentRow {
-  ClassMember { id, name, spans, reached, answer_count, last_logged_at, crossed_out_count } = member
+  ClassMember { id, name, spans, reached, answer_count, last_logged_at, crossed_out_count, .. } = member
   Progress { pages_read, pages_left, .. } = standing
   pace = standing.pace_text()
   StudentRow {
@@ -77,7 +77,7 @@ view StudentsScreen(class_id: Text) at "/teach/{class_id}/students" in ClassLayo
 view StudentTable(taught: TaughtClass, members: List<ClassMember>) {
   var query = data_table.Query { page_size: rows_at_first }
   live rows = members.map(member => {
-    plan = Plan(taught.assignment, taught.schedule)
+    plan = Plan(taught.assignment, taught.schedule, member.extension)
     StudentRow(member, Progress(member.spans, plan, today.date))
   })
 
