@@ -28,6 +28,13 @@ pub fn home(student: TestClient) -> List<Text> {
   glance(student.open_tab("/"), ".standing p, .standing .badge")
 }
 
+// A student's list of checkpoints, which their teacher has to be shown too.
+pub fn goals(room: Classroom, student: TestClient, name: Str) -> List<Text> {
+  own = glance(room.student_tab(student), ".goals li")
+  expect glance(room.teacher_tab("/students/{room.student_id(name)}"), ".goals li") == own
+  own
+}
+
 test "each student's pace is for the checkpoint that asks most of them" {
   set_time_limit(120s)
   play(() => {
@@ -53,6 +60,9 @@ test "each student's pace is for the checkpoint that asks most of them" {
       "0 of 200 read · 40 pages a day for page 80 by Mar 5",
       "90 of 200 read · 10 pages a day for page 200 by Mar 19",
     ]
+
+    expect glance(room.student_tab(students[0]), ".days-off li")
+      == ["Every Saturday and Sunday", "Mar 3, 2027 – Mar 4, 2027", "Mar 4, 2027 – Mar 7, 2027"]
   })
 }
 
@@ -74,6 +84,7 @@ test "with its checkpoints and days off gone, a class has the plain pace again" 
 
     expect pace(room, students[0], "Ann")
       == ["To finish on time", "10 pages a day", "180 to go in 19 days, counting today"]
+    expect not room.student_tab(students[0]).is_visible("Schedule")
   })
 }
 
@@ -100,7 +111,16 @@ test "a student is behind from the day after a checkpoint, until they catch up" 
       expect home(di) == ["90 of 200 read · 11 pages a day for page 200 by Mar 19"]
     }
 
+    expect goals(room, ann, "Ann") == [
+      "Page 80 by Fri, Mar 5, 2027 Missed",
+      "Page 140 by Fri, Mar 12, 2027 To come",
+      "Page 200 by Fri, Mar 19, 2027 To come",
+    ]
+
+    expect glance(room.student_tab(di), ".goals .badge") == ["Reached", "To come", "To come"]
+    expect glance(room.student_tab(bo), ".goals .badge") == ["Missed", "To come", "To come"]
     bo.send(Server.logs.add(room.id, 11, 30))
+    expect glance(room.student_tab(bo), ".goals .badge") == ["Reached", "Reached", "To come"]
     expect home(bo) == ["150 of 200 read · 5 pages a day for page 200 by Mar 19"]
   })
 }

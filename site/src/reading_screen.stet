@@ -11,6 +11,7 @@ import ./layout { Shell }
 import ./log_form { LogForm }
 import ./log_list { LogList }
 import ./my_questions { QuestionList, QuestionPins }
+import ./my_schedule { ScheduleList }
 import ./progress { Figures, Progress }
 import ./strip { BookStrip }
 import ./today
@@ -39,11 +40,14 @@ view ReadingScreen(class_id: Text) at "/read/{class_id}" in Shell {
     <div class="desk-main stack">
       <QuestionList class_id={class_id} questions={@questions} spans={@mine.spans}/>
     </div>
-    <div class="stack">
-      <h2>"Your log"</h2>
-      <LogList log={@mine.log}>
-        view buttons(entry) { <CrossOutButton class_id={class_id} entry={entry}/> }
-      </LogList>
+    <div class="stack panel">
+      <ScheduleList progress={@standing} extension={@mine.extension}/>
+      <div class="stack">
+        <h2>"Your log"</h2>
+        <LogList log={@mine.log}>
+          view buttons(entry) { <CrossOutButton class_id={class_id} entry={entry}/> }
+        </LogList>
+      </div>
     </div>
   </div>
 }

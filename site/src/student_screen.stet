@@ -8,7 +8,9 @@ import ../../src/classes
 import ../../src/responses { StudentWork }
 import ../../src/roster
 import ./class_layout { ClassLayout }
+import ./extension_form { ExtensionForm }
 import ./log_list { LogList }
+import ./my_schedule { ScheduleList }
 import ./progress { Figures, Progress }
 import ./response { ResponseBody }
 import ./strip { BookStrip }
@@ -46,6 +48,10 @@ view StudentScreen(class_id: Text, id: Text) at "/teach/{class_id}/students/{id}
     }
   </div>
   <div class="desk">
+    <div class="desk-side stack panel">
+      <ScheduleList progress={@standing} extension={@student.extension}/>
+      <ExtensionForm class_id={class_id} student_id={id} extension={@student.extension}/>
+    </div>
     <div class="desk-main stack">
       <h2>"Answers"</h2>
       if @all_work.is_empty() { <p class="muted">"You haven't pinned any questions yet."</p> }
@@ -53,7 +59,7 @@ view StudentScreen(class_id: Text, id: Text) at "/teach/{class_id}/students/{id}
         <WorkCard class_id={class_id} work={work} reached={@standing.reached}/>
       }
     </div>
-    <div class="desk-side stack">
+    <div class="stack">
       <h2>"Log"</h2>
       <LogList log={@student.log}/>
     </div>

@@ -3,7 +3,7 @@ import locale
 import time
 import ../../share/discussion { Quorum }
 import ../../share/pages { Span }
-import ../../share/schedule { Break, Checkpoint, Weekday }
+import ../../share/schedule { Break, Checkpoint, Extension, Weekday }
 
 // Gives "7" or "7–12".
 pub fn numbers(span: Span) -> Text {
@@ -35,6 +35,8 @@ pub fn break_dates(dates: Break) -> Text {
   Break { first, last } = dates
   if first == last { locale.date(first) } else { "{locale.date(first)} – {locale.date(last)}" }
 }
+
+pub fn extra_days(days: Extension) -> Text { days.with_noun("extra day", "extra days") }
 
 pub fn bookmark(reached: Int) -> Text {
   if reached == 0 { "before page 1" } else { "page {reached}" }

@@ -1,0 +1,1 @@
+.goals li { scroll-margin-top: 5rem }
