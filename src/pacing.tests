@@ -7,6 +7,7 @@ import ./checkpoints
 import ./classroom { Classroom, wait_until }
 import ./logs
 import ./main { play }
+import ./roster { column }
 
 with scenarios, test_tabs
 
@@ -122,5 +123,41 @@ test "a student is behind from the day after a checkpoint, until they catch up" 
     bo.send(Server.logs.add(room.id, 11, 30))
     expect glance(room.student_tab(bo), ".goals .badge") == ["Reached", "Reached", "To come"]
     expect home(bo) == ["150 of 200 read · 5 pages a day for page 200 by Mar 19"]
+  })
+}
+
+test "Students shows extensions and pages behind, and sorts by those pages or by the pace" {
+  play(() => {
+    room = Classroom.scheduled()
+    _ = (
+      room.enroll_four(),
+      room.enroll("Ed", [(6, 200)]),
+      room.enroll("Flo", [(1, 70), (81, 200)]),
+    )
+    _ = (room.teacher.send(room.extend("Ann", 3)), room.teacher.send(room.extend("Flo", 2)))
+    wait_until(6)
+    tab = room.teacher_tab("/students")
+    expect column(tab, 1) == ["Ann 3 extra days", "Bo", "Cy", "Di", "Ed", "Flo 2 extra days"]
+    expect column(tab, 6) == ["0", "20", "80", "0", "5", "0"]
+    tab.click("Pages behind")
+    expect column(tab, 6) == ["0", "0", "0", "5", "20", "80"]
+
+    // Ann has fewer pages left than Cy, and Flo has fewer than Bo.
+    tab.click("Pace needed")
+    expect column(tab, 5) == [
+      "1 page a day for page 140 by Mar 12",
+      "7 pages a day for page 200 by Mar 19",
+      "11 pages a day for page 200 by Mar 19",
+      "28 pages a day for page 140 by Mar 12",
+      "60 pages a day for page 80 by Mar 8",
+      "10 pages due by Mar 7",
+    ]
+
+    tab.close()
+    wait_until(20)
+    late = room.teacher_tab("/students")
+    late.click("Pace needed")
+    expect column(late, 6) == ["120", "10", "5", "70", "110", "200"]
+    expect column(late, 5)[1..3] == ["10 pages due by Mar 21", "5 pages overdue"]
   })
 }

@@ -192,7 +192,7 @@ test "the table has each student's figures, and sorts by them" with test_tabs {
     expect column(tab, 3) == ["120", "60", "20"]
     expect column(tab, 4) == ["120", "60", "198"]
     expect column(tab, 5) == ["8 pages a day", "14 pages a day", "1 page a day"]
-    expect column(tab, 6) == ["2", "1", "0"]
+    expect column(tab, 7) == ["2", "1", "0"]
     tab.click("Pace needed")
     expect column(tab, 1) == ["Cy", "Ann", "Bo"]
   })
@@ -205,7 +205,7 @@ test "the table says when each student last logged anything" with test_tabs {
     wait(2h)
     ann.send(Server.logs.add(room.id, 6, 9))
     wait(61m)
-    expect column(room.teacher_tab("/students"), 7) == ["1 hour ago", "3 hours ago", "Never"]
+    expect column(room.teacher_tab("/students"), 8) == ["1 hour ago", "3 hours ago", "Never"]
   })
 }
 
@@ -223,7 +223,7 @@ test "the table tells a student who crossed everything out from one who never lo
     wait(61m)
     tab = room.teacher_tab("/students")
     expect column(tab, 4) == ["0", "0"]
-    expect column(tab, 7) == ["1 hour ago 1 crossed out", "Never"]
+    expect column(tab, 8) == ["1 hour ago 1 crossed out", "Never"]
   })
 }
 
@@ -251,7 +251,7 @@ test "a student has started just when they have a page read, wherever it is" wit
   })
 }
 
-fn column(tab: BrowserTab, number: Int) -> List<Text> {
+pub fn column(tab: BrowserTab, number: Int) -> List<Text> {
   tab.texts(css("tbody tr:has(.row-link) > :nth-child({number})"))
 }
 

@@ -2,14 +2,16 @@
 import fields
 import extra/data_table
 import widgets/relative_time { RelativeTime }
+import ../../share/book { max_pages }
 import ../../share/pages { Span }
-import ../../share/schedule { Plan }
+import ../../share/schedule { Extension, Plan }
 import ../../src/classes { TaughtClass }
 import ../../src/roster { ClassMember }
 import ./class_layout { ClassLayout }
 import ./progress { Progress }
 import ./strip { Strip }
 import ./today
+import ./words
 
 // Enough for a whole class.
 const rows_at_first = 50
@@ -17,11 +19,14 @@ const rows_at_first = 50
 data StudentRow {
   id: Text,
   name: Text,
+  extension: Extension?,
   spans: List<Span>,
   reached: Int,
   pages_read: Int,
-  pages_left: Int,
+  urgency: Int,
   pace: Text,
+  aim: Text?,
+  pages_behind: Int,
   answer_count: Int,
   last_logged_at: Moment?,
   crossed_out_count: Int,
@@ -30,21 +35,35 @@ data StudentRow {
 StudentRow is fields.Fields
 
 fn StudentRow.new(member: ClassMember, standing: Progress) -> StudentRow {
-  ClassMember { id, name, spans, reached, answer_count, last_logged_at, crossed_out_count, .. } = member
-  Progress { pages_read, pages_left, .. } = standing
-  pace = standing.pace_text()
   StudentRow {
-    id,
-    name,
-    spans,
-    reached,
-    pages_read,
-    pages_left,
-    pace,
-    answer_count,
-    last_logged_at,
-    crossed_out_count,
+    id: member.id,
+    name: member.name,
+    extension: member.extension,
+    spans: member.spans,
+    reached: member.reached,
+    pages_read: standing.pages_read,
+    urgency: urgency_of(standing),
+    pace: standing.pace_text(),
+    aim: standing.aim(),
+    pages_behind: standing.pages_behind,
+    answer_count: member.answer_count,
+    last_logged_at: member.last_logged_at,
+    crossed_out_count: member.crossed_out_count,
   }
+}
+
+// A column sorts by one number. This orders paces by their kind, then by the pages that they show,
+// and then by all the pages that are left.
+fn urgency_of(standing: Progress) -> Int {
+  (kind, shown) = match standing.pace {
+    :finished => (0, 0)
+    :daily(count, _) => (1, count)
+    :due(goal) => (2, goal.pages_left)
+    :overdue => (3, standing.pages_left)
+  }
+
+  base = max_pages + 1
+  (kind * base + shown) * base + standing.pages_left
 }
 
 view StudentsScreen(class_id: Text) at "/teach/{class_id}/students" in ClassLayout {
@@ -86,7 +105,8 @@ view StudentTable(taught: TaughtClass, members: List<ClassMember>) {
     data_table.column("strip", "The book", width: 320, has_data: false),
     data_table.column("reached", "No gaps to", searchable: false),
     data_table.column("pages_read", "Pages read", searchable: false),
-    data_table.column("pages_left", "Pace needed", searchable: false),
+    data_table.column("urgency", "Pace needed", searchable: false),
+    data_table.column("pages_behind", "Pages behind", searchable: false),
     data_table.column("answer_count", "Answers", searchable: false),
     data_table.column("last_logged_at", "Last logged", searchable: false),
   ]
@@ -103,9 +123,15 @@ view StudentTable(taught: TaughtClass, members: List<ClassMember>) {
   <data_table.Table table={@table} label="Students' progress" empty="Nobody has joined yet">
     view cell(row, field) {
       match field {
-        "name" => <a class="row-link" href="/teach/{taught.id}/students/{row.id}">{row.name}</a>
+        "name" => {
+          <a class="row-link" href="/teach/{taught.id}/students/{row.id}">{row.name}</a>
+          if row.extension is some(days) { <div><small class="muted">{words.extra_days(days)}</small></div> }
+        }
         "strip" => <Strip spans={row.spans} length={taught.assignment.length}/>
-        "pages_left" => "{row.pace}"
+        "urgency" => {
+          "{row.pace}"
+          if row.aim is some(aim) { <div><small class="muted">"for {aim}"</small></div> }
+        }
         "last_logged_at" => if row.last_logged_at is some(moment) {
           <RelativeTime at={moment} is_past={true}/>
           if row.crossed_out_count > 0 {
