@@ -161,3 +161,67 @@ test "Students shows extensions and pages behind, and sorts by those pages or by
     expect column(late, 5)[1..3] == ["10 pages due by Mar 21", "5 pages overdue"]
   })
 }
+
+fn standing(room: Classroom) -> List<Text> {
+  glance(room.teacher_tab(), ".next-checkpoint p, .next-checkpoint + p, .stragglers li")
+}
+
+test "Discussion gives the next checkpoint, and who is behind by their own dates" {
+  set_time_limit(120s)
+  play(() => {
+    room = Classroom.scheduled()
+    bo = room.enroll_four()[1]
+    for day in [1, 5] {
+      wait_until(day)
+      expect standing(room)
+        == ["Page 80 by Mar 5", "Reached by 1 of 4, with no gaps", "Nobody is behind."]
+    }
+
+    for day in [6, 8] {
+      wait_until(day)
+      expect standing(room) == [
+        "Page 140 by Mar 12",
+        "Reached by 0 of 4, with no gaps",
+        "Cy 80 pages behind",
+        "Ann 60 pages behind",
+        "Bo 20 pages behind",
+      ]
+    }
+
+    bo.send(Server.logs.add(room.id, 11, 30))
+    _ = room.teacher.send(room.extend("Ann", 3))
+    expect standing(room)
+      == ["Page 140 by Mar 12", "Reached by 1 of 4, with no gaps", "Cy 80 pages behind"]
+
+    wait_until(13)
+    expect standing(room)[0] == "Page 200 by Mar 19"
+    wait_until(20)
+    expect standing(room) == [
+      "None is left. The book was due Mar 19.",
+      "Cy 200 pages behind",
+      "Ann 120 pages behind",
+      "Di 110 pages behind",
+      "Bo 50 pages behind",
+    ]
+  })
+}
+
+test "students who are equally behind are in order of name, and one who is removed is left out" {
+  play(() => {
+    room = Classroom.scheduled()
+    _ = (room.enroll("Cy", [(3, 120)]), room.enroll("Di", [(1, 78)]))
+    _ = (room.enroll("bo", [(1, 9), (12, 80)]), room.enroll("Ed", [(1, 140)]))
+    wait_until(8)
+    expect standing(room)[1..] == [
+      "Reached by 1 of 4, with no gaps",
+      "bo 2 pages behind",
+      "Cy 2 pages behind",
+      "Di 2 pages behind",
+    ]
+
+    room.remove("Cy")
+    room.remove("Ed")
+    expect standing(room)[1..]
+      == ["Reached by 0 of 2, with no gaps", "bo 2 pages behind", "Di 2 pages behind"]
+  })
+}

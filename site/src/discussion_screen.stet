@@ -6,6 +6,7 @@ import ../../src/questions { Question }
 import ../../src/roster { ClassMember }
 import ./class_chart { ClassChart }
 import ./class_layout { ClassLayout }
+import ./class_schedule { BehindList, NextCheckpoint }
 import ./words
 
 view DiscussionScreen(class_id: Text) at "/teach/{class_id}" in ClassLayout {
@@ -75,7 +76,11 @@ view Discussion(taught: TaughtClass, members: List<ClassMember>, pinned: List<Qu
     <div class="desk-main stack">
       <SafeQuestions class_id={taught.id} pinned={pinned} safe_page={@safe_page}/>
     </div>
-    <div class="desk-side stack">
+    <div class="desk-side card stack">
+      <NextCheckpoint taught={taught} members={members}/>
+      <BehindList taught={taught} members={members}/>
+    </div>
+    <div class="stack">
       <LeftBehind class_id={taught.id} members={members} safe_page={@safe_page}/>
     </div>
   </div>

@@ -1,0 +1,57 @@
+// How a whole class stands against its schedule.
+import locale
+import time
+import ../../share/pace
+import ../../share/schedule { Plan }
+import ../../src/classes { TaughtClass }
+import ../../src/roster { ClassMember }
+import ./today
+import ./words
+
+// This goes by the class's own dates, whatever extensions its students have.
+pub view NextCheckpoint(taught: TaughtClass, members: List<ClassMember>) {
+  live plan = Plan(taught.assignment, taught.schedule, extension: none)
+
+  <div class="stack next-checkpoint">
+    <h2 class="eyebrow">"Next checkpoint"</h2>
+    if @plan.all().first_where(checkpoint => checkpoint.date >= today.date) is some(next) {
+      there = members.count(member => member.reached >= next.page)
+      <p class="next-page">"Page {next.page} by {words.day(next.date)}"</p>
+      <p class="muted">"Reached by {there} of {members.size}, with no gaps"</p>
+    } else {
+      <p class="muted">"None is left. The book was due {words.day(@plan.final.date)}."</p>
+    }
+  </div>
+}
+
+data Straggler { key id: Text, name: Text, pages: Int }
+
+// Each goes by their own dates. Those with most pages to make up come first, and then by name.
+fn stragglers(taught: TaughtClass, members: [ClassMember], date: time.Date) -> List<Straggler> {
+  var found = List<Straggler>()
+  for member in members {
+    plan = Plan(taught.assignment, taught.schedule, member.extension)
+    pages = pace.pages_behind(member.spans, plan, date)
+    if pages > 0 { found.push(Straggler { id: member.id, name: member.name, pages }) }
+  }
+
+  locale.sort_by(edit found, it => it.name)
+  found.sorted_by(it => -it.pages)
+}
+
+pub view BehindList(taught: TaughtClass, members: List<ClassMember>) {
+  live behind = stragglers(taught, members, today.date)
+
+  if @behind.is_empty() {
+    <p class="muted">"Nobody is behind."</p>
+  } else {
+    <ul class="list stragglers" aria-label="Students who are behind">
+      for student in @behind {
+        <li>
+          <div><a href="/teach/{taught.id}/students/{student.id}">{student.name}</a></div>
+          <span class="muted">"{words.page_count(student.pages)} behind"</span>
+        </li>
+      }
+    </ul>
+  }
+}
