@@ -160,6 +160,21 @@ pub fn gaps(spans: [Span], length: PageNumber) -> List<Span> {
   stretches(spans, length).filter(stretch => stretch.mark is :gap).map(stretch => stretch.pages)
 }
 
+// The gap that holds a student's bookmark back. This doesn't search the log for each page, as
+// `gaps` does, so it suits a whole class.
+pub fn first_gap(spans: [Span], length: PageNumber) -> Span? {
+  claim (result is none) == every page in 1..=length { not is_gap(spans, page, length) }
+  claim if result is some(gap) {
+    (every page in 1..gap.first { is_logged(spans, page) })
+      and (every page in gap.first..=gap.last { is_gap(spans, page, length) })
+      and is_logged(spans, gap.last + 1)
+  }
+
+  first = reached(spans, length) + 1
+  resumed = try spans.map(span => span.first).filter(page => first < page <= length).min()
+  Span { first, last: resumed - 1 }
+}
+
 // The first unread page after the latest range, or else the first of all. It's none if all are
 // read.
 pub fn next_page(spans: [Span], length: PageNumber) -> Int? {

@@ -62,4 +62,5 @@ test "the stretches match a tally of every page" (
   }
 
   expect drawn == expected
+  expect first_gap(spans, length) == gaps(spans, length).first()
 }

@@ -45,6 +45,20 @@ test "the safe page follows the number of students, which is remembered" with te
   })
 }
 
+test "Waiting on names the first gap of anyone who has one" with test_tabs {
+  play(() => {
+    room = Classroom()
+    (_, cy) = (room.enroll("Ann", [(1, 40)]), room.enroll("Cy", [(3, 120), (130, 140)]))
+    (ed, tab) = (room.enroll("Ed"), room.teacher_tab())
+    expect safe_pages(tab) == "Nothing yet" and tab.is_visible("Waiting on")
+    expect tab.texts(css(".behind li")) == ["Cy skipped pages 1–2", "Ed before page 1"]
+
+    for student in [cy, ed] { student.send(Server.logs.add(room.id, 1, 1)) }
+    tab.reload()
+    expect tab.texts(css(".behind li")) == ["Cy page 1, skipped page 2", "Ed page 1"]
+  })
+}
+
 test "the chart has a bar for each student, and a line at the safe page" with test_tabs {
   play(() => {
     room = Classroom()

@@ -1,6 +1,8 @@
 // A teacher's first screen for a class, which says how far discussion can go.
 import icons { Icon }
+import ../../share/book { PageNumber }
 import ../../share/discussion { Quorum }
+import ../../share/pages
 import ../../src/classes { TaughtClass }
 import ../../src/questions { Question }
 import ../../src/roster { ClassMember }
@@ -81,7 +83,7 @@ view Discussion(taught: TaughtClass, members: List<ClassMember>, pinned: List<Qu
       <BehindList taught={taught} members={members}/>
     </div>
     <div class="stack">
-      <LeftBehind class_id={taught.id} members={members} safe_page={@safe_page}/>
+      <LeftBehind class_id={taught.id} members={members} safe_page={@safe_page} length={@length}/>
     </div>
   </div>
 }
@@ -123,25 +125,37 @@ view SafeQuestions(class_id: Text, pinned: List<Question>, safe_page: Int) {
 }
 
 // With nobody behind the safe page, this lists those whom the next page is waiting for.
-view LeftBehind(class_id: Text, members: List<ClassMember>, safe_page: Int) {
+view LeftBehind(class_id: Text, members: List<ClassMember>, safe_page: Int, length: PageNumber) {
   live behind = members.filter(member => member.reached < safe_page)
   live last_there = members.filter(member => member.reached == safe_page)
 
   if not @behind.is_empty() {
     <h2>"Would hear spoilers"</h2>
-    <MemberList class_id={class_id} members={@behind}/>
+    <MemberList class_id={class_id} members={@behind}>
+      view place(member) { {words.bookmark(member.reached)} }
+    </MemberList>
   } else if @last_there.size < members.size {
     <h2>"Waiting on"</h2>
-    <MemberList class_id={class_id} members={@last_there}/>
+    <MemberList class_id={class_id} members={@last_there}>
+      view place(member) { {holdup(member, length)} }
+    </MemberList>
   }
 }
 
-view MemberList(class_id: Text, members: List<ClassMember>) {
+// Someone who has skipped a page may have read far past their bookmark.
+fn holdup(member: ClassMember, length: PageNumber) -> Text {
+  bookmark = words.bookmark(member.reached)
+  gap = pages.first_gap(member.spans, length) else return bookmark
+  skipped = "skipped {words.page_range(gap)}"
+  if member.reached == 0 { skipped } else { "{bookmark}, {skipped}" }
+}
+
+view MemberList(class_id: Text, members: List<ClassMember>, place: view(ClassMember)) {
   <ul class="list behind">
     for member in members {
       <li>
         <div><a href="/teach/{class_id}/students/{member.id}">{member.name}</a></div>
-        <span class="muted">{words.bookmark(member.reached)}</span>
+        <span class="muted">place(member)</span>
       </li>
     }
   </ul>
