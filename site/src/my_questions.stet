@@ -4,34 +4,33 @@ import ../../share/book { PageNumber }
 import ../../share/pages { Span }
 import ../../src/answers { MyQuestion }
 import ./answer_card { AnswerCard }
-import ./strip { percent }
+import ./pins { Pin, Pins }
 import ./words
 
 pub view QuestionPins(questions: List<MyQuestion>, length: PageNumber) {
   if not questions.is_empty() {
-    <div class="pins">
+    <Pins is_above={true}>
       for question in questions { <QuestionPin question={question} length={length}/> }
-    </div>
+    </Pins>
   }
 }
 
 view QuestionPin(question: MyQuestion, length: PageNumber) {
   live stage = stage_of(question)
-  live label = "Question on page {question.page}: {@stage.name}"
 
-  <a
-    class="pin pin-{@stage.name}"
+  <Pin
+    page={question.page}
+    length={length}
+    label="Question on page {question.page}: {@stage.name}"
+    class="pin-{@stage.name}"
     href="#question-{question.id}"
-    aria-label={@label}
-    data-tip={@label}
-    style.left="{percent(question.page, length)}%"
   >
     match @stage {
       :locked => <Icon name={icons.lock}/>
       :open => "?"
       :answered => <Icon name={icons.check}/>
     }
-  </a>
+  </Pin>
 }
 
 type Stage = locked | open | answered

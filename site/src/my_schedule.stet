@@ -1,7 +1,9 @@
 // One student's checkpoints and days off, as they and their teacher both see them.
+import icons { Icon }
 import locale
 import ../../share/pace { Status }
 import ../../share/schedule { DaysOff, Extension }
+import ./pins { Pin, Pins }
 import ./progress { Progress }
 import ./words
 
@@ -9,6 +11,27 @@ table label_of(status: Status) -> Str {
   :reached => "Reached"
   :missed  => "Missed"
   :to_come => "To come"
+}
+
+// The final checkpoint has no flag, since that's where the strip ends.
+pub view CheckpointFlags(progress: Progress) {
+  live length = progress.plan.final.page
+
+  if not progress.plan.checkpoints.is_empty() {
+    <Pins is_above={false}>
+      for goal in progress.goals[..progress.plan.checkpoints.size] key goal.checkpoint.page {
+        <Pin
+          page={goal.checkpoint.page}
+          length={@length}
+          label="Checkpoint for {words.checkpoint(goal.checkpoint)}: {label_of(goal.status).lower_ascii()}"
+          class="flag flag-{goal.status.name}"
+          href="#checkpoint-{goal.checkpoint.page}"
+        >
+          <Icon name={if goal.status is :missed { icons.flag_off } else { icons.flag }}/>
+        </Pin>
+      }
+    </Pins>
+  }
 }
 
 // Draws nothing if the class's due date is all that there is to say.

@@ -11,7 +11,7 @@ import ./layout { Shell }
 import ./log_form { LogForm }
 import ./log_list { LogList }
 import ./my_questions { QuestionList, QuestionPins }
-import ./my_schedule { ScheduleList }
+import ./my_schedule { CheckpointFlags, ScheduleList }
 import ./progress { Figures, Progress }
 import ./strip { BookStrip }
 import ./today
@@ -30,6 +30,7 @@ view ReadingScreen(class_id: Text) at "/read/{class_id}" in Shell {
     <Figures progress={@standing}/>
     <BookStrip spans={@mine.spans} length={@length}>
       <QuestionPins questions={@questions} length={@length}/>
+      view below() { <CheckpointFlags progress={@standing}/> }
     </BookStrip>
     <GapList gaps={@standing.gaps}/>
   </div>

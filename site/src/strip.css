@@ -43,6 +43,7 @@
   color: var(--muted-foreground);
   font-size: .8rem;
 }
+.book-strip > :global(.pins) + .scale { margin-top: .2rem }
 .legend { display: flex; flex-wrap: wrap; justify-content: center; gap: .2rem .9rem; margin: 0; padding: 0 }
 .legend li { display: flex; align-items: center; gap: .35rem; margin: 0 }
 .legend i { width: .8rem; height: .8rem; border-radius: 2px }

@@ -32,8 +32,9 @@ pub view Strip(spans: List<Span>, length: PageNumber) {
   </div>
 }
 
-// A tall strip, with a ribbon where the pages without gaps end. `children` go along its top.
-pub view BookStrip(spans: List<Span>, length: PageNumber, children: view()) {
+// A tall strip, with a ribbon where the pages without gaps end. `children` go along its top,
+// and `below` along its foot.
+pub view BookStrip(spans: List<Span>, length: PageNumber, children: view(), below: view()) {
   live reached = pages.reached(spans, length)
 
   <div class="book-strip">
@@ -42,6 +43,7 @@ pub view BookStrip(spans: List<Span>, length: PageNumber, children: view()) {
       <Strip spans={spans} length={length}/>
       <span class="ribbon" style.left="{percent(@reached, length)}%"></span>
     </div>
+    below()
     <div class="scale" aria-hidden="true">
       <span>"1"</span>
       <ul class="legend">

@@ -10,7 +10,7 @@ import ../../src/roster
 import ./class_layout { ClassLayout }
 import ./extension_form { ExtensionForm }
 import ./log_list { LogList }
-import ./my_schedule { ScheduleList }
+import ./my_schedule { CheckpointFlags, ScheduleList }
 import ./progress { Figures, Progress }
 import ./response { ResponseBody }
 import ./strip { BookStrip }
@@ -42,7 +42,9 @@ view StudentScreen(class_id: Text, id: Text) at "/teach/{class_id}/students/{id}
   </div>
   <div class="card stack panel">
     <Figures progress={@standing}/>
-    <BookStrip spans={@student.spans} length={@taught.assignment.length}/>
+    <BookStrip spans={@student.spans} length={@taught.assignment.length}>
+      view below() { <CheckpointFlags progress={@standing}/> }
+    </BookStrip>
     if not @standing.gaps.is_empty() {
       <p>"Skipped {@standing.gaps.map(words.page_range).join(", ")}"</p>
     }
