@@ -41,3 +41,13 @@ test "a reason is clear of each kind of field, on a wide screen and on a phone" 
     expect_reason_below(tab, field, mistake, button)
   })
 }
+
+test "the reason that a checkpoint can't be moved is shown whole on a phone" {
+  play(() => {
+    tab = Classroom.scheduled().teacher_tab("/schedule")
+    tab.resize(390, 800)
+    tab.click("Edit the checkpoint at page 80")
+    expect_reason_below(tab, "Page", "200", "Save")
+    expect not tab.overflows_horizontally(css(".field-error"))
+  })
+}

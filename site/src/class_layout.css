@@ -8,3 +8,7 @@
 }
 .sections a:hover { color: var(--foreground) }
 .sections a[aria-current] { border-color: currentColor; color: var(--foreground) }
+
+@media (width < 28rem) {
+  .sections { justify-content: space-between; column-gap: .4rem }
+}

@@ -45,7 +45,8 @@ pub view BehindList(taught: TaughtClass, members: List<ClassMember>) {
   if @behind.is_empty() {
     <p class="muted">"Nobody is behind."</p>
   } else {
-    <ul class="list stragglers" aria-label="Students who are behind">
+    <h2 class="eyebrow">"Behind schedule"</h2>
+    <ul class="list stragglers">
       for student in @behind {
         <li>
           <div><a href="/teach/{taught.id}/students/{student.id}">{student.name}</a></div>
