@@ -1,6 +1,8 @@
 import tasks
 import test_tabs { css }
 import server/scenarios { becomes_true, wait }
+import ../share/schedule { by_march, march_break }
+import ./checkpoints
 import ./classroom { Classroom }
 import ./logs { log_by_form }
 import ./main { play }
@@ -35,6 +37,26 @@ test "a question's own page has to be logged, and no page after it" {
     for page in [29, 30, 31] { _ = room.pin(page, "Why?") }
     mine = room.enroll("Ann", [(1, 30)]).send(Server.answers.mine(room.id))
     expect mine.map(question => question.open is not none) == [true, true, false]
+  })
+}
+
+test "changing the schedule or an extension opens and locks nothing" {
+  play(() => {
+    room = Classroom.scheduled()
+    for page in [59, 60, 80, 80] { _ = room.pin(page, "Why?") }
+    ann = room.enroll("Ann", [(1, 20), (21, 60)])
+    before = ann.send(Server.answers.mine(room.id))
+    expect before.map(question => question.open is not none) == [true, true, false, false]
+
+    room.add_checkpoint(by_march(59, -3))
+    room.teacher.send(Server.checkpoints.delete(room.id, Seen.of(by_march(80, 5))))
+    room.set_weekdays([:monday])
+    room.add_break(march_break(1, 19))
+    _ = room.teacher.send(room.extend("Ann", 60))
+    expect ann.send(Server.answers.mine(room.id)) == before
+
+    ann.send(Server.logs.add(room.id, 61, 80))  // Today is a day off.
+    expect ann.send(Server.answers.mine(room.id)).all(question => question.open is not none)
   })
 }
 

@@ -2,9 +2,13 @@
 // each one. The book is short, so that ranges often overlap and questions often open.
 import calls { Edit, Seen }
 import server/scenarios { TestClient, kill, start }
+import ../share/book { Assignment }
+import ../share/schedule { Checkpoint, DaysOff, Extension, Weekday, by_march, march, march_break }
 import ./answers
+import ./checkpoints
 import ./class_settings
 import ./classroom { Classroom, gatsby }
+import ./days_off
 import ./logs
 import ./main { play }
 import ./questions { QuestionDetails }
@@ -18,6 +22,7 @@ with scenarios
 type Who = ann | bo | cy
 type Wording = why | how
 type Page = Int where 1 <= it <= 6
+type Day = Int where 5 <= it <= 11
 type Choice = Int where 0 <= it <= 3
 
 type Action =
@@ -32,12 +37,27 @@ type Action =
   | delete(Choice)
   | set_length(Page)
   | wait_for(Page?)
+  | set_due(Day)
+  | add_checkpoint(Page, Day)
+  | move_checkpoint(Choice, Page, Day)
+  | delete_checkpoint(Choice)
+  | toggle_weekday(Weekday)
+  | add_break(Day, Day)
+  | delete_break(Choice)
+  | extend(Who, Extension?)
   | crash
 
-type Actions = List<Action> where it.size <= 16
+type Actions = List<Action> where it.size <= 24
 
 data Line { first: Int, last: Int, counts: Bool = true }
-data Pupil { id: Text, client: TestClient, log: List<Line>, is_removed: Bool = false }
+
+data Pupil {
+  id: Text,
+  client: TestClient,
+  log: List<Line>,
+  is_removed: Bool = false,
+  extension: Extension? = none,
+}
 
 // `answers` and `marks` have a place for each pupil.
 data Asked {
@@ -54,6 +74,21 @@ data Model {
   asked: List<Asked> = [],
   length: Int = 200,
   quorum: Int? = none,
+  due: Int = 10,
+  checkpoints: List<Checkpoint> = [],
+  days_off: DaysOff = DaysOff {},
+}
+
+fn book(length: Int, due: Int) -> Assignment {
+  Assignment { ..gatsby(length: length), due: march(due) }
+}
+
+// With the book's end added, no two may share a page or a date, or be in a different order by each.
+fn fit_together(checkpoints: [Checkpoint], length: Int, due: Int) -> Bool {
+  all = checkpoints + [by_march(length, due)]
+  all.sorted_by(it => it.page) == all.sorted_by(it => it.date)
+    and all.sorted_by(it => it.page).last() == all.last()
+    and all.all(it => all.count(other => other.page == it.page or other.date == it.date) == 1)
 }
 
 fn Pupil.has_reached(self, last: Int) -> Bool {
@@ -142,13 +177,51 @@ fn Model.act(edit self, action: Action, text: MessageText) {
       room.teacher.send(Server.questions.delete(room.id, seen))
     }
     :set_length(length) => {
-      change = Edit.of(gatsby(length: @length), gatsby(length: length))
-      call = Server.class_settings.update(room.id, change)
-      if attempt(room.teacher, call, @asked.all(it => it.page <= length)) { @length = length }
+      call = Server.class_settings.update(room.id, Edit.of(book(@length, @due), book(length, @due)))
+      is_fair = @asked.all(it => it.page <= length) and fit_together(@checkpoints, length, @due)
+      if attempt(room.teacher, call, is_fair) { @length = length }
     }
     :wait_for(number) => {
       room.teacher.send(Server.roster.set_quorum(room.id, number))
       @quorum = number
+    }
+    :set_due(due) => {
+      call = Server.class_settings.update(room.id, Edit.of(book(@length, @due), book(@length, due)))
+      if attempt(room.teacher, call, fit_together(@checkpoints, @length, due)) { @due = due }
+    }
+    :add_checkpoint(page, day) => {
+      wanted = @checkpoints + [by_march(page, day)]
+      call = Server.checkpoints.add(room.id, by_march(page, day))
+      if attempt(room.teacher, call, fit_together(wanted, @length, @due)) { @checkpoints = wanted }
+    }
+    :move_checkpoint(choice, page, day) => if choice < @checkpoints.size {
+      var wanted = @checkpoints
+      was = replace(edit wanted[choice], by_march(page, day))
+      call = Server.checkpoints.update(room.id, was.page, Edit.of(was, wanted[choice]))
+      if attempt(room.teacher, call, fit_together(wanted, @length, @due)) { @checkpoints = wanted }
+    }
+    :delete_checkpoint(choice) => if choice < @checkpoints.size {
+      room.teacher.send(Server.checkpoints.delete(room.id, Seen.of(@checkpoints.remove(choice))))
+    }
+    :toggle_weekday(day) => {
+      wanted = Weekday.all.filter(it => @days_off.weekdays.has(it) != (it == day))
+      call = Server.days_off.set_weekdays(room.id, Edit.of(@days_off.weekdays, wanted))
+      if attempt(room.teacher, call, wanted.size < 7) { @days_off.weekdays = wanted }
+    }
+    :add_break(first, last) => {
+      call = Server.days_off.add_break(room.id, march_break(first, last))
+      if attempt(room.teacher, call, first <= last) {
+        @days_off.breaks.push(march_break(first, last))
+      }
+    }
+    :delete_break(choice) => if choice < @days_off.breaks.size {
+      room.teacher.send(Server.days_off.delete_break(room.id, @days_off.breaks.remove(choice)))
+    }
+    :extend(who, days) => {
+      edit pupil = @pupils[Int(who)]
+      change = Edit.of(pupil.extension, days)
+      _ = room.teacher.send(Server.roster.set_extension(room.id, pupil.id, change))
+      pupil.extension = days
     }
     :crash => {
       kill()
@@ -167,6 +240,13 @@ fn Model.check_pupil(self, index: Int) {
     expect pupil.client.send(Server.answers.mine(@room.id)) fails e and e.kind is :forbidden
     return
   }
+
+  reading = @room.reading(pupil.client)
+  expect reading.assignment == book(@length, @due) and reading.extension == pupil.extension
+  expect reading.schedule.checkpoints == @checkpoints.sorted_by(it => it.page)
+  expect reading.schedule.days_off.weekdays == @days_off.weekdays
+  expect reading.schedule.days_off.breaks.sorted_by(it => (it.first, it.last))
+    == @days_off.breaks.sorted_by(it => (it.first, it.last))
 
   sent = pupil.client.send(Server.answers.mine(@room.id))
   expect sent.map(it => it.id) == in_order.map(it => it.id)
@@ -226,5 +306,16 @@ test "the model also agrees as a question is reworded, put back, and reworded wh
     :reword(0, :why), :save_again(:ann, 0), :move(0, 3), :answer(:bo, 0), :move(0, 4),
     :reword(0, :how), :answer(:bo, 0), :crash, :log(:bo, 4, 4), :answer(:bo, 0),
     :set_removed(:ann, true), :reword(1, :why), :set_removed(:ann, false),
+  ])
+}
+
+test "the model also agrees as a schedule is made, pressed against the book's end, and undone" {
+  play_actions([
+    :add_checkpoint(5, 8), :add_checkpoint(2, 6), :add_checkpoint(3, 9), :add_checkpoint(3, 7),
+    :set_length(5), :set_due(8), :set_due(9), :move_checkpoint(1, 4, 6), :move_checkpoint(0, 1, 5),
+    :set_length(4), :toggle_weekday(:sunday), :toggle_weekday(:monday), :add_break(7, 6),
+    :add_break(6, 7), :add_break(5, 5), :extend(:bo, 60), :set_removed(:bo, true), :extend(:bo, 1),
+    :crash, :set_removed(:bo, false), :log(:bo, 4, 4), :answer(:bo, 1), :extend(:bo, none),
+    :delete_checkpoint(2), :delete_break(0), :toggle_weekday(:sunday),
   ])
 }

@@ -1,7 +1,22 @@
 #!/usr/bin/env python3
-"""Runs the built server with the longest book, the longest log and answer, and 200 questions."""
-import tempfile, time
+"""Runs the built server with the longest book, the longest log and answer, 200 questions and
+the fullest schedule."""
+import datetime, tempfile, time
 from built_server import serving, sign_in, sign_up
+
+
+def fill_schedule(teacher, class_id):
+    def day(number):
+        return str(datetime.date(2030, 1, 1) + datetime.timedelta(days=number))
+
+    for number in range(100, 0, -1):
+        checkpoint = {"page": number * 49, "date": day(number * 250)}
+        teacher.call("checkpoints/add", class_id=class_id, checkpoint=checkpoint)
+    for number in range(50):
+        dates = {"first": day(number * 500), "last": day(number * 500 + 90)}
+        teacher.call("days_off/add_break", class_id=class_id, dates=dates)
+    weekdays = ["monday", "tuesday", "wednesday", "thursday", "friday", "saturday"]
+    teacher.call("days_off/set_weekdays", class_id=class_id, change={"was": [], "now": weekdays})
 
 
 def check(server_log):
@@ -9,6 +24,7 @@ def check(server_log):
     book = {"class_name": "A", "title": "Clarissa", "author": "", "length": 5000, "due": "2099-01-01"}
     class_id = teacher.call("classes/start", assignment=book)
     code = teacher.call("classes/taught", class_id=class_id)["join_code"]
+    fill_schedule(teacher, class_id)
     wording = "?" * 2000
     for page in range(25, 5001, 25):
         teacher.call("questions/pin", class_id=class_id, details={"page": page, "text": wording})
@@ -40,6 +56,17 @@ def check(server_log):
     print(f"cy's questions took {time.monotonic() - began:.3f} s")
     members = teacher.call("roster/members", class_id=class_id)
     assert [member["reached"] for member in members] == [5000, 5000, 2500]
+
+    for member in members:
+        change = {"was": None, "now": 60}
+        teacher.call("roster/set_extension", class_id=class_id, student_id=member["id"], change=change)
+    [shelved] = student.call("shelf/mine")["reading"]
+    assert (len(shelved["schedule"]["checkpoints"]), shelved["extension"]) == (100, 60)
+    copy_id = teacher.call("classes/reuse", class_id=class_id, class_name="B", due="2099-01-02")
+    copied = teacher.call("classes/taught", class_id=copy_id)["schedule"]
+    assert copied["checkpoints"][0] == {"page": 49, "date": "2030-09-09"}
+    assert copied["days_off"] == shelved["schedule"]["days_off"]
+    teacher.call("class_settings/delete", class_id=copy_id, seen={"students": 0, "questions": 200, "answers": 0})
 
     assert teacher.call("shelf/mine")["teaching"][0]["safe_page"] == 2500
     contents = teacher.call("class_settings/contents", class_id=class_id)

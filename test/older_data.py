@@ -1,5 +1,5 @@
 #!/usr/bin/env python3
-"""Runs the built server on data that it saved before answers had marks or due years had limits.
+"""Runs the built server on data that it saved before there were marks, schedules or limits on years.
 
 The admin teaches a class that's due 0027-03-10. Ann logged 1-20 and answered its one question, which
 the admin then reworded and replied to.
@@ -15,6 +15,9 @@ def check():
     [book] = teacher.call("shelf/mine")["teaching"]
     class_id, assignment = book["class_id"], book["assignment"]
     assert assignment["due"] == "0027-03-10"
+    reading = ann.call("reading/mine", class_id=class_id)
+    assert reading["schedule"] == {"checkpoints": [], "days_off": {"weekdays": [], "breaks": []}}
+    assert reading.get("extension") is None
 
     ann.call("logs/add", class_id=class_id, first=21, last=30)
     teacher.call("roster/set_quorum", class_id=class_id, quorum=1)
@@ -33,6 +36,10 @@ def check():
     correction = {"was": assignment, "now": assignment | {"due": "2027-03-10"}}
     teacher.call("class_settings/update", class_id=class_id, change=correction)
     assert ann.call("reading/mine", class_id=class_id)["assignment"]["due"] == "2027-03-10"
+
+    checkpoint = {"page": 5, "date": "2027-03-05"}
+    teacher.call("checkpoints/add", class_id=class_id, checkpoint=checkpoint)
+    assert ann.call("reading/mine", class_id=class_id)["schedule"]["checkpoints"] == [checkpoint]
 
 
 with tempfile.TemporaryDirectory() as folder:
