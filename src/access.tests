@@ -1,7 +1,7 @@
 import server/access_test { Customer }
 import server/scenarios { TestClient, anonymous }
 import server/two_worlds
-import ../share/schedule { by_march, march_break }
+import ../share/schedule { Weekday, by_march, march_break }
 import ./account { joined, signed_in }
 import ./classes
 import ./classroom { Classroom }
@@ -35,7 +35,9 @@ test "an email address is hidden from visitors, and from a teacher who doesn't t
       () => admin.post_call(Server.people.invite("Ann", "amy@example.com", :student)),
     )
 
-    _ = bo.send(Server.classes.join(Classroom().code()))
+    room = Classroom()
+    _ = bo.send(Server.classes.join(room.code()))
+    _ = bo.post_call(room.extend("bo", 3))
   })
 }
 
@@ -55,7 +57,8 @@ fn set_up_class(name: Str) -> Customer {
   _ = student.send(room.answer(question_id, "{name} would run."))
   _ = room.teacher.send(room.reply(question_id, "Where would {name} go?"))
   room.add_checkpoint(by_march(15, 5))
-  room.set_weekdays([:sunday])
+  for day in Weekday.all { room.set_weekdays([day]) }
+  room.set_weekdays([:saturday, :sunday])
   room.add_break(march_break(3, 4))
   _ = room.teacher.send(room.extend("reader-{name}", 3))
   Customer {
