@@ -11,7 +11,13 @@ import ./join_codes
 import ./questions
 import ./state { Class, QuestionKey, Seat, State }
 
-pub data TaughtClass { key id: Text, assignment: Assignment, join_code: Text, quorum: Quorum?, schedule: Schedule }
+pub data TaughtClass {
+  key id: Text,
+  assignment: Assignment,
+  join_code: Text,
+  quorum: Quorum?,
+  schedule: Schedule,
+}
 
 export query taught(user: User, db: State, class_id: Text) -> TaughtClass {
   Class { assignment, join_code, quorum, schedule, .. } = access.teacher(db, user, class_id).class
@@ -93,7 +99,10 @@ CopiedClass is backend.Change {
         teacher_id: user.id,
         assignment: Assignment { ..original.assignment, class_name: @class_name, due: @due },
         join_code: @join_code,
-        schedule: Schedule { ..original.schedule, checkpoints: db.saved_schedule(result).checkpoints },
+        schedule: Schedule {
+          ..original.schedule,
+          checkpoints: db.saved_schedule(result).checkpoints,
+        },
       }
     }
 
@@ -135,7 +144,10 @@ CopiedClass is backend.Change {
 fn moved_schedule(original: Class, due: time.Date) -> Schedule {
   state.check_year(due, field: "due")
   days = time.days_between(original.assignment.due, due)
-  Schedule { ..original.schedule, checkpoints: checkpoints.moved(original.schedule.checkpoints, days) }
+  Schedule {
+    ..original.schedule,
+    checkpoints: checkpoints.moved(original.schedule.checkpoints, days),
+  }
 }
 
 // The old code stops working, and those who joined with it stay.

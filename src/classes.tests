@@ -98,7 +98,9 @@ test "a changed code stops working, and those who joined with it stay" with scen
 
 // All of the app's rows, with a class's code blanked out.
 fn rows_without(code: Str) -> List<StoredRow> {
-  tables = ["names", "classes", "seats", "logs", "pins", "prompts", "answers", "replies", "extensions"]
+  tables = [
+    "names", "classes", "seats", "logs", "pins", "prompts", "answers", "replies", "extensions",
+  ]
   tables
     .flat_map(name => stored_rows(name))
     .map(row => StoredRow { ..row, value: row.value.replace(code, "") })

@@ -78,7 +78,9 @@ pub fn Classroom.set_weekdays(self, weekdays: List<Weekday>) {
   _ = @teacher.send(Server.days_off.set_weekdays(@id, change))
 }
 
-pub fn Classroom.add_break(self, dates: Break) { @teacher.send(Server.days_off.add_break(@id, dates)) }
+pub fn Classroom.add_break(self, dates: Break) {
+  @teacher.send(Server.days_off.add_break(@id, dates))
+}
 
 // The call that gives a student a first extension.
 pub fn Classroom.extend(self, name: Str, days: Extension) -> ExportCall<Extension?> {

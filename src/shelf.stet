@@ -17,7 +17,13 @@ pub data TaughtBook {
   safe_page: Int,
 }
 
-pub data JoinedBook { key class_id: Text, assignment: Assignment, schedule: Schedule, extension: Extension?, spans: List<Span> }
+pub data JoinedBook {
+  key class_id: Text,
+  assignment: Assignment,
+  schedule: Schedule,
+  extension: Extension?,
+  spans: List<Span>,
+}
 
 pub data Shelf { may_teach: Bool, teaching: List<TaughtBook>, reading: List<JoinedBook> }
 

@@ -83,7 +83,8 @@ fn make_call(user: User, edit db: State, edit tx: Tx, class_id: Text, call: Teac
     :set_extension(id, change) => _ = roster.set_extension(user, edit db, class_id, id, change)
     :set_quorum(quorum) => roster.set_quorum(user, edit db, class_id, quorum)
     :add_checkpoint(checkpoint) => checkpoints.add(user, edit db, class_id, checkpoint)
-    :update_checkpoint(page, change) => _ = checkpoints.update(user, edit db, class_id, page, change)
+    :update_checkpoint(page, change) =>
+      _ = checkpoints.update(user, edit db, class_id, page, change)
     :delete_checkpoint(seen) => checkpoints.delete(user, edit db, class_id, seen)
     :set_weekdays(change) => _ = days_off.set_weekdays(user, edit db, class_id, change)
     :add_break(dates) => days_off.add_break(user, edit db, class_id, dates)

@@ -32,7 +32,9 @@ fn stragglers(taught: TaughtClass, members: [ClassMember], date: time.Date) -> L
   for member in members {
     plan = Plan(taught.assignment, taught.schedule, member.extension)
     pages = pace.pages_behind(member.spans, plan, date)
-    if pages > 0 { found.push(Straggler { id: member.id, name: member.name, pages }) }
+    if pages > 0 {
+      found.push(Straggler { id: member.id, name: member.name, pages })
+    }
   }
 
   locale.sort_by(edit found, it => it.name)

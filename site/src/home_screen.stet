@@ -65,15 +65,21 @@ view TaughtCard(book: TaughtBook) {
 }
 
 view JoinedCard(book: JoinedBook) {
-  live standing = Progress(book.spans, Plan(book.assignment, book.schedule, book.extension), today.date)
+  live standing =
+    Progress(book.spans, Plan(book.assignment, book.schedule, book.extension), today.date)
 
-  <BookCard assignment={Assignment { ..book.assignment, due: @standing.plan.final.date }} href="/read/{book.class_id}">
+  <BookCard
+    assignment={Assignment { ..book.assignment, due: @standing.plan.final.date }}
+    href="/read/{book.class_id}"
+  >
     <Strip spans={book.spans} length={book.assignment.length}/>
     <p>
       "{@standing.pages_read} of {book.assignment.length} read · {@standing.pace_text()}"
       if @standing.aim() is some(aim) { " for {aim}" }
     </p>
-    if @standing.behind_text() is some(behind) { <div><span class="badge warning">{behind}</span></div> }
+    if @standing.behind_text() is some(behind) {
+      <div><span class="badge warning">{behind}</span></div>
+    }
   </BookCard>
 }
 

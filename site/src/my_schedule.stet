@@ -41,7 +41,9 @@ pub view ScheduleList(progress: Progress, extension: Extension?) {
   if not @plan.checkpoints.is_empty() or not @plan.days_off.is_empty() or extension is not none {
     <div class="stack my-schedule">
       <h2>"Schedule"</h2>
-      if extension is some(days) { <p class="muted">"These dates include {words.extra_days(days)}."</p> }
+      if extension is some(days) {
+        <p class="muted">"These dates include {words.extra_days(days)}."</p>
+      }
       <ul class="list goals">
         for goal in progress.goals key goal.checkpoint.page {
           <li id="checkpoint-{goal.checkpoint.page}">

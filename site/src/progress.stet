@@ -27,17 +27,24 @@ pub fn Progress.new(spans: [Span], plan: Plan, today: time.Date) -> Progress {
   claim result.gaps == pages.gaps(spans, plan.final.page)
 
   // Nobody is told that they've finished while a page is unread, or that they're late too soon.
-  spec fits = every it in plan.checkpoints { it.page <= plan.final.page and it.date <= plan.final.date }
+  spec fits = every it in plan.checkpoints {
+    it.page <= plan.final.page and it.date <= plan.final.date
+  }
+
   claim if fits {
     (result.pace is :finished) == every page in 1..=plan.final.page { pages.is_logged(spans, page) }
   }
 
-  claim if fits { (result.pace is :overdue) == (unread > 0 and today > plan.final.date) }
+  claim if fits {
+    (result.pace is :overdue) == (unread > 0 and today > plan.final.date)
+  }
 
   // The pace is enough for each checkpoint that's still to come, and one fewer wouldn't be.
   claim if result.pace is :daily(count, _) {
     (every it in plan.all() { it.date < today or is_enough(count, it, spans, plan, today) })
-      and any it in plan.all() { it.date >= today and not is_enough(count - 1, it, spans, plan, today) }
+      and any it in plan.all() {
+        it.date >= today and not is_enough(count - 1, it, spans, plan, today)
+      }
   }
 
   length = plan.final.page
@@ -56,7 +63,13 @@ pub fn Progress.new(spans: [Span], plan: Plan, today: time.Date) -> Progress {
   }
 }
 
-spec fn is_enough(daily: Int, goal: Checkpoint, spans: [Span], plan: Plan, today: time.Date) -> Bool {
+spec fn is_enough(
+  daily: Int,
+  goal: Checkpoint,
+  spans: [Span],
+  plan: Plan,
+  today: time.Date,
+) -> Bool {
   days = today.through(goal.date).count(date => not plan.days_off.has(date))
   daily * days >= pace.unlogged_to(spans, goal.page)
 }
@@ -104,7 +117,9 @@ pub view Figures(progress: Progress) {
         {progress.pace_text()}
       </dd>
       <dd class="muted">{pace_note(progress)}</dd>
-      if progress.behind_text() is some(behind) { <dd><span class="badge warning">{behind}</span></dd> }
+      if progress.behind_text() is some(behind) {
+        <dd><span class="badge warning">{behind}</span></dd>
+      }
     </div>
     <div class="pages-read">
       <dt class="eyebrow">"Pages read"</dt>

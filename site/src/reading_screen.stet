@@ -25,7 +25,10 @@ view ReadingScreen(class_id: Text) at "/read/{class_id}" in Shell {
   live standing = Progress(@mine.spans, @plan, today.date)
 
   <title>{@mine.assignment.title}</title>
-  <BookHeader assignment={Assignment { ..@mine.assignment, due: @plan.final.date }} teacher_name={@mine.teacher_name}/>
+  <BookHeader
+    assignment={Assignment { ..@mine.assignment, due: @plan.final.date }}
+    teacher_name={@mine.teacher_name}
+  />
   <div class="card stack panel">
     <Figures progress={@standing}/>
     <BookStrip spans={@mine.spans} length={@length}>

@@ -52,7 +52,9 @@ view ReuseForm(class_id: Text) {
     }
   >
     <h2>"Teach it to another class"</h2>
-    <p class="muted">"They get their own code, and a copy of the book, the schedule and your questions. Checkpoints move with the due date, and days off stay where they are."</p>
+    <p class="muted">
+      "They get their own code, and a copy of the book, the schedule and your questions. Checkpoints move with the due date, and days off stay where they are."
+    </p>
     <div class="pair">
       <Field label="Their class name" name="class_name" required/>
       <Field label="They finish by" name="due" type="date" required/>

@@ -125,7 +125,9 @@ view StudentTable(taught: TaughtClass, members: List<ClassMember>) {
       match field {
         "name" => {
           <a class="row-link" href="/teach/{taught.id}/students/{row.id}">{row.name}</a>
-          if row.extension is some(days) { <div><small class="muted">{words.extra_days(days)}</small></div> }
+          if row.extension is some(days) {
+            <div><small class="muted">{words.extra_days(days)}</small></div>
+          }
         }
         "strip" => <Strip spans={row.spans} length={taught.assignment.length}/>
         "urgency" => {
