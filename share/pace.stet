@@ -68,7 +68,16 @@ pub fn needed(goals: [Goal]) -> Pace {
   }
 
   var pace: Pace = if goals.all(goal => goal.status is :reached) { :finished } else { :overdue }
-  for goal in goals {
+  for done, goal in goals {
+    invariant every it in goals[..done] { it.status is not :to_come or it.days_left > 0 }
+    invariant match pace {
+      :daily(most, named) => (every it in goals[..done] { it.is_met_by(most) })
+        and goals[..done].first_where(it => not it.is_met_by(most - 1)) == named
+      :due(_) => false
+      else => (every it in goals[..done] { it.status is not :to_come })
+        and (pace is :finished) == every it in goals { it.status is :reached }
+    }
+
     if goal.status is not :to_come { continue }
     if goal.days_left <= 0 { return :due(goal) }
     pages = goal.pages_left.ceil_div(goal.days_left)
@@ -84,6 +93,11 @@ pub fn pages_behind(spans: [Span], plan: Plan, today: time.Date) -> Int {
   claim result == match (plan.checkpoints + [plan.final]).last_where(it => it.date < today) {
     some(latest) => unlogged_to(spans, latest.page)
     none => 0
+  }
+
+  // Nobody is called behind unless they still lack a page whose date has passed.
+  claim result == 0 or any it in plan.checkpoints + [plan.final] {
+    it.date < today and any page in 1..=it.page { not pages.is_logged(spans, page) }
   }
 
   page = plan.all().last_where(checkpoint => checkpoint.date < today)?.page else return 0

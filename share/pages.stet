@@ -172,6 +172,7 @@ pub fn first_gap(spans: [Span], length: PageNumber) -> Span? {
 
   first = reached(spans, length) + 1
   resumed = try spans.map(span => span.first).filter(page => first < page <= length).min()
+  prove is_logged(spans, resumed) and is_gap(spans, first, length)
   Span { first, last: resumed - 1 }
 }
 

@@ -39,6 +39,14 @@ pub fn Plan.new(assignment: Assignment, schedule: Schedule, extension: Extension
   claim result.checkpoints.size == schedule.checkpoints.size
   claim every i, own in result.checkpoints { own.is_after(schedule.checkpoints[i], extra) }
 
+  // An extension never takes time away, or puts a checkpoint after the student's due date.
+  claim result.final.date >= assignment.due
+  claim if schedule.checkpoints.all(
+    it => it.page < assignment.length and it.date < assignment.due
+  ) {
+    result.ends_with_final()
+  }
+
   final = Checkpoint { page: assignment.length, date: assignment.due }
   Plan {
     checkpoints: schedule.checkpoints.map(checkpoint => checkpoint.extended(extension)),
@@ -48,6 +56,10 @@ pub fn Plan.new(assignment: Assignment, schedule: Schedule, extension: Extension
 }
 
 pub fn Plan.all(self) -> List<Checkpoint> { @checkpoints + [@final] }
+
+pub spec fn Plan.ends_with_final(self) -> Bool {
+  every it in @checkpoints { it.page <= @final.page and it.date <= @final.date }
+}
 
 // Older data can have a mistyped due date that's within 60 days of this.
 const calendar_end = time.Date { year: 9999, month: 12, day: 31 }

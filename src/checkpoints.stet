@@ -75,6 +75,11 @@ fn find(teacher: Teacher, page: PageNumber) -> Checkpoint {
 }
 
 fn all_but(teacher: Teacher, page: PageNumber) -> List<Checkpoint> {
+  spec all = teacher.class.schedule.checkpoints
+  spec book = teacher.class.assignment
+  claim every it: Checkpoint { result.has(it) == (all.has(it) and it.page != page) }
+  claim if state.are_valid_checkpoints(all, book) { state.are_valid_checkpoints(result, book) }
+
   teacher.class.schedule.checkpoints.filter(it => it.page != page)
 }
 
@@ -86,6 +91,15 @@ fn save(edit db: State, teacher: Teacher, checkpoints: [Checkpoint]) {
 
 // Puts a checkpoint in its place among the others, or says why it has none.
 fn joined(new: Checkpoint, others: [Checkpoint], book: Assignment) -> List<Checkpoint> {
+  claim succeeds == may_join(new, others, book)
+  claim if succeeds {
+    every it: Checkpoint { result.has(it) == (it == new or others.has(it)) }
+  }
+
+  claim if succeeds and state.are_valid_checkpoints(others, book) {
+    state.are_valid_checkpoints(result, book)
+  }
+
   if others.size >= max_checkpoints {
     fail calls.invalid("A class can have up to {max_checkpoints} checkpoints.", field: "page")
   }

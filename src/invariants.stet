@@ -11,8 +11,24 @@ pub spec fn State.is_valid(self) -> Bool {
 }
 
 spec fn State.is_valid_class(self, id: Text) -> Bool {
-  if @classes.row(id) is some(class) {
-    class.checkpoints_fit() and fits_limits(class.schedule.days_off)
+  class = @classes.row(id) else return true
+  are_valid_checkpoints(class.schedule.checkpoints, class.assignment)
+    and are_valid_days_off(class.schedule.days_off)
+}
+
+pub spec fn are_valid_checkpoints(all: [Checkpoint], book: Assignment) -> Bool {
+  all.size <= 100
+    and (every it in all {
+      it.page < book.length and it.date < book.due and 2000 <= it.date.year <= 2099
+    })
+    and every j in 0..all.size {
+      every i in 0..j { all[i].page < all[j].page and all[i].date < all[j].date }
+    }
+}
+
+spec fn are_valid_days_off(days_off: DaysOff) -> Bool {
+  days_off.weekdays.size <= 6 and days_off.breaks.size <= 50 and every it in days_off.breaks {
+    2000 <= it.first.year and it.first <= it.last and it.last.year <= 2099
   }
 }
 
@@ -110,6 +126,8 @@ fn checkpoints_fit_books(before: State, after: State) -> Bool {
 }
 
 fn Class.checkpoints_fit(self) -> Bool {
+  claim result == are_valid_checkpoints(@schedule.checkpoints, @assignment)
+
   all = @schedule.checkpoints
   all.size <= 100
     and all.all(it => it.page < @assignment.length and it.date < @assignment.due)
@@ -137,6 +155,8 @@ fn days_off_fit_limits(before: State, after: State) -> Bool {
 }
 
 fn fits_limits(days_off: DaysOff) -> Bool {
+  claim result == are_valid_days_off(days_off)
+
   DaysOff { weekdays, breaks } = days_off
   weekdays.size <= 6
     and breaks.size <= 50

@@ -329,6 +329,13 @@ pub State is saved_state.Stored {
       only_teacher_extends(before, after, user_id),
     )
     proved require kept_extensions
+
+    // `invariants` guards this. A changed or copied schedule only fits if the saved one did.
+    if not tx.skips_proof {
+      proved require if before.is_valid() {
+        every id: Text { after.is_valid_class(id) }
+      }
+    }
   }
 
   // This runs after `rules`. It also runs on all the rows, when a new release starts on older data.
@@ -367,17 +374,16 @@ pub State is saved_state.Stored {
     )
     proved require kept_extensions
 
-    kept_checkpoints = checks.keeps_rule(
+    // `rules` proves that no mutation breaks these two.
+    checks.guard_rule(
       "up to 100 checkpoints run forward, inside the book and before its due date",
       checkpoints_fit_books(before, after),
     )
-    proved require kept_checkpoints
 
-    kept_days_off = checks.keeps_rule(
+    checks.guard_rule(
       "a class has up to six weekdays off, and up to 50 breaks that run forward",
       days_off_fit_limits(before, after),
     )
-    proved require kept_days_off
 
     // `is_valid` includes the first half, but the proof of a start isn't found unless it's stated.
     proved require if before.is_valid() and checks.have_passed() {

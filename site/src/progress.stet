@@ -27,15 +27,11 @@ pub fn Progress.new(spans: [Span], plan: Plan, today: time.Date) -> Progress {
   claim result.gaps == pages.gaps(spans, plan.final.page)
 
   // Nobody is told that they've finished while a page is unread, or that they're late too soon.
-  spec fits = every it in plan.checkpoints {
-    it.page <= plan.final.page and it.date <= plan.final.date
-  }
-
-  claim if fits {
+  claim if plan.ends_with_final() {
     (result.pace is :finished) == every page in 1..=plan.final.page { pages.is_logged(spans, page) }
   }
 
-  claim if fits {
+  claim if plan.ends_with_final() {
     (result.pace is :overdue) == (unread > 0 and today > plan.final.date)
   }
 
