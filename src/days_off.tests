@@ -1,5 +1,5 @@
 import test_tabs { BrowserTab, css }
-import server/scenarios
+import server/scenarios { becomes_true }
 import ../share/schedule { march_break }
 import ./classroom { Classroom }
 import ./main { play }
@@ -52,6 +52,20 @@ test "a teacher adds breaks that overlap, and deletes one" with test_tabs {
     tab.click("Delete the break for Mar 4, 2027 – Mar 7, 2027")
     tab.click("Delete it")
     expect tab.texts(css(".breaks span")) == ["Mar 3, 2027 – Mar 4, 2027", "Mar 5, 2027"]
+  })
+}
+
+test "the break that's deleted is the one that was asked about, even if the list has changed"
+    with test_tabs {
+  play(() => {
+    room = Classroom()
+    room.add_break(march_break(8, 8))
+    tab = room.teacher_tab("/schedule")
+    tab.click("Delete the break for Mar 8, 2027")
+    room.add_break(march_break(3, 4))
+    expect becomes_true(5s, () => tab.count(css(".breaks li")) == 2)
+    tab.click("Delete it")
+    expect room.schedule().days_off.breaks == [march_break(3, 4)]
   })
 }
 

@@ -131,11 +131,13 @@ test "teaching one class tells someone no secret of another, in which they're a 
       outsiders: [toms.teacher],
       () => {
         bo.send(Server.logs.add(room.id, 1, 10))
+        _ = room.teacher.send(room.extend("Bo", 60))
         _ = (room.pin(180, "Why does Daisy stay?"), bo.send(room.answer(id, "Pride.")))
         room.teacher.post_call(room.reply(id, "Whose?"))
       },
       () => {
         bo.send(Server.logs.add(room.id, 1, 200))
+        _ = room.teacher.send(room.extend("Bo", 3))
         _ = (room.pin(180, "Who dies?"), bo.send(room.answer(id, "It's all about money.")))
         room.teacher.post_call(room.reply(id, "Well put."))
       },
