@@ -2,8 +2,8 @@
 
 A reading log for a book that a class shares.
 
-- **Students** join with a code and log the pages they've read, in any order. They see the book as a strip with its gaps, and the pages a day that will finish it on time. The teacher's questions open as they reach them.
-- **Teachers** pin questions to pages, and choose how many students to wait for. They see how far discussion can go, who would hear spoilers, and everyone's reading and answers, which they can reply to. A book and its questions can be copied for another class.
+- **Students** join with a code and log the pages they've read, in any order. They see the book as a strip with its gaps, the pages a day that will meet each checkpoint, and any pages that they're behind. The teacher's questions open as they reach them.
+- **Teachers** pin questions to pages, set checkpoints and days off, give extensions, and choose how many students to wait for. They see how far discussion can go, who would hear spoilers, who is behind, and everyone's reading and answers, which they can reply to. A book, its schedule and its questions can be copied for another class.
 - **Admins** say who is a teacher, and can teach too. Any admin can demote or disable another.
 
 NOTES.md has the rules.
@@ -29,7 +29,7 @@ The server is in src/, where state.stet, rules.stet and invariants.stet say what
 The proofs are about calls that return. They take Stet's store on trust, and its word for who is signed in.
 
 For every change that the server can save (src/rules.stet):
-- Only a teacher starts a class. Only they change it, its questions or its replies, or remove a student and let them back.
+- Only a teacher starts a class. Only they change it, its schedule, its extensions, its questions or its replies, or remove a student and let them back.
 - A class is only started, or its book changed, with a due date from 2000 to 2099.
 - Nobody is put in a class by someone else, or joins one that they teach. The address that they joined with stays until the class is deleted.
 - Only a student in the class writes in their own log. A new entry is within the book, and has the time that it was saved. An old one keeps its pages and its time until the class is deleted.
@@ -38,7 +38,9 @@ For every change that the server can save (src/rules.stet):
 
 For the saved data as a whole (src/invariants.stet):
 - Every question has both a page and a text, every answer has its question, and every reply has its answer.
-- A log, an answer and the reply to it are owned by the student that they're filed under.
+- A log, an extension, an answer and the reply to it are owned by the student that they're filed under.
+- A class has up to 100 checkpoints. They run forward in both page and date, and each is before the book's last page and its due date.
+- It has up to six weekdays off, and up to 50 breaks, none of which ends before it begins. The dates of checkpoints and breaks are from 2000 to 2099.
 - A deleted class leaves nothing behind.
 
 For what's accepted (the claims on each mutation):
@@ -46,30 +48,36 @@ For what's accepted (the claims on each mutation):
 - However full their log is, each page of a valid range that they send ends up in an entry, which counts or can be restored.
 - An answer to an open question, or a teacher's reply to an answer, is accepted if it isn't from a screen that's out of date. It's saved as it was written, and replaces no other.
 - A teacher's new question is saved as it was written, if the book has its page.
+- A teacher's new checkpoint or break is accepted exactly when it keeps to the rules above. An extension of 1 to 60 days, or taking one back, is accepted exactly when the student has joined the class and the teacher's screen isn't out of date.
 - Editing a question counts as a rewording exactly when its text changes. A changed answer is filed under the latest wording, and one that's saved unchanged stays as it was.
 - Joining a class takes a code that matches its current one. What counts as a match, and that a right code is accepted, are only tested.
 
 For what a change leaves alone (the claims on each mutation, in the words of src/differences.stet):
 - Changing a class's book, its code or the number to wait for, removing a student or letting them back, and changing one's own name each save what was asked for, and alter nothing else in the app's tables. Starting a class adds just that class.
+- Adding, changing or deleting a checkpoint, changing the days off and setting an extension each save what was asked for, and alter nothing else.
 - Pinning or editing a question, logging, crossing out, answering and replying each save what was sent in its own place, and nothing anywhere else. So none copies a secret to where someone else could see it. Joining touches only that student's seat.
-- Copying a class adds just a class and its questions, each with the page and the text of one in the original.
+- Copying a class adds just a class and its questions, each with the page and the text of one in the original. The copy has the same days off and no extensions, and each checkpoint is moved by as many days as the due date.
 - Deleting a question or a class removes it and what belongs to it, and alters nothing else.
 
 For what a student is sent (src/answers.stet, src/reading.stet, src/shelf.stet):
-- They get each of their books and no other, with its saved length and date, the ranges that they've logged and not crossed out, and the page of every question.
+- They get each of their books and no other, with its saved length, date and schedule, their own extension, the ranges that they've logged and not crossed out, and the page of every question.
 - They get a question's text exactly when they've logged every page up to its own. It's the saved text, and comes with their saved answer and the reply. The answer is marked exactly when it's filed under an earlier wording.
 
-For what's kept from them, which is a locked question's text and whether it was reworded, and anyone else's log, answers and replies (src/secrecy.stet, src/teachers_only.stet):
+For what's kept from them, which is a locked question's text and whether it was reworded, and anyone else's log, extension, answers and replies (src/secrecy.stet, src/teachers_only.stet):
 - None of those makes any difference to their screen for a book, or to the result or the refusal when they join, log pages, cross out an entry or answer.
 - Nor does it to their home screen, unless they also teach a class.
 - Each query and mutation for a class's teacher refuses everyone else, in the same words as if there were no such class.
-- The compiler checks that no other route can open a saved question, log, answer or reply (src/main.stet).
+- The compiler checks that no other route can open a saved question, log, extension, answer or reply (src/main.stet).
 
 For the figures (share/, src/roster.stet, src/shelf.stet, site/src/progress.stet):
 - Each page counts once, and a bookmark is the last page before the first unlogged one. A student has started exactly when some page of the book counts.
-- The strip's stretches cover the book once, in order, and mark each page truly as read, reread, a gap or still to come. The gaps are exactly the unlogged pages that have a logged one later in the book.
-- Given today's date, the daily pace is the least that finishes the unlogged pages by the due date, counting both days. A book is finished exactly when every page is logged, and otherwise overdue exactly when the date has passed.
-- The teacher is sent each student who is in the class, once, and nobody else, with the bookmark that their saved log gives, the time of its last entry, and how many entries are crossed out.
+- The strip's stretches cover the book once, in order, and mark each page truly as read, reread, a gap or still to come. The gaps are exactly the unlogged pages that have a logged one later in the book. The first gap, which "Waiting on" names, is the whole of the earliest one.
+- An extension moves each checkpoint and the due date by just that many days, up to the end of the year 9999, and moves no day off.
+- The reading days between two dates are exactly those, counting both, that are neither a weekday off nor in a break.
+- Given today's date and a student's own dates, the daily pace is the least for which the reading days left cover the unlogged pages up to every checkpoint still to come. It names the first checkpoint that one fewer a day would miss. If such a checkpoint has unlogged pages and no reading day left, the first of those takes the pace's place.
+- A checkpoint is reached exactly when every page up to it is logged, and otherwise missed exactly when its date has passed. A student is behind by their unlogged pages up to the last one that has passed.
+- A book is finished exactly when every page is logged, and otherwise overdue exactly when the student's own due date has passed.
+- The teacher is sent each student who is in the class, once, and nobody else, with their saved extension, the bookmark that their saved log gives, the time of its last entry, and how many entries are crossed out.
 - On the teacher's home screen, a page is safe exactly when the chosen number of those students have reached it. That's all of them if no number was chosen or the class is smaller, and then the safe page is past nobody's bookmark. The choice is sent as it was saved.
 
 ## What's checked as it runs
@@ -77,19 +85,22 @@ For the figures (share/, src/roster.stet, src/shelf.stet, site/src/progress.stet
 - Only an admin sets someone else's name. That's checked on every change, and isn't proved.
 
 ## What's only tested
-- What the page draws, which date it takes for today, and what it passes to the proved arithmetic. That includes the safe page on a class's Discussion screen, which the page works out as the slider moves, and where the strip's stretches fall. Both are tested in Chromium.
+- What the page draws, which date it takes for today, and what it passes to the proved arithmetic. That includes the safe page on a class's Discussion screen, which the page works out as the slider moves, where the strip's stretches fall, and that no pin or flag on it covers another. Those are tested in Chromium.
+- That each screen uses the right student's extension, the order of the Students table, and Discussion's next checkpoint, its count and the order of those who are behind.
+- That reading the lowest unlogged pages at the pace, day by day, meets every checkpoint. share/pace.tests plays that on generated schedules, and the proof covers the totals.
+- Which field a refusal is shown at, and its words.
 - That a screen says "all" only when discussion waits for everyone, and shows the mark with each answer that has one.
 - That what someone is sent as a teacher of one class says nothing of another, and that the routes for accounts and for starting a class give nothing away by a count or a refusal. Nothing checks how long a reply takes.
 - That the routes for accounts copy no secret. The claims about what a change leaves alone cover the app's tables, and not Stet's own accounts, mail or log.
 - That a rewording marks every existing answer. The proofs cover each edit and each answer, but not a whole history of them.
 - How a teacher's lists of questions and answers are put together, and a student's list of entries.
-- That a teacher's changes are accepted, apart from pinning and replying, that a new question gets an id of its own, and that a copy has every question. Starting or copying a class and changing its code each draw a code first, and the proofs begin after that. src/model.tests plays several of a teacher's changes in generated orders, along with students' work, against a plain model.
-- That older data opens, with its answers unmarked and a mistyped due year that can be corrected (test/older_data.py).
+- That a teacher's changes are accepted, apart from pinning, replying, extensions and new checkpoints and breaks, that a new question gets an id of its own, and that a copy has every question. Starting or copying a class and changing its code each draw a code first, and the proofs begin after that. src/model.tests plays several of a teacher's changes in generated orders, along with students' work, against a plain model.
+- That older data opens, with no schedule, its answers unmarked and a mistyped due year that can be corrected (test/older_data.py).
 - Accounts and roles.
 - Unsaved typing, screens that are out of date, people acting at once, lost replies, crashes and restarts.
 
 ## Stet's parts
-The page uses the starter's look, data_table, dialog, menus, toasts, tooltips, relative_time, avatar and icons. It leaves out range_slider for logging pages, since one exact page among hundreds is easier to type than to drag to. It leaves out tabs for a class's sections, which are links, since a screen that's left by a tab loses its unsaved typing. There's no part for charts, so the strip and the class's chart are plain markup.
+The page uses the starter's look, data_table, dialog, menus, toasts, tooltips, relative_time, avatar and icons. It leaves out range_slider for logging pages, since one exact page among hundreds is easier to type than to drag to. It leaves out tabs for a class's sections, which are links, since a screen that's left by a tab loses its unsaved typing. There's no part for charts, so the strip, its pins and the class's chart are plain markup. Checkpoints and breaks are short lines in one fixed order, so they're lists and not data tables.
 
 ## Putting it online
 Stet's pages are experimental, and `stet doc KNOWN.pages` lists their known bugs.
