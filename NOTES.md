@@ -1,14 +1,14 @@
 # Notes
 
 ## Open questions
-None.
+- What should a snow day do when it would move two dates onto one day? With weekends off, a checkpoint on Friday and the next one, or the due date, on Saturday would both become Monday. Checkpoints have to run forward, so for now that snow day is refused, and the teacher is told which checkpoint to move first. The later date could be pushed further instead, but it then wouldn't be on the first reading day after its present one.
 
 ## Rules that always hold
 Who may see and do what:
 - A visitor can only sign in, reset a password, or create an account, which starts as a student's.
 - A student joins a class with its code. They see its book and schedule, their own extension, their own log, the page of each question, the questions that they've opened, their own answers and the teacher's replies to those.
 - Nobody is put in a class by someone else, or is a student in a class that they teach.
-- A teacher starts classes. In their own, and in no other, they change the book and its schedule, give extensions, pin questions, read every log and answer, reply, and remove students.
+- A teacher starts classes. In their own, and in no other, they change the book and its schedule, call snow days, give extensions, pin questions, read every log and answer, reply, and remove students.
 - A teacher's change alters only what they asked for.
 - A class has one teacher. If they leave, nobody takes over, and its students carry on without them.
 - An admin says who is a teacher, and can teach too. Being an admin opens nobody else's class.
@@ -23,6 +23,8 @@ Reading:
 The schedule:
 - Reading the daily pages that are shown, lowest unlogged first, on each reading day meets every checkpoint that's still to come, and one fewer a day wouldn't. The book's last page and its due date are always the final checkpoint.
 - The teacher's checkpoints run forward in both page and date, and each is before the book's last page and its due date.
+- A snow day is saved whole or not at all, and the same day never pushes the dates twice while its break stands.
+- A snow day moves no date earlier, so it never puts a student further behind.
 - A student learns nothing of a classmate's extension.
 - The schedule never affects which questions open, or the safe page.
 
@@ -48,6 +50,9 @@ Discussion:
 - A class has up to 100 checkpoints, each a page and a date. Settings refuses a length or a due date that isn't after all of them, and changing the due date moves none.
 - A class has up to six weekdays off, and up to 50 breaks, which may overlap or repeat. A break is corrected by deleting it and adding another. Every other day is a reading day. Logging stays open on a day off, and a checkpoint may fall on one.
 - The dates of checkpoints and breaks are from 2000 to 2099, and may have passed. Whatever breaks a rule of the schedule is refused at its field with the reason, and what was typed stays.
+- A snow day is a reading day, no later than the class's due date, and may have passed. It becomes an ordinary break of one day. The due date, and every checkpoint dated that day or later, each move to the first reading day after their present date. Earlier checkpoints stay, no page changes, and extensions keep their number of days, counted from the new dates.
+- The teacher is told the new due date. Deleting a snow day's break moves nothing back, as the form says, and that day can then be called again.
+- A snow day is refused if it's already off, if it's after the due date, if the class has 50 breaks, if it or a moved date would be outside 2000 to 2099, or if two dates would move to the same day.
 - An extension is 1 to 60 calendar days, and can be changed or taken back. It moves every checkpoint and the due date for that student, wherever their progress is shown, but no day off. It's kept while they're removed. It can take a date past 2099, but not past the calendar's end in 9999.
 - Copying a class moves its checkpoints by as many days as the due date moved, and is refused if one would leave the years 2000 to 2099. Days off are copied unmoved, and extensions aren't copied.
 - A checkpoint is still to come through its own date, on the viewer's device. It's reached once every page up to it is logged, however late, and otherwise missed once it has passed.
@@ -57,7 +62,8 @@ Discussion:
 - After a student's own due date, the pages that are left show as overdue. Students and Discussion count those as behind, even in a class with no schedule, and the student's own figures give them just once, as overdue. Logging and answering stay open.
 - On Students, "Pace needed" sorts those who have finished first, then by pages a day, then those with pages due and no reading day, and then those who are overdue.
 - Discussion gives the next checkpoint by the class's own dates, and how many of those in the class have reached it with no gaps. It lists who is behind by each student's own dates, most pages first and then by name.
-- "Waiting on" names the first gap of anyone there who has one.
+- "Waiting on", "Would hear spoilers" and the tooltip on a student's bar name the first gap of anyone who has one.
+- When everyone has the same bookmark, "Waiting on" lists just those who have a gap, and is hidden if nobody has one.
 - No question's pin or checkpoint's flag on a strip covers another. Those that are too close are stacked.
 - Starting, copying or changing a class takes a due date from 2000 to 2099, even one that has passed. Any other is refused at its field, and what was typed stays. A class that's already saved with another year works as usual, but its Settings can't be saved until the date is corrected.
 - Discussion waits for everyone until the teacher chooses a smaller number. Moving the slider to its end means everyone again.
