@@ -31,7 +31,8 @@ test "the safe page follows the number of students, which is remembered" with te
 
     tab.type("Students to wait for", "1")
     expect safe_pages(tab) == "Through page 120" and tab.is_visible("Would hear spoilers")
-    expect tab.texts(css(".behind li > *")) == ["Bo", "page 60", "Cy", "page 20"]
+    expect tab.texts(css(".behind li > *"))
+      == ["Bo", "page 60", "Cy", "page 20, skipped pages 21–22"]
 
     tab.type("Students to wait for", "2")
     tab.reload()
@@ -56,6 +57,61 @@ test "Waiting on names the first gap of anyone who has one" with test_tabs {
     for student in [cy, ed] { student.send(Server.logs.add(room.id, 1, 1)) }
     tab.reload()
     expect tab.texts(css(".behind li")) == ["Cy page 1, skipped page 2", "Ed page 1"]
+  })
+}
+
+// An open tooltip keeps its words, so the pointer comes to each bar from elsewhere.
+fn bar_tips(tab: BrowserTab) -> List<Text> {
+  List.filled_by(tab.count(css(".lane")), i => {
+    tab.hover(css(".safe-page"))
+    wait(1s)
+    tab.hover(css(".lane:nth-child({i + 1})"))
+    wait(1s)
+    tab.texts(role(:tooltip)).join("")
+  })
+}
+
+test "a gap is named among the spoilers and on the chart, and for a class of one until it's filled"
+    with test_tabs {
+  play(() => {
+    room = Classroom.scheduled()
+    _ = (room.enroll("Ann", [(1, 20)]), room.enroll("Di", [(1, 90)]))
+    (cy, tab) = (room.enroll("Cy", [(3, 120)]), room.teacher_tab())
+    tab.type("Students to wait for", "1")
+    expect safe_pages(tab) == "Through page 90" and tab.is_visible("Would hear spoilers")
+    expect tab.texts(css(".behind li")) == ["Ann page 20", "Cy skipped pages 1–2"]
+    expect bar_tips(tab) == ["Di: page 90", "Ann: page 20", "Cy: skipped pages 1–2"]
+
+    for name in ["Ann", "Di"] { room.remove(name) }
+    wait(2s)
+    expect safe_pages(tab) == "Nothing yet" and tab.is_visible("Waiting on")
+    expect tab.texts(css(".behind li")) == ["Cy skipped pages 1–2"]
+
+    cy.send(Server.logs.add(room.id, 1, 2))
+    wait(2s)
+    expect not tab.is_visible("Waiting on") and tab.count(css(".behind")) == 0
+    expect safe_pages(tab) == "Through page 120" and bar_tips(tab) == ["Cy: page 120"]
+  })
+}
+
+test "when everyone has the same bookmark, Waiting on lists just those with a gap" with test_tabs {
+  play(() => {
+    room = Classroom()
+    (_, bo) = (room.enroll("Ann", [(1, 20)]), room.enroll("Bo", [(1, 20)]))
+    tab = room.teacher_tab()
+    expect not tab.is_visible("Waiting on")
+
+    bo.send(Server.logs.add(room.id, 150, 160))
+    wait(2s)
+    expect tab.is_visible("Waiting on")
+    expect tab.texts(css(".behind li")) == ["Bo page 20, skipped pages 21–149"]
+    expect bar_tips(tab) == ["Ann: page 20", "Bo: page 20, skipped pages 21–149"]
+
+    // Pages past the book's end leave no gap behind them.
+    shortening = calls.Edit.of(gatsby(), gatsby(length: 149))
+    _ = room.teacher.send(Server.class_settings.update(room.id, shortening))
+    wait(2s)
+    expect not tab.is_visible("Waiting on") and bar_tips(tab) == ["Ann: page 20", "Bo: page 20"]
   })
 }
 

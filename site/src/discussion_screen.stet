@@ -124,38 +124,31 @@ view SafeQuestions(class_id: Text, pinned: List<Question>, safe_page: Int) {
   </ul>
 }
 
-// With nobody behind the safe page, this lists those whom the next page is waiting for.
+// With nobody behind the safe page, this lists those whom the next page is waiting for. If that's
+// the whole class, only those with a gap are worth naming.
 view LeftBehind(class_id: Text, members: List<ClassMember>, safe_page: Int, length: PageNumber) {
   live behind = members.filter(member => member.reached < safe_page)
-  live last_there = members.filter(member => member.reached == safe_page)
+  live awaited = if members.all(member => member.reached == safe_page) {
+    members.filter(member => pages.first_gap(member.spans, length) is not none)
+  } else {
+    members.filter(member => member.reached == safe_page)
+  }
 
   if not @behind.is_empty() {
     <h2>"Would hear spoilers"</h2>
-    <MemberList class_id={class_id} members={@behind}>
-      view place(member) { {words.bookmark(member.reached)} }
-    </MemberList>
-  } else if @last_there.size < members.size {
+    <MemberList class_id={class_id} members={@behind} length={length}/>
+  } else if not @awaited.is_empty() {
     <h2>"Waiting on"</h2>
-    <MemberList class_id={class_id} members={@last_there}>
-      view place(member) { {holdup(member, length)} }
-    </MemberList>
+    <MemberList class_id={class_id} members={@awaited} length={length}/>
   }
 }
 
-// Someone who has skipped a page may have read far past their bookmark.
-fn holdup(member: ClassMember, length: PageNumber) -> Text {
-  bookmark = words.bookmark(member.reached)
-  gap = pages.first_gap(member.spans, length) else return bookmark
-  skipped = "skipped {words.page_range(gap)}"
-  if member.reached == 0 { skipped } else { "{bookmark}, {skipped}" }
-}
-
-view MemberList(class_id: Text, members: List<ClassMember>, place: view(ClassMember)) {
+view MemberList(class_id: Text, members: List<ClassMember>, length: PageNumber) {
   <ul class="list behind">
     for member in members {
       <li>
         <div><a href="/teach/{class_id}/students/{member.id}">{member.name}</a></div>
-        <span class="muted">place(member)</span>
+        <span class="muted">{words.place(member.reached, member.spans, length)}</span>
       </li>
     }
   </ul>

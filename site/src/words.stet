@@ -1,6 +1,7 @@
 // How pages and counts are written in a sentence.
 import locale
 import time
+import ../../share/book { PageNumber }
 import ../../share/discussion { Quorum }
 import ../../share/pages { Span }
 import ../../share/schedule { Break, Checkpoint, Extension, Weekday }
@@ -38,8 +39,13 @@ pub fn break_dates(dates: Break) -> Text {
 
 pub fn extra_days(days: Extension) -> Text { days.with_noun("extra day", "extra days") }
 
-pub fn bookmark(reached: Int) -> Text {
-  if reached == 0 { "before page 1" } else { "page {reached}" }
+// Gives "page 20" or "page 20, skipped pages 21–22", since someone who has skipped a page may have
+// read far past their bookmark.
+pub fn place(reached: Int, spans: [Span], length: PageNumber) -> Text {
+  bookmark = if reached == 0 { "before page 1" } else { "page {reached}" }
+  gap = pages.first_gap(spans, length) else return bookmark
+  skipped = "skipped {page_range(gap)}"
+  if reached == 0 { skipped } else { "{bookmark}, {skipped}" }
 }
 
 pub fn safe_pages(safe_page: Int, length: Int) -> Text {
