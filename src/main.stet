@@ -27,6 +27,7 @@ import ./roster
 import ./routes
 import ./secrecy  // so that a release proves it
 import ./shelf
+import ./snow_days
 import ./state { database }
 import ./teachers_only  // so that a release proves it
 
@@ -64,6 +65,7 @@ claim never uses access.teacher except [
   roster.members, roster.one, roster.removed,
   roster.set_extension, roster.set_quorum, roster.set_removed,
   shelf.mine,
+  snow_days.call,
 ]
 
 fn main() {

@@ -16,6 +16,7 @@ import ./reset
 import ./responses
 import ./roster
 import ./shelf
+import ./snow_days
 import ./state { database }
 
 // To keep one user from filling the server, add `calls_per_tenant` (`stet doc OVERLOAD`).
@@ -41,6 +42,7 @@ pub fn add(edit router: backend.Router) {
   responses.add_routes(edit router)
   roster.add_routes(edit router)
   shelf.add_routes(edit router)
+  snow_days.add_routes(edit router)
   backend.add_sign_out(edit router, database)
   router.background(() => account_mail.send_codes(database))
   router.background(() => account_mail.send_links(database))

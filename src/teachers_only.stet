@@ -1,5 +1,6 @@
 // A proof that a teacher's queries and mutations tell nobody else anything. Nothing calls it.
 import calls { CallError, Edit, Seen }
+import time
 import server/backend { Tx, User }
 import ../share/book { Assignment, PageNumber }
 import ../share/discussion { Quorum }
@@ -13,6 +14,7 @@ import ./days_off
 import ./questions { Question, QuestionDetails }
 import ./responses
 import ./roster
+import ./snow_days
 import ./state { MessageText, State }
 
 // Every export for a class's teacher, with its arguments. `classes.reuse` and `classes.change_code`
@@ -41,6 +43,7 @@ pub type TeacherCall =
   | set_weekdays(change: Edit<List<Weekday>>)
   | add_break(dates: Break)
   | delete_break(dates: Break)
+  | call_snow_day(date: time.Date)
 
 pub fn refuses_others(
   user: User,
@@ -89,5 +92,6 @@ fn make_call(user: User, edit db: State, edit tx: Tx, class_id: Text, call: Teac
     :set_weekdays(change) => _ = days_off.set_weekdays(user, edit db, class_id, change)
     :add_break(dates) => days_off.add_break(user, edit db, class_id, dates)
     :delete_break(dates) => days_off.delete_break(user, edit db, class_id, dates)
+    :call_snow_day(date) => _ = snow_days.call(user, edit db, class_id, date)
   }
 }
