@@ -1,7 +1,7 @@
 import calls { Edit, ExportCall, Seen }
 import tasks
-import test_tabs
-import server/scenarios { kill, start }
+import test_tabs { BrowserTab, css }
+import server/scenarios { becomes_true, kill, start, wait }
 import ../share/book { Assignment }
 import ../share/schedule { Schedule, by_march, march, march_break }
 import ./answers
@@ -261,5 +261,79 @@ test "a snow day is saved whole or not at all, even if the server crashes or its
     again = room.teacher.post_call(snow_day(room, march(3)))
     expect again.status() / 100 == if is_saved { 4 } else { 2 }
     expect dates(room) == [8, 15, 22] and room.schedule().days_off.breaks == [march_break(3, 3)]
+  })
+}
+
+fn call_by_form(tab: BrowserTab, date: Str) {
+  tab.type("Day closed", date)
+  tab.click("Call snow day")
+}
+
+test "the form tells the teacher the new due date, and pushes once whatever the network does"
+    with test_tabs {
+  play(() => {
+    room = Classroom.scheduled()
+    tab = room.teacher_tab("/schedule")
+    expect tab.has_text(css(".snow-day"), "Deleting the break later moves nothing back.")
+    tab.set_network(each(:ok, :lost_request(1), :lost_reply(1), :repeat(5s)))
+    call_by_form(tab, "2027-03-03")
+    expect becomes_true(45s, () => tab.is_visible("The book is now due Mon, Mar 22, 2027."))
+    wait(45s)
+    expect tab.value("Day closed") == "" and tab.count(css(".field-error")) == 0
+    expect tab.texts(css(".breaks span")) == ["Mar 3, 2027"]
+    expect tab.texts(css(".checkpoints span")) == [
+      "Page 80 by Mon, Mar 8, 2027",
+      "Page 140 by Mon, Mar 15, 2027",
+      "Page 200 by Mon, Mar 22, 2027",
+    ]
+  })
+}
+
+test "a refusal is shown at the field, which keeps what was typed" with test_tabs {
+  play(() => {
+    room = Classroom.scheduled()
+    for _ in 0..50 { room.add_break(march_break(35, 36)) }
+    tab = room.teacher_tab("/schedule")
+    for (date, reason) in [
+      ("2027-03-06", "That day is already off."),
+      ("2027-03-22", "Enter a day no later than the book's due date."),
+      ("1999-03-03", "Enter a year from 2000 to 2099."),
+      ("2027-03-03", "A class can have up to 50 breaks."),
+    ] {
+      call_by_form(tab, date)
+      expect tab.texts(css(".snow-day .field-error")) == [reason]
+      expect tab.attribute("Day closed", "aria-invalid") == "true"
+      expect tab.value("Day closed") == date
+    }
+  })
+}
+
+test "a tab that was opened before a snow day can't call it again" with test_tabs {
+  play(() => {
+    room = Classroom.scheduled()
+    stale = room.teacher_tab("/schedule")
+    stale.set_network(:offline)
+    _ = room.teacher.send(snow_day(room, march(3)))
+    stale.type("Day closed", "2027-03-03")
+    expect stale.is_visible("No breaks yet.")
+    stale.set_network(:ok)
+    stale.click("Call snow day")
+    expect stale.texts(css(".field-error")) == ["That day is already off."]
+    expect dates(room) == [8, 15, 22]
+  })
+}
+
+test "a save from a screen that's older than a snow day doesn't put a date back" {
+  play(() => {
+    room = Classroom.scheduled()
+    (book, _) = saved(room)
+    _ = room.teacher.send(snow_day(room, march(3)))
+    retitling = Edit.of(book, Assignment { ..book, title: "Emma" })
+    expect room.teacher.send(Server.class_settings.update(room.id, retitling)) fails e
+      and e.kind is :invalid
+    repaging = Edit.of(by_march(80, 5), by_march(70, 5))
+    expect room.teacher.send(Server.checkpoints.update(room.id, 80, repaging)) fails e
+      and e.kind is :invalid
+    expect dates(room) == [8, 15, 22]
   })
 }

@@ -1,9 +1,11 @@
-// A teacher's forms for the weekdays that are off, and for breaks.
+// A teacher's forms for the weekdays that are off, and for breaks and snow days.
 import editing { Draft }
+import icons { Icon }
 import widgets/dialog
 import widgets/toasts
 import ../../share/schedule { Break, Weekday }
 import ../../src/days_off
+import ../../src/snow_days
 import ./layout { Field }
 import ./words
 
@@ -49,6 +51,25 @@ pub view NewBreakForm(class_id: Text) {
     <Field label="First day off" type="date" value={edit @draft.first} required/>
     <Field label="Last day off" type="date" value={edit @draft.last} required/>
     <button>"Add break"</button>
+  </form>
+}
+
+pub view SnowDayForm(class_id: Text) {
+  <form
+    class="card snow-day"
+    on.submit={
+      due = await Server.snow_days.call(class_id, form)
+      form.reset()
+      toasts.show("The book is now due {words.day_in_full(due)}.", kind: :success, duration: 10s)
+    }
+  >
+    <h2>"Snow day"</h2>
+    <p class="muted">
+      "The day becomes a break. The due date, and each checkpoint from that day on, move to their "
+      "next reading day. Deleting the break later moves nothing back."
+    </p>
+    <Field label="Day closed" type="date" name="date" required/>
+    <button><Icon name={icons.snowflake}/>"Call snow day"</button>
   </form>
 }
 

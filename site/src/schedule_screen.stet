@@ -3,7 +3,7 @@ import ../../share/schedule { Plan }
 import ../../src/classes
 import ./checkpoint_forms { CheckpointRow, NewCheckpointForm }
 import ./class_layout { ClassLayout }
-import ./days_off_forms { BreakList, NewBreakForm, WeekdaysForm }
+import ./days_off_forms { BreakList, NewBreakForm, SnowDayForm, WeekdaysForm }
 import ./words
 
 view ScheduleScreen(class_id: Text) at "/teach/{class_id}/schedule" in ClassLayout {
@@ -35,5 +35,6 @@ view ScheduleScreen(class_id: Text) at "/teach/{class_id}/schedule" in ClassLayo
       <BreakList class_id={class_id} breaks={@taught.schedule.days_off.breaks}/>
     </div>
     <div class="desk-side"><NewBreakForm class_id={class_id}/></div>
+    <SnowDayForm class_id={class_id}/>
   </div>
 }

@@ -22,13 +22,16 @@ pub fn answer_count(count: Int) -> Text { count.with_noun("answer", "answers") }
 
 pub fn day(date: time.Date) -> Text { locale.date(date, :month_and_day) }
 
+// Gives "Fri, Mar 5, 2027".
+pub fn day_in_full(date: time.Date) -> Text {
+  "{locale.date(date, :short_weekday)}, {locale.date(date)}"
+}
+
 // Gives "page 80 by Mar 5".
 pub fn checkpoint(it: Checkpoint) -> Text { "page {it.page} by {day(it.date)}" }
 
 // Gives "Page 80 by Fri, Mar 5, 2027".
-pub fn checkpoint_in_full(it: Checkpoint) -> Text {
-  "Page {it.page} by {locale.date(it.date, :short_weekday)}, {locale.date(it.date)}"
-}
+pub fn checkpoint_in_full(it: Checkpoint) -> Text { "Page {it.page} by {day_in_full(it.date)}" }
 
 pub fn weekday(it: Weekday) -> Text { locale.weekday_name(Int(it) + 1) }
 
