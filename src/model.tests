@@ -1,6 +1,7 @@
 // Plays generated actions on the server and on a plain model of NOTES.md, and compares them after
 // each one. The book is short, so that ranges often overlap and questions often open.
 import calls { Edit, Seen }
+import time
 import server/scenarios { TestClient, kill, start }
 import ../share/book { Assignment }
 import ../share/schedule { Checkpoint, DaysOff, Extension, Weekday, by_march, march, march_break }
@@ -15,6 +16,7 @@ import ./questions { QuestionDetails }
 import ./responses
 import ./roster
 import ./shelf
+import ./snow_days
 import ./state { MessageText }
 
 with scenarios
@@ -44,6 +46,7 @@ type Action =
   | toggle_weekday(Weekday)
   | add_break(Day, Day)
   | delete_break(Choice)
+  | snow_day(Day)
   | extend(Who, Extension?)
   | crash
 
@@ -97,6 +100,20 @@ fn Pupil.has_reached(self, last: Int) -> Bool {
   }
 
   true
+}
+
+// March 1 is a Monday.
+fn Model.is_off(self, day: Int) -> Bool {
+  @days_off.weekdays.has(Weekday.all[(day - 1) % 7])
+    or @days_off.breaks.any(it => it.first.through(it.last).has(march(day)))
+}
+
+// Where a snow day on `closed` leaves a date.
+fn Model.pushed(self, day: Int, closed: Int) -> Int {
+  if day < closed { return day }
+  var next = day + 1
+  while @is_off(next) { next += 1 }
+  next
 }
 
 fn Model.new() -> Model {
@@ -217,6 +234,18 @@ fn Model.act(edit self, action: Action, text: MessageText) {
     :delete_break(choice) => if choice < @days_off.breaks.size {
       room.teacher.send(Server.days_off.delete_break(room.id, @days_off.breaks.remove(choice)))
     }
+    :snow_day(closed) => {
+      due = @pushed(@due, closed)
+      wanted = @checkpoints.map(
+        it => by_march(it.page, @pushed(time.days_between(march(0), it.date), closed))
+      )
+      is_fair = not @is_off(closed) and closed <= @due and fit_together(wanted, @length, due)
+      if attempt(room.teacher, Server.snow_days.call(room.id, march(closed)), is_fair) {
+        @due = due
+        @checkpoints = wanted
+        @days_off.breaks.push(march_break(closed, closed))
+      }
+    }
     :extend(who, days) => {
       edit pupil = @pupils[Int(who)]
       change = Edit.of(pupil.extension, days)
@@ -317,5 +346,14 @@ test "the model also agrees as a schedule is made, pressed against the book's en
     :add_break(6, 7), :add_break(5, 5), :extend(:bo, 60), :set_removed(:bo, true), :extend(:bo, 1),
     :crash, :set_removed(:bo, false), :log(:bo, 4, 4), :answer(:bo, 1), :extend(:bo, none),
     :delete_checkpoint(2), :delete_break(0), :toggle_weekday(:sunday),
+  ])
+}
+
+test "the model also agrees as snow days push a schedule over days off, or would bunch it up" {
+  play_actions([
+    :add_checkpoint(2, 6), :add_checkpoint(3, 7), :add_checkpoint(5, 9), :extend(:bo, 2),
+    :toggle_weekday(:sunday), :snow_day(5), :snow_day(7), :snow_day(11), :snow_day(8),
+    :snow_day(8), :crash, :delete_checkpoint(1), :snow_day(5), :add_break(11, 11), :snow_day(9),
+    :delete_checkpoint(1), :snow_day(9), :delete_break(0), :snow_day(8), :snow_day(10),
   ])
 }

@@ -19,6 +19,20 @@ def fill_schedule(teacher, class_id):
     teacher.call("days_off/set_weekdays", class_id=class_id, change={"was": [], "now": weekdays})
 
 
+def call_snow_day(teacher, class_id):
+    """Makes it the 50th break, and moves every date to the next Sunday that's in no other."""
+    before = teacher.call("classes/taught", class_id=class_id)["schedule"]
+    teacher.call("days_off/delete_break", class_id=class_id, dates=before["days_off"]["breaks"][0])
+    began = time.monotonic()
+    due = teacher.call("snow_days/call", class_id=class_id, date="2030-01-06")
+    print(f"the snow day took {time.monotonic() - began:.3f} s")
+    after = teacher.call("classes/taught", class_id=class_id)["schedule"]
+    assert (due, len(after["days_off"]["breaks"])) == ("2099-01-04", 50)
+    assert [it["date"] for it in after["checkpoints"][:2]] == ["2030-09-15", "2031-08-17"]
+    for was, now in zip(before["checkpoints"], after["checkpoints"], strict=True):
+        assert now["page"] == was["page"] and now["date"] > was["date"]
+
+
 def check(server_log):
     teacher = sign_in("admin")
     book = {"class_name": "A", "title": "Clarissa", "author": "", "length": 5000, "due": "2099-01-01"}
@@ -68,6 +82,7 @@ def check(server_log):
     assert copied["days_off"] == shelved["schedule"]["days_off"]
     teacher.call("class_settings/delete", class_id=copy_id, seen={"students": 0, "questions": 200, "answers": 0})
 
+    call_snow_day(teacher, class_id)
     assert teacher.call("shelf/mine")["teaching"][0]["safe_page"] == 2500
     contents = teacher.call("class_settings/contents", class_id=class_id)
     assert contents == {"students": 3, "questions": 200, "answers": 2}

@@ -40,6 +40,7 @@ def check():
     checkpoint = {"page": 5, "date": "2027-03-05"}
     teacher.call("checkpoints/add", class_id=class_id, checkpoint=checkpoint)
     assert ann.call("reading/mine", class_id=class_id)["schedule"]["checkpoints"] == [checkpoint]
+    assert teacher.call("snow_days/call", class_id=class_id, date="2027-03-03") == "2027-03-11"
 
 
 with tempfile.TemporaryDirectory() as folder:
