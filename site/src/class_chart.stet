@@ -19,7 +19,10 @@ pub view ClassChart(members: List<ClassMember>, safe_page: Int, length: PageNumb
   <figure class="class-chart">
     <div class="bars" role="img" aria-label="How far each student has read with no gaps">
       for member in members {
-        <div class="lane" data-tip="{member.name}: {words.place(member.reached, member.spans, length)}">
+        <div
+          class="lane"
+          data-tip="{member.name}: {words.place(member.reached, member.spans, length)}"
+        >
           <div
             class="bar"
             class.short={member.reached < safe_page}
