@@ -103,3 +103,32 @@ pub fn pages_behind(spans: [Span], plan: Plan, today: time.Date) -> Int {
   page = plan.all().last_where(checkpoint => checkpoint.date < today)?.page else return 0
   page - pages.count_read(spans, page)
 }
+
+// Whether `now` has the same pages as `was`, and no date is earlier.
+pub spec fn are_no_earlier(now: [Checkpoint], was: [Checkpoint]) -> Bool {
+  now.size == was.size
+    and every i in 0..was.size { now[i].page == was[i].page and now[i].date >= was[i].date }
+}
+
+pub proof fn later_dates_add_no_pages_behind(
+  spans: [Span],
+  now: Plan,
+  was: Plan,
+  today: time.Date,
+) {
+  spec all = was.checkpoints + [was.final]
+
+  require are_no_earlier(now.checkpoints + [now.final], all)
+  require every j in 0..all.size {
+    every i in 0..j { all[i].page <= all[j].page }
+  }
+
+  claim pages_behind(spans, now, today) <= pages_behind(spans, was, today)
+
+  if (now.checkpoints + [now.final]).last_where(it => it.date < today) is some(nearer) {
+    prove all.last_where(it => it.date < today) is some(further) and nearer.page <= further.page
+    if all.last_where(it => it.date < today) is some(further) {
+      range_list_join(1, nearer.page + 1, further.page + 1)
+    }
+  }
+}
