@@ -3,7 +3,7 @@
 A reading log for a book that a class shares.
 
 - **Students** join with a code and log the pages they've read, in any order. They see the book as a strip with its gaps, the pages a day that will meet each checkpoint, and any pages that they're behind. The teacher's questions open as they reach them.
-- **Teachers** pin questions to pages, set checkpoints and days off, give extensions, and choose how many students to wait for. They see how far discussion can go, who would hear spoilers, who is behind, and everyone's reading and answers, which they can reply to. A book, its schedule and its questions can be copied for another class.
+- **Teachers** pin questions to pages, set checkpoints and days off, call snow days, give extensions, and choose how many students to wait for. They see how far discussion can go, who would hear spoilers, who is behind, and everyone's reading and answers, which they can reply to. A book, its schedule and its questions can be copied for another class.
 - **Admins** say who is a teacher, and can teach too. Any admin can demote or disable another.
 
 NOTES.md has the rules.
@@ -49,12 +49,14 @@ For what's accepted (the claims on each mutation):
 - An answer to an open question, or a teacher's reply to an answer, is accepted if it isn't from a screen that's out of date. It's saved as it was written, and replaces no other.
 - A teacher's new question is saved as it was written, if the book has its page.
 - A teacher's new checkpoint or break is accepted exactly when it keeps to the rules above. An extension of 1 to 60 days, or taking one back, is accepted exactly when the student has joined the class and the teacher's screen isn't out of date.
+- A teacher's snow day is accepted exactly when it's a reading day from 2000 to 2099 that's no later than the due date, the class has under 50 breaks, and the moved dates would all differ and be no later than 2099. So it's refused while a break covers that day, and never pushes the dates twice.
 - Editing a question counts as a rewording exactly when its text changes. A changed answer is filed under the latest wording, and one that's saved unchanged stays as it was.
 - Joining a class takes a code that matches its current one. What counts as a match, and that a right code is accepted, are only tested.
 
 For what a change leaves alone (the claims on each mutation, in the words of src/differences.stet):
 - Changing a class's book, its code or the number to wait for, removing a student or letting them back, and changing one's own name each save what was asked for, and alter nothing else in the app's tables. Starting a class adds just that class.
 - Adding, changing or deleting a checkpoint, changing the days off and setting an extension each save what was asked for, and alter nothing else.
+- A snow day adds a break for that day, and moves the due date and each checkpoint from that day on to its next reading day. It returns the new due date, and alters nothing else. One that's refused alters nothing at all. Deleting a break moves no date.
 - Pinning or editing a question, logging, crossing out, answering and replying each save what was sent in its own place, and nothing anywhere else. So none copies a secret to where someone else could see it. Joining touches only that student's seat.
 - Copying a class adds just a class and its questions, each with the page and the text of one in the original. The copy has the same days off and no extensions, and each checkpoint is moved by as many days as the due date.
 - Deleting a question or a class removes it and what belongs to it, and alters nothing else.
@@ -71,8 +73,9 @@ For what's kept from them, which is a locked question's text and whether it was 
 
 For the figures (share/, src/roster.stet, src/shelf.stet, site/src/progress.stet):
 - Each page counts once, and a bookmark is the last page before the first unlogged one. A student has started exactly when some page of the book counts.
-- The strip's stretches cover the book once, in order, and mark each page truly as read, reread, a gap or still to come. The gaps are exactly the unlogged pages that have a logged one later in the book. The first gap, which "Waiting on" names, is the whole of the earliest one.
+- The strip's stretches cover the book once, in order, and mark each page truly as read, reread, a gap or still to come. The gaps are exactly the unlogged pages that have a logged one later in the book. The first gap, which Discussion names, is the whole of the earliest one.
 - An extension moves each checkpoint and the due date by just that many days, up to the end of the year 9999, and moves no day off.
+- A snow day moves no date earlier, and adds to no student's pages behind on any day, whatever their log and their extension (src/snow_days.stet).
 - The reading days between two dates are exactly those, counting both, that are neither a weekday off nor in a break.
 - Given today's date and a student's own dates, the daily pace is the least for which the reading days left cover the unlogged pages up to every checkpoint still to come. It names the first checkpoint that one fewer a day would miss. If such a checkpoint has unlogged pages and no reading day left, the first of those takes the pace's place.
 - A checkpoint is reached exactly when every page up to it is logged, and otherwise missed exactly when its date has passed. A student is behind by their unlogged pages up to the last one that has passed.
@@ -88,16 +91,17 @@ For the figures (share/, src/roster.stet, src/shelf.stet, site/src/progress.stet
 - What the page draws, which date it takes for today, and what it passes to the proved arithmetic. That includes the safe page on a class's Discussion screen, which the page works out as the slider moves, where the strip's stretches fall, and that no pin or flag on it covers another. Those are tested in Chromium.
 - That each screen uses the right student's extension, the order of the Students table, and Discussion's next checkpoint, its count and the order of those who are behind.
 - That reading the lowest unlogged pages at the pace, day by day, meets every checkpoint. share/pace.tests plays that on generated schedules, and the proof covers the totals.
+- Who is listed under "Waiting on" and "Would hear spoilers", and that those lists and the chart's tooltips name the first gap.
 - Which field a refusal is shown at, and its words.
 - That a screen says "all" only when discussion waits for everyone, and shows the mark with each answer that has one.
 - That what someone is sent as a teacher of one class says nothing of another, and that the routes for accounts and for starting a class give nothing away by a count or a refusal. Nothing checks how long a reply takes.
 - That the routes for accounts copy no secret. The claims about what a change leaves alone cover the app's tables, and not Stet's own accounts, mail or log.
 - That a rewording marks every existing answer. The proofs cover each edit and each answer, but not a whole history of them.
 - How a teacher's lists of questions and answers are put together, and a student's list of entries.
-- That a teacher's changes are accepted, apart from pinning, replying, extensions and new checkpoints and breaks, that a new question gets an id of its own, and that a copy has every question. Starting or copying a class and changing its code each draw a code first, and the proofs begin after that. src/model.tests plays several of a teacher's changes in generated orders, along with students' work, against a plain model.
+- That a teacher's changes are accepted, apart from pinning, replying, extensions, snow days and new checkpoints and breaks, that a new question gets an id of its own, and that a copy has every question. Starting or copying a class and changing its code each draw a code first, and the proofs begin after that. src/model.tests plays several of a teacher's changes in generated orders, along with students' work, against a plain model.
 - That older data opens, with no schedule, its answers unmarked and a mistyped due year that can be corrected (test/older_data.py).
 - Accounts and roles.
-- Unsaved typing, screens that are out of date, people acting at once, lost replies, crashes and restarts.
+- Unsaved typing, screens that are out of date, people acting at once, lost replies, crashes and restarts. That includes a snow day being saved whole or not at all when the server crashes.
 
 ## Stet's parts
 The page uses the starter's look, data_table, dialog, menus, toasts, tooltips, relative_time, avatar and icons. It leaves out range_slider for logging pages, since one exact page among hundreds is easier to type than to drag to. It leaves out tabs for a class's sections, which are links, since a screen that's left by a tab loses its unsaved typing. There's no part for charts, so the strip, its pins and the class's chart are plain markup. Checkpoints and breaks are short lines in one fixed order, so they're lists and not data tables.
