@@ -26,22 +26,24 @@ Open http://127.0.0.1:8081, sign in as that admin, and start a class. To be a st
 The server is in src/, where state.stet, rules.stet and invariants.stet say what may be saved, and access.stet says who may see it. The page is in site/. Both use the arithmetic in share/.
 
 ## What's proved
-The proofs are about calls that return. They take Stet's store on trust, and its word for who is signed in.
+The proofs cover what the server saves and sends, and the arithmetic behind the figures. What a screen draws from those is only tested. They don't rule out a crash, and they trust Stet to store the data and to say who is signed in.
+
+"Saved" means in the app's own tables, and not in Stet's accounts, mail or log. Whatever is deleted or replaced can stay in the data folder's files for a day, and in any backup.
 
 For every change that the server can save (src/rules.stet):
-- Only a teacher starts a class. Only they change it, its schedule, its extensions, its questions or its replies, or remove a student and let them back.
+- Only a teacher starts a class. Only that teacher changes it, its schedule, its extensions, its questions or its replies, or removes a student and lets them back.
 - A class is only started, or its book changed, with a due date from 2000 to 2099.
 - Nobody is put in a class by someone else, or joins one that they teach. The address that they joined with stays until the class is deleted.
-- Only a student in the class writes in their own log. A new entry is within the book, and has the time that it was saved. An old one keeps its pages and its time until the class is deleted.
-- Only a student in the class writes their own answer, and only once they've logged every page up to the question's. It's deleted only with its question or its class.
+- A log is written only by its own student, while they're in the class. A new entry is within the book, and has the time that it was saved. An old one keeps its pages and its time until the class is deleted.
+- An answer is written only by its own student, while they're in the class and have logged every page up to the question's. It's deleted only with its question or its class.
 - No question is pinned past the end of the book, and no book is shortened past a question.
 
 For the saved data as a whole (src/invariants.stet):
 - Every question has both a page and a text, every answer has its question, and every reply has its answer.
-- A log, an extension, an answer and the reply to it are owned by the student that they're filed under.
+- Each log, extension, answer and reply is stored as private to the student that it's for.
 - A class has up to 100 checkpoints. They run forward in both page and date, and each is before the book's last page and its due date.
 - It has up to six weekdays off, and up to 50 breaks, none of which ends before it begins. The dates of checkpoints and breaks are from 2000 to 2099.
-- A deleted class leaves nothing behind.
+- A deleted class leaves no saved rows behind.
 
 For what's accepted (the claims on each mutation):
 - A student's range is added to their log exactly when they're in the class, it runs forward within the book, and either the log has under 500 entries or the range has a page that's in none of them. They can cross out or restore any entry, which changes no other.
@@ -50,11 +52,11 @@ For what's accepted (the claims on each mutation):
 - A teacher's new question is saved as it was written, if the book has its page.
 - A teacher's new checkpoint or break is accepted exactly when it keeps to the rules above. An extension of 1 to 60 days, or taking one back, is accepted exactly when the student has joined the class and the teacher's screen isn't out of date.
 - A teacher's snow day is accepted exactly when it's a reading day from 2000 to 2099 that's no later than the due date, the class has under 50 breaks, and the moved dates would all differ and be no later than 2099. So it's refused while a break covers that day, and never pushes the dates twice.
-- Editing a question counts as a rewording exactly when its text changes. A changed answer is filed under the latest wording, and one that's saved unchanged stays as it was.
+- Editing a question counts as a rewording exactly when its text changes. Changing an answer clears its "reworded" mark, and saving the same words doesn't.
 - Joining a class takes a code that matches its current one. What counts as a match, and that a right code is accepted, are only tested.
 
 For what a change leaves alone (the claims on each mutation, in the words of src/differences.stet):
-- Changing a class's book, its code or the number to wait for, removing a student or letting them back, and changing one's own name each save what was asked for, and alter nothing else in the app's tables. Starting a class adds just that class.
+- Changing a class's book, its code or the number to wait for, removing a student or letting them back, and changing one's own name each save what was asked for, and alter nothing else. Starting a class adds just that class.
 - Adding, changing or deleting a checkpoint, changing the days off and setting an extension each save what was asked for, and alter nothing else.
 - A snow day adds a break for that day, and moves the due date and each checkpoint from that day on to its next reading day. It returns the new due date, and alters nothing else. One that's refused alters nothing at all. Deleting a break moves no date.
 - Pinning or editing a question, logging, crossing out, answering and replying each save what was sent in its own place, and nothing anywhere else. So none copies a secret to where someone else could see it. Joining touches only that student's seat.
@@ -63,25 +65,26 @@ For what a change leaves alone (the claims on each mutation, in the words of src
 
 For what a student is sent (src/answers.stet, src/reading.stet, src/shelf.stet):
 - They get each of their books and no other, with its saved length, date and schedule, their own extension, the ranges that they've logged and not crossed out, and the page of every question.
-- They get a question's text exactly when they've logged every page up to its own. It's the saved text, and comes with their saved answer and the reply. The answer is marked exactly when it's filed under an earlier wording.
+- They get a question's text exactly when they've logged every page up to its own. It's the saved text, and comes with their saved answer and the reply. The answer has the "reworded" mark exactly when it was saved for an earlier wording.
 
-For what's kept from them, which is a locked question's text and whether it was reworded, and anyone else's log, extension, answers and replies (src/secrecy.stet, src/teachers_only.stet):
-- None of those makes any difference to their screen for a book, or to the result or the refusal when they join, log pages, cross out an entry or answer.
-- Nor does it to their home screen, unless they also teach a class.
-- Each query and mutation for a class's teacher refuses everyone else, in the same words as if there were no such class.
+For what's kept from a student (src/secrecy.stet, src/teachers_only.stet):
+- The secrets are a locked question's text, whether it was reworded, and anyone else's log, extension, answers and replies.
+- No secret makes any difference to what they're sent for a book, or to what they're told when they join, log pages, cross out an entry or answer.
+- The same goes for their home screen, unless they also teach a class.
+- Every request that's meant for a class's teacher is refused to anyone else, in the same words as if there were no such class.
 - The compiler checks that no other route can open a saved question, log, extension, answer or reply (src/main.stet).
 
 For the figures (share/, src/roster.stet, src/shelf.stet, site/src/progress.stet):
 - Each page counts once, and a bookmark is the last page before the first unlogged one. A student has started exactly when some page of the book counts.
 - The strip's stretches cover the book once, in order, and mark each page truly as read, reread, a gap or still to come. The gaps are exactly the unlogged pages that have a logged one later in the book. The first gap, which Discussion names, is the whole of the earliest one.
 - An extension moves each checkpoint and the due date by just that many days, up to the end of the year 9999, and moves no day off.
-- A snow day moves no date earlier, and adds to no student's pages behind on any day, whatever their log and their extension (src/snow_days.stet).
+- A snow day moves no date earlier, and adds to no student's pages behind on any day, whatever their log and their extension (src/snow_days.stet). It can still raise the daily pace of a student with an extension, who may lose that reading day and get none back.
 - The reading days between two dates are exactly those, counting both, that are neither a weekday off nor in a break.
-- Given today's date and a student's own dates, the daily pace is the least for which the reading days left cover the unlogged pages up to every checkpoint still to come. It names the first checkpoint that one fewer a day would miss. If such a checkpoint has unlogged pages and no reading day left, the first of those takes the pace's place.
+- The daily pace is the fewest pages per reading day that add up to enough for every checkpoint still to come, by the student's own dates. It names the first checkpoint that one fewer a day would miss. If a checkpoint still to come has unlogged pages and no reading day left, the first such checkpoint is given in place of a pace.
 - A checkpoint is reached exactly when every page up to it is logged, and otherwise missed exactly when its date has passed. A student is behind by their unlogged pages up to the last one that has passed.
 - A book is finished exactly when every page is logged, and otherwise overdue exactly when the student's own due date has passed.
-- The teacher is sent each student who is in the class, once, and nobody else, with their saved extension, the bookmark that their saved log gives, the time of its last entry, and how many entries are crossed out.
-- On the teacher's home screen, a page is safe exactly when the chosen number of those students have reached it. That's all of them if no number was chosen or the class is smaller, and then the safe page is past nobody's bookmark. The choice is sent as it was saved.
+- The teacher's list of students has everyone in the class, once, and nobody else. Each comes with their saved extension, the pages and the bookmark that their log gives, the time of its last entry, and how many entries are crossed out.
+- On the teacher's home screen, a page is safe exactly when the chosen number of those students have reached it. If no number was chosen, or the class is smaller than that, everyone has to have reached it. That screen is also sent the number as it was saved.
 
 ## What's checked as it runs
 - The rules for changes and for the saved data are also checked on every change, which isn't saved if it breaks one. Those for the saved data are checked on all the rows when a release first starts on older data, and it doesn't start if one fails.
@@ -89,13 +92,14 @@ For the figures (share/, src/roster.stet, src/shelf.stet, site/src/progress.stet
 
 ## What's only tested
 - What the page draws, which date it takes for today, and what it passes to the proved arithmetic. That includes the safe page on a class's Discussion screen, which the page works out as the slider moves, where the strip's stretches fall, and that no pin or flag on it covers another. Those are tested in Chromium.
+- That a teacher's screens for a class are sent its saved book, schedule and number to wait for, the right name for each student, and the right log on one student's record. So the paces, pages behind and safe page on those screens come from proved arithmetic on inputs that are partly only tested.
 - That each screen uses the right student's extension, the order of the Students table, and Discussion's next checkpoint, its count and the order of those who are behind.
 - That reading the lowest unlogged pages at the pace, day by day, meets every checkpoint. share/pace.tests plays that on generated schedules, and the proof covers the totals.
 - Who is listed under "Waiting on" and "Would hear spoilers", and that those lists and the chart's tooltips name the first gap.
 - Which field a refusal is shown at, and its words.
 - That a screen says "all" only when discussion waits for everyone, and shows the mark with each answer that has one.
 - That what someone is sent as a teacher of one class says nothing of another, and that the routes for accounts and for starting a class give nothing away by a count or a refusal. Nothing checks how long a reply takes.
-- That the routes for accounts copy no secret. The claims about what a change leaves alone cover the app's tables, and not Stet's own accounts, mail or log.
+- That the routes for accounts copy no secret.
 - That a rewording marks every existing answer. The proofs cover each edit and each answer, but not a whole history of them.
 - How a teacher's lists of questions and answers are put together, and a student's list of entries.
 - That a teacher's changes are accepted, apart from pinning, replying, extensions, snow days and new checkpoints and breaks, that a new question gets an id of its own, and that a copy has every question. Starting or copying a class and changing its code each draw a code first, and the proofs begin after that. src/model.tests plays several of a teacher's changes in generated orders, along with students' work, against a plain model.
