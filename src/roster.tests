@@ -18,7 +18,7 @@ fn three_readers(room: Classroom) -> (TestClient, TestClient, TestClient) {
   (room.enroll("Ann", [(1, 80), (50, 120)]), room.enroll("Bo", [(31, 60), (1, 30)]), cy)
 }
 
-fn safe_pages(tab: BrowserTab) -> Text { tab.texts(css(".safe-page")).join("") }
+pub fn safe_pages(tab: BrowserTab) -> Text { tab.texts(css(".safe-page")).join("") }
 
 test "the safe page follows the number of students, which is remembered" with test_tabs {
   play(() => {
@@ -182,7 +182,7 @@ fn shrink_to_chosen_number(room: Classroom) -> BrowserTab {
   tab
 }
 
-fn home_card(room: Classroom) -> List<Text> {
+pub fn home_card(room: Classroom) -> List<Text> {
   room.teacher.open_tab("/").texts(css(".standing > *"))
 }
 
