@@ -173,7 +173,7 @@ test "a teacher who slides away from everyone and back still waits for a latecom
 }
 
 // The teacher chooses 2 of 3 students, and then removes the one who has read least.
-fn shrink_to_chosen_number(room: Classroom) -> BrowserTab {
+pub fn shrink_to_chosen_number(room: Classroom) -> BrowserTab {
   for (name, last) in [("Ann", 60), ("Bo", 20), ("Cy", 5)] { _ = room.enroll(name, [(1, last)]) }
   tab = room.teacher_tab()
   tab.type("Students to wait for", "2")

@@ -7,7 +7,8 @@ PASSWORD = "a-long-test-password"
 
 class Client:
     def __init__(self):
-        cookies = urllib.request.HTTPCookieProcessor(http.cookiejar.CookieJar())
+        self.cookies = http.cookiejar.CookieJar()
+        cookies = urllib.request.HTTPCookieProcessor(self.cookies)
         self.opener = urllib.request.build_opener(cookies, urllib.request.ProxyHandler({}))
 
     def call(self, export, **arguments):
