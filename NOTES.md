@@ -40,6 +40,7 @@ Questions and answers:
 Discussion:
 - The safe page is the furthest one that at least the chosen number of students have reached with no gaps.
 - When a screen says that discussion waits for all students, it also waits for anyone who joins next.
+- However slow or broken the connection, a drag of the slider leaves the class waiting for either the number that it had or the one where the teacher let go.
 - Students don't see the safe page, since in a small class it tells how far a classmate has read.
 
 ## Other rules
@@ -66,7 +67,8 @@ Discussion:
 - When everyone has the same bookmark, "Waiting on" lists just those who have a gap, and is hidden if nobody has one.
 - No question's pin or checkpoint's flag on a strip covers another. Those that are too close are stacked.
 - Starting, copying or changing a class takes a due date from 2000 to 2099, even one that has passed. Any other is refused at its field, and what was typed stays. A class that's already saved with another year works as usual, but its Settings can't be saved until the date is corrected.
-- Discussion waits for everyone until the teacher chooses a smaller number. Moving the slider to its end means everyone again.
+- Discussion waits for everyone until the teacher chooses a smaller number. Moving the slider to its end means everyone again, even in a drag that began there.
+- Discussion follows the slider as it moves, and saves when the mouse, finger or key is let go. A touch that's interrupted or turns into a scroll saves nothing. Of the choices made while a save is on its way, only the last is sent. If it can't be saved, the slider goes back and the teacher is told.
 - A chosen number stays a number. While it's as large as the class or larger, even an empty class, Discussion and the home screen give that number and never say "all" or "your one student", and Discussion has a button to wait for everyone. The safe page then goes by all of those who are in the class.
 - A teacher can shorten the book, but not past a question. Logged pages beyond the new end stop counting.
 - A question locks again if a crossed-out entry leaves a gap before it, or if the teacher moves it further on. The answer is kept. The teacher still sees it, and the student does when the question reopens.

@@ -1,4 +1,5 @@
 // A teacher's first screen for a class, which says how far discussion can go.
+import calls { CallError }
 import icons { Icon }
 import ../../share/book { PageNumber }
 import ../../share/discussion { Quorum }
@@ -9,6 +10,7 @@ import ../../src/roster { ClassMember }
 import ./class_chart { ClassChart }
 import ./class_layout { ClassLayout }
 import ./class_schedule { BehindList, NextCheckpoint }
+import ./slider { Slider }
 import ./words
 
 view DiscussionScreen(class_id: Text) at "/teach/{class_id}" in ClassLayout {
@@ -24,7 +26,7 @@ view DiscussionScreen(class_id: Text) at "/teach/{class_id}" in ClassLayout {
       <p class="join-code">{@taught.join_code}</p>
       if @taught.quorum is not none {
         <HeadCount chosen={@taught.quorum} class_size={0}/>
-        <EveryoneButton class_id={class_id}/>
+        <EveryoneButton on.click={Server.roster.set_quorum(class_id, none)}/>
       }
     </div>
   } else {
@@ -32,9 +34,15 @@ view DiscussionScreen(class_id: Text) at "/teach/{class_id}" in ClassLayout {
   }
 }
 
+// `quorum` is none for everyone.
+data Choice { quorum: Quorum? }
+
 view Discussion(taught: TaughtClass, members: List<ClassMember>, pinned: List<Question>) {
-  // Each move of the slider is saved, since a drag that ends where it began has no change event.
-  live chosen = if Server.roster.set_quorum.pending_for(taught.id) is some(call) {
+  var held: Choice? = none  // where the slider is, until it's let go
+  var unsent: Choice? = none
+  live chosen = if (@held else @unsent) is some(choice) {
+    choice.quorum
+  } else if Server.roster.set_quorum.pending_for(taught.id) is some(call) {
     call.quorum
   } else {
     taught.quorum
@@ -44,8 +52,24 @@ view Discussion(taught: TaughtClass, members: List<ClassMember>, pinned: List<Qu
   live length = taught.assignment.length
   live safe_page = discussion.safe_page(members.map(member => member.reached), @quorum, @length)
 
-  fn choose(count: Int) {
-    Server.roster.set_quorum(taught.id, if count < members.size { Quorum.of(count) } else { none })
+  fn hold(count: Int) {
+    @held = Choice { quorum: if count < members.size { Quorum.of(count) } else { none } }
+  }
+
+  fn choose(choice: Choice) {
+    @unsent = choice
+    send_latest()
+  }
+
+  // Each save holds up the page's links, so of the choices made during one, only the last is sent.
+  action send_latest() {
+    queue if running
+
+    choice = @unsent.take() else return
+    await Server.roster.set_quorum(taught.id, choice.quorum) catch error {
+      if error.kind is not :unreachable { fail error }
+      fail CallError { ..error, message: "The number to wait for wasn't saved. {error.message}" }
+    }
   }
 
   <div class="card stack panel">
@@ -57,18 +81,18 @@ view Discussion(taught: TaughtClass, members: List<ClassMember>, pinned: List<Qu
       <div class="choice">
         <label>
           <HeadCount chosen={@chosen} class_size={members.size}/>
-          <input
-            type="range"
-            aria-label="Students to wait for"
-            min="1"
-            max={members.size}
-            value={Int(@quorum)}
-            on.input={choose(value)}
+          <Slider
+            label="Students to wait for"
+            number={@quorum}
+            most={members.size}
+            on.move={hold(value)}
+            on.let_go={if @held.take() is some(choice) { choose(choice) }}
+            on.cancel={@held = none}
           />
           <small>"A student counts only as far as they've read with no gaps."</small>
         </label>
         if @chosen is some(number) and number >= members.size {
-          <EveryoneButton class_id={taught.id}/>
+          <EveryoneButton on.click={choose(Choice { quorum: none })}/>
         }
       </div>
     </div>
@@ -93,11 +117,7 @@ view HeadCount(chosen: Quorum?, class_size: Int) {
 }
 
 // The slider's end means everyone too, but it can't be moved there if that's where it is.
-view EveryoneButton(class_id: Text) {
-  <button class="small" on.click={Server.roster.set_quorum(class_id, none)}>
-    "Wait for everyone"
-  </button>
-}
+view EveryoneButton(...button) { <button class="small" ...>"Wait for everyone"</button> }
 
 // The latest come first, since the earlier ones have probably been discussed.
 view SafeQuestions(class_id: Text, pinned: List<Question>, safe_page: Int) {
