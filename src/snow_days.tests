@@ -168,6 +168,24 @@ test "a day that's off, after the due date or in a mistyped year is refused" {
   })
 }
 
+const too_early = "That's 365 days or more before the book's due date. Check the year."
+
+test "a snow day in last year is refused at the field, which keeps what was typed" with test_tabs {
+  play(() => {
+    room = Classroom.scheduled()
+    (before, tab) = (saved(room), room.teacher_tab("/schedule"))
+    for date in ["2026-03-02", "2026-03-19"] {
+      call_by_form(tab, date)
+      expect saved(room) == before
+      expect tab.texts(css(".snow-day .field-error")) == [too_early]
+      expect tab.value("Day closed") == date
+    }
+
+    call_by_form(tab, each("2026-03-20", "2027-03-02"))
+    expect dates(room) == [8, 15, 22]
+  })
+}
+
 test "a snow day can be the 50th break, but not the 51st" {
   play(() => {
     room = Classroom.scheduled()
