@@ -47,6 +47,7 @@ type Action =
   | add_break(Day, Day)
   | delete_break(Choice)
   | snow_day(Day)
+  | old_snow_day(Day)
   | extend(Who, Extension?)
   | crash
 
@@ -104,7 +105,7 @@ fn Pupil.has_reached(self, last: Int) -> Bool {
 
 // March 1 is a Monday.
 fn Model.is_off(self, day: Int) -> Bool {
-  @days_off.weekdays.has(Weekday.all[(day - 1) % 7])
+  @days_off.weekdays.has(Weekday.all[(day - 1).floor_mod(7)])
     or @days_off.breaks.any(it => it.first.through(it.last).has(march(day)))
 }
 
@@ -131,6 +132,19 @@ fn attempt<T: Owned>(client: TestClient, call: calls.ExportCall<T>, is_fair: Boo
   status = client.post_call(call).status()
   expect status / 100 == if is_fair { 2 } else { 4 }
   is_fair
+}
+
+fn Model.call_snow_day(edit self, closed: Int) {
+  due = @pushed(@due, closed)
+  wanted =
+    @checkpoints.map(it => by_march(it.page, @pushed(time.days_between(march(0), it.date), closed)))
+  is_fair =
+    not @is_off(closed) and @due - 365 < closed <= @due and fit_together(wanted, @length, due)
+  if attempt(@room.teacher, Server.snow_days.call(@room.id, march(closed)), is_fair) {
+    @due = due
+    @checkpoints = wanted
+    @days_off.breaks.push(march_break(closed, closed))
+  }
 }
 
 // `text` is for a new question or answer.
@@ -234,18 +248,8 @@ fn Model.act(edit self, action: Action, text: MessageText) {
     :delete_break(choice) => if choice < @days_off.breaks.size {
       room.teacher.send(Server.days_off.delete_break(room.id, @days_off.breaks.remove(choice)))
     }
-    :snow_day(closed) => {
-      due = @pushed(@due, closed)
-      wanted = @checkpoints.map(
-        it => by_march(it.page, @pushed(time.days_between(march(0), it.date), closed))
-      )
-      is_fair = not @is_off(closed) and closed <= @due and fit_together(wanted, @length, due)
-      if attempt(room.teacher, Server.snow_days.call(room.id, march(closed)), is_fair) {
-        @due = due
-        @checkpoints = wanted
-        @days_off.breaks.push(march_break(closed, closed))
-      }
-    }
+    :snow_day(closed) => @call_snow_day(closed)
+    :old_snow_day(day) => @call_snow_day(day - 364)
     :extend(who, days) => {
       edit pupil = @pupils[Int(who)]
       change = Edit.of(pupil.extension, days)
@@ -356,4 +360,8 @@ test "the model also agrees as snow days push a schedule over days off, or would
     :snow_day(8), :crash, :delete_checkpoint(1), :snow_day(5), :add_break(11, 11), :snow_day(9),
     :delete_checkpoint(1), :snow_day(9), :delete_break(0), :snow_day(8), :snow_day(10),
   ])
+}
+
+test "the model also agrees on snow days that are about a year before the due date" {
+  play_actions([:old_snow_day(9), :old_snow_day(10), :delete_break(0), :old_snow_day(10)])
 }

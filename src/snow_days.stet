@@ -56,6 +56,7 @@ spec fn may_close(class: Class, date: time.Date) -> Bool {
   2000 <= date.year <= 2099
     and not days_off.has(date)
     and date <= class.assignment.due
+    and time.days_between(date, class.assignment.due) < 365
     and days_off.breaks.size < 50
     and have_room(deadlines(class), date, days_off)
 }
@@ -89,6 +90,11 @@ export mutation call(user: User, edit db: State, class_id: Text, date: time.Date
       and db.classes.row(class_id) is some(now)
       and is_closed(now, was, date)
       and result == now.assignment.due
+  }
+
+  // A mistyped year moves nothing, whatever today is.
+  claim if before is some(was) and time.days_between(date, was.assignment.due) >= 365 {
+    identical(db, old db)
   }
 
   // A day only pushes the dates as it gets its break, so it can't again while that stands.
