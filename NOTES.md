@@ -1,7 +1,7 @@
 # Notes
 
 ## Open questions
-- What should a snow day do when it would move two dates onto one day? With weekends off, a checkpoint on Friday and the next one, or the due date, on Saturday would both become Monday. Checkpoints have to run forward, so for now that snow day is refused, and the teacher is told which checkpoint to move first. The later date could be pushed further instead, but it then wouldn't be on the first reading day after its present one.
+None.
 
 ## Rules that always hold
 Who may see and do what:
@@ -24,6 +24,7 @@ The schedule:
 - Reading the daily pages that are shown, lowest unlogged first, on each reading day meets every checkpoint that's still to come, and one fewer a day wouldn't. The book's last page and its due date are always the final checkpoint.
 - The teacher's checkpoints run forward in both page and date, and each is before the book's last page and its due date.
 - A snow day is saved whole or not at all, and the same day never pushes the dates twice while its break stands.
+- A snow day that's 365 days or more before the class's due date changes nothing.
 - A snow day moves no date earlier, so it never puts a student further behind.
 - A student learns nothing of a classmate's extension.
 - The schedule never affects which questions open, or the safe page.
@@ -53,7 +54,7 @@ Discussion:
 - The dates of checkpoints and breaks are from 2000 to 2099, and may have passed. Whatever breaks a rule of the schedule is refused at its field with the reason, and what was typed stays.
 - A snow day is a reading day, no later than the class's due date, and may have passed. It becomes an ordinary break of one day. The due date, and every checkpoint dated that day or later, each move to the first reading day after their present date. Earlier checkpoints stay, no page changes, and extensions keep their number of days, counted from the new dates.
 - The teacher is told the new due date. Deleting a snow day's break moves nothing back, as the form says, and that day can then be called again.
-- A snow day is refused if it's already off, if it's after the due date, if the class has 50 breaks, if it or a moved date would be outside 2000 to 2099, or if two dates would move to the same day.
+- A snow day is refused if it's already off, if it's after the due date, if the class has 50 breaks, if it or a moved date would be outside 2000 to 2099, or if two dates would move to the same day. If none of those applies and it's 365 days or more before the due date, whatever today is, it's refused and the teacher is asked to check the year.
 - An extension is 1 to 60 calendar days, and can be changed or taken back. It moves every checkpoint and the due date for that student, wherever their progress is shown, but no day off. It's kept while they're removed. It can take a date past 2099, but not past the calendar's end in 9999.
 - Copying a class moves its checkpoints by as many days as the due date moved, and is refused if one would leave the years 2000 to 2099. Days off are copied unmoved, and extensions aren't copied.
 - A checkpoint is still to come through its own date, on the viewer's device. It's reached once every page up to it is logged, however late, and otherwise missed once it has passed.

@@ -10,6 +10,7 @@ NOTES.md has the rules.
 
 ## Limits
 - The code is enough to join, so a second account can join until the code is changed. Someone could use one to peek at the questions, or to come back after being removed.
+- A snow day has to be less than 365 days before the class's due date, which catches most mistyped years. One that's accepted can't be undone, except by putting each date back by hand.
 - A signed-in person's calls aren't limited, so one person can keep the server busy or fill its disk.
 - Very long logs slow the Students screen.
 
@@ -51,7 +52,7 @@ For what's accepted (the claims on each mutation):
 - An answer to an open question, or a teacher's reply to an answer, is accepted if it isn't from a screen that's out of date. It's saved as it was written, and replaces no other.
 - A teacher's new question is saved as it was written, if the book has its page.
 - A teacher's new checkpoint or break is accepted exactly when it keeps to the rules above. An extension of 1 to 60 days, or taking one back, is accepted exactly when the student has joined the class and the teacher's screen isn't out of date.
-- A teacher's snow day is accepted exactly when it's a reading day from 2000 to 2099 that's no later than the due date, the class has under 50 breaks, and the moved dates would all differ and be no later than 2099. So it's refused while a break covers that day, and never pushes the dates twice.
+- A teacher's snow day is accepted exactly when it's a reading day from 2000 to 2099 that's no later than the due date and less than 365 days before it, the class has under 50 breaks, and the moved dates would all differ and be no later than 2099. So it's refused while a break covers that day, and never pushes the dates twice.
 - Editing a question counts as a rewording exactly when its text changes. Changing an answer clears its "reworded" mark, and saving the same words doesn't.
 - Joining a class takes a code that matches its current one. What counts as a match, and that a right code is accepted, are only tested.
 

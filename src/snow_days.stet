@@ -137,6 +137,15 @@ fn with_snow_day(was: Class, date: time.Date) -> Class {
 
   final = Checkpoint { page: was.assignment.length, date: was.assignment.due }
   all = pushed_back(was.schedule.checkpoints + [final], date, days_off)
+
+  // This comes last, so that a day with another fault is refused for that.
+  if time.days_between(date, was.assignment.due) >= 365 {
+    fail calls.invalid(
+      "That's 365 days or more before the book's due date. Check the year.",
+      field: "date",
+    )
+  }
+
   var class = was
   class.schedule.checkpoints = all[..all.size - 1]
   class.assignment.due = all[all.size - 1].date

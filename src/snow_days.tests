@@ -186,6 +186,33 @@ test "a snow day in last year is refused at the field, which keeps what was type
   })
 }
 
+test "the 365 days count a leap day, and don't depend on today" {
+  (due, last_refused, first_accepted) =
+    each(("2028-03-19", "2027-03-20", "2027-03-21"), ("2021-03-19", "2020-03-19", "2020-03-20"))
+  play(() => {
+    room = Classroom()
+    set_due(room, day(due))
+    expect_refused(room, day(last_refused), too_early)
+    expect room.teacher.send(snow_day(room, day(first_accepted))) == day(due).plus_days(1)
+  })
+}
+
+test "a day in last year that has another fault is refused for that" {
+  play(() => {
+    room = Classroom.scheduled()
+    expect_refused(room, day("2026-03-07"), "That day is already off.")
+    room.add_checkpoint(by_march(90, 6))
+    expect_refused(
+      room,
+      day("2026-03-02"),
+      "That would make pages 80 and 90 due on the same day. Change one of their dates first.",
+    )
+
+    for _ in 0..50 { room.add_break(march_break(35, 36)) }
+    expect_refused(room, day("2026-03-02"), "A class can have up to 50 breaks.")
+  })
+}
+
 test "a snow day can be the 50th break, but not the 51st" {
   play(() => {
     room = Classroom.scheduled()
@@ -199,7 +226,7 @@ test "the due date can move to the last day of 2099, and no further" {
   play(() => {
     (room, reason) = (Classroom(), "That would put the due date after 2099.")
     set_due(room, day("2099-12-30"))
-    expect room.teacher.send(snow_day(room, day("2000-01-01"))) == day("2099-12-31")
+    expect room.teacher.send(snow_day(room, day("2099-01-01"))) == day("2099-12-31")
     expect_refused(room, day("2099-12-30"), reason)
 
     set_due(room, march(19))

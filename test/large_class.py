@@ -1,7 +1,7 @@
 #!/usr/bin/env python3
 """Runs the built server with the longest book, the longest log and answer, 200 questions and
 the fullest schedule."""
-import datetime, tempfile, time
+import datetime, tempfile, time, urllib.error
 from built_server import serving, sign_in, sign_up
 
 
@@ -20,17 +20,21 @@ def fill_schedule(teacher, class_id):
 
 
 def call_snow_day(teacher, class_id):
-    """Makes it the 50th break, and moves every date to the next Sunday that's in no other."""
+    """Makes it the 50th break, and moves the last two dates to their next Sundays."""
     before = teacher.call("classes/taught", class_id=class_id)["schedule"]
     teacher.call("days_off/delete_break", class_id=class_id, dates=before["days_off"]["breaks"][0])
     began = time.monotonic()
-    due = teacher.call("snow_days/call", class_id=class_id, date="2030-01-06")
-    print(f"the snow day took {time.monotonic() - began:.3f} s")
+    try:
+        # This is only refused once a new day has been found for every date.
+        teacher.call("snow_days/call", class_id=class_id, date="2030-01-06")
+        raise SystemExit("a snow day was accepted 69 years early")
+    except urllib.error.HTTPError as refusal:
+        assert "Check the year" in refusal.read().decode()
+    due = teacher.call("snow_days/call", class_id=class_id, date="2098-01-05")
+    print(f"the snow days took {time.monotonic() - began:.3f} s")
     after = teacher.call("classes/taught", class_id=class_id)["schedule"]
     assert (due, len(after["days_off"]["breaks"])) == ("2099-01-04", 50)
-    assert [it["date"] for it in after["checkpoints"][:2]] == ["2030-09-15", "2031-08-17"]
-    for was, now in zip(before["checkpoints"], after["checkpoints"], strict=True):
-        assert now["page"] == was["page"] and now["date"] > was["date"]
+    assert after["checkpoints"] == before["checkpoints"][:99] + [{"page": 4900, "date": "2098-06-15"}]
 
 
 def check(server_log):
