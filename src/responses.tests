@@ -2,6 +2,7 @@ import test_tabs { css, role }
 import server/scenarios { TestClient, becomes_true, kill, start, wait }
 import ./classroom { Classroom }
 import ./main { play }
+import ./state { MessageText }
 
 with scenarios
 
@@ -128,5 +129,76 @@ test "rewording a question marks each of its answers, until that's changed" with
     desk = room.teacher_tab("/questions/{id}")
     desk.click("Reply to Bo")
     expect desk.is_visible(mark)
+  })
+}
+
+const changed = "Changed since your reply"
+
+// Ann answered "First.", was told "Good.", and a minute later changed her answer to "Second."
+fn changed_after_reply(room: Classroom) -> (Text, TestClient) {
+  (id, ann) = (room.pin(10, "Why?"), room.enroll("Ann", [(1, 30)]))
+  _ = ann.send(room.answer(id, "First."))
+  _ = room.teacher.send(room.reply(id, "Good."))
+  wait(1m)
+  rewrite(room, id, ann, "First.", "Second.")
+  (id, ann)
+}
+
+fn rewrite(room: Classroom, id: Str, student: TestClient, was: MessageText, now: MessageText) {
+  _ = student.send(Server.answers.write(room.id, id, Seen.of("Why?"), Edit.of(was, now)))
+}
+
+// Looks at the question's screen and at Ann's record.
+fn expect_changed(room: Classroom, id: Str, is_marked: Bool) {
+  for section in ["/questions/{id}", "/students/{room.student_id("Ann")}"] {
+    expect room.teacher_tab(section).is_visible(changed) == is_marked
+  }
+}
+
+test "saving the same reply clears the mark, until the answer next changes" with test_tabs {
+  set_time_limit(120s)
+  play(() => {
+    room = Classroom()
+    (id, ann) = changed_after_reply(room)
+    expect_changed(room, id, true)
+
+    desk = room.teacher_tab("/questions/{id}")
+    desk.click("Edit reply to Ann")
+    desk.click("Save reply")
+    expect_changed(room, id, false)
+    kill()
+    start([])
+    expect_changed(room, id, false)
+    expect room.student_tab(ann).is_visible("Your teacher: Good.")
+
+    rewrite(room, id, ann, "Second.", "Second.")
+    expect_changed(room, id, false)
+    rewrite(room, id, ann, "Second.", "Third.")
+    expect_changed(room, id, true)
+  })
+}
+
+test "a reply from a form that was opened on an earlier answer leaves the mark" with test_tabs {
+  set_time_limit(120s)
+  is_told_at_once = each(true, false)
+  play(() => {
+    room = Classroom()
+    (id, ann) = changed_after_reply(room)
+    desk = room.teacher_tab("/questions/{id}")
+    desk.click("Edit reply to Ann")
+    if not is_told_at_once { desk.set_network(:offline) }
+    rewrite(room, id, ann, "Second.", "Third.")
+    wait(2s)
+    expect desk.is_visible("Third.") == is_told_at_once
+    desk.set_network(:ok)
+    desk.click("Save reply")
+    expect desk.texts(css(".form-error"))
+      == ["That wasn't saved, because the answer has changed. Read it, and then save again."]
+    expect desk.is_visible("Third.") and desk.is_visible(changed)
+    expect_changed(room, id, true)
+
+    wait(2s)
+    desk.click("Save reply")
+    expect_changed(room, id, false)
   })
 }
