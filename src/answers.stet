@@ -94,9 +94,13 @@ export mutation write(
   claim if succeeds { change.over(earlier) returns typed and result == typed }
   claim db.differs_only_in_answer(old db, key)
 
-  // The teacher goes by this time to see that an answer has changed since their reply.
   claim if succeeds and result != earlier {
     state.saved_message(db.answers, key)?.written_at == tx.now
+  }
+
+  // The teacher is shown every change to an answer that they've replied to.
+  claim if succeeds and result != earlier and state.saved_message(db.replies, key) is not none {
+    db.is_changed_since_reply(key)
   }
 
   // A changed answer is for today's wording, so it has no mark until the next rewording.

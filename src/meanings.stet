@@ -53,6 +53,13 @@ pub spec fn State.is_reworded_after(self, key: AnswerKey) -> Bool {
     and answer.revision < prompt.revision
 }
 
+// Whether there's a reply, and its answer has changed since it was last saved.
+pub spec fn State.is_changed_since_reply(self, key: AnswerKey) -> Bool {
+  saved_message(@answers, key) is some(answer)
+    and saved_message(@replies, key) is some(reply)
+    and reply.written_at < answer.written_at
+}
+
 // Whether a student has logged every page from 1 through `last`.
 pub spec fn State.has_reached(self, class_id: Str, student_id: Str, last: Int) -> Bool {
   every page in 1..=last { @saved_log(class_id, student_id).includes(page) }

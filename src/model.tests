@@ -2,7 +2,7 @@
 // each one. The book is short, so that ranges often overlap and questions often open.
 import calls { Edit, Seen }
 import time
-import server/scenarios { TestClient, kill, start }
+import server/scenarios { TestClient, kill, move_clock, start }
 import ../share/book { Assignment }
 import ../share/schedule { Checkpoint, DaysOff, Extension, Weekday, by_march, march, march_break }
 import ./answers
@@ -32,6 +32,7 @@ type Action =
   | cross_out(Who, Choice, Bool)
   | answer(Who, Choice)
   | save_again(Who, Choice)
+  | reply(Who, Choice, Wording?)
   | set_removed(Who, Bool)
   | pin(Page)
   | move(Choice, Page)
@@ -49,6 +50,7 @@ type Action =
   | snow_day(Day)
   | old_snow_day(Day)
   | extend(Who, Extension?)
+  | set_clock_back
   | crash
 
 type Actions = List<Action> where it.size <= 24
@@ -63,13 +65,15 @@ data Pupil {
   extension: Extension? = none,
 }
 
-// `answers` and `marks` have a place for each pupil.
+// Each list has a place for each pupil. `unread` says that an answer has changed since its reply.
 data Asked {
   id: Text,
   page: Int,
   text: Text,
   answers: List<MessageText?>,
   marks: List<Bool> = [false, false, false],
+  replies: List<MessageText?> = [none, none, none],
+  unread: List<Bool> = [false, false, false],
 }
 
 data Model {
@@ -171,13 +175,29 @@ fn Model.act(edit self, action: Action, text: MessageText) {
       change = Edit.of(asked.answers[Int(who)], text)
       call = Server.answers.write(room.id, asked.id, Seen.of(asked.text), change)
       if attempt(pupil.client, call, not pupil.is_removed and pupil.has_reached(asked.page)) {
-        if asked.answers[Int(who)] != text { asked.marks[Int(who)] = false }
+        if asked.answers[Int(who)] != text {
+          asked.marks[Int(who)] = false
+          asked.unread[Int(who)] = asked.replies[Int(who)] is not none
+        }
+
         asked.answers[Int(who)] = text
       }
     }
     :save_again(who, choice) => if choice < @asked.size {
       same = copy (@asked[choice].answers[Int(who)] else text)
       @act(:answer(who, choice), same)
+    }
+    :reply(who, choice, wording) => if choice < @asked.size {
+      student_id = @pupils[Int(who)].id
+      edit asked = @asked[choice]
+      listed = room.teacher.send(Server.responses.to_question(room.id, asked.id)).responses
+      if listed.first_where(it => it.student_id == student_id) is some(response) {
+        words: MessageText? = if wording is some(chosen) { some(chosen.name) } else { none }
+        (seen, change) = (Seen.of(response.answer), Edit.of(asked.replies[Int(who)], words))
+        _ = room.teacher.send(Server.responses.reply(room.id, asked.id, student_id, seen, change))
+        asked.replies[Int(who)] = words
+        asked.unread[Int(who)] = false
+      }
     }
     :set_removed(who, is_removed) => {
       room.teacher.send(Server.roster.set_removed(room.id, @pupils[Int(who)].id, is_removed))
@@ -256,6 +276,7 @@ fn Model.act(edit self, action: Action, text: MessageText) {
       _ = room.teacher.send(Server.roster.set_extension(room.id, pupil.id, change))
       pupil.extension = days
     }
+    :set_clock_back => move_clock(-10m)
     :crash => {
       kill()
       start([])
@@ -268,6 +289,8 @@ fn Model.check_pupil(self, index: Int) {
   work = @room.teacher.send(Server.responses.by_student(@room.id, pupil.id))
   expect work.map(it => it.response?.answer.text) == in_order.map(it => it.answers[index])
   expect work.map(it => it.response?.is_reworded == true) == in_order.map(it => it.marks[index])
+  expect work.map(it => it.response?.reply?.text) == in_order.map(it => it.replies[index])
+  expect work.map(it => it.response?.is_changed == true) == in_order.map(it => it.unread[index])
 
   if pupil.is_removed {
     expect pupil.client.send(Server.answers.mine(@room.id)) fails e and e.kind is :forbidden
@@ -306,7 +329,7 @@ fn Model.check_discussion(self) {
 fn play_actions(actions: [Action]) {
   opening: List<Action> = [
     :set_length(6), :pin(2), :pin(4), :log(:ann, 1, 5), :log(:bo, 1, 3), :log(:cy, 1, 1),
-    :log(:cy, 3, 6), :answer(:bo, 0),
+    :log(:cy, 3, 6), :answer(:bo, 0), :reply(:bo, 0, :why),
   ]
   play(() => {
     var model = Model()
@@ -339,6 +362,16 @@ test "the model also agrees as a question is reworded, put back, and reworded wh
     :reword(0, :why), :save_again(:ann, 0), :move(0, 3), :answer(:bo, 0), :move(0, 4),
     :reword(0, :how), :answer(:bo, 0), :crash, :log(:bo, 4, 4), :answer(:bo, 0),
     :set_removed(:ann, true), :reword(1, :why), :set_removed(:ann, false),
+  ])
+}
+
+test "the model also agrees as answers and replies take turns, whatever the clock does" {
+  play_actions([
+    :set_clock_back, :answer(:bo, 0), :answer(:bo, 0), :set_clock_back, :reply(:bo, 0, :why),
+    :save_again(:bo, 0), :reword(0, :how), :reply(:bo, 0, :why), :answer(:bo, 0), :crash,
+    :reply(:bo, 0, :how), :answer(:bo, 0), :reply(:bo, 0, none), :answer(:bo, 0), :answer(:ann, 0),
+    :reply(:ann, 0, :why), :reply(:bo, 0, :why), :answer(:ann, 0), :set_removed(:ann, true),
+    :reply(:ann, 0, :why),
   ])
 }
 

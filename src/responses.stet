@@ -10,6 +10,7 @@ import ./roster
 import ./state { AnswerKey, Message, MessageText, State }
 
 // `is_reworded` says that the question's text has changed since the answer was written.
+// `is_changed` says that the answer has changed since the reply was last saved.
 pub data Response {
   question_id: Text,
   student_id: Text,
@@ -17,6 +18,7 @@ pub data Response {
   answer: ShownMessage,
   is_reworded: Bool,
   reply: ShownMessage?,
+  is_changed: Bool,
 }
 
 // `yet_to_answer` and `yet_to_reach` are the names of those in the class who have no answer.
@@ -64,16 +66,19 @@ fn find(db: State, teacher: Teacher, question_id: Str, student_id: Str) -> Respo
   }
 
   claim if result is some(response) { response.is_reworded == db.is_reworded_after(key) }
+  claim if result is some(response) { response.is_changed == db.is_changed_since_reply(key) }
 
   answer = try access.students_message(db.answers, teacher, question_id, student_id)
   prompt = access.any_question(db, teacher, question_id) else panic("every answer has a question")
+  replied = access.students_message(db.replies, teacher, question_id, student_id)
   Response {
     question_id,
     student_id,
     student_name: account.name_of(db, student_id),
     answer: answers.shown(answer),
     is_reworded: prompt.is_reworded_since(answer),
-    reply: access.students_message(db.replies, teacher, question_id, student_id).map(answers.shown),
+    reply: replied.map(answers.shown),
+    is_changed: replied is some(last) and last.written_at < answer.written_at,
   }
 }
 
@@ -107,6 +112,9 @@ export mutation reply(
         some(Message { text, written_at: tx.now })
       }
   }
+
+  // Saving clears the mark, even with the same words, but only for the answer that was read.
+  claim if succeeds { not db.is_changed_since_reply(place) } else { identical(db, old db) }
 
   response = find(db, access.teacher(db, user, class_id), question_id, student_id)
     else fail calls.not_found("That answer is no longer there.")

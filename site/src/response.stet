@@ -17,7 +17,7 @@ pub view ResponseBody(class_id: Text, response: Response) {
     if response.reply is some(reply) { <p class="reply"><b>"You: "</b>{reply.text}</p> }
     <div class="row">
       <small class="muted">"Answered {locale.date_time(response.answer.written_at)}"</small>
-      if response.reply is some(reply) and reply.written_at < response.answer.written_at {
+      if response.is_changed {
         <span class="badge warning">"Changed since your reply"</span>
       }
       <button
