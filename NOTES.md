@@ -35,6 +35,7 @@ Questions and answers:
 - A student never sees a classmate's answers, the replies to them, or their log.
 - Only a student writes their own answer, and only while that question is open for them.
 - An answer is only ever deleted along with its question or its class.
+- "Changed since your reply" shows exactly when the answer has changed since the teacher last saved their reply.
 - Every question has a text, and is on a page that the book has.
 - Every answer is to a question, and every reply is to an answer. Nothing outlasts its class.
 
@@ -73,7 +74,8 @@ Discussion:
 - A chosen number stays a number. While it's as large as the class or larger, even an empty class, Discussion and the home screen give that number and never say "all" or "your one student", and Discussion has a button to wait for everyone. The safe page then goes by all of those who are in the class.
 - A teacher can shorten the book, but not past a question. Logged pages beyond the new end stop counting.
 - A question locks again if a crossed-out entry leaves a gap before it, or if the teacher moves it further on. The answer is kept. The teacher still sees it, and the student does when the question reopens.
-- A student can change an answer while its question is open. The teacher is shown if it has changed since their reply.
+- A student can change an answer while its question is open. Each change marks it "Changed since your reply" if it has one, even a change back to earlier words. Saving the same answer marks nothing.
+- Saving a reply clears that mark, even with the same words. If the answer has changed since the form was opened, the save is refused once, and the teacher is told and shown the new answer.
 - Changing a question's text keeps its answers, and marks each "The question was reworded after this answer", for the teacher and for that student. Only moving it marks nothing.
 - That mark goes when the student next changes the answer. It stays if they save the same words, if the teacher replies, or if the old wording is put back, since no earlier version of a question or an answer is kept. Answers that were saved before there were marks start unmarked.
 - A removed student can't see the class or rejoin by its code, and doesn't count toward discussion. Their work is kept, and the teacher can read it or let them back. A student can't leave by themselves, and one whose account is disabled counts until they're removed.

@@ -54,6 +54,7 @@ For what's accepted (the claims on each mutation):
 - A teacher's new checkpoint or break is accepted exactly when it keeps to the rules above. An extension of 1 to 60 days, or taking one back, is accepted exactly when the student has joined the class and the teacher's screen isn't out of date.
 - A teacher's snow day is accepted exactly when it's a reading day from 2000 to 2099 that's no later than the due date and less than 365 days before it, the class has under 50 breaks, and the moved dates would all differ and be no later than 2099. So it's refused while a break covers that day, and never pushes the dates twice.
 - Editing a question counts as a rewording exactly when its text changes. Changing an answer clears its "reworded" mark, and saving the same words doesn't.
+- Saving a reply clears "Changed since your reply", even with the same words, and is refused unless it's for the answer as it now stands. Changing an answer that has a reply sets that mark, and saving the same answer leaves it alone. None of that goes by the clock. Setting the mark assumes that the reply isn't for a later version than its answer has, which replying and answering are each proved to keep true.
 - Joining a class takes a code that matches its current one. What counts as a match, and that a right code is accepted, are only tested.
 
 For what a change leaves alone (the claims on each mutation, in the words of src/differences.stet):
@@ -99,10 +100,10 @@ For the figures (share/, src/roster.stet, src/shelf.stet, site/src/progress.stet
 - That reading the lowest unlogged pages at the pace, day by day, meets every checkpoint. share/pace.tests plays that on generated schedules, and the proof covers the totals.
 - Who is listed under "Waiting on" and "Would hear spoilers", and that those lists and the chart's tooltips name the first gap.
 - Which field a refusal is shown at, and its words.
-- That a screen says "all" only when discussion waits for everyone, and shows the mark with each answer that has one.
+- That a screen says "all" only when discussion waits for everyone, and shows each answer's marks.
 - That what someone is sent as a teacher of one class says nothing of another, and that the routes for accounts and for starting a class give nothing away by a count or a refusal. Nothing checks how long a reply takes.
 - That the routes for accounts copy no secret.
-- That a rewording marks every existing answer. The proofs cover each edit and each answer, but not a whole history of them.
+- That a rewording marks every existing answer, and that "Changed since your reply" stays right. The proofs cover each edit, answer and reply, but not a whole history of them. That the reply form sends the answer that the teacher was shown is only tested too.
 - How a teacher's lists of questions and answers are put together, and a student's list of entries.
 - That a teacher's changes are accepted, apart from pinning, replying, extensions, snow days and new checkpoints and breaks, that a new question gets an id of its own, and that a copy has every question. Starting or copying a class and changing its code each draw a code first, and the proofs begin after that. src/model.tests plays several of a teacher's changes in generated orders, along with students' work, against a plain model.
 - That older data opens, with no schedule, its answers unmarked and a mistyped due year that can be corrected (test/older_data.py).

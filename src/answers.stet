@@ -99,8 +99,9 @@ export mutation write(
   }
 
   // The teacher is shown every change to an answer that they've replied to.
-  claim if succeeds and result != earlier and state.saved_message(db.replies, key) is not none {
-    db.is_changed_since_reply(key)
+  claim if succeeds and result != earlier and (old db).is_reply_in_step(key) {
+    db.is_reply_in_step(key)
+      and db.is_changed_since_reply(key) == (state.saved_message(db.replies, key) is not none)
   }
 
   // A changed answer is for today's wording, so it has no mark until the next rewording.
@@ -125,10 +126,11 @@ export mutation write(
     message: "Your teacher has reworded this question. Read it, and then save again.",
   )
 
-  saved = access.own_message(db.answers, student, question_id)?.text
-  text = change.over(saved) else fail calls.invalid("Write your answer first.")
-  if text != saved {
-    answer = Message { text, written_at: tx.now, revision: question.revision }
+  saved = access.own_message(db.answers, student, question_id)
+  text = change.over(saved?.text) else fail calls.invalid("Write your answer first.")
+  if text != saved?.text {
+    version = (saved?.version else 0) + 1
+    answer = Message { text, written_at: tx.now, revision: question.revision, version }
     db.answers.put((class_id, question_id, user.id), Private(user.id, answer))
   }
 

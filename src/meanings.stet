@@ -53,11 +53,27 @@ pub spec fn State.is_reworded_after(self, key: AnswerKey) -> Bool {
     and answer.revision < prompt.revision
 }
 
-// Whether there's a reply, and its answer has changed since it was last saved.
+// This is 0 if there's no such message, or it's from before there were versions.
+pub spec fn saved_version(messages: Messages, key: AnswerKey) -> Int {
+  saved_message(messages, key)?.version else 0
+}
+
+// Whether any reply is for a version that its answer has had.
+pub spec fn State.is_reply_in_step(self, key: AnswerKey) -> Bool {
+  saved_message(@replies, key)?.version is none
+    or saved_version(@replies, key) <= saved_version(@answers, key)
+}
+
+// Whether there's a reply, and its answer has changed since it was last saved. Times only decide
+// if both are from before there were versions.
 pub spec fn State.is_changed_since_reply(self, key: AnswerKey) -> Bool {
   saved_message(@answers, key) is some(answer)
     and saved_message(@replies, key) is some(reply)
-    and reply.written_at < answer.written_at
+    and if reply.version is none {
+      answer.version is not none or reply.written_at < answer.written_at
+    } else {
+      saved_version(@replies, key) < saved_version(@answers, key)
+    }
 }
 
 // Whether a student has logged every page from 1 through `last`.

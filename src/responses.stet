@@ -78,7 +78,7 @@ fn find(db: State, teacher: Teacher, question_id: Str, student_id: Str) -> Respo
     answer: answers.shown(answer),
     is_reworded: prompt.is_reworded_since(answer),
     reply: replied.map(answers.shown),
-    is_changed: replied is some(last) and last.written_at < answer.written_at,
+    is_changed: replied is some(last) and answer.is_changed_since(last),
   }
 }
 
@@ -106,25 +106,31 @@ export mutation reply(
   claim db.differs_only_in_reply(old db, place)
   claim if succeeds and result is some(text) {
     state.saved_message(db.replies, place)
-      == if text == earlier {
-        state.saved_message((old db).replies, place)
-      } else {
-        some(Message { text, written_at: tx.now })
-      }
+      == Message { text, written_at: tx.now, version: state.saved_version(db.answers, place) }
   }
 
   // Saving clears the mark, even with the same words, but only for the answer that was read.
-  claim if succeeds { not db.is_changed_since_reply(place) } else { identical(db, old db) }
+  claim if succeeds {
+    db.is_reply_in_step(place) and not db.is_changed_since_reply(place)
+  }
 
-  response = find(db, access.teacher(db, user, class_id), question_id, student_id)
+  claim if fails { identical(db, old db) }
+
+  teacher = access.teacher(db, user, class_id)
+  saved = access.students_message(db.answers, teacher, question_id, student_id)
     else fail calls.not_found("That answer is no longer there.")
-  answer.check_unchanged(response.answer)
+  answer.check_unchanged(
+    answers.shown(saved),
+    message: "That wasn't saved, because the answer has changed. Read it, and then save again.",
+  )
 
   key = (class_id, question_id, student_id)
-  typed = change.over(response.reply?.text)
-  if typed == response.reply?.text { return typed }
+  typed = change.over(access.students_message(db.replies, teacher, question_id, student_id)?.text)
   match typed {
-    some(text) => db.replies.put(key, Private(student_id, Message { text, written_at: tx.now }))
+    some(text) => {
+      message = Message { text, written_at: tx.now, version: saved.version else 0 }
+      db.replies.put(key, Private(student_id, message))
+    }
     none => db.replies.remove(key)
   }
 

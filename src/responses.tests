@@ -202,3 +202,32 @@ test "a reply from a form that was opened on an earlier answer leaves the mark" 
     expect_changed(room, id, false)
   })
 }
+
+test "messages from before there were versions keep the mark that their times gave" {
+  (early, late) = (Moment.epoch(), Moment.epoch() + 1m)
+  (first, second) =
+    (Message { text: "A", written_at: early }, Message { text: "B", written_at: late })
+  expect second.is_changed_since(first) and not first.is_changed_since(second)
+  expect not second.is_changed_since(Message { ..first, version: 0 })
+}
+
+test "a reply that was changed in another tab isn't overwritten by a stale one" with test_tabs {
+  play(() => {
+    room = Classroom()
+    (id, _) = changed_after_reply(room)
+    (stale, desk) = (
+      room.teacher.open_tab("/teach/{room.id}/questions/{id}", browser: "phone"),
+      room.teacher_tab("/questions/{id}"),
+    )
+    for tab in [stale, desk] { tab.click("Edit reply to Ann") }
+    stale.set_network(:offline)
+    desk.type("Your reply", "Better.")
+    desk.click("Save reply")
+    stale.type("Your reply", "Fine.")
+    stale.set_network(:ok)
+    stale.click("Save reply")
+    wait(2s)
+    expect desk.is_visible("You: Better.") and stale.value("Your reply") == "Fine."
+    expect stale.has_text(css("form"), "Better.")
+  })
+}

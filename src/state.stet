@@ -129,7 +129,16 @@ pub type MessageText = Text
 
 // A student's answer, or their teacher's reply to it. An answer has the `revision` of the question
 // that it was written for, and a reply leaves that at 0.
-pub data Message { text: MessageText, written_at: Moment, revision: Int = 0 }
+// An answer's `version` counts its changes, and a reply has that of the answer it was saved for.
+// It's none in a message from before there were versions.
+pub data Message { text: MessageText, written_at: Moment, revision: Int = 0, version: Int? = none }
+
+pub fn Message.is_changed_since(self, reply: Message) -> Bool {
+  match reply.version {
+    some(seen) => seen < (@version else 0)
+    none => @version is not none or reply.written_at < @written_at
+  }
+}
 
 pub fn Prompt.is_reworded_since(self, answer: Message) -> Bool { answer.revision < @revision }
 

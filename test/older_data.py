@@ -10,6 +10,19 @@ from built_server import serving, sign_in
 FIXTURE = os.path.join(os.path.dirname(__file__), "fixtures", "saved-0002.tar.gz")
 
 
+def check_changed_mark(teacher, ann, class_id, question):
+    def response():
+        return teacher.call("responses/to_question", class_id=class_id, id=question["id"])["responses"][0]
+
+    place = {"class_id": class_id, "question_id": question["id"]}
+    assert not response()["is_changed"]
+    ann.call("answers/write", **place, wording=question["open"]["text"], change={"was": "Nick", "now": "Nick."})
+    assert response()["is_changed"]
+    seen = {"student_id": response()["student_id"], "answer": response()["answer"]}
+    teacher.call("responses/reply", **place, **seen, change={"was": "Yes.", "now": "Yes."})
+    assert not response()["is_changed"]
+
+
 def check():
     teacher, ann = sign_in("admin"), sign_in("ann")
     [book] = teacher.call("shelf/mine")["teaching"]
@@ -32,6 +45,7 @@ def check():
     rewording = {"was": details, "now": details | {"text": "Who is Daisy's husband?"}}
     teacher.call("questions/update", class_id=class_id, id=question["id"], change=rewording)
     assert ann.call("answers/mine", class_id=class_id)[0]["open"]["is_reworded"]
+    check_changed_mark(teacher, ann, class_id, ann.call("answers/mine", class_id=class_id)[0])
 
     correction = {"was": assignment, "now": assignment | {"due": "2027-03-10"}}
     teacher.call("class_settings/update", class_id=class_id, change=correction)

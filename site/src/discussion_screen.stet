@@ -117,7 +117,7 @@ view HeadCount(chosen: Quorum?, class_size: Int) {
 }
 
 // The slider's end means everyone too, but it can't be moved there if that's where it is.
-view EveryoneButton(...button) { <button class="small" ...>"Wait for everyone"</button> }
+view EveryoneButton(...button) {<button class="small" ...>"Wait for everyone"</button>}
 
 // The latest come first, since the earlier ones have probably been discussed.
 view SafeQuestions(class_id: Text, pinned: List<Question>, safe_page: Int) {
