@@ -1,7 +1,7 @@
 #!/usr/bin/env python3
 """Reads names and the words around them from left to right, by where Chromium draws each letter."""
-import json, tempfile
-from built_server import serving, sign_in, sign_up
+import json, random, tempfile
+from built_server import serving, sign_in, sign_up, wait_for
 from chromium import open_tab
 
 AS_DRAWN = """(element => {
@@ -20,12 +20,30 @@ AS_DRAWN = """(element => {
 })"""
 
 
+# Everything that Unicode has for setting the direction of other text.
+CONTROLS = "\u202a\u202b\u202c\u202d\u202e\u2066\u2067\u2068\u2069"
+
+
+def odd_names():
+    """Gives each name, and its letters from left to right."""
+    yield "Aaron\u202e", "Aaron"
+    yield "Aaron\u2069\u202e", "Aaron"  # This would get out of a <bdi>.
+    yield "Aaron\u200f", "Aaron"
+    yield "ليلى", "ىليل"
+    yield "ليلى\u2067", "ىليل"
+    yield "ليلى\u2029حسن", "نسح ىليل"  # A new paragraph would get out too.
+    yield "דן ב.", ".ב ןד"
+    draws = random.Random(1)
+    for _ in range(5):
+        yield "".join(letter + "".join(draws.choices(CONTROLS, k=2)) for letter in "Aaron"), "Aaron"
+
+
 def drawn(tab, selector):
     return tab.run(f"[...document.querySelectorAll({json.dumps(selector)})].map({AS_DRAWN})")
 
 
 def expect_drawn(tab, selector, *expected):
-    found = drawn(tab, selector)
+    found = wait_for(selector, lambda: [it for it in drawn(tab, selector) if it])
     assert found == list(expected), f"{selector} reads {found}, and not {expected}"
 
 
@@ -35,21 +53,55 @@ def rename(client, name):
 
 def check(server_log, tab):
     teacher = sign_in("admin")
-    book = {"class_name": "Period 3", "title": "Emma", "author": "", "length": 200, "due": "2099-01-01"}
+    book = {"class_name": "כיתה", "title": "Emma", "author": "محفوظ", "length": 200, "due": "2020-01-01"}
     class_id = teacher.call("classes/start", assignment=book)
     code = teacher.call("classes/taught", class_id=class_id)["join_code"]
-    locked, reached = [
-        teacher.call("questions/pin", class_id=class_id, details={"page": page, "text": "Why?"}) for page in [90, 20]
+    answered, reached, locked = [
+        teacher.call("questions/pin", class_id=class_id, details={"page": page, "text": "Why?"}) for page in [10, 20, 90]
     ]
-    for address, name in [("aaron", "Aaron\u202e"), ("maria", "Maria Lopez"), ("noel", "Noel Smith")]:
-        student = sign_up(address, server_log)
-        rename(student, name)
-        student.call("classes/join", code=code)
-        student.call("logs/add", class_id=class_id, first=1, last=30)
+    classmates = [("Maria Lopez", "Maria Lopez"), ("Noel Smith", "Noel Smith"), ("مريم", "ميرم")]
+    for number, (name, _) in enumerate(classmates):
+        classmate = sign_up(f"classmate{number}", server_log)
+        rename(classmate, name)
+        classmate.call("classes/join", code=code)
+        classmate.call("logs/add", class_id=class_id, first=1, last=40)
 
-    for question in [locked, reached]:
-        tab.visit(teacher, f"/teach/{class_id}/questions/{question}")
-        expect_drawn(tab, ".names p", "Aaron, Maria Lopez, Noel Smith")
+    student = sign_up("aaron", server_log)
+    student.call("classes/join", code=code)
+    student.call("logs/add", class_id=class_id, first=1, last=30)
+    student.call("answers/write", class_id=class_id, question_id=answered, wording="Why?", change={"was": None, "now": "So."})
+    record = f"/students/{teacher.call('roster/members', class_id=class_id)[-1]['id']}"
+
+    def visit(section):
+        tab.visit(teacher, f"/teach/{class_id}{section}")
+
+    for name, shown in odd_names():
+        rename(student, name)
+        rename(teacher, name)
+        for question in [reached, locked]:
+            visit(f"/questions/{question}")
+            expect_drawn(tab, ".names p", ", ".join(letters for _, letters in sorted([(name, shown), *classmates])))
+
+        visit(f"/questions/{answered}")
+        expect_drawn(tab, "article h3", shown)
+        tab.click("article button")
+        expect_drawn(tab, "form small", f"Only {shown} will see it. Leave it empty for no reply.")
+
+        visit("")
+        expect_drawn(tab, f"a[href$='{record}']", shown, shown)
+        tab.hover(".lane:nth-child(4)")
+        expect_drawn(tab, "[role=tooltip]", f"{shown}: page 30")
+
+        visit("/students")
+        expect_drawn(tab, f"a[href$='{record}']", shown)
+        visit(record)
+        expect_drawn(tab, ".avatar + h2", shown)
+        tab.click("h2 ~ button")
+        expect_drawn(tab, "dialog[open] h2", f"Remove {shown}?")
+
+        tab.visit(student, f"/read/{class_id}")
+        expect_drawn(tab, ".avatar + .wide-only", shown)
+        expect_drawn(tab, ".about p", f"התיכ · {shown}", "ظوفحم · 200 pages · Finish by Jan 1, 2020")
 
 
 with tempfile.TemporaryDirectory() as folder, serving(folder) as server_log, open_tab() as tab:
