@@ -84,6 +84,7 @@ Discussion:
 - Changing a class's code stops the old one from working. Those who have joined stay.
 - Deleting a class stops only if its count of students, questions or answers has changed since the teacher looked. Deleting a question stops if its count of answers has, or if the question itself was edited. Neither stops for a rewritten answer or newly logged pages.
 - Anyone can change their own name. A teacher also sees the email address of each of their students.
+- A name reads in its own direction, and never changes how the names and words around it read. It's saved as it was typed, and shown without any characters that force a direction. The same goes for a class's name and a book's author, where other words follow them.
 - A teacher who is made a student can't open their classes until they're a teacher again.
 - A log is full at 500 entries, counting those that are crossed out. It then takes only a range with a page that none of its entries has, crossed out or not. Any other is refused, saying that only new pages fit now and that a crossed-out entry can be restored.
 - A question has at most 2,000 characters, and an answer or a reply 10,000.

@@ -22,7 +22,7 @@ It needs Stet, and Node 22.15 or later.
 Open http://127.0.0.1:8081, sign in as that admin, and start a class. To be a student, create an account in a private window. Its code is printed in the terminal in place of being mailed. The server also starts with no settings, but then there's nobody to appoint a teacher.
 
     stet prove --thorough
-    stet test --thorough --scripts    # also needs Chromium and Python 3
+    stet test --thorough --scripts    # also needs Chromium on the PATH, and Python 3
 
 The server is in src/, where state.stet, rules.stet and invariants.stet say what may be saved, and access.stet says who may see it. The page is in site/. Both use the arithmetic in share/.
 
@@ -96,6 +96,7 @@ For the figures (share/, src/roster.stet, src/shelf.stet, site/src/progress.stet
 - What the page draws, which date it takes for today, and what it passes to the proved arithmetic. That includes the safe page on a class's Discussion screen, which the page works out as the slider moves, where the strip's stretches fall, and that no pin or flag on it covers another. Those are tested in Chromium.
 - That a teacher's screens for a class are sent its saved book, schedule and number to wait for, the right name for each student, and the right log on one student's record. So the paces, pages behind and safe page on those screens come from proved arithmetic on inputs that are partly only tested.
 - That the slider saves only where it's let go, and doesn't hold up the page on a slow connection (src/slider.tests, test/slow_connection.py).
+- That a name leaves the words around it in order, whatever characters it has (test/names.py).
 - That each screen uses the right student's extension, the order of the Students table, and Discussion's next checkpoint, its count and the order of those who are behind.
 - That reading the lowest unlogged pages at the pace, day by day, meets every checkpoint. share/pace.tests plays that on generated schedules, and the proof covers the totals.
 - Who is listed under "Waiting on" and "Would hear spoilers", and that those lists and the chart's tooltips name the first gap.

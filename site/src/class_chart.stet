@@ -2,6 +2,7 @@
 import ../../share/book { PageNumber }
 import ../../share/pages
 import ../../src/roster { ClassMember }
+import ./names
 import ./strip { percent }
 import ./words
 
@@ -21,7 +22,7 @@ pub view ClassChart(members: List<ClassMember>, safe_page: Int, length: PageNumb
       for member in members {
         <div
           class="lane"
-          data-tip="{member.name}: {words.place(member.reached, member.spans, length)}"
+          data-tip="{names.in_text(member.name)}: {words.place(member.reached, member.spans, length)}"
         >
           <div
             class="bar"

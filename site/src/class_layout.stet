@@ -5,6 +5,7 @@ import ../../src/classes
 import ./cover { BookHeader }
 import ./invite_dialog { InviteDialog }
 import ./layout { Shell }
+import ./names
 
 table Section | label: Str {
   discussion  | "Discussion"
@@ -23,7 +24,9 @@ pub view ClassLayout(class_id: Text, children: view()) at "/teach/{class_id}" in
   live current = Section.from_name(router.segments().get(2) else "") else :discussion
   var is_inviting = false
 
-  <title>"{@taught.assignment.title}, {@taught.assignment.class_name}"</title>
+  <title>
+    "{names.in_text(@taught.assignment.title)}, {names.in_text(@taught.assignment.class_name)}"
+  </title>
   <BookHeader assignment={@taught.assignment}>
     <button on.click={@is_inviting = true}><Icon name={icons.user_plus}/>"Invite students"</button>
   </BookHeader>

@@ -5,6 +5,7 @@ import ../../share/pace
 import ../../share/schedule { Plan }
 import ../../src/classes { TaughtClass }
 import ../../src/roster { ClassMember }
+import ./names { Name }
 import ./today
 import ./words
 
@@ -51,7 +52,9 @@ pub view BehindList(taught: TaughtClass, members: List<ClassMember>) {
     <ul class="list stragglers">
       for student in @behind {
         <li>
-          <div><a href="/teach/{taught.id}/students/{student.id}">{student.name}</a></div>
+          <div>
+            <a href="/teach/{taught.id}/students/{student.id}"><Name name={student.name}/></a>
+          </div>
           <span class="muted">"{words.page_count(student.pages)} behind"</span>
         </li>
       }

@@ -1,6 +1,7 @@
 // How a book is shown wherever it's named.
 import locale
 import ../../share/book { Assignment }
+import ./names { Name }
 
 // A cloth cover, whose color comes from the title so that a book is easy to find again.
 pub view Cover(title: Str) {
@@ -17,12 +18,12 @@ pub view BookHeader(assignment: Assignment, teacher_name: Str? = none, children:
     <Cover title={assignment.title}/>
     <div class="about">
       <p class="eyebrow">
-        {assignment.class_name}
-        if teacher_name is some(name) { " · {name}" }
+        <Name name={assignment.class_name}/>
+        if teacher_name is some(name) { " · " <Name name={name}/> }
       </p>
       <h1>{assignment.title}</h1>
       <p class="muted">
-        if not assignment.author.is_blank() { "{assignment.author} · " }
+        if not assignment.author.is_blank() { <Name name={assignment.author}/> " · " }
         {length_and_due(assignment)}
       </p>
     </div>

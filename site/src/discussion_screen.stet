@@ -10,6 +10,7 @@ import ../../src/roster { ClassMember }
 import ./class_chart { ClassChart }
 import ./class_layout { ClassLayout }
 import ./class_schedule { BehindList, NextCheckpoint }
+import ./names { Name }
 import ./slider { Slider }
 import ./words
 
@@ -167,7 +168,7 @@ view MemberList(class_id: Text, members: List<ClassMember>, length: PageNumber) 
   <ul class="list behind">
     for member in members {
       <li>
-        <div><a href="/teach/{class_id}/students/{member.id}">{member.name}</a></div>
+        <div><a href="/teach/{class_id}/students/{member.id}"><Name name={member.name}/></a></div>
         <span class="muted">{words.place(member.reached, member.spans, length)}</span>
       </li>
     }

@@ -7,6 +7,7 @@ import widgets/menus
 import widgets/toasts
 import widgets/tooltips
 import ../../src/account
+import ./names { Name }
 import ./sign_in { SignInAgain }
 
 // Goes around every screen.
@@ -59,7 +60,7 @@ pub view Shell(children: view()) in Layout {
 view AccountMenu(name: Str) {
   <menus.Menu class="ghost" aria-label="Account: {name}">
     view label() {
-      <Avatar name={name}/><span class="wide-only">{name}</span>
+      <Avatar name={name}/><span class="wide-only"><Name name={name}/></span>
     }
     <menus.MenuLink href="/">"All your books"</menus.MenuLink>
     <menus.MenuLink href="/account">"Your account"</menus.MenuLink>

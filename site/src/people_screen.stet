@@ -3,6 +3,7 @@ import extra/data_table { DataTable }
 import ../../src/people { Person }
 import ../../src/roles { Role }
 import ./layout { Field, Shell }
+import ./names { Name }
 
 view PeopleScreen() at "/people" in Shell {
   live everyone = await Server.people.list()
@@ -23,6 +24,8 @@ view PeopleScreen() at "/people" in Shell {
     view cell(person, field) {
       if field == "changes" {
         if person.may_change { <AccountButtons person={person}/> }
+      } else if field == "name" {
+        <Name name={person.name}/>
       } else {
         {@table.cell_text(person, field)}
         if field == "role" and person.is_invited { ", invited" }

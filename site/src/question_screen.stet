@@ -3,6 +3,7 @@ import avatar { Avatar }
 import icons { Icon }
 import ../../src/responses
 import ./class_layout { ClassLayout }
+import ./names { Name }
 import ./response { ResponseBody }
 
 view QuestionScreen(class_id: Text, id: Text) at "/teach/{class_id}/questions/{id}" in ClassLayout {
@@ -23,24 +24,33 @@ view QuestionScreen(class_id: Text, id: Text) at "/teach/{class_id}/questions/{i
         <article class="card stack question" tabindex="-1">
           <div class="row">
             <Avatar name={item.student_name}/>
-            <h3><a href="/teach/{class_id}/students/{item.student_id}">{item.student_name}</a></h3>
+            <h3>
+              <a href="/teach/{class_id}/students/{item.student_id}">
+                <Name name={item.student_name}/>
+              </a>
+            </h3>
           </div>
           <ResponseBody class_id={class_id} response={item}/>
         </article>
       }
     </div>
     <div class="desk-side stack panel">
-      <Names heading="Reached it, but no answer" names={@review.yet_to_answer}/>
-      <Names heading="Not there yet" names={@review.yet_to_reach}/>
+      <Names heading="Reached it, but no answer" listed={@review.yet_to_answer}/>
+      <Names heading="Not there yet" listed={@review.yet_to_reach}/>
     </div>
   </div>
 }
 
-view Names(heading: Str, names: List<Text>) {
-  if not names.is_empty() {
+view Names(heading: Str, listed: List<Text>) {
+  if not listed.is_empty() {
     <div class="stack question names">
-      <h3 class="eyebrow">"{heading} ({names.size})"</h3>
-      <p>{names.sorted().join(", ")}</p>
+      <h3 class="eyebrow">"{heading} ({listed.size})"</h3>
+      <p>
+        for index, name in listed.sorted() key index {
+          if index > 0 { ", " }
+          <Name name={name}/>
+        }
+      </p>
     </div>
   }
 }

@@ -3,6 +3,7 @@ import calls { Seen }
 import editing { Draft }
 import locale
 import ../../src/responses { Response }
+import ./names { Name }
 import ./reworded_mark { RewordedMark }
 
 pub view ResponseBody(class_id: Text, response: Response) {
@@ -59,7 +60,7 @@ view ReplyForm(class_id: Text, response: Response, on.close) {
       <button class="primary">"Save reply"</button>
       <button type="button" on.click={on.close()}>"Cancel"</button>
       <small class="muted">
-        "Only {response.student_name} will see it. Leave it empty for no reply."
+        "Only " <Name name={response.student_name}/> " will see it. Leave it empty for no reply."
       </small>
     </div>
   </form>

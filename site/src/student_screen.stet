@@ -11,6 +11,7 @@ import ./class_layout { ClassLayout }
 import ./extension_form { ExtensionForm }
 import ./log_list { LogList }
 import ./my_schedule { CheckpointFlags, ScheduleList }
+import ./names { Name }
 import ./progress { Figures, Progress }
 import ./response { ResponseBody }
 import ./strip { BookStrip }
@@ -24,13 +25,13 @@ view StudentScreen(class_id: Text, id: Text) at "/teach/{class_id}/students/{id}
   live plan = Plan(@taught.assignment, @taught.schedule, @student.extension)
   live standing = Progress(@student.spans, @plan, today.date)
 
-  <title>{@student.name}</title>
+  <title>{names.in_text(@student.name)}</title>
   <a class="back" href="/teach/{class_id}/students">
     <Icon name={icons.arrow_left}/>"All students"
   </a>
   <div class="row">
     <Avatar name={@student.name}/>
-    <h2>{@student.name}</h2>
+    <h2><Name name={@student.name}/></h2>
     <span class="muted">{@student.email}</span>
     if @student.is_removed {
       <span class="badge warning">"Removed"</span>
@@ -88,7 +89,7 @@ view WorkCard(class_id: Text, work: StudentWork, reached: Int) {
 fn remove(class_id: Str, student_id: Str, name: Str) {
   detail = "They'll lose the book and its questions, and won't count toward discussion. Their work is kept, in case you let them back in."
   if await dialog.confirm(
-    "Remove {name}?",
+    "Remove {names.in_text(name)}?",
     detail: detail,
     accept: "Remove",
     is_destructive: true,

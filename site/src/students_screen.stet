@@ -8,6 +8,7 @@ import ../../share/schedule { Extension, Plan }
 import ../../src/classes { TaughtClass }
 import ../../src/roster { ClassMember }
 import ./class_layout { ClassLayout }
+import ./names { Name }
 import ./progress { Progress }
 import ./strip { Strip }
 import ./today
@@ -78,7 +79,9 @@ view StudentsScreen(class_id: Text) at "/teach/{class_id}/students" in ClassLayo
       <ul class="list">
         for student in @removed {
           <li>
-            <div><a href="/teach/{class_id}/students/{student.id}">{student.name}</a></div>
+            <div>
+              <a href="/teach/{class_id}/students/{student.id}"><Name name={student.name}/></a>
+            </div>
             <button
               class="small"
               aria-label="Let {student.name} back in"
@@ -124,7 +127,9 @@ view StudentTable(taught: TaughtClass, members: List<ClassMember>) {
     view cell(row, field) {
       match field {
         "name" => {
-          <a class="row-link" href="/teach/{taught.id}/students/{row.id}">{row.name}</a>
+          <a class="row-link" href="/teach/{taught.id}/students/{row.id}">
+            <Name name={row.name}/>
+          </a>
           if row.extension is some(days) {
             <div><small class="muted">{words.extra_days(days)}</small></div>
           }
