@@ -11,12 +11,39 @@ fn enroll(room: Classroom, from: Int, to: Int) {
   for number in from..to { _ = room.enroll("s{number}", [(1, 50 + number * 37 % 121)]) }
 }
 
-test "each of a whole grade's 240 students has a bar that shows" {
+fn expect_every_bar(tab: BrowserTab, class_size: Int) {
+  (bars, line) = (tab.bounding_boxes(css(".bar")), tab.bounding_box(css(".safe-line")))
+  expect bars.size == class_size and not tab.overflows_horizontally(css("html"))
+  var bottom = line.y
+  for bar in bars {
+    expect bar.height >= 1.0 and bar.y >= bottom
+    bottom = bar.y + bar.height
+  }
+
+  expect bottom <= line.y + line.height <= tab.bounding_box(css("figcaption")).y
+
+  // Up to 35 share 240 pixels, with one between each and the next.
+  if class_size <= 35 {
+    height = min(17.6, 241.0 / F64(class_size) - 1.0)
+    expect bars.all(bar => (bar.height - height).abs() < 0.1)
+  }
+}
+
+test "every student's bar shows, in a class of any size up to a whole grade, on a phone too" {
   set_time_limit(5m)
   play(() => {
     room = Classroom()
-    enroll(room, 0, 240)
-    bars = room.teacher_tab().bounding_boxes(css(".bar"))
-    expect bars.count(bar => bar.height >= 1.0) == 240
+    var enrolled = 0
+    for class_size in [1, 12, 13, 35, 36, 80, 81, 121, 150, 240] {
+      enroll(room, enrolled, class_size)
+      enrolled = class_size
+      tab = room.teacher_tab()
+      for width in [1280, 390] {
+        tab.resize(width, 800)
+        expect_every_bar(tab, class_size)
+      }
+
+      tab.close()
+    }
   })
 }
