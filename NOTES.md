@@ -66,6 +66,7 @@ Discussion:
 - On Students, "Pace needed" sorts those who have finished first, then by pages a day, then those with pages due and no reading day, and then those who are overdue.
 - Discussion gives the next checkpoint by the class's own dates, and how many of those in the class have reached it with no gaps. It lists who is behind by each student's own dates, most pages first and then by name.
 - "Waiting on", "Would hear spoilers" and the tooltip on a student's bar name the first gap of anyone who has one.
+- Discussion's chart shows a bar for every student. The bars get thinner as the class grows, and past 80 students the chart gets taller instead.
 - When everyone has the same bookmark, "Waiting on" lists just those who have a gap, and is hidden if nobody has one.
 - No question's pin or checkpoint's flag on a strip covers another. Those that are too close are stacked.
 - Starting, copying or changing a class takes a due date from 2000 to 2099, even one that has passed. Any other is refused at its field, and what was typed stays. A class that's already saved with another year works as usual, but its Settings can't be saved until the date is corrected.

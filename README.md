@@ -93,7 +93,7 @@ For the figures (share/, src/roster.stet, src/shelf.stet, site/src/progress.stet
 - Only an admin sets someone else's name. That's checked on every change, and isn't proved.
 
 ## What's only tested
-- What the page draws, which date it takes for today, and what it passes to the proved arithmetic. That includes the safe page on a class's Discussion screen, which the page works out as the slider moves, where the strip's stretches fall, and that no pin or flag on it covers another. Those are tested in Chromium.
+- What the page draws, which date it takes for today, and what it passes to the proved arithmetic. That includes the safe page on a class's Discussion screen, which the page works out as the slider moves, where the strip's stretches fall, that no pin or flag on it covers another, and that the chart shows every bar in a class of up to 240. Those are tested in Chromium.
 - That a teacher's screens for a class are sent its saved book, schedule and number to wait for, the right name for each student, and the right log on one student's record. So the paces, pages behind and safe page on those screens come from proved arithmetic on inputs that are partly only tested.
 - That the slider saves only where it's let go, and doesn't hold up the page on a slow connection (src/slider.tests, test/slow_connection.py).
 - That a name leaves the words around it in order, whatever characters it has (test/names.py).

@@ -1,7 +1,15 @@
 figure { margin: 0 }
 
-/* The lanes get thinner in a large class, so that the chart stays on one screen. */
-.bars { position: relative; display: flex; flex-direction: column; gap: 1px; max-height: 15rem; print-color-adjust: exact }
+/* The lanes get thinner in a large class, so that the chart stays on one screen. Once they're down
+   to 2px, it grows instead. */
+.bars {
+  position: relative;
+  display: flex;
+  flex-direction: column;
+  gap: 1px;
+  max-height: max(15rem, var(--lanes) * 3px - 1px);
+  print-color-adjust: exact;
+}
 .lane { flex: 0 1 1.1rem; display: flex; background: var(--secondary) }
 .bar { border-radius: 0 3px 3px 0; background: var(--read) }
 .bar.short { background: var(--gap-ink) }
