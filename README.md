@@ -11,6 +11,11 @@ NOTES.md has the rules.
 ## Limits
 - The code is enough to join, so a second account can join until the code is changed. Someone could use one to peek at the questions, or to come back after being removed.
 - A snow day has to be less than 365 days before the class's due date, which catches most mistyped years. One that's accepted can't be undone, except by putting each date back by hand.
+- A snow day goes by the class's dates, so a student with an extension may lose that reading day and get none back. The teacher can lengthen the extension to make up for it.
+- A student can take a classmate's name, or an invisible one. Their record, which Students opens, has the address that tells who they are.
+- Students aren't told if their teacher has been disabled, and can still join and answer. An admin can't open or delete that class.
+- A disabled student holds the safe page back until they're removed, and the teacher isn't shown that they're disabled.
+- Whatever is deleted or replaced can stay in the data folder's files for a day, and in any backup.
 - A signed-in person's calls aren't limited, so one person can keep the server busy or fill its disk.
 - Very long logs slow the Students screen.
 
@@ -29,7 +34,7 @@ The server is in src/, where state.stet, rules.stet and invariants.stet say what
 ## What's proved
 The proofs cover what the server saves and sends, and the arithmetic behind the figures. What a screen draws from those is only tested. They don't rule out a crash, and they trust Stet to store the data and to say who is signed in.
 
-"Saved" means in the app's own tables, and not in Stet's accounts, mail or log. Whatever is deleted or replaced can stay in the data folder's files for a day, and in any backup.
+"Saved" means in the app's own tables, and not in Stet's accounts, mail or log.
 
 For every change that the server can save (src/rules.stet):
 - Only a teacher starts a class. Only that teacher changes it, its schedule, its extensions, its questions or its replies, or removes a student and lets them back.
