@@ -18,7 +18,12 @@ pub view ClassChart(members: List<ClassMember>, safe_page: Int, length: PageNumb
   live milestone = if safe_page == 0 { "started" } else { "reached page {safe_page}" }
 
   <figure class="class-chart">
-    <div class="bars" role="img" aria-label="How far each student has read with no gaps" style.--lanes={members.size}>
+    <div
+      class="bars"
+      role="img"
+      aria-label="How far each student has read with no gaps"
+      style.--lanes={members.size}
+    >
       for member in members {
         <div
           class="lane"
