@@ -32,6 +32,9 @@ class Tab:
 
     def visit(self, client, path):
         """Opens a screen as that client, and waits until its script is following changes."""
+        # An open page would reload itself on seeing another account's cookie.
+        self.send("Page.navigate", url="about:blank")
+        wait_for("a blank tab", lambda: self.run("location.href") == "about:blank")
         for cookie in client.cookies:
             self.send("Network.setCookie", name=cookie.name, value=cookie.value, url=URL, secure=cookie.secure)
         self.send("Page.navigate", url=URL + path)
