@@ -4,9 +4,10 @@ import server/scenarios { becomes_true, wait }
 import ../share/schedule { by_march, march_break }
 import ./checkpoints
 import ./classroom { Classroom }
-import ./logs { log_by_form }
+import ./logs
 import ./main { play }
 import ./questions { QuestionDetails }
+import ./screens { log_by_form }
 
 with scenarios
 

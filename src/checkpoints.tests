@@ -4,7 +4,6 @@ import server/scenarios
 import ../share/schedule { by_march }
 import ./classroom { Classroom }
 import ./main { play }
-import ./people { invited }
 
 with scenarios
 
@@ -153,7 +152,7 @@ test "nobody but its teacher adds, changes or deletes a class's checkpoints" {
     adding = Server.checkpoints.add(room.id, by_march(100, 7))
     moving = Server.checkpoints.update(room.id, 80, Edit.of(first, by_march(70, 5)))
     deleting = Server.checkpoints.delete(room.id, Seen.of(first))
-    for other in [room.enroll("Ann"), invited("Tom", :teacher).0, invited("Ada", :admin).0] {
+    for other in room.outsiders() {
       expect other.send(adding) fails e and e.kind is :not_found
       expect other.send(moving) fails e and e.kind is :not_found
       expect other.send(deleting) fails e and e.kind is :not_found

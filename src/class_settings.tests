@@ -6,7 +6,6 @@ import ./classes
 import ./classroom { Classroom, gatsby }
 import ./logs
 import ./main { play }
-import ./people { invited }
 import ./shelf
 
 with scenarios
@@ -115,7 +114,7 @@ test "a teacher deletes a class, having seen all that would be lost" with test_t
 test "nobody but its teacher changes, copies or deletes a class" {
   play(() => {
     room = Classroom()
-    others = [room.enroll("Ann"), invited("Tom", :teacher).0]
+    others = room.outsiders()
     seen = Seen.of(room.teacher.send(Server.class_settings.contents(room.id)))
     shortening = Server.class_settings.update(room.id, Edit.of(gatsby(), gatsby(length: 1)))
     copying = Server.classes.reuse(room.id, "Mine", gatsby().due)

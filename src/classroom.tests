@@ -1,4 +1,5 @@
-// The class that most scenes begin with.
+// The class that most scenes begin with, and what its people do there. screens.tests has the
+// helpers that read a screen.
 import calls { Edit, ExportCall, Seen }
 import test_tabs { BrowserTab }
 import time
@@ -8,6 +9,7 @@ import ../share/schedule { Break, Checkpoint, Extension, Schedule, Weekday, by_m
 import ./account { joined }
 import ./answers
 import ./checkpoints
+import ./class_settings
 import ./classes
 import ./days_off
 import ./logs
@@ -49,6 +51,12 @@ pub fn Classroom.scheduled() -> Classroom {
   room
 }
 
+// With no gaps, Ann has reached 120, Bo 60 and Cy 20. Cy has read the most, but skipped two pages.
+pub fn Classroom.enroll_three(self) -> (TestClient, TestClient, TestClient) {
+  cy = @enroll("Cy", [(1, 20), (23, 200)])
+  (@enroll("Ann", [(1, 80), (50, 120)]), @enroll("Bo", [(31, 60), (1, 30)]), cy)
+}
+
 // Ann, Bo, Cy and Di, in that order.
 pub fn Classroom.enroll_four(self) -> List<TestClient> {
   [
@@ -59,12 +67,46 @@ pub fn Classroom.enroll_four(self) -> List<TestClient> {
   ]
 }
 
+// Di has logged the whole book and crossed it out, and Ed has logged nothing.
+pub fn Classroom.enroll_di_and_ed(self) {
+  @enroll("Di", [(1, 200)]).send(Server.logs.set_crossed_out(@id, 0, true))
+  _ = @enroll("Ed")
+}
+
+// Those who mustn't act as this class's teacher: its student Ann, another teacher and an admin.
+pub fn Classroom.outsiders(self) -> List<TestClient> {
+  [@enroll("Ann"), invited("Tom", :teacher).0, invited("Ada", :admin).0]
+}
+
+// The teacher chooses 2 of 3 students in the tab that's returned, and then removes the one who has
+// read least.
+pub fn Classroom.shrink_to_chosen_number(self) -> BrowserTab {
+  for (name, last) in [("Ann", 60), ("Bo", 20), ("Cy", 5)] { _ = @enroll(name, [(1, last)]) }
+  tab = @teacher_tab()
+  tab.type("Students to wait for", "2")
+  @remove("Cy")
+  wait(2s)
+  tab
+}
+
 // Lets time pass until that day in March. Close any tabs first, or it's slow.
 pub fn wait_until(day: Int) { wait(march(day).start_of_day() + 10h - Clock.now()) }
 
 pub fn Classroom.student_id(self, name: Str) -> Text {
   listed = @teacher.send(Server.roster.members(@id))
   copy (listed.first_where(it => it.name == name) else panic("not in the class")).id
+}
+
+pub fn Classroom.book(self) -> Assignment { @teacher.send(Server.classes.taught(@id)).assignment }
+
+pub fn Classroom.set_length(self, length: PageNumber) {
+  @set_book(Assignment { ..@book(), length })
+}
+
+pub fn Classroom.set_due(self, due: time.Date) { @set_book(Assignment { ..@book(), due }) }
+
+fn Classroom.set_book(self, book: Assignment) {
+  _ = @teacher.send(Server.class_settings.update(@id, Edit.of(@book(), book)))
 }
 
 pub fn Classroom.schedule(self) -> Schedule { @teacher.send(Server.classes.taught(@id)).schedule }

@@ -3,7 +3,6 @@ import server/scenarios { becomes_true }
 import ../share/schedule { march_break }
 import ./classroom { Classroom }
 import ./main { play }
-import ./people { invited }
 
 with scenarios
 
@@ -104,7 +103,7 @@ test "nobody but its teacher changes a class's days off" {
     (room, dates) = (Classroom(), march_break(3, 4))
     room.add_break(dates)
     ticking = Server.days_off.set_weekdays(room.id, Edit.of([], [:monday]))
-    for other in [room.enroll("Ann"), invited("Tom", :teacher).0, invited("Ada", :admin).0] {
+    for other in room.outsiders() {
       expect other.send(ticking) fails e and e.kind is :not_found
       expect other.send(Server.days_off.add_break(room.id, dates)) fails e and e.kind is :not_found
       expect other.send(Server.days_off.delete_break(room.id, dates)) fails e

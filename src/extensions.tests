@@ -6,9 +6,9 @@ import ./class_settings
 import ./classes
 import ./classroom { Classroom, wait_until }
 import ./main { play }
-import ./pacing { glance, goals, home, pace }
 import ./people { invited }
 import ./roster
+import ./screens { glance, goals, pace, student_card }
 
 with scenarios
 
@@ -60,16 +60,16 @@ test "three extra days move all of a student's dates, and nobody else's" with te
 
     expect pace(room, ann, "Ann")
       == ["To reach page 80 by Mar 8", "60 pages a day", "Today is the last day"]
-    expect home(ann) == ["20 of 200 read · 60 pages a day for page 80 by Mar 8"]
+    expect student_card(ann) == ["20 of 200 read · 60 pages a day for page 80 by Mar 8"]
 
     wait_until(9)
-    expect home(ann)
+    expect student_card(ann)
       == ["20 of 200 read · 24 pages a day for page 140 by Mar 15", "60 pages behind"]
 
     wait_until(20)
-    expect home(ann)
+    expect student_card(ann)
       == ["20 of 200 read · 180 pages a day for page 200 by Mar 22", "120 pages behind"]
-    expect home(di) == ["90 of 200 read · 110 pages overdue"]
+    expect student_card(di) == ["90 of 200 read · 110 pages overdue"]
 
     wait_until(23)
     expect pace(room, ann, "Ann") == ["Pace", "180 pages overdue", "The book was due Mar 22"]
@@ -84,15 +84,14 @@ test "two extra days end on a weekend, so those pages are due in place of a pace
     wait_until(6)
     expect pace(room, ann, "Ann")
       == ["Pace", "60 pages due by Mar 7", "No reading day is left to reach page 80"]
-    expect home(ann) == ["20 of 200 read · 60 pages due by Mar 7"]
+    expect student_card(ann) == ["20 of 200 read · 60 pages due by Mar 7"]
   })
 }
 
 test "nobody but its teacher changes an extension, and only for a student who has joined" {
   play(() => {
     room = Classroom.scheduled()
-    ann = room.enroll("Ann")
-    for other in [ann, invited("Tom", :teacher).0, invited("Ada", :admin).0] {
+    for other in room.outsiders() {
       expect other.send(room.extend("Ann", 3)) fails e and e.kind is :not_found
     }
 

@@ -4,14 +4,9 @@ import server/scenarios { kill, start, wait }
 import ./account { joined }
 import ./classroom { Classroom }
 import ./main { play }
+import ./screens { log_by_form }
 
 with scenarios
-
-pub fn log_by_form(tab: BrowserTab, first: Str, last: Str) {
-  tab.type("From page", first)
-  tab.type("To page", last)
-  tab.click("Log pages")
-}
 
 test "a student logs pages, and the form starts where they left off" with test_tabs {
   play(() => {

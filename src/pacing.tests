@@ -7,34 +7,9 @@ import ./checkpoints
 import ./classroom { Classroom, wait_until }
 import ./logs
 import ./main { play }
-import ./roster { column }
+import ./screens { column, glance, goals, pace, student_card }
 
 with scenarios, test_tabs
-
-// Reads some texts and closes the tab, so that days can pass quickly.
-pub fn glance(tab: BrowserTab, selector: Str) -> List<Text> {
-  texts = tab.texts(css(selector))
-  tab.close()
-  texts
-}
-
-// What a student's book says of their pace, which their teacher has to be shown too.
-pub fn pace(room: Classroom, student: TestClient, name: Str) -> List<Text> {
-  own = glance(room.student_tab(student), ".pace > *")
-  expect glance(room.teacher_tab("/students/{room.student_id(name)}"), ".pace > *") == own
-  own
-}
-
-pub fn home(student: TestClient) -> List<Text> {
-  glance(student.open_tab("/"), ".standing p, .standing .badge")
-}
-
-// A student's list of checkpoints, which their teacher has to be shown too.
-pub fn goals(room: Classroom, student: TestClient, name: Str) -> List<Text> {
-  own = glance(room.student_tab(student), ".goals li")
-  expect glance(room.teacher_tab("/students/{room.student_id(name)}"), ".goals li") == own
-  own
-}
 
 test "each student's pace is for the checkpoint that asks most of them" {
   set_time_limit(120s)
@@ -46,7 +21,7 @@ test "each student's pace is for the checkpoint that asks most of them" {
       "12 pages a day",
       "60 to go in 5 reading days, counting today",
     ]
-    expect students.flat_map(home) == [
+    expect students.flat_map(student_card) == [
       "20 of 200 read · 12 pages a day for page 80 by Mar 5",
       "130 of 200 read · 5 pages a day for page 200 by Mar 19",
       "0 of 200 read · 16 pages a day for page 80 by Mar 5",
@@ -55,7 +30,7 @@ test "each student's pace is for the checkpoint that asks most of them" {
 
     room.add_break(march_break(3, 4))
     room.add_break(march_break(4, 7))
-    expect students.flat_map(home) == [
+    expect students.flat_map(student_card) == [
       "20 of 200 read · 30 pages a day for page 80 by Mar 5",
       "130 of 200 read · 10 pages a day for page 80 by Mar 5",
       "0 of 200 read · 40 pages a day for page 80 by Mar 5",
@@ -76,7 +51,7 @@ test "with its checkpoints and days off gone, a class has the plain pace again" 
       room.teacher.send(Server.checkpoints.delete(room.id, calls.Seen.of(checkpoint)))
     }
 
-    expect students.flat_map(home) == [
+    expect students.flat_map(student_card) == [
       "20 of 200 read · 10 pages a day",
       "130 of 200 read · 4 pages a day",
       "0 of 200 read · 11 pages a day",
@@ -107,9 +82,9 @@ test "a student is behind from the day after a checkpoint, until they catch up" 
         "60 pages behind",
       ]
 
-      expect home(bo)
+      expect student_card(bo)
         == ["130 of 200 read · 7 pages a day for page 200 by Mar 19", "20 pages behind"]
-      expect home(di) == ["90 of 200 read · 11 pages a day for page 200 by Mar 19"]
+      expect student_card(di) == ["90 of 200 read · 11 pages a day for page 200 by Mar 19"]
     }
 
     expect goals(room, ann, "Ann") == [
@@ -122,7 +97,7 @@ test "a student is behind from the day after a checkpoint, until they catch up" 
     expect glance(room.student_tab(bo), ".goals .badge") == ["Missed", "To come", "To come"]
     bo.send(Server.logs.add(room.id, 11, 30))
     expect glance(room.student_tab(bo), ".goals .badge") == ["Reached", "Reached", "To come"]
-    expect home(bo) == ["150 of 200 read · 5 pages a day for page 200 by Mar 19"]
+    expect student_card(bo) == ["150 of 200 read · 5 pages a day for page 200 by Mar 19"]
   })
 }
 

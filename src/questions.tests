@@ -2,7 +2,6 @@ import test_tabs { BrowserTab, css }
 import server/scenarios
 import ./classroom { Classroom }
 import ./main { play }
-import ./people { invited }
 
 with scenarios
 
@@ -76,7 +75,7 @@ test "nobody but its teacher lists, pins, changes or deletes a class's questions
     id = room.pin(30, "Is Nick honest?")
     seen = copy room.questions()[0]
     moved = Edit.of(seen.details, QuestionDetails { ..seen.details, page: 1 })
-    for other in [room.enroll("Ann"), invited("Tom", :teacher).0, invited("Ada", :admin).0] {
+    for other in room.outsiders() {
       expect other.send(Server.questions.list(room.id)) fails e and e.kind is :not_found
       expect other.send(Server.questions.pin(room.id, seen.details)) fails e
         and e.kind is :not_found

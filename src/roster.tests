@@ -1,30 +1,22 @@
 import random
 import test_tabs { BrowserTab, css, role }
 import server/scenarios { TestClient, becomes_true, wait }
-import ./class_settings
-import ./classroom { Classroom, gatsby }
+import ./classroom { Classroom }
 import ./logs
 import ./main { play }
 import ./people { invited }
+import ./screens { bar_tips, column, safe_pages, teacher_card }
 import ./shelf
 import ./classes
 import ./answers
 
 with scenarios
 
-// With no gaps, Ann has reached 120, Bo 60 and Cy 20. Cy has read the most, but skipped two pages.
-fn three_readers(room: Classroom) -> (TestClient, TestClient, TestClient) {
-  cy = room.enroll("Cy", [(1, 20), (23, 200)])
-  (room.enroll("Ann", [(1, 80), (50, 120)]), room.enroll("Bo", [(31, 60), (1, 30)]), cy)
-}
-
-pub fn safe_pages(tab: BrowserTab) -> Text { tab.texts(css(".safe-page")).join("") }
-
 test "the safe page follows the number of students, which is remembered" with test_tabs {
   play(() => {
     room = Classroom()
     (first, _, _) = (room.pin(20, "Who?"), room.pin(60, "Why?"), room.pin(61, "How?"))
-    _ = three_readers(room).0.send(room.answer(first, "Tom."))
+    _ = room.enroll_three().0.send(room.answer(first, "Tom."))
     tab = room.teacher_tab()
     expect safe_pages(tab) == "Through page 20" and tab.is_visible("Wait for all 3 students")
     expect tab.is_visible("Waiting on") and tab.texts(css(".behind div")) == ["Cy"]
@@ -57,17 +49,6 @@ test "Waiting on names the first gap of anyone who has one" with test_tabs {
     for student in [cy, ed] { student.send(Server.logs.add(room.id, 1, 1)) }
     tab.reload()
     expect tab.texts(css(".behind li")) == ["Cy page 1, skipped page 2", "Ed page 1"]
-  })
-}
-
-// An open tooltip keeps its words, so the pointer comes to each bar from elsewhere.
-fn bar_tips(tab: BrowserTab) -> List<Text> {
-  List.filled_by(tab.count(css(".lane")), i => {
-    tab.hover(css(".safe-page"))
-    wait(1s)
-    tab.hover(css(".lane:nth-child({i + 1})"))
-    wait(1s)
-    tab.texts(role(:tooltip)).join("")
   })
 }
 
@@ -108,8 +89,7 @@ test "when everyone has the same bookmark, Waiting on lists just those with a ga
     expect bar_tips(tab) == ["Ann: page 20", "Bo: page 20, skipped pages 21–149"]
 
     // Pages past the book's end leave no gap behind them.
-    shortening = calls.Edit.of(gatsby(), gatsby(length: 149))
-    _ = room.teacher.send(Server.class_settings.update(room.id, shortening))
+    room.set_length(149)
     wait(2s)
     expect not tab.is_visible("Waiting on") and bar_tips(tab) == ["Ann: page 20", "Bo: page 20"]
   })
@@ -118,7 +98,7 @@ test "when everyone has the same bookmark, Waiting on lists just those with a ga
 test "the chart has a bar for each student, and a line at the safe page" with test_tabs {
   play(() => {
     room = Classroom()
-    _ = three_readers(room)
+    _ = room.enroll_three()
     room.teacher.send(Server.roster.set_quorum(room.id, 2))
     tab = room.teacher_tab()
     for index, width in [60, 30, 10] {
@@ -163,7 +143,7 @@ fn slide(tab: BrowserTab, stops: [Int]) {
 test "a teacher who slides away from everyone and back still waits for a latecomer" with test_tabs {
   play(() => {
     room = Classroom()
-    _ = three_readers(room)
+    _ = room.enroll_three()
     tab = room.teacher_tab()
     slide(tab, [100, 0, 100])
     _ = room.enroll("Di")
@@ -172,27 +152,13 @@ test "a teacher who slides away from everyone and back still waits for a latecom
   })
 }
 
-// The teacher chooses 2 of 3 students, and then removes the one who has read least.
-pub fn shrink_to_chosen_number(room: Classroom) -> BrowserTab {
-  for (name, last) in [("Ann", 60), ("Bo", 20), ("Cy", 5)] { _ = room.enroll(name, [(1, last)]) }
-  tab = room.teacher_tab()
-  tab.type("Students to wait for", "2")
-  room.remove("Cy")
-  wait(2s)
-  tab
-}
-
-pub fn home_card(room: Classroom) -> List<Text> {
-  room.teacher.open_tab("/").texts(css(".standing > *"))
-}
-
 test "a chosen number stays a number when the class shrinks to it" with test_tabs {
   play(() => {
     room = Classroom()
-    tab = shrink_to_chosen_number(room)
+    tab = room.shrink_to_chosen_number()
     expect tab.texts(css(".quorum")) == ["Wait for 2 students"]
     expect safe_pages(tab) == "Through page 20"
-    expect home_card(room) == ["Safe to discuss with 2 students", "Through page 20"]
+    expect teacher_card(room) == ["Safe to discuss with 2 students", "Through page 20"]
 
     _ = room.enroll("Di")
     expect becomes_true(5s, () => tab.is_visible("Wait for 2 of 3 students"))
@@ -203,10 +169,10 @@ test "a chosen number stays a number when the class shrinks to it" with test_tab
 test "one press turns that number into everyone, which includes a newcomer" with test_tabs {
   play(() => {
     room = Classroom()
-    tab = shrink_to_chosen_number(room)
+    tab = room.shrink_to_chosen_number()
     tab.click("Wait for everyone")
     expect safe_pages(tab) == "Through page 20" and tab.is_visible("Wait for all 2 students")
-    expect home_card(room) == ["Safe to discuss with all 2 students", "Through page 20"]
+    expect teacher_card(room) == ["Safe to discuss with all 2 students", "Through page 20"]
 
     _ = room.enroll("Di")
     expect becomes_true(5s, () => tab.is_visible("Wait for all 3 students"))
@@ -223,7 +189,7 @@ test "each screen says \"all\" just when a newcomer is waited for, and else the 
     for name in ["Ann", "Bo", "Cy"][..class_size] { _ = room.enroll(name, [(1, 20)]) }
     room.teacher.send(Server.roster.set_quorum(room.id, chosen))
     tab = room.teacher_tab()
-    for shown in [tab.texts(css(".quorum")).join(" "), home_card(room).join(" ")] {
+    for shown in [tab.texts(css(".quorum")).join(" "), teacher_card(room).join(" ")] {
       says_all = shown.contains("all") or shown.contains("your one student")
       expect says_all == (chosen is none and class_size > 0)
       if chosen is some(number) {
@@ -252,7 +218,7 @@ test "a student can't see the class's progress, or choose how many to wait for" 
 test "the table has each student's figures, and sorts by them" with test_tabs {
   play(() => {
     room = Classroom()
-    (ann, bo, _) = three_readers(room)
+    (ann, bo, _) = room.enroll_three()
     (first, second) = (room.pin(20, "Who?"), room.pin(60, "Why?"))
     for id in [copy first, second] { _ = ann.send(room.answer(id, "Daisy.")) }
     _ = bo.send(room.answer(first, "Tom."))
@@ -279,17 +245,11 @@ test "the table says when each student last logged anything" with test_tabs {
   })
 }
 
-// Di has logged the whole book and crossed it out, and Ed has logged nothing.
-fn enroll_di_and_ed(room: Classroom) {
-  room.enroll("Di", [(1, 200)]).send(Server.logs.set_crossed_out(room.id, 0, true))
-  _ = room.enroll("Ed")
-}
-
 test "the table tells a student who crossed everything out from one who never logged"
     with test_tabs {
   play(() => {
     room = Classroom()
-    enroll_di_and_ed(room)
+    room.enroll_di_and_ed()
     wait(61m)
     tab = room.teacher_tab("/students")
     expect column(tab, 4) == ["0", "0"]
@@ -301,7 +261,7 @@ test "a student who skipped the first pages has started" with test_tabs {
   play(() => {
     room = Classroom()
     _ = (room.enroll("Ann", [(1, 40)]), room.enroll("Bo", [(3, 120)]))
-    enroll_di_and_ed(room)
+    room.enroll_di_and_ed()
     tab = room.teacher_tab()
     expect safe_pages(tab) == "Nothing yet" and tab.has_text(css(".caption"), "2 of 4 started.")
   })
@@ -314,15 +274,10 @@ test "a student has started just when they have a page read, wherever it is" wit
     room = Classroom()
     (ann, _) = (room.enroll("Ann", [(first, 150)]), room.enroll("Ed"))
     ann.send(Server.logs.set_crossed_out(room.id, 0, is_crossed_out))
-    correction = calls.Edit.of(gatsby(), gatsby(length: length))
-    _ = room.teacher.send(Server.class_settings.update(room.id, correction))
+    room.set_length(length)
     readers = column(room.teacher_tab("/students"), 4).count(pages_read => pages_read != "0")
     expect room.teacher_tab().has_text(css(".caption"), "{readers} of 2 started.")
   })
-}
-
-pub fn column(tab: BrowserTab, number: Int) -> List<Text> {
-  tab.texts(css("tbody tr:has(.row-link) > :nth-child({number})"))
 }
 
 test "a teacher sees a student's gaps, and what they've crossed out" with test_tabs {
@@ -341,7 +296,7 @@ test "a teacher sees a student's gaps, and what they've crossed out" with test_t
 test "a removed student is shut out and isn't waited for, until they're let back" with test_tabs {
   play(() => {
     room = Classroom()
-    (id, (_, _, cy)) = (room.pin(10, "Why?"), three_readers(room))
+    (id, (_, _, cy)) = (room.pin(10, "Why?"), room.enroll_three())
     tab = room.teacher_tab("/students")
     tab.click(role(:link, "Cy"))
     tab.click("Remove from class")
@@ -376,7 +331,7 @@ test "a teacher can read a removed student's log before letting them back" with 
 test "the Students screen leads to the address of everyone who has joined" with test_tabs {
   play(() => {
     room = Classroom()
-    _ = three_readers(room)
+    _ = room.enroll_three()
     for member in room.teacher.send(Server.roster.members(room.id)) {
       room.teacher.send(Server.roster.set_removed(room.id, member.id, each(false, true)))
     }
@@ -393,7 +348,7 @@ test "the Students screen leads to the address of everyone who has joined" with 
 test "a student can't look up or remove a classmate, and a teacher can't add a stranger" {
   play(() => {
     room = Classroom()
-    ((_, bo, _), (_, stranger_id)) = (three_readers(room), invited("Mal"))
+    ((_, bo, _), (_, stranger_id)) = (room.enroll_three(), invited("Mal"))
     ann_id = copy room.teacher.send(Server.roster.members(room.id))[0].id
     for (caller, id) in [(bo, ann_id), (copy room.teacher, stranger_id)] {
       expect caller.send(Server.roster.one(room.id, id)) fails e and e.kind is :not_found
@@ -421,7 +376,7 @@ test "Discussion agrees with the home screen, whatever is done to the slider or 
   set_time_limit(5m)
   play(() => {
     room = Classroom()
-    _ = (three_readers(room), room.enroll("Di", [(1, 5)]))
+    _ = (room.enroll_three(), room.enroll("Di", [(1, 5)]))
     ids = room.teacher.send(Server.roster.members(room.id)).map(member => member.id)
     tab = room.teacher_tab()
     var draws = random.new(each(1, 2))

@@ -7,7 +7,7 @@ import ../share/discussion { Quorum }
 import ./classes
 import ./classroom { Classroom }
 import ./main { play }
-import ./roster { home_card, safe_pages, shrink_to_chosen_number }
+import ./screens { safe_pages, teacher_card }
 
 with scenarios, test_tabs
 
@@ -78,7 +78,7 @@ test "the screen follows a drag, but a number that's dragged past isn't saved" {
     drag = Drag(tab, :mouse, 30)
     drag.pass([20, 10, 1])
     expect safe_pages(tab) == "Through page 180" and tab.is_visible("Wait for 1 of 30 students")
-    expect home_card(room) == ["Safe to discuss with all 30 students", "Through page 6"]
+    expect teacher_card(room) == ["Safe to discuss with all 30 students", "Through page 6"]
 
     tab.set_network(:late_reply(8s))
     drag.pass([2, 20, 30])
@@ -195,7 +195,7 @@ test "a drag back to the end means everyone, even if it began there on a number"
   pointer = each(Pointer.mouse, Pointer.finger)
   play(() => {
     room = Classroom()
-    tab = shrink_to_chosen_number(room)
+    tab = room.shrink_to_chosen_number()
     Drag(tab, pointer, 2).let_go()
     expect tab.is_visible("Wait for 2 students") and saved(room) == 2
 

@@ -11,8 +11,7 @@ import ./classes
 import ./classroom { Classroom, wait_until }
 import ./days_off
 import ./main { play }
-import ./pacing { goals, home, pace }
-import ./people { invited }
+import ./screens { goals, pace, student_card }
 import ./shelf
 
 with scenarios
@@ -32,12 +31,6 @@ fn saved(room: Classroom) -> (Assignment, Schedule) {
 fn dates(room: Classroom) -> List<Int> {
   (book, plan) = saved(room)
   (plan.checkpoints.map(it => it.date) + [book.due]).map(it => time.days_between(march(0), it))
-}
-
-fn set_due(room: Classroom, due: time.Date) {
-  (book, _) = saved(room)
-  change = Edit.of(book, Assignment { ..book, due })
-  _ = room.teacher.send(Server.class_settings.update(room.id, change))
 }
 
 fn expect_refused(room: Classroom, date: time.Date, reason: Str) {
@@ -67,12 +60,12 @@ test "a snow day is a break, and gives each student a day more for every checkpo
         },
       )
 
-    expect home(ann) == ["20 of 200 read · 12 pages a day for page 80 by Mar 8"]
-    expect home(di) == ["90 of 200 read · 8 pages a day for page 200 by Mar 22"]
+    expect student_card(ann) == ["20 of 200 read · 12 pages a day for page 80 by Mar 8"]
+    expect student_card(di) == ["90 of 200 read · 8 pages a day for page 200 by Mar 22"]
     wait_until(8)
-    expect home(ann) == ["20 of 200 read · 60 pages a day for page 80 by Mar 8"]
+    expect student_card(ann) == ["20 of 200 read · 60 pages a day for page 80 by Mar 8"]
     wait_until(9)
-    expect home(ann)
+    expect student_card(ann)
       == ["20 of 200 read · 24 pages a day for page 140 by Mar 15", "60 pages behind"]
   })
 }
@@ -191,7 +184,7 @@ test "the 365 days count a leap day, and don't depend on today" {
     each(("2028-03-19", "2027-03-20", "2027-03-21"), ("2021-03-19", "2020-03-19", "2020-03-20"))
   play(() => {
     room = Classroom()
-    set_due(room, day(due))
+    room.set_due(day(due))
     expect_refused(room, day(last_refused), too_early)
     expect room.teacher.send(snow_day(room, day(first_accepted))) == day(due).plus_days(1)
   })
@@ -225,11 +218,11 @@ test "a snow day can be the 50th break, but not the 51st" {
 test "the due date can move to the last day of 2099, and no further" {
   play(() => {
     (room, reason) = (Classroom(), "That would put the due date after 2099.")
-    set_due(room, day("2099-12-30"))
+    room.set_due(day("2099-12-30"))
     expect room.teacher.send(snow_day(room, day("2099-01-01"))) == day("2099-12-31")
     expect_refused(room, day("2099-12-30"), reason)
 
-    set_due(room, march(19))
+    room.set_due(march(19))
     room.add_break(Break { first: march(20), last: day("2099-12-31") })
     expect_refused(room, march(3), reason)
   })
@@ -257,7 +250,7 @@ test "a snow day that would move two dates to one day is refused, until one of t
     expect dates(room) == [5, 6, 15, 22]
 
     room.add_checkpoint(by_march(190, 19))
-    set_due(room, march(21))
+    room.set_due(march(21))
     expect_refused(
       room,
       march(9),
@@ -265,7 +258,7 @@ test "a snow day that would move two dates to one day is refused, until one of t
     )
 
     // Friday moves to Monday just as Monday moves on.
-    set_due(room, march(22))
+    room.set_due(march(22))
     _ = room.teacher.send(snow_day(room, march(9)))
     expect dates(room) == [5, 6, 16, 22, 23]
   })
@@ -275,7 +268,7 @@ test "nobody but its teacher calls a class's snow day" {
   play(() => {
     room = Classroom.scheduled()
     before = saved(room)
-    for other in [room.enroll("Ann"), invited("Tom", :teacher).0, invited("Ada", :admin).0] {
+    for other in room.outsiders() {
       expect other.send(snow_day(room, march(3))) fails e and e.kind is :not_found
     }
 

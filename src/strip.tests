@@ -1,12 +1,10 @@
 // Where the strip's stretches fall on the screen. That takes layout, so these run in Chromium.
-import calls { Edit }
 import random
 import test_tabs { BrowserTab, css }
 import server/scenarios
 import ../share/pages { Stretch }
 import ../share/schedule { by_march }
-import ./class_settings
-import ./classroom { Classroom, gatsby }
+import ./classroom { Classroom }
 import ./main { play }
 
 with scenarios, test_tabs
@@ -16,8 +14,7 @@ const length = 600
 
 fn class_with_long_book() -> Classroom {
   room = Classroom()
-  lengthening = Edit.of(gatsby(), gatsby(length: length))
-  _ = room.teacher.send(Server.class_settings.update(room.id, lengthening))
+  room.set_length(length)
   room
 }
 
