@@ -1,10 +1,52 @@
-// Where the bars of Discussion's chart fall. That takes layout, so these run in Chromium.
+// Discussion's chart and its caption. Where its bars fall takes layout, so that runs in Chromium.
 import test_tabs { BrowserTab, css }
 import server/scenarios
 import ./classroom { Classroom }
+import ./logs
 import ./main { play }
+import ./roster
+import ./screens { column, safe_pages }
 
 with scenarios, test_tabs
+
+test "the chart has a bar for each student, and a line at the safe page" {
+  play(() => {
+    room = Classroom()
+    _ = room.enroll_three()
+    room.teacher.send(Server.roster.set_quorum(room.id, 2))
+    tab = room.teacher_tab()
+    for index, width in [60, 30, 10] {
+      expect tab.attribute(css(".lane:nth-child({index + 1}) .bar"), "style") == "width: {width}%;"
+    }
+
+    expect tab.attribute(css(".bar.short"), "style") == "width: 10%;"
+    expect tab.attribute(css(".safe-line"), "style") == "left: 30%;"
+    expect tab.has_text(css(".caption"), "2 of 3 reached page 60.")
+  })
+}
+
+test "a student who skipped the first pages has started" {
+  play(() => {
+    room = Classroom()
+    _ = (room.enroll("Ann", [(1, 40)]), room.enroll("Bo", [(3, 120)]))
+    room.enroll_di_and_ed()
+    tab = room.teacher_tab()
+    expect safe_pages(tab) == "Nothing yet" and tab.has_text(css(".caption"), "2 of 4 started.")
+  })
+}
+
+test "a student has started just when they have a page read, wherever it is" {
+  set_time_limit(5m)
+  (first, is_crossed_out, length) = (each(1, 2, 100, 101), each(false, true), each(100, 200))
+  play(() => {
+    room = Classroom()
+    (ann, _) = (room.enroll("Ann", [(first, 150)]), room.enroll("Ed"))
+    ann.send(Server.logs.set_crossed_out(room.id, 0, is_crossed_out))
+    room.set_length(length)
+    readers = column(room.teacher_tab("/students"), 4).count(pages_read => pages_read != "0")
+    expect room.teacher_tab().has_text(css(".caption"), "{readers} of 2 started.")
+  })
+}
 
 // Each student logs from page 1 to a page between 50 and 170.
 fn enroll(room: Classroom, from: Int, to: Int) {
