@@ -7,7 +7,9 @@ import ../share/discussion { Quorum }
 import ./classes
 import ./classroom { Classroom }
 import ./main { play }
+import ./roster
 import ./screens { safe_pages, teacher_card }
+import ./shelf
 
 with scenarios, test_tabs
 
@@ -29,7 +31,7 @@ fn saves(since: Checkpoint) -> Int {
 
 type Pointer = mouse | finger
 
-// A drag on the slider of a class of `size`.
+// A drag on the slider, as if it were marked from 1 to `size`. That's usually the class's size.
 data Drag { tab: BrowserTab, pointer: Pointer, size: Int }
 
 // Where a number is on the slider. The thumb is 16 pixels wide.
@@ -40,8 +42,13 @@ fn Drag.place_of(self, number: Int) -> (F64, F64) {
 
 // Takes hold of the thumb.
 fn Drag.new(tab: BrowserTab, pointer: Pointer, size: Int) -> Drag {
+  Drag.from(tab.value(slider).to_int() else panic("not a number"), tab, pointer, size)
+}
+
+// Presses the slider at that number, wherever the thumb is.
+fn Drag.from(number: Int, tab: BrowserTab, pointer: Pointer, size: Int) -> Drag {
   drag = Drag { tab, pointer, size }
-  (x, y) = drag.place_of(tab.value(slider).to_int() else panic("not a number"))
+  (x, y) = drag.place_of(number)
   match pointer {
     :mouse => {
       tab.point_at(slider, x, y)
@@ -190,6 +197,20 @@ test "a drag that's interrupted saves nothing until it's let go" {
   })
 }
 
+test "a teacher who slides away from everyone and back still waits for a latecomer" {
+  play(() => {
+    room = Classroom()
+    _ = room.enroll_three()
+    tab = room.teacher_tab()
+    drag = Drag(tab, :mouse, 3)
+    drag.pass([1, 3])
+    drag.let_go()
+    _ = room.enroll("Di")
+    expect becomes_true(5s, () => tab.count(css(".lane")) == 4)
+    expect safe_pages(tab) == "Nothing yet" and tab.is_visible("Wait for all 4 students")
+  })
+}
+
 test "a drag back to the end means everyone, even if it began there on a number" {
   set_time_limit(120s)
   pointer = each(Pointer.mouse, Pointer.finger)
@@ -246,5 +267,39 @@ test "choices that are made during a slow save wait as one, which is saved even 
     tab.click("Students")
     wait(5s)
     expect tab.address().ends_with("/students") and saves(since) == 2 and saved(room) == 2
+  })
+}
+
+// The home screen's figures are proved, and Discussion works out its own.
+test "Discussion agrees with the home screen, whatever is done to the slider or the class" {
+  set_time_limit(5m)
+  play(() => {
+    room = Classroom()
+    _ = (room.enroll_three(), room.enroll("Di", [(1, 5)]))
+    ids = room.teacher.send(Server.roster.members(room.id)).map(member => member.id)
+    tab = room.teacher_tab()
+    var draws = random.new(each(1, 2))
+    for _ in 0..30 {
+      match draws.below(4) {
+        0 => room.teacher.send(Server.roster.set_quorum(room.id, Quorum.of(draws.below(5))))
+        1 => {
+          // The first student stays, since an empty class has no slider.
+          (id, is_removed) = (ids[1 + draws.below(3)], draws.below(2) == 0)
+          room.teacher.send(Server.roster.set_removed(room.id, id, is_removed))
+        }
+        else => {
+          // With this many marks, it presses off the thumb and stops between the slider's numbers.
+          drag = Drag.from(1 + draws.below(101), tab, :mouse, 101)
+          drag.pass([1 + draws.below(101), 1 + draws.below(101)])
+          drag.let_go()
+        }
+      }
+
+      wait(2s)
+      book = copy room.teacher.send(Server.shelf.mine()).teaching[0]
+      expect safe_pages(tab) == "Through page {book.safe_page}"
+      needed = discussion.quorum_for(book.quorum, book.class_size)
+      expect tab.value("Students to wait for") == "{needed}"
+    }
   })
 }
