@@ -94,15 +94,6 @@ test "a range is logged once, even if the server crashes or its disk fails" {
   })
 }
 
-test "a log that's full says so" {
-  set_time_limit(120s)
-  play(() => {
-    room = Classroom()
-    ann = room.enroll("Ann", List.filled(500, (1, 1)))
-    expect ann.send(Server.logs.add(room.id, 1, 1)) fails e and e.message.contains("is full")
-  })
-}
-
 const full_log = "Your log is full, so only new pages fit now. A crossed-out entry can be restored."
 
 test "a student whose log is full can still finish the book" with test_tabs {
@@ -110,6 +101,7 @@ test "a student whose log is full can still finish the book" with test_tabs {
   play(() => {
     room = Classroom()
     ann = room.enroll("Ann", List.filled(499, (1, 10)) + [(11, 20)])
+    expect ann.send(Server.logs.add(room.id, 1, 1)) fails e and e.message == full_log
     ann.send(Server.logs.set_crossed_out(room.id, 499, true))
     for (first, last) in [(1, 10), (11, 20)] {
       expect ann.send(Server.logs.add(room.id, first, last)) fails e and e.kind is :invalid
