@@ -2,7 +2,8 @@
 """Runs the built server with the longest book, the longest log and answer, 200 questions and
 the fullest schedule."""
 import datetime, tempfile, time, urllib.error
-from built_server import serving, sign_in, sign_up
+from built_server import serving
+from classroom import Classroom
 
 
 def fill_schedule(teacher, class_id):
@@ -38,22 +39,17 @@ def call_snow_day(teacher, class_id):
 
 
 def check(server_log):
-    teacher = sign_in("admin")
-    book = {"class_name": "A", "title": "Clarissa", "author": "", "length": 5000, "due": "2099-01-01"}
-    class_id = teacher.call("classes/start", assignment=book)
-    code = teacher.call("classes/taught", class_id=class_id)["join_code"]
+    room = Classroom(server_log, title="Clarissa", length=5000)
+    teacher, class_id = room.teacher, room.id
     fill_schedule(teacher, class_id)
     wording = "?" * 2000
     for page in range(25, 5001, 25):
-        teacher.call("questions/pin", class_id=class_id, details={"page": page, "text": wording})
+        room.pin(page, wording)
 
     # Both read the book backward, ten pages at a time, and Bo skips page 2,501.
     for name, skipped, open_count in [("ann", None, 200), ("bo", 2501, 100)]:
-        student = sign_up(name, server_log)
-        student.call("classes/join", code=code)
-        for start in range(4991, 0, -10):
-            first = start + 1 if start == skipped else start
-            student.call("logs/add", class_id=class_id, first=first, last=start + 9)
+        ranges = [(start + 1 if start == skipped else start, start + 9) for start in range(4991, 0, -10)]
+        student = room.enroll(name, ranges)
         began = time.monotonic()
         opened = [it for it in student.call("answers/mine", class_id=class_id) if it.get("open")]
         print(f"{name}'s questions took {time.monotonic() - began:.3f} s")
@@ -64,10 +60,7 @@ def check(server_log):
         )
 
     # Cy fills a log with the last page, and then logs each of the others by itself.
-    student = sign_up("cy", server_log)
-    student.call("classes/join", code=code)
-    for page in [5000] * 500 + list(range(4999, 0, -1)):
-        student.call("logs/add", class_id=class_id, first=page, last=page)
+    student = room.enroll("cy", [(page, page) for page in [5000] * 500 + list(range(4999, 0, -1))])
     assert len(student.call("reading/mine", class_id=class_id)["log"]) == 5499
     began = time.monotonic()
     assert all(it.get("open") for it in student.call("answers/mine", class_id=class_id))

@@ -1,8 +1,9 @@
 #!/usr/bin/env python3
 """Reads names and the words around them from left to right, by where Chromium draws each letter."""
 import json, random, tempfile
-from built_server import serving, sign_in, sign_up, wait_for
+from built_server import serving, wait_for
 from chromium import open_tab
+from classroom import Classroom
 
 AS_DRAWN = """(element => {
   const letters = [], texts = document.createTreeWalker(element, NodeFilter.SHOW_TEXT)
@@ -52,23 +53,14 @@ def rename(client, name):
 
 
 def check(server_log, tab):
-    teacher = sign_in("admin")
-    book = {"class_name": "כיתה", "title": "Emma", "author": "محفوظ", "length": 200, "due": "2020-01-01"}
-    class_id = teacher.call("classes/start", assignment=book)
-    code = teacher.call("classes/taught", class_id=class_id)["join_code"]
-    answered, reached, locked = [
-        teacher.call("questions/pin", class_id=class_id, details={"page": page, "text": "Why?"}) for page in [10, 20, 90]
-    ]
+    room = Classroom(server_log, class_name="כיתה", author="محفوظ", due="2020-01-01")
+    teacher, class_id = room.teacher, room.id
+    answered, reached, locked = [room.pin(page, "Why?") for page in [10, 20, 90]]
     classmates = [("Maria Lopez", "Maria Lopez"), ("Noel Smith", "Noel Smith"), ("مريم", "ميرم")]
     for number, (name, _) in enumerate(classmates):
-        classmate = sign_up(f"classmate{number}", server_log)
-        rename(classmate, name)
-        classmate.call("classes/join", code=code)
-        classmate.call("logs/add", class_id=class_id, first=1, last=40)
+        rename(room.enroll(f"classmate{number}", [(1, 40)]), name)
 
-    student = sign_up("aaron", server_log)
-    student.call("classes/join", code=code)
-    student.call("logs/add", class_id=class_id, first=1, last=30)
+    student = room.enroll("aaron", [(1, 30)])
     student.call("answers/write", class_id=class_id, question_id=answered, wording="Why?", change={"was": None, "now": "So."})
     record = f"/students/{teacher.call('roster/members', class_id=class_id)[-1]['id']}"
 

@@ -1,8 +1,9 @@
 #!/usr/bin/env python3
 """Moves Discussion's slider in Chromium, with every request taking 600 ms longer."""
 import tempfile, time
-from built_server import serving, sign_in, sign_up
+from built_server import serving
 from chromium import open_tab
+from classroom import Classroom
 
 SLIDER = "input[type=range]"
 
@@ -26,14 +27,10 @@ def hold_left(tab, count):
 
 
 def check(server_log, tab):
-    teacher = sign_in("admin")
-    book = {"class_name": "A", "title": "Emma", "author": "", "length": 200, "due": "2099-01-01"}
-    class_id = teacher.call("classes/start", assignment=book)
-    code = teacher.call("classes/taught", class_id=class_id)["join_code"]
+    room = Classroom(server_log)
+    teacher, class_id = room.teacher, room.id
     for number in range(1, 31):
-        student = sign_up(f"s{number:02}", server_log)
-        student.call("classes/join", code=code)
-        student.call("logs/add", class_id=class_id, first=1, last=number * 6)
+        room.enroll(f"s{number:02}", [(1, number * 6)])
 
     def expect_saved(number, safe_page):
         began = time.monotonic()
