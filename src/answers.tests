@@ -97,6 +97,22 @@ test "a student answers a question, and then improves the answer" with test_tabs
   })
 }
 
+test "an answer has up to 10,000 characters, and a longer one stays in its field" with test_tabs {
+  set_time_limit(120s)
+  play(() => {
+    (room, field, longest) = (Classroom(), "Your answer for page 10", "é".repeat(10_000))
+    (id, tab) = (room.pin(10, "Why?"), room.student_tab(room.enroll("Ann", [(1, 10)])))
+    tab.paste(field, "{longest}.")
+    tab.click("Save answer for page 10")
+    expect tab.texts(css(".field-error")) == ["Write something, in up to 10,000 characters."]
+    expect tab.value(field) == "{longest}." and room.question(id).answer_count == 0
+
+    tab.press_in(field, "backspace")
+    tab.click("Save answer for page 10")
+    expect tab.texts(css(".answer")) == [longest]
+  })
+}
+
 test "a locked question can't be answered, even by someone who knows its wording" {
   play(() => {
     room = Classroom()

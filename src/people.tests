@@ -1,10 +1,14 @@
-import test_tabs { open_tab }
+import test_tabs { css, open_tab }
 import server/scenarios { TestClient, anonymous, checkpoint }
-import ./account { mailed_code, signed_in }
+import ./account { joined, mailed_code, signed_in }
+import ./classes
+import ./classroom { Classroom, gatsby }
+import ./logs
 import ./main { play }
 import ./people
 import ./reset
 import ./roles { Role }
+import ./screens { glance }
 
 // Returns someone whom the admin has invited, and their account's id.
 pub fn invited(name: Str, role: Role = :student) -> (TestClient, Text) {
@@ -17,7 +21,7 @@ pub fn invited(name: Str, role: Role = :student) -> (TestClient, Text) {
 fn id_of(staff: TestClient, name: Str) -> Text {
   address = "{name.lower_ascii()}@example.com"
   everyone = staff.send(Server.people.list())
-  copy (everyone.first_where(it => it.email == address) else panic("not listed")).id
+  copy (everyone.first_where(it => it.email.lower_ascii() == address) else panic("not listed")).id
 }
 
 test "an admin invites someone as an admin, demotes them, and disables them"
@@ -58,5 +62,45 @@ test "an admin can disable another, even the first, but not themselves" with sce
     ann.send(Server.people.set_disabled(id_of(ann, "admin"), true))
     expect first.send(Server.people.list()) fails e and e.kind is :signed_out
     expect ann.send(Server.people.set_disabled(ann_id, true)) fails e and e.kind is :forbidden
+  })
+}
+
+test "a disabled student still counts, and a class carries on while its teacher is a student"
+    with scenarios, test_tabs {
+  play(() => {
+    (room, admin) = (Classroom(), signed_in("admin"))
+    _ = (room.enroll("Ann", [(1, 100)]), room.enroll("Bo", [(1, 5)]))
+    admin.send(Server.people.set_disabled(id_of(admin, "Bo"), true))
+    expect glance(room.teacher_tab(), ".safe-page, .behind li") == ["Through page 5", "Bo page 5"]
+
+    admin.send(Server.people.set_disabled(id_of(admin, "Bo"), false))
+    bo = signed_in("Bo")
+    bo.send(Server.logs.add(room.id, 6, 30))
+    expect glance(room.teacher_tab(), ".safe-page") == ["Through page 30"]
+
+    admin.send(Server.people.set_role(id_of(admin, "Tess"), :student))
+    expect glance(room.teacher_tab(), "h1")
+      == ["That class has been deleted, or isn't one of yours."]
+    bo.send(Server.logs.add(room.id, 31, 40))
+    admin.send(Server.people.set_role(id_of(admin, "Tess"), :teacher))
+    expect glance(room.teacher_tab(), ".safe-page") == ["Through page 40"]
+  })
+}
+
+test "deleting someone who was invited ends their link and their role, and frees their address"
+    with scenarios, test_tabs {
+  play(() => {
+    (admin, since) = (signed_in("admin"), checkpoint())
+    admin.send(Server.people.invite("Tom", "tom@example.com", :teacher))
+    (code, office) = (mailed_code("Tom", since), admin.open_tab("/people"))
+    expect office.is_visible("Teacher, invited")
+    office.click("Delete tom@example.com")
+    expect office.count(css("tbody tr")) == 1 and not office.screen().contains("tom@example.com")
+
+    expect anonymous().send(Server.reset.set_password(code, "a-password")) fails e
+      and e.kind is :invalid
+    expect anonymous().send(Server.account.sign_in("tom@example.com", "a-password")) fails _
+    expect joined("tom").send(Server.classes.start(gatsby())) fails e
+      and e.message == "Only a teacher can start a class."
   })
 }

@@ -25,6 +25,21 @@ test "a teacher pins questions, which are listed in page order" with test_tabs {
   })
 }
 
+test "a question has up to 2,000 characters, and a longer one stays in its field" with test_tabs {
+  set_time_limit(120s)
+  play(() => {
+    (room, longest) = (Classroom(), "é".repeat(2_000))
+    tab = room.teacher_tab("/questions")
+    pin_by_form(tab, "10", "{longest}?")
+    expect tab.texts(css(".field-error")) == ["Write a question of up to 2,000 characters."]
+    expect tab.attribute("Question", "aria-invalid") == "true"
+    expect tab.value("Question") == "{longest}?" and room.questions().is_empty()
+
+    pin_by_form(tab, "10", longest)
+    expect room.questions().map(it => it.details.text) == [longest]
+  })
+}
+
 test "a teacher moves a question, but not out of the book, and then deletes it" with test_tabs {
   play(() => {
     room = Classroom()

@@ -178,6 +178,21 @@ test "saving the same reply clears the mark, until the answer next changes" with
   })
 }
 
+test "an answer can have both marks, and saving the reply clears only its own" with test_tabs {
+  play(() => {
+    room = Classroom()
+    (id, ann) = changed_after_reply(room)
+    rewrite(room, id, ann, "Second.", "First.")
+    _ = room.teacher.send(room.reword(id, "Why not?"))
+    desk = room.teacher_tab("/questions/{id}")
+    expect desk.is_visible(changed) and desk.is_visible(mark)
+
+    desk.click("Edit reply to Ann")
+    desk.click("Save reply")
+    expect desk.is_visible("You: Good.") and not desk.is_visible(changed) and desk.is_visible(mark)
+  })
+}
+
 test "a reply from a form that was opened on an earlier answer leaves the mark" with test_tabs {
   set_time_limit(120s)
   is_told_at_once = each(true, false)

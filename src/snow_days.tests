@@ -11,6 +11,7 @@ import ./classes
 import ./classroom { Classroom, wait_until }
 import ./days_off
 import ./main { play }
+import ./roster
 import ./screens { goals, pace, student_card }
 import ./shelf
 
@@ -129,6 +130,26 @@ test "an extension counts from the new dates, but doesn't make a later snow day 
     ]
 
     expect_refused(room, march(23), "Enter a day no later than the book's due date.")
+  })
+}
+
+test "a student with an extension can lose their last reading day, until it's made longer"
+    with test_tabs {
+  play(() => {
+    room = Classroom.scheduled()
+    ann = room.enroll("Ann", [(1, 20)])
+    _ = room.teacher.send(room.extend("Ann", 3))
+    wait_until(8)
+    expect room.teacher.send(snow_day(room, march(8))) == march(22)
+    expect pace(room, ann, "Ann")
+      == ["Pace", "60 pages due by Mar 8", "No reading day is left to reach page 80"]
+    expect goals(room, ann, "Ann")[1..]
+      == ["Page 140 by Thu, Mar 18, 2027 To come", "Page 200 by Thu, Mar 25, 2027 To come"]
+
+    _ = room.teacher.send(
+      Server.roster.set_extension(room.id, room.student_id("Ann"), Edit.of(3, 4))
+    )
+    expect pace(room, ann, "Ann")[..2] == ["To reach page 80 by Mar 9", "60 pages a day"]
   })
 }
 

@@ -50,6 +50,23 @@ test "the table tells a student who crossed everything out from one who never lo
   })
 }
 
+test "the table shows 50 students at a time, and finds one who is on the next page" {
+  set_time_limit(120s)
+  play(() => {
+    (room, first_page) = (Classroom(), List.filled_by(50, i => "s{11 + i}"))
+    for name in first_page + ["Zoe"] { _ = room.enroll(name) }
+    tab = room.teacher_tab("/students")
+    expect column(tab, 1) == first_page and tab.is_visible("1–50 of 51")
+    tab.click("Next page")
+    expect column(tab, 1) == ["Zoe"]
+
+    tab.click("Previous page")
+    expect column(tab, 1) == first_page
+    tab.type("Find a student", "zo")
+    expect column(tab, 1) == ["Zoe"]
+  })
+}
+
 test "a teacher sees a student's gaps, and what they've crossed out" {
   play(() => {
     room = Classroom()

@@ -1,6 +1,7 @@
-// Looking at another screen mustn't lose what someone was writing.
-import test_tabs { BrowserTab }
+// Looking at another screen mustn't lose what someone was writing, and signing out has to.
+import test_tabs { BrowserTab, open_tab }
 import server/scenarios
+import ./account { sign_in_by_form }
 import ./classroom { Classroom }
 import ./main { play }
 
@@ -50,5 +51,22 @@ test "a student's unsaved answer outlasts each way of leaving their book" {
       ["Account: Ann", "Your account"],
     ]
     expect_kept(tab, "Your answer for page 10", ways_out[each(0..ways_out.size)])
+  })
+}
+
+test "signing out of a shared computer erases an unsaved answer" {
+  play(() => {
+    (room, field) = (Classroom(), "Your answer for page 10")
+    _ = (room.pin(10, "Why?"), room.enroll("Ann", [(1, 10)]))
+    tab = open_tab("/read/{room.id}", browser: "library")
+    sign_in_by_form(tab, "Ann", "a-password")
+    expect_kept(tab, field, ["Books"])
+    expect tab.value(field) == "Half a thought"
+
+    tab.click("Account: Ann")
+    tab.click("Sign out")
+    sign_in_by_form(tab, "Ann", "a-password")
+    tab.click("The Great Gatsby")
+    expect tab.value(field) == "" and not tab.screen().contains("Half a thought")
   })
 }
