@@ -1,13 +1,12 @@
 #!/usr/bin/env python3
-"""Runs the built server on data that it saved before there were marks, schedules or limits on years.
+"""Runs the built server on data that earlier releases saved.
 
-The admin teaches a class that's due 0027-03-10. Ann logged 1-20 and answered its one question, which
-the admin then reworded and replied to.
+Each file in fixtures/ is a data folder, named for the newest file that saved/ had at the time.
 """
 import os, tarfile, tempfile
 from built_server import serving, sign_in
 
-FIXTURE = os.path.join(os.path.dirname(__file__), "fixtures", "saved-0002.tar.gz")
+FIXTURES = os.path.join(os.path.dirname(__file__), "fixtures")
 
 
 def check_changed_mark(teacher, ann, class_id, question):
@@ -23,7 +22,12 @@ def check_changed_mark(teacher, ann, class_id, question):
     assert not response()["is_changed"]
 
 
-def check():
+def check_0002():
+    """There were no marks, schedules or limits on years.
+
+    The admin teaches a class that's due 0027-03-10. Ann logged 1-20 and answered its one question, which
+    the admin then reworded and replied to.
+    """
     teacher, ann = sign_in("admin"), sign_in("ann")
     [book] = teacher.call("shelf/mine")["teaching"]
     class_id, assignment = book["class_id"], book["assignment"]
@@ -57,8 +61,34 @@ def check():
     assert teacher.call("snow_days/call", class_id=class_id, date="2027-03-03") == "2027-03-11"
 
 
-with tempfile.TemporaryDirectory() as folder:
-    with tarfile.open(FIXTURE) as saved:
-        saved.extractall(f"{folder}/data")
-    with serving(folder):
-        check()
+def check_0005():
+    """Answers and replies were saved as one type.
+
+    Ann changed her answer after the admin's reply. The admin then reworded the question, and Bo changed
+    his answer and got a reply. So she has both marks, and he has neither.
+    """
+    teacher, bo = sign_in("admin"), sign_in("bo")
+    class_id = teacher.call("shelf/mine")["teaching"][0]["class_id"]
+    [question] = teacher.call("questions/list", class_id=class_id)
+    place = {"class_id": class_id, "question_id": question["id"]}
+
+    def responses():
+        return teacher.call("responses/to_question", class_id=class_id, id=question["id"])["responses"]
+
+    def marks():
+        return [(it["is_reworded"], it["is_changed"]) for it in responses()]
+
+    assert [(it["answer"]["text"], it["reply"]["text"]) for it in responses()] == [("Second.", "Good.")] * 2
+    assert marks() == [(True, True), (False, False)]
+    bo.call("answers/write", **place, wording="Why not?", change={"was": "Second.", "now": "Third."})
+    seen = {"student_id": responses()[0]["student_id"], "answer": responses()[0]["answer"]}
+    teacher.call("responses/reply", **place, **seen, change={"was": "Good.", "now": "Good."})
+    assert marks() == [(True, False), (False, True)]
+
+
+for number, check in [("0002", check_0002), ("0005", check_0005)]:
+    with tempfile.TemporaryDirectory() as folder:
+        with tarfile.open(f"{FIXTURES}/saved-{number}.tar.gz") as saved:
+            saved.extractall(f"{folder}/data")
+        with serving(folder):
+            check()
