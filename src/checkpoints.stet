@@ -5,6 +5,7 @@ import server/backend { User }
 import ../share/book { Assignment, PageNumber }
 import ../share/schedule { Checkpoint, Schedule, max_checkpoints }
 import ./access { Teacher }
+import ./form_checks
 import ./state { State }
 
 spec fn may_join(new: Checkpoint, others: [Checkpoint], book: Assignment) -> Bool {
@@ -115,7 +116,7 @@ fn joined(new: Checkpoint, others: [Checkpoint], book: Assignment) -> List<Check
     fail calls.invalid("Page {new.page} already has a checkpoint.", field: "page")
   }
 
-  state.check_year(new.date, field: "date")
+  form_checks.check_year(new.date, field: "date")
   if new.date >= book.due {
     fail calls.invalid("Enter a date before the book's due date.", field: "date")
   }

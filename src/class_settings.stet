@@ -4,6 +4,7 @@ import server/backend { User }
 import ../share/book { Assignment }
 import ./access
 import ./checkpoints
+import ./form_checks
 import ./state { Class, State }
 
 // A student's log never stops the length from being corrected. Pages past the end just don't count.
@@ -22,7 +23,7 @@ export mutation update(
 
   teacher = access.teacher(db, user, class_id)
   assignment = change.over(teacher.class.assignment)
-  state.check_year(assignment.due, field: "due")
+  form_checks.check_year(assignment.due, field: "due")
   if not db.pins_are_within(class_id, assignment.length) {
     fail calls.invalid(
       "A question is pinned after that page. Move it or delete it first.",

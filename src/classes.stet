@@ -7,6 +7,7 @@ import ../share/discussion { Quorum }
 import ../share/schedule { Schedule }
 import ./access
 import ./checkpoints
+import ./form_checks
 import ./join_codes
 import ./questions
 import ./state { Class, QuestionKey, Seat, State }
@@ -48,7 +49,7 @@ NewClass is backend.Change {
 
 fn NewClass.add(self, user: User, edit db: State, edit tx: Tx, schedule: Schedule) -> Text {
   access.check_may_teach(user)
-  state.check_year(@assignment.due, field: "due")
+  form_checks.check_year(@assignment.due, field: "due")
   id = tx.new_id()
   db.classes.insert(id, Class {
     teacher_id: user.id,
@@ -142,7 +143,7 @@ CopiedClass is backend.Change {
 
 // A mistyped year is refused as that, before it's blamed on a checkpoint.
 fn moved_schedule(original: Class, due: time.Date) -> Schedule {
-  state.check_year(due, field: "due")
+  form_checks.check_year(due, field: "due")
   days = time.days_between(original.assignment.due, due)
   Schedule {
     ..original.schedule,

@@ -3,6 +3,7 @@ import calls { Edit }
 import server/backend { User }
 import ../share/schedule { Break, DaysOff, Schedule, Weekday, max_breaks }
 import ./access { Teacher }
+import ./form_checks
 import ./state { State }
 
 // Whether the class now has these days off, and nothing else differs.
@@ -63,8 +64,8 @@ export mutation add_break(user: User, edit db: State, class_id: Text, dates: Bre
     fail calls.invalid("A class can have up to {max_breaks} breaks.", field: "first")
   }
 
-  state.check_year(dates.first, field: "first")
-  state.check_year(dates.last, field: "last")
+  form_checks.check_year(dates.first, field: "first")
+  form_checks.check_year(dates.last, field: "last")
   if dates.last < dates.first {
     fail calls.invalid("The last day can't come before the first.", field: "last")
   }

@@ -5,6 +5,7 @@ import server/private_rows { Private }
 import ../share/book { PageNumber }
 import ../share/pages { Span }
 import ./access
+import ./form_checks
 import ./state { Entry, ReadingLog, State }
 
 // A log this long only takes entries that have a new page. That keeps a prank from growing it
@@ -57,7 +58,7 @@ export mutation add(
     fail calls.invalid("The last page can't come before the first.", field: "last")
   }
 
-  student.class.check_has_page(last, field: "last")
+  form_checks.check_has_page(student.class.assignment, last, field: "last")
 
   var log = access.own_log(db, student)
   if log.entries.size >= full_size and not has_new_page(log, first, last) {

@@ -25,6 +25,18 @@ pub spec fn State.is_roll(self, class_id: Str, ids: [Text]) -> Bool {
   (every id: Text { ids.has(id) == @is_in_class(class_id, id) }) and ids.all_distinct(id => id)
 }
 
+// Whether an entry that isn't crossed out has the page.
+pub spec fn ReadingLog.includes(self, page: Int) -> Bool {
+  any entry in @entries {
+    not entry.is_crossed_out and entry.first <= page <= entry.last
+  }
+}
+
+// Whether any entry has the page, crossed out or not.
+pub spec fn ReadingLog.has_entry_for(self, page: Int) -> Bool {
+  any entry in @entries { entry.first <= page <= entry.last }
+}
+
 // A student who has no row has logged nothing.
 pub spec fn State.saved_log(self, class_id: Str, student_id: Str) -> ReadingLog {
   stored = @logs.row((class_id, student_id)) else return ReadingLog {}

@@ -4,6 +4,7 @@ import server/backend { Tx, User }
 import server/private_rows { Private }
 import ../share/book { PageNumber }
 import ./access { Teacher }
+import ./form_checks
 import ./state { Prompt, QuestionText, State }
 
 pub data QuestionDetails { page: PageNumber, text: QuestionText }
@@ -35,7 +36,7 @@ pub fn find(db: State, teacher: Teacher, id: Str) -> Question {
 }
 
 pub fn save(edit db: State, teacher: Teacher, id: Str, details: QuestionDetails) {
-  teacher.class.check_has_page(details.page, field: "page")
+  form_checks.check_has_page(teacher.class.assignment, details.page, field: "page")
   class_id = teacher.class_id
   revision = match access.any_question(db, teacher, id) {
     none => 0

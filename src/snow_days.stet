@@ -7,6 +7,7 @@ import ../share/pace
 import ../share/pages { Span }
 import ../share/schedule { Break, Checkpoint, DaysOff, Extension, Plan, max_breaks }
 import ./access
+import ./form_checks
 import ./state { Class, State }
 
 // A class's checkpoints, with the final one.
@@ -122,7 +123,7 @@ fn with_snow_day(was: Class, date: time.Date) -> Class {
   }
 
   days_off = was.schedule.days_off
-  state.check_year(date, field: "date")
+  form_checks.check_year(date, field: "date")
   if days_off.has(date) {
     fail calls.invalid("That day is already off.", field: "date")
   }
