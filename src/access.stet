@@ -7,7 +7,7 @@ import ../share/pages
 import ../share/schedule { Extension }
 import ./join_codes
 import ./roles { Role }
-import ./state { Class, Message, Messages, Prompt, ReadingLog, State }
+import ./state { Class, Messages, Prompt, ReadingLog, State }
 
 pub fn may_teach(user: User) -> Bool { user.role >= Role.teacher.rank() }
 
@@ -68,12 +68,12 @@ pub fn students_extension(db: State, teacher: Teacher, student_id: Str) -> Exten
   stored.read(private_rows.read_as(student_id))
 }
 
-pub fn students_message(
-  messages: Messages,
+pub fn students_message<T: Copy + Owned>(
+  messages: Messages<T>,
   teacher: Teacher,
   question_id: Str,
   student_id: Str,
-) -> Message? {
+) -> T? {
   spec saved = messages.get((teacher.class_id, question_id, student_id))
   claim (result is not none) == (saved?.owner == student_id)
   claim if result is some(message) { saved == Private(student_id, message) }
@@ -145,7 +145,11 @@ pub fn open_question(db: State, student: Student, question_id: Str) -> Prompt? {
   stored.read(private_rows.read_as(student.class_id))
 }
 
-pub fn own_message(messages: Messages, student: Student, question_id: Str) -> Message? {
+pub fn own_message<T: Copy + Owned>(
+  messages: Messages<T>,
+  student: Student,
+  question_id: Str,
+) -> T? {
   spec saved = messages.get((student.class_id, question_id, student.id))
   claim (result is not none) == (saved?.owner == student.id)
   claim if result is some(message) { saved == Private(student.id, message) }

@@ -4,12 +4,16 @@ import server/backend { Tx, User }
 import server/private_rows { Private }
 import ../share/book { PageNumber }
 import ./access { Student }
-import ./state { AnswerKey, Message, Messages, MessageText, State }
+import ./state { Answer, AnswerKey, MessageText, Reply, State }
 
 pub data ShownMessage { text: MessageText, written_at: Moment }
 
-pub fn shown(message: Message) -> ShownMessage {
-  ShownMessage { text: message.text, written_at: message.written_at }
+pub fn shown_answer(answer: Answer) -> ShownMessage {
+  ShownMessage { text: answer.text, written_at: answer.written_at }
+}
+
+pub fn shown_reply(reply: Reply) -> ShownMessage {
+  ShownMessage { text: reply.text, written_at: reply.written_at }
 }
 
 // `is_reworded` says that the text has changed since the answer was written.
@@ -18,9 +22,16 @@ pub data OpenQuestion { text: Text, answer: ShownMessage?, is_reworded: Bool, re
 // `open` is none while the question is locked, so its page is all that's sent.
 pub data MyQuestion { key id: Text, page: PageNumber, open: OpenQuestion? }
 
-pub spec fn is_as_saved(message: ShownMessage?, messages: Messages, key: AnswerKey) -> Bool {
-  sent = message else return messages.row(key) is none
-  state.saved_message(messages, key) is some(saved)
+pub spec fn is_saved_answer(shown: ShownMessage?, db: State, key: AnswerKey) -> Bool {
+  sent = shown else return db.answers.row(key) is none
+  db.saved_answer(key) is some(saved)
+    and saved.text == sent.text
+    and saved.written_at == sent.written_at
+}
+
+pub spec fn is_saved_reply(shown: ShownMessage?, db: State, key: AnswerKey) -> Bool {
+  sent = shown else return db.replies.row(key) is none
+  db.saved_reply(key) is some(saved)
     and saved.text == sent.text
     and saved.written_at == sent.written_at
 }
@@ -31,9 +42,9 @@ spec fn MyQuestion.is_true_for(self, db: State, class_id: Text, student_id: Text
     and (@open is not none) == db.has_reached(class_id, student_id, @page)
     and if @open is some(open) {
       db.saved_question(class_id, @id)?.text == open.text
-        and is_as_saved(open.answer, db.answers, key)
+        and is_saved_answer(open.answer, db, key)
         and open.is_reworded == db.is_reworded_after(key)
-        and is_as_saved(open.reply, db.replies, key)
+        and is_saved_reply(open.reply, db, key)
     }
 }
 
@@ -62,9 +73,9 @@ fn opened(db: State, student: Student, question_id: Str) -> OpenQuestion? {
   answer = access.own_message(db.answers, student, question_id)
   OpenQuestion {
     text: prompt.text,
-    answer: answer.map(shown),
+    answer: answer.map(shown_answer),
     is_reworded: answer is some(written) and prompt.is_reworded_since(written),
-    reply: access.own_message(db.replies, student, question_id).map(shown),
+    reply: access.own_message(db.replies, student, question_id).map(shown_reply),
   }
 }
 
@@ -79,7 +90,7 @@ export mutation write(
   change: Edit<MessageText?>,
 ) -> MessageText? {
   spec key = (class_id, question_id, user.id)
-  spec earlier = state.saved_message((old db).answers, key)?.text
+  spec earlier = (old db).saved_answer(key)?.text
   spec may_answer = (old db).is_in_class(class_id, user.id)
     and (old db).is_open(class_id, question_id, user.id)
     and (old db).saved_question(class_id, question_id)?.text == wording.value
@@ -87,27 +98,21 @@ export mutation write(
     succeeds and result == text
   }
 
-  claim if succeeds {
-    may_answer and state.saved_message(db.answers, key)?.text == result
-  }
+  claim if succeeds { may_answer and db.saved_answer(key)?.text == result }
 
   claim if succeeds { change.over(earlier) returns typed and result == typed }
   claim db.differs_only_in_answer(old db, key)
 
-  claim if succeeds and result != earlier {
-    state.saved_message(db.answers, key)?.written_at == tx.now
-  }
+  claim if succeeds and result != earlier { db.saved_answer(key)?.written_at == tx.now }
 
   // The teacher is shown every change to an answer that they've replied to.
   claim if succeeds and result != earlier and (old db).is_reply_in_step(key) {
-    db.is_reply_in_step(key)
-      and db.is_changed_since_reply(key) == (state.saved_message(db.replies, key) is not none)
+    db.is_reply_in_step(key) and db.is_changed_since_reply(key) == (db.saved_reply(key) is not none)
   }
 
-  // A changed answer is for today's wording, so it has no mark until the next rewording.
+  // A changed answer is for today's wording, so it isn't marked as reworded until that changes.
   claim if succeeds and result != earlier {
-    state.saved_message(db.answers, key)?.revision
-        == db.saved_question(class_id, question_id)?.revision
+    db.saved_answer(key)?.rewordings_seen == db.saved_question(class_id, question_id)?.rewordings
       and not db.is_reworded_after(key)
   }
 
@@ -129,8 +134,7 @@ export mutation write(
   saved = access.own_message(db.answers, student, question_id)
   text = change.over(saved?.text) else fail calls.invalid("Write your answer first.")
   if text != saved?.text {
-    version = (saved?.version else 0) + 1
-    answer = Message { text, written_at: tx.now, revision: question.revision, version }
+    answer = Answer(text, tx.now, question, earlier: saved)
     db.answers.put((class_id, question_id, user.id), Private(user.id, answer))
   }
 

@@ -53,38 +53,39 @@ pub spec fn State.saved_question(self, class_id: Str, question_id: Str) -> Promp
   stored.read(private_rows.read_as(class_id))
 }
 
-pub spec fn saved_message(messages: Messages, key: AnswerKey) -> Message? {
-  stored = try messages.row(key)
+pub spec fn State.saved_answer(self, key: AnswerKey) -> Answer? {
+  stored = try @answers.row(key)
+  stored.read(private_rows.read_as(key.2))
+}
+
+pub spec fn State.saved_reply(self, key: AnswerKey) -> Reply? {
+  stored = try @replies.row(key)
   stored.read(private_rows.read_as(key.2))
 }
 
 // Whether there's an answer, and it was written for an earlier wording of its question.
 pub spec fn State.is_reworded_after(self, key: AnswerKey) -> Bool {
-  saved_message(@answers, key) is some(answer)
+  @saved_answer(key) is some(answer)
     and @saved_question(key.0, key.1) is some(prompt)
-    and answer.revision < prompt.revision
+    and answer.rewordings_seen < prompt.rewordings
 }
 
-// This is 0 if there's no such message, or it's from before there were versions.
-pub spec fn saved_version(messages: Messages, key: AnswerKey) -> Int {
-  saved_message(messages, key)?.version else 0
-}
+// This is 0 if there's no such answer, or it's from before changes were counted.
+pub spec fn State.saved_changes(self, key: AnswerKey) -> Int { @saved_answer(key)?.changes else 0 }
 
-// Whether any reply is for a version that its answer has had.
+// Whether any reply has seen only changes that its answer has had.
 pub spec fn State.is_reply_in_step(self, key: AnswerKey) -> Bool {
-  saved_message(@replies, key)?.version is none
-    or saved_version(@replies, key) <= saved_version(@answers, key)
+  if @saved_reply(key)?.changes_seen is some(seen) { seen <= @saved_changes(key) }
 }
 
 // Whether there's a reply, and its answer has changed since it was last saved. Times only decide
-// if both are from before there were versions.
+// if both are from before changes were counted.
 pub spec fn State.is_changed_since_reply(self, key: AnswerKey) -> Bool {
-  saved_message(@answers, key) is some(answer)
-    and saved_message(@replies, key) is some(reply)
-    and if reply.version is none {
-      answer.version is not none or reply.written_at < answer.written_at
-    } else {
-      saved_version(@replies, key) < saved_version(@answers, key)
+  @saved_answer(key) is some(answer)
+    and @saved_reply(key) is some(reply)
+    and match reply.changes_seen {
+      some(seen) => seen < @saved_changes(key)
+      none => answer.changes is not none or reply.written_at < answer.written_at
     }
 }
 

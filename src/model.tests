@@ -65,15 +65,16 @@ data Pupil {
   extension: Extension? = none,
 }
 
-// Each list has a place for each pupil. `unread` says that an answer has changed since its reply.
+// Each list has a place for each pupil. `is_reworded` says that the question was reworded after
+// their answer, and `is_changed` that their answer has changed since its reply.
 data Asked {
   id: Text,
   page: Int,
   text: Text,
   answers: List<MessageText?>,
-  marks: List<Bool> = [false, false, false],
+  is_reworded: List<Bool> = [false, false, false],
   replies: List<MessageText?> = [none, none, none],
-  unread: List<Bool> = [false, false, false],
+  is_changed: List<Bool> = [false, false, false],
 }
 
 data Model {
@@ -176,8 +177,8 @@ fn Model.act(edit self, action: Action, text: MessageText) {
       call = Server.answers.write(room.id, asked.id, Seen.of(asked.text), change)
       if attempt(pupil.client, call, not pupil.is_removed and pupil.has_reached(asked.page)) {
         if asked.answers[Int(who)] != text {
-          asked.marks[Int(who)] = false
-          asked.unread[Int(who)] = asked.replies[Int(who)] is not none
+          asked.is_reworded[Int(who)] = false
+          asked.is_changed[Int(who)] = asked.replies[Int(who)] is not none
         }
 
         asked.answers[Int(who)] = text
@@ -196,7 +197,7 @@ fn Model.act(edit self, action: Action, text: MessageText) {
         (seen, change) = (Seen.of(response.answer), Edit.of(asked.replies[Int(who)], words))
         _ = room.teacher.send(Server.responses.reply(room.id, asked.id, student_id, seen, change))
         asked.replies[Int(who)] = words
-        asked.unread[Int(who)] = false
+        asked.is_changed[Int(who)] = false
       }
     }
     :set_removed(who, is_removed) => {
@@ -220,7 +221,7 @@ fn Model.act(edit self, action: Action, text: MessageText) {
     :reword(choice, wording) => if choice < @asked.size {
       edit asked = @asked[choice]
       _ = room.teacher.send(room.reword(asked.id, wording.name))
-      if asked.text != wording.name { asked.marks = asked.answers.map(it => it is not none) }
+      if asked.text != wording.name { asked.is_reworded = asked.answers.map(it => it is not none) }
       asked.text = wording.name
     }
     :delete(choice) => if choice < @asked.size {
@@ -288,9 +289,10 @@ fn Model.check_pupil(self, index: Int) {
   (pupil, in_order) = (@pupils[index], @asked.sorted_by(it => it.page))
   work = @room.teacher.send(Server.responses.by_student(@room.id, pupil.id))
   expect work.map(it => it.response?.answer.text) == in_order.map(it => it.answers[index])
-  expect work.map(it => it.response?.is_reworded == true) == in_order.map(it => it.marks[index])
+  expect work.map(it => it.response?.is_reworded == true)
+    == in_order.map(it => it.is_reworded[index])
   expect work.map(it => it.response?.reply?.text) == in_order.map(it => it.replies[index])
-  expect work.map(it => it.response?.is_changed == true) == in_order.map(it => it.unread[index])
+  expect work.map(it => it.response?.is_changed == true) == in_order.map(it => it.is_changed[index])
 
   if pupil.is_removed {
     expect pupil.client.send(Server.answers.mine(@room.id)) fails e and e.kind is :forbidden
@@ -310,7 +312,8 @@ fn Model.check_pupil(self, index: Int) {
     is_open = pupil.has_reached(asked.page)
     expect sent[position].open?.text == if is_open { some(asked.text) } else { none }
     expect sent[position].open?.answer?.text == if is_open { asked.answers[index] } else { none }
-    expect sent[position].open?.is_reworded == if is_open { some(asked.marks[index]) } else { none }
+    expect sent[position].open?.is_reworded
+      == if is_open { some(asked.is_reworded[index]) } else { none }
   }
 }
 

@@ -38,14 +38,14 @@ pub fn find(db: State, teacher: Teacher, id: Str) -> Question {
 pub fn save(edit db: State, teacher: Teacher, id: Str, details: QuestionDetails) {
   form_checks.check_has_page(teacher.class.assignment, details.page, field: "page")
   class_id = teacher.class_id
-  revision = match access.any_question(db, teacher, id) {
+  rewordings = match access.any_question(db, teacher, id) {
     none => 0
-    some(earlier) if earlier.text == details.text => earlier.revision
-    some(earlier) => earlier.revision + 1
+    some(earlier) if earlier.text == details.text => earlier.rewordings
+    some(earlier) => earlier.rewordings + 1
   }
 
   db.pins.put((class_id, id), details.page)
-  db.prompts.put((class_id, id), Private(class_id, Prompt { text: details.text, revision }))
+  db.prompts.put((class_id, id), Private(class_id, Prompt { text: details.text, rewordings }))
 }
 
 // Returns the new question's id.
@@ -87,7 +87,7 @@ export mutation update(
   claim if succeeds {
     (old db).saved_question(class_id, id) is some(was)
       and db.saved_question(class_id, id) is some(now)
-      and now.revision == was.revision + if now.text == was.text { 0 } else { 1 }
+      and now.rewordings == was.rewordings + if now.text == was.text { 0 } else { 1 }
   }
 
   teacher = access.teacher(db, user, class_id)

@@ -7,7 +7,7 @@ import ./account
 import ./answers { ShownMessage }
 import ./questions { Question }
 import ./roster
-import ./state { AnswerKey, Message, MessageText, State }
+import ./state { MessageText, Reply, State }
 
 // `is_reworded` says that the question's text has changed since the answer was written.
 // `is_changed` says that the answer has changed since the reply was last saved.
@@ -61,8 +61,8 @@ export query by_student(
 fn find(db: State, teacher: Teacher, question_id: Str, student_id: Str) -> Response? {
   spec key = (teacher.class_id, Text(question_id), Text(student_id))
   claim if db.is_valid() {
-    answers.is_as_saved(result?.answer, db.answers, key)
-      and answers.is_as_saved(result?.reply, db.replies, key)
+    answers.is_saved_answer(result?.answer, db, key)
+      and answers.is_saved_reply(result?.reply, db, key)
   }
 
   claim if result is some(response) { response.is_reworded == db.is_reworded_after(key) }
@@ -75,9 +75,9 @@ fn find(db: State, teacher: Teacher, question_id: Str, student_id: Str) -> Respo
     question_id,
     student_id,
     student_name: account.name_of(db, student_id),
-    answer: answers.shown(answer),
+    answer: answers.shown_answer(answer),
     is_reworded: prompt.is_reworded_since(answer),
-    reply: replied.map(answers.shown),
+    reply: replied.map(answers.shown_reply),
     is_changed: replied is some(last) and answer.is_changed_since(last),
   }
 }
@@ -94,22 +94,21 @@ export mutation reply(
   change: Edit<MessageText?>,
 ) -> MessageText? {
   spec place = (class_id, question_id, student_id)
-  spec earlier = state.saved_message((old db).replies, place)?.text
+  spec earlier = (old db).saved_reply(place)?.text
   spec may_reply = (old db).is_taught_by(class_id, user.id, user.role)
-    and answers.is_as_saved(answer.value, (old db).answers, place)
+    and answers.is_saved_answer(answer.value, old db, place)
   claim if may_reply and change.over(earlier) returns text { succeeds and result == text }
-  claim if succeeds {
-    may_reply and state.saved_message(db.replies, place)?.text == result
-  }
+  claim if succeeds { may_reply and db.saved_reply(place)?.text == result }
 
   claim if succeeds { change.over(earlier) returns text and result == text }
   claim db.differs_only_in_reply(old db, place)
   claim if succeeds and result is some(text) {
-    state.saved_message(db.replies, place)
-      == Message { text, written_at: tx.now, version: state.saved_version(db.answers, place) }
+    db.saved_reply(place)
+      == Reply { text, written_at: tx.now, changes_seen: db.saved_changes(place) }
   }
 
-  // Saving clears the mark, even with the same words, but only for the answer that was read.
+  // Saving clears "Changed since your reply", even with the same words, but only for the answer
+  // that was read.
   claim if succeeds {
     db.is_reply_in_step(place) and not db.is_changed_since_reply(place)
   }
@@ -120,17 +119,14 @@ export mutation reply(
   saved = access.students_message(db.answers, teacher, question_id, student_id)
     else fail calls.not_found("That answer is no longer there.")
   answer.check_unchanged(
-    answers.shown(saved),
+    answers.shown_answer(saved),
     message: "That wasn't saved, because the answer has changed. Read it, and then save again.",
   )
 
   key = (class_id, question_id, student_id)
   typed = change.over(access.students_message(db.replies, teacher, question_id, student_id)?.text)
   match typed {
-    some(text) => {
-      message = Message { text, written_at: tx.now, version: saved.version else 0 }
-      db.replies.put(key, Private(student_id, message))
-    }
+    some(text) => db.replies.put(key, Private(student_id, Reply(text, tx.now, saved)))
     none => db.replies.remove(key)
   }
 

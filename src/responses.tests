@@ -6,6 +6,9 @@ import ./state { MessageText }
 
 with scenarios
 
+const reworded_mark = "The question was reworded after this answer"
+const changed_mark = "Changed since your reply"
+
 test "a teacher reads a question's answers, and sees who has none and why" with test_tabs {
   play(() => {
     room = Classroom()
@@ -91,19 +94,18 @@ test "a reply is refused from a student, or to an answer that has changed since 
   })
 }
 
-const mark = "The question was reworded after this answer"
-
 // Looks at the question's screen, each student's record and their own screen. `students` are in
 // order of name.
-fn expect_marks(room: Classroom, id: Str, students: [TestClient], marked: [Bool]) {
+fn expect_reworded(room: Classroom, id: Str, students: [TestClient], marked: [Bool]) {
   listed = room.teacher.send(Server.responses.to_question(room.id, id)).responses
   cards = room.teacher_tab("/questions/{id}").texts(css("article"))
-  expect cards.map(card => card.contains(mark)) == marked
-  expect listed.map(it => room.teacher_tab("/students/{it.student_id}").is_visible(mark)) == marked
-  expect students.map(student => room.student_tab(student).is_visible(mark)) == marked
+  expect cards.map(card => card.contains(reworded_mark)) == marked
+  expect listed.map(it => room.teacher_tab("/students/{it.student_id}").is_visible(reworded_mark))
+    == marked
+  expect students.map(student => room.student_tab(student).is_visible(reworded_mark)) == marked
 }
 
-test "rewording a question marks each of its answers, until that's changed" with test_tabs {
+test "rewording a question marks each answer as reworded, until that's changed" with test_tabs {
   set_time_limit(120s)
   play(() => {
     room = Classroom()
@@ -111,28 +113,26 @@ test "rewording a question marks each of its answers, until that's changed" with
     students = [room.enroll("Ann", [(1, 20)]), room.enroll("Bo", [(1, 20)])]
     for student in students { _ = student.send(room.answer(id, "Nick")) }
     room.move_question(id, 12)
-    expect_marks(room, id, students, [false, false])
+    expect_reworded(room, id, students, [false, false])
 
     _ = room.teacher.send(room.reword(id, "Who is Daisy's husband?"))
-    expect_marks(room, id, students, [true, true])
+    expect_reworded(room, id, students, [true, true])
 
     tab = room.student_tab(students[0])
     tab.click("Edit your answer for page 12")
-    expect tab.is_visible(mark)
+    expect tab.is_visible(reworded_mark)
     tab.type("Your answer for page 12", "Tom")
     tab.click("Save answer for page 12")
-    expect_marks(room, id, students, [false, true])
+    expect_reworded(room, id, students, [false, true])
 
     kill()
     start([])
-    expect_marks(room, id, students, [false, true])
+    expect_reworded(room, id, students, [false, true])
     desk = room.teacher_tab("/questions/{id}")
     desk.click("Reply to Bo")
-    expect desk.is_visible(mark)
+    expect desk.is_visible(reworded_mark)
   })
 }
-
-const changed = "Changed since your reply"
 
 // Ann answered "First.", was told "Good.", and a minute later changed her answer to "Second."
 fn changed_after_reply(room: Classroom) -> (Text, TestClient) {
@@ -151,11 +151,12 @@ fn rewrite(room: Classroom, id: Str, student: TestClient, was: MessageText, now:
 // Looks at the question's screen and at Ann's record.
 fn expect_changed(room: Classroom, id: Str, is_marked: Bool) {
   for section in ["/questions/{id}", "/students/{room.student_id("Ann")}"] {
-    expect room.teacher_tab(section).is_visible(changed) == is_marked
+    expect room.teacher_tab(section).is_visible(changed_mark) == is_marked
   }
 }
 
-test "saving the same reply clears the mark, until the answer next changes" with test_tabs {
+test "saving the same reply clears \"Changed since your reply\", until the answer next changes"
+    with test_tabs {
   set_time_limit(120s)
   play(() => {
     room = Classroom()
@@ -185,15 +186,18 @@ test "an answer can have both marks, and saving the reply clears only its own" w
     rewrite(room, id, ann, "Second.", "First.")
     _ = room.teacher.send(room.reword(id, "Why not?"))
     desk = room.teacher_tab("/questions/{id}")
-    expect desk.is_visible(changed) and desk.is_visible(mark)
+    expect desk.is_visible(changed_mark) and desk.is_visible(reworded_mark)
 
     desk.click("Edit reply to Ann")
     desk.click("Save reply")
-    expect desk.is_visible("You: Good.") and not desk.is_visible(changed) and desk.is_visible(mark)
+    expect desk.is_visible("You: Good.")
+      and not desk.is_visible(changed_mark)
+      and desk.is_visible(reworded_mark)
   })
 }
 
-test "a reply from a form that was opened on an earlier answer leaves the mark" with test_tabs {
+test "a reply from a form that was opened on an earlier answer leaves it marked as changed"
+    with test_tabs {
   set_time_limit(120s)
   is_told_at_once = each(true, false)
   play(() => {
@@ -209,21 +213,13 @@ test "a reply from a form that was opened on an earlier answer leaves the mark" 
     desk.click("Save reply")
     expect desk.texts(css(".form-error"))
       == ["That wasn't saved, because the answer has changed. Read it, and then save again."]
-    expect desk.is_visible("Third.") and desk.is_visible(changed)
+    expect desk.is_visible("Third.") and desk.is_visible(changed_mark)
     expect_changed(room, id, true)
 
     wait(2s)
     desk.click("Save reply")
     expect_changed(room, id, false)
   })
-}
-
-test "messages from before there were versions keep the mark that their times gave" {
-  (early, late) = (Moment.epoch(), Moment.epoch() + 1m)
-  (first, second) =
-    (Message { text: "A", written_at: early }, Message { text: "B", written_at: late })
-  expect second.is_changed_since(first) and not first.is_changed_since(second)
-  expect not second.is_changed_since(Message { ..first, version: 0 })
 }
 
 test "a reply that was changed in another tab isn't overwritten by a stale one" with test_tabs {

@@ -11,15 +11,17 @@ import ./classes
 import ./logs
 import ./reading { Reading }
 import ./shelf
-import ./state { AnswerKey, Message, MessageText, Prompt, QuestionKey, ReadingLog, SeatKey, State }
+import ./state {
+  Answer, AnswerKey, MessageText, Prompt, QuestionKey, ReadingLog, Reply, SeatKey, State,
+}
 
 // A row to save under its key, in any class, and whether or not one is there.
 pub type Secret =
   | question(QuestionKey, Private<Prompt>)
   | log(SeatKey, Private<ReadingLog>)
   | extension(SeatKey, Private<Extension>)
-  | answer(AnswerKey, Private<Message>)
-  | reply(AnswerKey, Private<Message>)
+  | answer(AnswerKey, Private<Answer>)
+  | reply(AnswerKey, Private<Reply>)
 
 spec fn Secret.is_kept_from(self, user: User, db: State) -> Bool {
   match self {

@@ -3,6 +3,7 @@
 part differences
 part invariants
 part meanings
+part messages
 part rule_lists
 part rules
 part tables
@@ -79,41 +80,6 @@ pub fn ReadingLog.spans(self) -> List<Span> {
   @entries.filter(it => not it.is_crossed_out).map(it => Span { first: it.first, last: it.last })
 }
 
-// A class's id, and then a question's.
-pub type QuestionKey = (Text, Text)
-
-pub type QuestionText = Text
-  where not it.is_blank() and it.char_count() <= 2_000,
-    "Write a question of up to 2,000 characters."
-
-// `revision` counts the changes to the text. Unlike a time, it can't tie or go backward.
-pub data Prompt { text: QuestionText, revision: Int = 0 }
-
-// The ids of a class, a question and a student.
-pub type AnswerKey = (Text, Text, Text)
-
-pub type MessageText = Text
-  where not it.is_blank() and it.char_count() <= 10_000,
-    "Write something, in up to 10,000 characters."
-
-// A student's answer, or their teacher's reply to it. An answer has the `revision` of the question
-// that it was written for, and a reply leaves that at 0.
-// An answer's `version` counts its changes, and a reply has that of the answer it was saved for.
-// It's none in a message from before there were versions.
-pub data Message { text: MessageText, written_at: Moment, revision: Int = 0, version: Int? = none }
-
-pub fn Message.is_changed_since(self, reply: Message) -> Bool {
-  match reply.version {
-    some(seen) => seen < (@version else 0)
-    none => @version is not none or reply.written_at < @written_at
-  }
-}
-
-pub fn Prompt.is_reworded_since(self, answer: Message) -> Bool { answer.revision < @revision }
-
-// Each row is owned by the student in its key.
-pub type Messages = store.Table<AnswerKey, Private<Message>>
-
 pub type State {
   pub names: store.Table<Text, UserName> = store.Table(),  // by user id
   pub classes: store.Table<Text, Class, store.InMemory, ClassIndexes> = store.Table(),  // by id
@@ -124,8 +90,8 @@ pub type State {
   pub pins: store.Table<QuestionKey, PageNumber> = store.Table(),
   pub prompts: store.Table<QuestionKey, Private<Prompt>> = store.Table(),  // owned by the class
 
-  pub answers: Messages = store.Table(),
-  pub replies: Messages = store.Table(),
+  pub answers: Messages<Answer> = store.Table(),
+  pub replies: Messages<Reply> = store.Table(),
 
   // Each is owned by its student.
   pub extensions: store.Table<SeatKey, Private<Extension>> = store.Table(),

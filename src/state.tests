@@ -14,8 +14,12 @@ fn log_of(owner: Str, ranges: [(Int, Int)]) -> Private<ReadingLog> {
   Private(owner, ReadingLog { entries })
 }
 
-fn message_for(owner: Str, text: MessageText) -> Private<Message> {
-  Private(owner, Message { text, written_at: Moment.epoch() })
+fn answer_for(owner: Str, text: MessageText) -> Private<Answer> {
+  Private(owner, Answer { text, written_at: Moment.epoch() })
+}
+
+fn reply_for(owner: Str, text: MessageText) -> Private<Reply> {
+  Private(owner, Reply { text, written_at: Moment.epoch() })
 }
 
 // Tess teaches the class "c". Ann is in it and has skipped page 21, and Cy has been removed.
@@ -32,8 +36,8 @@ fn sample_state() -> State {
     db.prompts.insert(("c", id), Private("c", Prompt { text: "Who?" }))
   }
 
-  db.answers.insert(("c", "open", "ann"), message_for("ann", "Pride."))
-  db.replies.insert(("c", "open", "ann"), message_for("ann", "Whose?"))
+  db.answers.insert(("c", "open", "ann"), answer_for("ann", "Pride."))
+  db.replies.insert(("c", "open", "ann"), reply_for("ann", "Whose?"))
   db
 }
 
@@ -164,7 +168,7 @@ test "every question is on a page of the book" {
 }
 
 fn broken_by_answer(user_id: Str, question_id: Str) -> Text? {
-  broken_by(user_id, db => db.answers.put(("c", question_id, "ann"), message_for("ann", "Money.")))
+  broken_by(user_id, db => db.answers.put(("c", question_id, "ann"), answer_for("ann", "Money.")))
 }
 
 test "a student answers only for themselves, and only an open question" {
@@ -173,7 +177,7 @@ test "a student answers only for themselves, and only an open question" {
   expect broken_by_answer("ann", "locked") == rule
   expect broken_by_answer("ann", "missing") == rule
   expect broken_by_answer("tess", "open") == rule
-  expect broken_by("ann", db => db.answers.put(("c", "open", "ann"), message_for("cy", "Money.")))
+  expect broken_by("ann", db => db.answers.put(("c", "open", "ann"), answer_for("cy", "Money.")))
     == rule
 
   // Ann has been removed, has crossed out her reading, or is one page short.
@@ -182,7 +186,7 @@ test "a student answers only for themselves, and only an open question" {
   mistake = Entry { first: 1, last: 20, logged_at: Moment.epoch(), is_crossed_out: true }
   crossed_out.logs.put(("c", "ann"), Private("ann", ReadingLog { entries: [mistake] }))
   short.pins.put(("c", "open"), 21)
-  answer = message_for("ann", "Money.")
+  answer = answer_for("ann", "Money.")
   for before in [removed, crossed_out, short] {
     expect broken_from(before, "ann", :student, db => db.answers.put(("c", "open", "ann"), answer))
       == rule
@@ -198,7 +202,7 @@ test "an answer is only deleted with its question or its class" {
 
 test "only a class's teacher writes its replies" {
   rule = "only a class's teacher writes its replies"
-  praise = message_for("ann", "Brilliant!")
+  praise = reply_for("ann", "Brilliant!")
   expect broken_by("tess", db => db.replies.put(("c", "open", "ann"), praise)) is none
   expect broken_by(each("ann", "tom"), db => db.replies.put(("c", "open", "ann"), praise)) == rule
 }
@@ -257,7 +261,7 @@ test "a question has both a page and a text, which its class owns" {
 test "a question that's deleted can't leave an answer" {
   leaving_answer = broken_by("tess", db => {
     db.remove_question("c", "open")
-    db.answers.put(("c", "open", "ann"), message_for("ann", "Pride."))
+    db.answers.put(("c", "open", "ann"), answer_for("ann", "Pride."))
   })
 
   expect leaving_answer == "an answer belongs to a question, and is owned by its student"
@@ -265,12 +269,12 @@ test "a question that's deleted can't leave an answer" {
 
 test "a reply belongs to an answer, and is owned by that answer's student" {
   rule = "a reply belongs to an answer, and is owned by that answer's student"
-  for_cy = message_for("cy", "Whose?")
+  for_cy = reply_for("cy", "Whose?")
   expect broken_by("tess", db => db.replies.put(("c", "open", each("ann", "cy")), for_cy)) == rule
 
   leaving_reply = broken_by("tess", db => {
     db.remove_question("c", "open")
-    db.replies.put(("c", "open", "ann"), message_for("ann", "Whose?"))
+    db.replies.put(("c", "open", "ann"), reply_for("ann", "Whose?"))
   })
 
   expect leaving_reply == rule
