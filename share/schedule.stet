@@ -2,11 +2,24 @@
 import time
 import ./book { Assignment, PageNumber }
 
+// The claims and the rules of the saved data have their own figures for these limits, so that one
+// slip can't change both.
 pub const max_checkpoints = 100
 pub const max_breaks = 50
 
+// A teacher's dates have to be in these years, which catches most that are mistyped.
+pub const first_year = 2000
+pub const last_year = 2099
+
+pub fn is_in_allowed_years(date: time.Date) -> Bool { first_year <= date.year <= last_year }
+
 // Every page through `page` is to be read by the end of `date`.
 pub data Checkpoint { page: PageNumber, date: time.Date }
+
+// The book's last page and its due date, which end every class's schedule but aren't saved in it.
+pub fn final_checkpoint(book: Assignment) -> Checkpoint {
+  Checkpoint { page: book.length, date: book.due }
+}
 
 pub type Weekday = monday | tuesday | wednesday | thursday | friday | saturday | sunday
 
@@ -23,7 +36,7 @@ pub fn DaysOff.has(self, date: time.Date) -> Bool {
 
 pub fn DaysOff.is_empty(self) -> Bool { @weekdays.is_empty() and @breaks.is_empty() }
 
-// `checkpoints` are in order, and leave out the final one, which is the book's end and due date.
+// `checkpoints` are in order, and leave out the final one.
 pub data Schedule { checkpoints: List<Checkpoint> = [], days_off: DaysOff = DaysOff {} }
 
 // The dates that someone reads by. `final` is the book's last page and their due date.
@@ -47,10 +60,9 @@ pub fn Plan.new(assignment: Assignment, schedule: Schedule, extension: Extension
     result.ends_with_final()
   }
 
-  final = Checkpoint { page: assignment.length, date: assignment.due }
   Plan {
     checkpoints: schedule.checkpoints.map(checkpoint => checkpoint.extended(extension)),
-    final: final.extended(extension),
+    final: final_checkpoint(assignment).extended(extension),
     days_off: schedule.days_off,
   }
 }

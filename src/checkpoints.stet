@@ -3,7 +3,7 @@ import calls { Edit, Seen }
 import time
 import server/backend { User }
 import ../share/book { Assignment, PageNumber }
-import ../share/schedule { Checkpoint, Schedule, max_checkpoints }
+import ../share/schedule { Checkpoint, Schedule, first_year, last_year, max_checkpoints }
 import ./access { Teacher }
 import ./form_checks
 import ./state { State }
@@ -170,9 +170,9 @@ pub fn moved(checkpoints: [Checkpoint], days: Int) -> List<Checkpoint> {
   }
 
   checkpoints.map(it => match it.date.plus_days(days) {
-    some(date) if 2000 <= date.year <= 2099 => Checkpoint { page: it.page, date }
+    some(date) if schedule.is_in_allowed_years(date) => Checkpoint { page: it.page, date }
     else => fail calls.invalid(
-      "That would move the checkpoint at page {it.page} out of the years 2000 to 2099.",
+      "That would move the checkpoint at page {it.page} out of the years {first_year} to {last_year}.",
       field: "due",
     )
   })

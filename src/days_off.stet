@@ -1,7 +1,7 @@
 // The days on which a class isn't expected to read.
 import calls { Edit }
 import server/backend { User }
-import ../share/schedule { Break, DaysOff, Schedule, Weekday, max_breaks }
+import ../share/schedule { Break, DaysOff, Schedule, Weekday }
 import ./access { Teacher }
 import ./form_checks
 import ./state { State }
@@ -60,10 +60,7 @@ export mutation add_break(user: User, edit db: State, class_id: Text, dates: Bre
 
   teacher = access.teacher(db, user, class_id)
   var days_off = copy teacher.class.schedule.days_off
-  if days_off.breaks.size >= max_breaks {
-    fail calls.invalid("A class can have up to {max_breaks} breaks.", field: "first")
-  }
-
+  form_checks.check_room_for_break(days_off, field: "first")
   form_checks.check_year(dates.first, field: "first")
   form_checks.check_year(dates.last, field: "last")
   if dates.last < dates.first {

@@ -132,10 +132,10 @@ fn Class.checkpoints_fit(self) -> Bool {
   all.size <= 100
     and all.all(it => it.page < @assignment.length and it.date < @assignment.due)
     and all.all(it => 2000 <= it.date.year <= 2099)
-    and runs_forward(all)
+    and pages_and_dates_run_forward(all)
 }
 
-fn runs_forward(all: [Checkpoint]) -> Bool {
+fn pages_and_dates_run_forward(all: [Checkpoint]) -> Bool {
   claim result == every j in 0..all.size {
     every i in 0..j { all[i].page < all[j].page and all[i].date < all[j].date }
   }

@@ -5,12 +5,17 @@ import server/backend { User }
 import ../share/book { Assignment }
 import ../share/pace
 import ../share/pages { Span }
-import ../share/schedule { Break, Checkpoint, DaysOff, Extension, Plan, max_breaks }
+import ../share/schedule {
+  Break, Checkpoint, DaysOff, Extension, Plan, final_checkpoint, last_year,
+}
 import ./access
 import ./form_checks
 import ./state { Class, State }
 
-// A class's checkpoints, with the final one.
+// A snow day that's this many days before the due date, or more, is taken for a mistyped year.
+const days_in_year = 365
+
+// A class's checkpoints, with the final one. This checks `final_checkpoint`, so it doesn't call it.
 spec fn deadlines(class: Class) -> [Checkpoint] {
   class.schedule.checkpoints
     + [Checkpoint { page: class.assignment.length, date: class.assignment.due }]
@@ -132,17 +137,13 @@ fn with_snow_day(was: Class, date: time.Date) -> Class {
     fail calls.invalid("Enter a day no later than the book's due date.", field: "date")
   }
 
-  if days_off.breaks.size >= max_breaks {
-    fail calls.invalid("A class can have up to {max_breaks} breaks.", field: "date")
-  }
-
-  final = Checkpoint { page: was.assignment.length, date: was.assignment.due }
-  all = pushed_back(was.schedule.checkpoints + [final], date, days_off)
+  form_checks.check_room_for_break(days_off, field: "date")
+  all = pushed_back(was.schedule.checkpoints + [final_checkpoint(was.assignment)], date, days_off)
 
   // This comes last, so that a day with another fault is refused for that.
-  if time.days_between(date, was.assignment.due) >= 365 {
+  if time.days_between(date, was.assignment.due) >= days_in_year {
     fail calls.invalid(
-      "That's 365 days or more before the book's due date. Check the year.",
+      "That's {days_in_year} days or more before the book's due date. Check the year.",
       field: "date",
     )
   }
@@ -154,7 +155,7 @@ fn with_snow_day(was: Class, date: time.Date) -> Class {
   class
 }
 
-spec fn runs_forward(all: [Checkpoint]) -> Bool {
+spec fn dates_run_forward(all: [Checkpoint]) -> Bool {
   every j in 0..all.size {
     every i in 0..j { all[i].date < all[j].date }
   }
@@ -162,9 +163,9 @@ spec fn runs_forward(all: [Checkpoint]) -> Bool {
 
 // A checkpoint may fall on a day off, so two can have the same reading day after them.
 fn pushed_back(all: [Checkpoint], from: time.Date, days_off: DaysOff) -> List<Checkpoint> {
-  claim if runs_forward(all) { succeeds == have_room(all, from, days_off) }
+  claim if dates_run_forward(all) { succeeds == have_room(all, from, days_off) }
   claim if succeeds {
-    are_pushed(result, all, from, days_off) and runs_forward(result)
+    are_pushed(result, all, from, days_off) and dates_run_forward(result)
   }
 
   claim if succeeds {
@@ -173,7 +174,7 @@ fn pushed_back(all: [Checkpoint], from: time.Date, days_off: DaysOff) -> List<Ch
 
   var pushed = List<Checkpoint>()
   for done, it in all {
-    invariant are_pushed(pushed, all[..done], from, days_off) and runs_forward(pushed)
+    invariant are_pushed(pushed, all[..done], from, days_off) and dates_run_forward(pushed)
     invariant every it in pushed { it.date < from or it.date.year <= 2099 }
 
     date = if it.date < from { it.date } else { next_reading_day(it.date, days_off) }
@@ -205,8 +206,8 @@ fn next_reading_day(after: time.Date, days_off: DaysOff) -> time.Date {
     }
 
     date = match date.plus_days(1) {
-      some(next) if next.year <= 2099 => next
-      else => fail calls.invalid("That would put the due date after 2099.", field: "date")
+      some(next) if next.year <= last_year => next
+      else => fail calls.invalid("That would put the due date after {last_year}.", field: "date")
     }
 
     if not days_off.has(date) { return date }

@@ -1,5 +1,5 @@
 // Where a teacher plans a class's reading.
-import ../../share/schedule { Plan }
+import ../../share/schedule { final_checkpoint }
 import ../../src/classes
 import ./checkpoint_forms { CheckpointRow, NewCheckpointForm }
 import ./class_layout { ClassLayout }
@@ -8,7 +8,7 @@ import ./words
 
 view ScheduleScreen(class_id: Text) at "/teach/{class_id}/schedule" in ClassLayout {
   live taught = await Server.classes.taught(class_id)
-  live final = Plan(@taught.assignment, @taught.schedule, extension: none).final
+  live final = final_checkpoint(@taught.assignment)
 
   <div class="desk">
     <div class="desk-side"><NewCheckpointForm class_id={class_id}/></div>
