@@ -1,12 +1,13 @@
 // The books that someone is teaching or reading.
 import icons { Icon }
 import ../../share/book { Assignment }
+import ../../share/progress { Progress }
 import ../../share/schedule { Plan }
 import ../../src/shelf { JoinedBook, TaughtBook }
 import ./cover { Cover, length_and_due }
 import ./join_screen { JoinForm }
 import ./layout { Shell }
-import ./progress { Progress }
+import ./pace_words
 import ./strip { Strip }
 import ./today
 import ./words
@@ -65,19 +66,19 @@ view TaughtCard(book: TaughtBook) {
 }
 
 view JoinedCard(book: JoinedBook) {
-  live standing =
+  live progress =
     Progress(book.spans, Plan(book.assignment, book.schedule, book.extension), today.date)
 
   <BookCard
-    assignment={Assignment { ..book.assignment, due: @standing.plan.final.date }}
+    assignment={Assignment { ..book.assignment, due: @progress.plan.final.date }}
     href="/read/{book.class_id}"
   >
     <Strip spans={book.spans} length={book.assignment.length}/>
     <p>
-      "{@standing.pages_read} of {book.assignment.length} read · {@standing.pace_text()}"
-      if @standing.aim() is some(aim) { " for {aim}" }
+      "{@progress.pages_read} of {book.assignment.length} read · {pace_words.headline(@progress)}"
+      if pace_words.aim(@progress) is some(aim) { " for {aim}" }
     </p>
-    if @standing.behind_text() is some(behind) {
+    if pace_words.behind(@progress) is some(behind) {
       <div><span class="badge warning">{behind}</span></div>
     }
   </BookCard>

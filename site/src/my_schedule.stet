@@ -2,9 +2,9 @@
 import icons { Icon }
 import locale
 import ../../share/pace { Status }
+import ../../share/progress { Progress }
 import ../../share/schedule { DaysOff, Extension }
 import ./pins { Pin, Pins }
-import ./progress { Progress }
 import ./words
 
 table label_of(status: Status) -> Str {

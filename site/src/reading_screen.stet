@@ -1,18 +1,19 @@
 // A student's screen for one book.
 import ../../share/book { Assignment }
 import ../../share/pages
+import ../../share/progress { Progress }
 import ../../share/schedule { Plan }
 import ../../src/answers
 import ../../src/logs { LoggedRange }
 import ../../src/reading
 import ./cover { BookHeader }
+import ./figures { Figures }
 import ./gap_list { GapList }
 import ./layout { Shell }
 import ./log_form { LogForm }
 import ./log_list { LogList }
 import ./my_questions { QuestionList, QuestionPins }
 import ./my_schedule { CheckpointFlags, ScheduleList }
-import ./progress { Figures, Progress }
 import ./strip { BookStrip }
 import ./today
 import ./words
@@ -22,7 +23,7 @@ view ReadingScreen(class_id: Text) at "/read/{class_id}" in Shell {
   live questions = await Server.answers.mine(class_id)
   live length = @mine.assignment.length
   live plan = Plan(@mine.assignment, @mine.schedule, @mine.extension)
-  live standing = Progress(@mine.spans, @plan, today.date)
+  live progress = Progress(@mine.spans, @plan, today.date)
 
   <title>{@mine.assignment.title}</title>
   <BookHeader
@@ -30,12 +31,12 @@ view ReadingScreen(class_id: Text) at "/read/{class_id}" in Shell {
     teacher_name={@mine.teacher_name}
   />
   <div class="card stack panel">
-    <Figures progress={@standing}/>
+    <Figures progress={@progress}/>
     <BookStrip spans={@mine.spans} length={@length}>
       <QuestionPins questions={@questions} length={@length}/>
-      view below() { <CheckpointFlags progress={@standing}/> }
+      view below() { <CheckpointFlags progress={@progress}/> }
     </BookStrip>
-    <GapList gaps={@standing.gaps}/>
+    <GapList gaps={@progress.gaps}/>
   </div>
   <div class="desk">
     <div class="desk-side">
@@ -45,7 +46,7 @@ view ReadingScreen(class_id: Text) at "/read/{class_id}" in Shell {
       <QuestionList class_id={class_id} questions={@questions} spans={@mine.spans}/>
     </div>
     <div class="stack panel">
-      <ScheduleList progress={@standing} extension={@mine.extension}/>
+      <ScheduleList progress={@progress} extension={@mine.extension}/>
       <div class="stack">
         <h2>"Your log"</h2>
         <LogList log={@mine.log}>

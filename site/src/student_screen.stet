@@ -3,16 +3,17 @@ import avatar { Avatar }
 import icons { Icon }
 import router
 import widgets/dialog
+import ../../share/progress { Progress }
 import ../../share/schedule { Plan }
 import ../../src/classes
 import ../../src/responses { StudentWork }
 import ../../src/roster
 import ./class_layout { ClassLayout }
 import ./extension_form { ExtensionForm }
+import ./figures { Figures }
 import ./log_list { LogList }
 import ./my_schedule { CheckpointFlags, ScheduleList }
 import ./names { Name }
-import ./progress { Figures, Progress }
 import ./response { ResponseBody }
 import ./strip { BookStrip }
 import ./today
@@ -23,7 +24,7 @@ view StudentScreen(class_id: Text, id: Text) at "/teach/{class_id}/students/{id}
   live student = await Server.roster.one(class_id, id)
   live all_work = await Server.responses.by_student(class_id, id)
   live plan = Plan(@taught.assignment, @taught.schedule, @student.extension)
-  live standing = Progress(@student.spans, @plan, today.date)
+  live progress = Progress(@student.spans, @plan, today.date)
 
   <title>{names.in_text(@student.name)}</title>
   <a class="back" href="/teach/{class_id}/students">
@@ -42,24 +43,24 @@ view StudentScreen(class_id: Text, id: Text) at "/teach/{class_id}/students/{id}
     }
   </div>
   <div class="card stack panel">
-    <Figures progress={@standing}/>
+    <Figures progress={@progress}/>
     <BookStrip spans={@student.spans} length={@taught.assignment.length}>
-      view below() { <CheckpointFlags progress={@standing}/> }
+      view below() { <CheckpointFlags progress={@progress}/> }
     </BookStrip>
-    if not @standing.gaps.is_empty() {
-      <p>"Skipped {@standing.gaps.map(words.page_range).join(", ")}"</p>
+    if not @progress.gaps.is_empty() {
+      <p>"Skipped {@progress.gaps.map(words.page_range).join(", ")}"</p>
     }
   </div>
   <div class="desk">
     <div class="desk-side stack panel">
-      <ScheduleList progress={@standing} extension={@student.extension}/>
+      <ScheduleList progress={@progress} extension={@student.extension}/>
       <ExtensionForm class_id={class_id} student_id={id} extension={@student.extension}/>
     </div>
     <div class="desk-main stack">
       <h2>"Answers"</h2>
       if @all_work.is_empty() { <p class="muted">"You haven't pinned any questions yet."</p> }
       for work in @all_work key work.question.id {
-        <WorkCard class_id={class_id} work={work} reached={@standing.reached}/>
+        <WorkCard class_id={class_id} work={work} reached={@progress.reached}/>
       }
     </div>
     <div class="stack">

@@ -4,12 +4,13 @@ import extra/data_table
 import widgets/relative_time { RelativeTime }
 import ../../share/book { max_pages }
 import ../../share/pages { Span }
+import ../../share/progress { Progress }
 import ../../share/schedule { Extension, Plan }
 import ../../src/classes { TaughtClass }
 import ../../src/roster { ClassMember }
 import ./class_layout { ClassLayout }
 import ./names { Name }
-import ./progress { Progress }
+import ./pace_words
 import ./strip { Strip }
 import ./today
 import ./words
@@ -35,18 +36,18 @@ data StudentRow {
 
 StudentRow is fields.Fields
 
-fn StudentRow.new(member: ClassMember, standing: Progress) -> StudentRow {
+fn StudentRow.new(member: ClassMember, progress: Progress) -> StudentRow {
   StudentRow {
     id: member.id,
     name: member.name,
     extension: member.extension,
     spans: member.spans,
     reached: member.reached,
-    pages_read: standing.pages_read,
-    urgency: urgency_of(standing),
-    pace: standing.pace_text(),
-    aim: standing.aim(),
-    pages_behind: standing.pages_behind,
+    pages_read: progress.pages_read,
+    urgency: urgency_of(progress),
+    pace: pace_words.headline(progress),
+    aim: pace_words.aim(progress),
+    pages_behind: progress.pages_behind,
     answer_count: member.answer_count,
     last_logged_at: member.last_logged_at,
     crossed_out_count: member.crossed_out_count,
@@ -55,16 +56,16 @@ fn StudentRow.new(member: ClassMember, standing: Progress) -> StudentRow {
 
 // A column sorts by one number. This orders paces by their kind, then by the pages that they show,
 // and then by all the pages that are left.
-fn urgency_of(standing: Progress) -> Int {
-  (kind, shown) = match standing.pace {
+fn urgency_of(progress: Progress) -> Int {
+  (kind, shown) = match progress.pace {
     :finished => (0, 0)
     :daily(count, _) => (1, count)
     :due(goal) => (2, goal.pages_left)
-    :overdue => (3, standing.pages_left)
+    :overdue => (3, progress.pages_left)
   }
 
   base = max_pages + 1
-  (kind * base + shown) * base + standing.pages_left
+  (kind * base + shown) * base + progress.pages_left
 }
 
 view StudentsScreen(class_id: Text) at "/teach/{class_id}/students" in ClassLayout {
