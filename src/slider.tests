@@ -148,12 +148,21 @@ test "whatever the connection does, a drag leaves the old number or the one wher
   })
 }
 
-type Interruption = reload | back_and_forward | other_key | lost_focus | cancel | second_finger
+type Interruption =
+  | reload
+  | back_and_forward
+  | other_key
+  | lost_focus
+  | cancel
+  | context_menu
+  | second_finger
 
 test "a drag that's interrupted saves nothing until it's let go" {
   set_time_limit(5m)
-  interruption =
-    each(Interruption.reload, :back_and_forward, :other_key, :lost_focus, :cancel, :second_finger)
+  interruption = each(
+    Interruption.reload, :back_and_forward, :other_key, :lost_focus, :cancel, :context_menu,
+    :second_finger,
+  )
   play(() => {
     room = class_of(4)
     tab = room.teacher_tab("/students")
@@ -175,6 +184,7 @@ test "a drag that's interrupted saves nothing until it's let go" {
       :other_key => tab.key_up("shift")
       :lost_focus => tab.press("tab")
       :cancel => tab.cancel_touch()
+      :context_menu => tab.fire_event(slider, "contextmenu")
       :second_finger => {
         // Chromium moves the thumb to this finger, and then follows neither.
         (x, y) = drag.place_of(2)
@@ -185,7 +195,7 @@ test "a drag that's interrupted saves nothing until it's let go" {
 
     wait(5s)
     expect saves(since) == 0
-    if interruption is :reload | :back_and_forward | :cancel {
+    if interruption is :reload | :back_and_forward | :cancel | :context_menu {
       expect tab.is_visible("Wait for all 4 students") and tab.value(slider) == "4"
       tab.press_in(slider, "left")
       expect saved(room) == 3

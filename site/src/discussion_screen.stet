@@ -1,8 +1,7 @@
 // A teacher's first screen for a class, which says how far discussion can go.
-import calls { CallError }
 import icons { Icon }
 import ../../share/book { PageNumber }
-import ../../share/discussion { Quorum }
+import ../../share/discussion
 import ../../share/pages
 import ../../src/classes { TaughtClass }
 import ../../src/questions { Question }
@@ -11,7 +10,8 @@ import ./class_chart { ClassChart }
 import ./class_layout { ClassLayout }
 import ./class_schedule { BehindList, NextCheckpoint }
 import ./names { Name }
-import ./slider { Slider }
+import ./quorum_choice { quorum_choice }
+import ./quorum_picker { EveryoneButton, HeadCount, QuorumPicker }
 import ./words
 
 view DiscussionScreen(class_id: Text) at "/teach/{class_id}" in ClassLayout {
@@ -35,43 +35,11 @@ view DiscussionScreen(class_id: Text) at "/teach/{class_id}" in ClassLayout {
   }
 }
 
-// `quorum` is none for everyone.
-data Choice { quorum: Quorum? }
-
 view Discussion(taught: TaughtClass, members: List<ClassMember>, pinned: List<Question>) {
-  var held: Choice? = none  // where the slider is, until it's let go
-  var unsent: Choice? = none
-  live chosen = if (@held else @unsent) is some(choice) {
-    choice.quorum
-  } else if Server.roster.set_quorum.pending_for(taught.id) is some(call) {
-    call.quorum
-  } else {
-    taught.quorum
-  }
-
-  live quorum = discussion.quorum_for(@chosen, members.size)
+  live choice = quorum_choice(taught.id, taught.quorum)
+  live quorum = discussion.quorum_for(@choice.latest, members.size)
   live length = taught.assignment.length
   live safe_page = discussion.safe_page(members.map(member => member.reached), @quorum, @length)
-
-  fn hold(count: Int) {
-    @held = Choice { quorum: if count < members.size { Quorum.of(count) } else { none } }
-  }
-
-  fn choose(choice: Choice) {
-    @unsent = choice
-    send_latest()
-  }
-
-  // Each save holds up the page's links, so of the choices made during one, only the last is sent.
-  action send_latest() {
-    queue if running
-
-    choice = @unsent.take() else return
-    await Server.roster.set_quorum(taught.id, choice.quorum) catch error {
-      if error.kind is not :unreachable { fail error }
-      fail CallError { ..error, message: "The number to wait for wasn't saved. {error.message}" }
-    }
-  }
 
   <div class="card stack panel">
     <div class="verdict">
@@ -79,23 +47,7 @@ view Discussion(taught: TaughtClass, members: List<ClassMember>, pinned: List<Qu
         <p class="eyebrow">"Safe to discuss"</p>
         <p class="safe-page" role="status">{words.safe_pages(@safe_page, @length)}</p>
       </div>
-      <div class="choice">
-        <label>
-          <HeadCount chosen={@chosen} class_size={members.size}/>
-          <Slider
-            label="Students to wait for"
-            number={@quorum}
-            most={members.size}
-            on.move={hold(value)}
-            on.let_go={if @held.take() is some(choice) { choose(choice) }}
-            on.cancel={@held = none}
-          />
-          <small>"A student counts only as far as they've read with no gaps."</small>
-        </label>
-        if @chosen is some(number) and number >= members.size {
-          <EveryoneButton on.click={choose(Choice { quorum: none })}/>
-        }
-      </div>
+      <QuorumPicker choice={@choice} class_size={members.size}/>
     </div>
     <ClassChart members={members} safe_page={@safe_page} length={@length}/>
   </div>
@@ -112,13 +64,6 @@ view Discussion(taught: TaughtClass, members: List<ClassMember>, pinned: List<Qu
     </div>
   </div>
 }
-
-view HeadCount(chosen: Quorum?, class_size: Int) {
-  <span class="quorum">"Wait for " <b>{words.head_count(chosen, class_size)}</b></span>
-}
-
-// The slider's end means everyone too, but it can't be moved there if that's where it is.
-view EveryoneButton(...button) {<button class="small" ...>"Wait for everyone"</button>}
 
 // The latest come first, since the earlier ones have probably been discussed.
 view SafeQuestions(class_id: Text, pinned: List<Question>, safe_page: Int) {
