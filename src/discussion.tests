@@ -19,11 +19,11 @@ test "the safe page follows the number of students, which is remembered" {
     _ = room.enroll_three().0.send(room.answer(first, "Tom."))
     tab = room.teacher_tab()
     expect safe_pages(tab) == "Through page 20" and tab.is_visible("Wait for all 3 students")
-    expect tab.is_visible("Waiting on") and tab.texts(css(".behind div")) == ["Cy"]
+    expect tab.is_visible("Waiting on") and tab.texts(css(".bookmarks div")) == ["Cy"]
 
     tab.type("Students to wait for", "1")
     expect safe_pages(tab) == "Through page 120" and tab.is_visible("Would hear spoilers")
-    expect tab.texts(css(".behind li > *"))
+    expect tab.texts(css(".bookmarks li > *"))
       == ["Bo", "page 60", "Cy", "page 20, skipped pages 21–22"]
 
     tab.type("Students to wait for", "2")
@@ -44,11 +44,11 @@ test "Waiting on names the first gap of anyone who has one" {
     (_, cy) = (room.enroll("Ann", [(1, 40)]), room.enroll("Cy", [(3, 120), (130, 140)]))
     (ed, tab) = (room.enroll("Ed"), room.teacher_tab())
     expect safe_pages(tab) == "Nothing yet" and tab.is_visible("Waiting on")
-    expect tab.texts(css(".behind li")) == ["Cy skipped pages 1–2", "Ed before page 1"]
+    expect tab.texts(css(".bookmarks li")) == ["Cy skipped pages 1–2", "Ed before page 1"]
 
     for student in [cy, ed] { student.send(Server.logs.add(room.id, 1, 1)) }
     tab.reload()
-    expect tab.texts(css(".behind li")) == ["Cy page 1, skipped page 2", "Ed page 1"]
+    expect tab.texts(css(".bookmarks li")) == ["Cy page 1, skipped page 2", "Ed page 1"]
   })
 }
 
@@ -59,17 +59,17 @@ test "a gap is named among the spoilers and on the chart, and for a class of one
     (cy, tab) = (room.enroll("Cy", [(3, 120)]), room.teacher_tab())
     tab.type("Students to wait for", "1")
     expect safe_pages(tab) == "Through page 90" and tab.is_visible("Would hear spoilers")
-    expect tab.texts(css(".behind li")) == ["Ann page 20", "Cy skipped pages 1–2"]
+    expect tab.texts(css(".bookmarks li")) == ["Ann page 20", "Cy skipped pages 1–2"]
     expect bar_tips(tab) == ["Di: page 90", "Ann: page 20", "Cy: skipped pages 1–2"]
 
     for name in ["Ann", "Di"] { room.remove(name) }
     wait(2s)
     expect safe_pages(tab) == "Nothing yet" and tab.is_visible("Waiting on")
-    expect tab.texts(css(".behind li")) == ["Cy skipped pages 1–2"]
+    expect tab.texts(css(".bookmarks li")) == ["Cy skipped pages 1–2"]
 
     cy.send(Server.logs.add(room.id, 1, 2))
     wait(2s)
-    expect not tab.is_visible("Waiting on") and tab.count(css(".behind")) == 0
+    expect not tab.is_visible("Waiting on") and tab.count(css(".bookmarks")) == 0
     expect safe_pages(tab) == "Through page 120" and bar_tips(tab) == ["Cy: page 120"]
   })
 }
@@ -84,7 +84,7 @@ test "when everyone has the same bookmark, Waiting on lists just those with a ga
     bo.send(Server.logs.add(room.id, 150, 160))
     wait(2s)
     expect tab.is_visible("Waiting on")
-    expect tab.texts(css(".behind li")) == ["Bo page 20, skipped pages 21–149"]
+    expect tab.texts(css(".bookmarks li")) == ["Bo page 20, skipped pages 21–149"]
     expect bar_tips(tab) == ["Ann: page 20", "Bo: page 20, skipped pages 21–149"]
 
     // Pages past the book's end leave no gap behind them.

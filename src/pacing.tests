@@ -137,8 +137,9 @@ test "Students shows extensions and pages behind, and sorts by those pages or by
   })
 }
 
-fn standing(room: Classroom) -> List<Text> {
-  glance(room.teacher_tab(), ".next-checkpoint p, .next-checkpoint + p, .stragglers li")
+// What Discussion says of the next checkpoint, and of who is behind.
+fn schedule_card(room: Classroom) -> List<Text> {
+  glance(room.teacher_tab(), ".next-checkpoint p, .next-checkpoint + p, .behind-schedule li")
 }
 
 test "Discussion gives the next checkpoint, and who is behind by their own dates" {
@@ -148,13 +149,13 @@ test "Discussion gives the next checkpoint, and who is behind by their own dates
     bo = room.enroll_four()[1]
     for day in [1, 5] {
       wait_until(day)
-      expect standing(room)
+      expect schedule_card(room)
         == ["Page 80 by Mar 5", "Reached by 1 of 4, with no gaps", "Nobody is behind."]
     }
 
     for day in [6, 8] {
       wait_until(day)
-      expect standing(room) == [
+      expect schedule_card(room) == [
         "Page 140 by Mar 12",
         "Reached by 0 of 4, with no gaps",
         "Cy 80 pages behind",
@@ -165,13 +166,13 @@ test "Discussion gives the next checkpoint, and who is behind by their own dates
 
     bo.send(Server.logs.add(room.id, 11, 30))
     _ = room.teacher.send(room.extend("Ann", 3))
-    expect standing(room)
+    expect schedule_card(room)
       == ["Page 140 by Mar 12", "Reached by 1 of 4, with no gaps", "Cy 80 pages behind"]
 
     wait_until(13)
-    expect standing(room)[0] == "Page 200 by Mar 19"
+    expect schedule_card(room)[0] == "Page 200 by Mar 19"
     wait_until(20)
-    expect standing(room) == [
+    expect schedule_card(room) == [
       "None is left. The book was due Mar 19.",
       "Cy 200 pages behind",
       "Ann 120 pages behind",
@@ -187,7 +188,7 @@ test "students who are equally behind are in order of name, and one who is remov
     _ = (room.enroll("Cy", [(3, 120)]), room.enroll("Di", [(1, 78)]))
     _ = (room.enroll("bo", [(1, 9), (12, 80)]), room.enroll("Ed", [(1, 140)]))
     wait_until(8)
-    expect standing(room)[1..] == [
+    expect schedule_card(room)[1..] == [
       "Reached by 1 of 4, with no gaps",
       "bo 2 pages behind",
       "Cy 2 pages behind",
@@ -196,7 +197,7 @@ test "students who are equally behind are in order of name, and one who is remov
 
     room.remove("Cy")
     room.remove("Ed")
-    expect standing(room)[1..]
+    expect schedule_card(room)[1..]
       == ["Reached by 0 of 2, with no gaps", "bo 2 pages behind", "Di 2 pages behind"]
   })
 }

@@ -71,7 +71,8 @@ test "a disabled student still counts, and a class carries on while its teacher 
     (room, admin) = (Classroom(), signed_in("admin"))
     _ = (room.enroll("Ann", [(1, 100)]), room.enroll("Bo", [(1, 5)]))
     admin.send(Server.people.set_disabled(id_of(admin, "Bo"), true))
-    expect glance(room.teacher_tab(), ".safe-page, .behind li") == ["Through page 5", "Bo page 5"]
+    expect glance(room.teacher_tab(), ".safe-page, .bookmarks li")
+      == ["Through page 5", "Bo page 5"]
 
     admin.send(Server.people.set_disabled(id_of(admin, "Bo"), false))
     bo = signed_in("Bo")

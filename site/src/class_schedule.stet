@@ -25,16 +25,16 @@ pub view NextCheckpoint(taught: TaughtClass, members: List<ClassMember>) {
   </div>
 }
 
-data Straggler { key id: Text, name: Text, pages: Int }
+data StudentBehind { key id: Text, name: Text, pages: Int }
 
 // Each goes by their own dates. Those with most pages to make up come first, and then by name.
-fn stragglers(taught: TaughtClass, members: [ClassMember], date: time.Date) -> List<Straggler> {
-  var found = List<Straggler>()
+fn students_behind(taught: TaughtClass, members: [ClassMember], date: time.Date) -> List<StudentBehind> {
+  var found = List<StudentBehind>()
   for member in members {
     plan = Plan(taught.assignment, taught.schedule, member.extension)
     pages = pace.pages_behind(member.spans, plan, date)
     if pages > 0 {
-      found.push(Straggler { id: member.id, name: member.name, pages })
+      found.push(StudentBehind { id: member.id, name: member.name, pages })
     }
   }
 
@@ -42,14 +42,14 @@ fn stragglers(taught: TaughtClass, members: [ClassMember], date: time.Date) -> L
   found.sorted_by(it => -it.pages)
 }
 
-pub view BehindList(taught: TaughtClass, members: List<ClassMember>) {
-  live behind = stragglers(taught, members, today.date)
+pub view BehindSchedule(taught: TaughtClass, members: List<ClassMember>) {
+  live behind = students_behind(taught, members, today.date)
 
   if @behind.is_empty() {
     <p class="muted">"Nobody is behind."</p>
   } else {
     <h2 class="eyebrow">"Behind schedule"</h2>
-    <ul class="list stragglers">
+    <ul class="list behind-schedule">
       for student in @behind {
         <li>
           <div>

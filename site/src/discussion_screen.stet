@@ -8,7 +8,7 @@ import ../../src/questions { Question }
 import ../../src/roster { ClassMember }
 import ./class_chart { ClassChart }
 import ./class_layout { ClassLayout }
-import ./class_schedule { BehindList, NextCheckpoint }
+import ./class_schedule { BehindSchedule, NextCheckpoint }
 import ./names { Name }
 import ./quorum_choice { quorum_choice }
 import ./quorum_picker { EveryoneButton, HeadCount, QuorumPicker }
@@ -57,10 +57,10 @@ view Discussion(taught: TaughtClass, members: List<ClassMember>, pinned: List<Qu
     </div>
     <div class="desk-side card stack">
       <NextCheckpoint taught={taught} members={members}/>
-      <BehindList taught={taught} members={members}/>
+      <BehindSchedule taught={taught} members={members}/>
     </div>
     <div class="stack">
-      <LeftBehind class_id={taught.id} members={members} safe_page={@safe_page} length={@length}/>
+      <WhoToWaitFor class_id={taught.id} members={members} safe_page={@safe_page} length={@length}/>
     </div>
   </div>
 }
@@ -90,27 +90,27 @@ view SafeQuestions(class_id: Text, pinned: List<Question>, safe_page: Int) {
   </ul>
 }
 
-// With nobody behind the safe page, this lists those whom the next page is waiting for. If that's
-// the whole class, only those with a gap are worth naming.
-view LeftBehind(class_id: Text, members: List<ClassMember>, safe_page: Int, length: PageNumber) {
-  live behind = members.filter(member => member.reached < safe_page)
+// Lists those who haven't reached the safe page, or else those whom the next page is waiting for. If
+// that's the whole class, only those with a gap are worth naming.
+view WhoToWaitFor(class_id: Text, members: List<ClassMember>, safe_page: Int, length: PageNumber) {
+  live spoiled = members.filter(member => member.reached < safe_page)
   live awaited = if members.all(member => member.reached == safe_page) {
     members.filter(member => pages.first_gap(member.spans, length) is not none)
   } else {
     members.filter(member => member.reached == safe_page)
   }
 
-  if not @behind.is_empty() {
+  if not @spoiled.is_empty() {
     <h2>"Would hear spoilers"</h2>
-    <MemberList class_id={class_id} members={@behind} length={length}/>
+    <BookmarkList class_id={class_id} members={@spoiled} length={length}/>
   } else if not @awaited.is_empty() {
     <h2>"Waiting on"</h2>
-    <MemberList class_id={class_id} members={@awaited} length={length}/>
+    <BookmarkList class_id={class_id} members={@awaited} length={length}/>
   }
 }
 
-view MemberList(class_id: Text, members: List<ClassMember>, length: PageNumber) {
-  <ul class="list behind">
+view BookmarkList(class_id: Text, members: List<ClassMember>, length: PageNumber) {
+  <ul class="list bookmarks">
     for member in members {
       <li>
         <div><a href="/teach/{class_id}/students/{member.id}"><Name name={member.name}/></a></div>
