@@ -1,6 +1,6 @@
 import test_tabs { css, open_tab }
 import server/scenarios { StoredRow, stored_rows }
-import ./account { join_by_form, joined, signed_in }
+import ./account { create_account_by_form, joined, signed_in }
 import ./classroom { Classroom, gatsby }
 import ./main { play }
 import ./people { invited }
@@ -76,7 +76,7 @@ test "the teacher's link brings in someone who has no account yet" with scenario
     expect (desk.copied() else "").ends_with("/join/{room.code()}")
 
     tab = open_tab("/join/{room.code()}", browser: "phone")
-    join_by_form(tab, "ann")
+    create_account_by_form(tab, "ann")
     tab.click("Join class")
     expect tab.texts(css("h1")) == ["The Great Gatsby"]
   })

@@ -28,7 +28,11 @@ pub view NextCheckpoint(taught: TaughtClass, members: List<ClassMember>) {
 data StudentBehind { key id: Text, name: Text, pages: Int }
 
 // Each goes by their own dates. Those with most pages to make up come first, and then by name.
-fn students_behind(taught: TaughtClass, members: [ClassMember], date: time.Date) -> List<StudentBehind> {
+fn students_behind(
+  taught: TaughtClass,
+  members: [ClassMember],
+  date: time.Date,
+) -> List<StudentBehind> {
   var found = List<StudentBehind>()
   for member in members {
     plan = Plan(taught.assignment, taught.schedule, member.extension)

@@ -90,8 +90,8 @@ view SafeQuestions(class_id: Text, pinned: List<Question>, safe_page: Int) {
   </ul>
 }
 
-// Lists those who haven't reached the safe page, or else those whom the next page is waiting for. If
-// that's the whole class, only those with a gap are worth naming.
+// Lists those who haven't reached the safe page, or else those whom the next page is waiting for.
+// If that's the whole class, only those with a gap are worth naming.
 view WhoToWaitFor(class_id: Text, members: List<ClassMember>, safe_page: Int, length: PageNumber) {
   live spoiled = members.filter(member => member.reached < safe_page)
   live awaited = if members.all(member => member.reached == safe_page) {

@@ -5,7 +5,7 @@ import ../../share/progress { Progress }
 import ../../share/schedule { Plan }
 import ../../src/shelf { JoinedBook, TaughtBook }
 import ./cover { Cover, length_and_due }
-import ./join_screen { JoinForm }
+import ./join_screen { JoinClassForm }
 import ./layout { Shell }
 import ./pace_words
 import ./strip { Strip }
@@ -32,7 +32,7 @@ view HomeScreen() at "/" in Shell {
   }
   if not @books.may_teach {
     <h2>"Join a class"</h2>
-    <JoinForm/>
+    <JoinClassForm/>
   }
 }
 

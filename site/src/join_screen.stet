@@ -6,10 +6,10 @@ import ./layout { Field, Shell }
 view JoinScreen(code: Text) at "/join/{code}" in Shell {
   <title>"Join a class"</title>
   <h1>"Join a class"</h1>
-  <JoinForm code={code}/>
+  <JoinClassForm code={code}/>
 }
 
-pub view JoinForm(code: Str = "") {
+pub view JoinClassForm(code: Str = "") {
   <form
     class="card short-form"
     on.submit={

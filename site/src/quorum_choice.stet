@@ -8,7 +8,7 @@ data Choice { quorum: Quorum? }
 
 // A choice is first `held`, then `unsent`, then in a call that's pending, and at last `saved`.
 pub helper quorum_choice(class_id: Text, saved: Quorum?) {
-  var held: Choice? = none  // The slider hasn't been let go yet.
+  var held: Choice? = none    // The slider hasn't been let go yet.
   var unsent: Choice? = none  // It's waiting for an earlier save to end.
 
   // The newest choice, however far it has got. One that's canceled or fails just drops out.

@@ -1,18 +1,17 @@
-// Signing in and joining. Either one loads the page afresh, at the same address.
+// Signing in and creating an account. Either one loads the page afresh, at the same address.
 import calls
-import ../../share/joining { anyone_may_join }
 import ../../src/account
 import ./layout { Field }
 
 pub view SignInForm() {
-  var is_joining = false
+  var is_new = false
 
   <div class="card stack sign-in">
     <h2>
-      if @is_joining { "New here?" } else { "Welcome" }
+      if @is_new { "New here?" } else { "Welcome" }
     </h2>
-    if @is_joining {
-      <JoinForm/>
+    if @is_new {
+      <NewAccountForm/>
     } else {
       <form on.submit={await Server.account.sign_in(form)}>
         <Field label="Email" name="email" type="email" required autocomplete="username"/>
@@ -28,16 +27,14 @@ pub view SignInForm() {
         <a href="/forgot-password" rel="external">"Forgot your password?"</a>
       </form>
     }
-    if anyone_may_join {
-      <button on.click={@is_joining = not @is_joining}>
-        if @is_joining { "Back" } else { "Create an account" }
-      </button>
-    }
+    <button on.click={@is_new = not @is_new}>
+      if @is_new { "Back" } else { "Create an account" }
+    </button>
   </div>
 }
 
 // The server first answers by mailing a code. The form is then sent again with that.
-view JoinForm() {
+view NewAccountForm() {
   var needs_code = false
 
   action join(name: account.UserName, email: Text, password: Text, code: Text?) {

@@ -18,12 +18,12 @@ pub view Slider(label: Str, number: Int, most: Int, on.move: Int, on.let_go, on.
     on.let_go()
   }
 
-  // A screen reader can move the slider with no key or pointer, so a change is all that it sends. If
-  // something is holding the slider, a change doesn't mean that it has been let go.
+  // A screen reader can move the slider with no key or pointer, so a change is all that it sends.
+  // If something is holding the slider, a change doesn't mean that it has been let go.
   fn release_if_unheld() { release(:nothing) }
 
-  // A touch that's interrupted or turns into a scroll gets no pointerup. Nor may a press that opens a
-  // context menu, and without this the pointer would go on holding the slider.
+  // A touch that's interrupted or turns into a scroll gets no pointerup. Nor may a press that opens
+  // a context menu, and without this the pointer would go on holding the slider.
   fn cancel() {
     @holder = :nothing
     on.cancel()
