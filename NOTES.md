@@ -5,7 +5,7 @@ Who may see and do what:
 - A visitor can only sign in, reset a password, or create an account, which starts as a student's.
 - A student joins a class with its code. Nobody is put in a class by someone else, or is a student in one that they teach.
 - A student sees the book and its schedule, the page of each question, the questions that they've opened, and their own extension, log, answers and the replies to those. They learn nothing of a classmate's. Nor do they see the safe page, since in a small class it tells how far a classmate has read.
-- A class has one teacher, who started it. Only they change its book and its schedule, call snow days, give extensions, pin questions, read every log and answer, reply, and remove students. If they leave, nobody takes over.
+- Only a teacher starts a class, and they are its one teacher. Only they change its book and its schedule, call snow days, give extensions, pin questions, read every log and answer, reply, and remove students. If they leave, nobody takes over.
 - A teacher's change alters only what they asked for.
 - Only an admin says who is a teacher. Being an admin opens nobody else's class.
 
@@ -49,7 +49,7 @@ People:
 
 Logs:
 - A log is on its student's honor. An entry can be crossed out but never erased, so the teacher can see a peek.
-- A log is full at 500 entries. It then takes only a range with a page that none of its entries has, and refuses any other, saying that a crossed-out entry can be restored. Crossed-out entries count for both.
+- A log is full at 500 entries, counting those that are crossed out. It then takes only a range with a page that none of them has. Any other is refused, saying that only new pages fit now and that a crossed-out entry can be restored.
 - "Last logged" is the time of a student's newest entry, crossed out or not. Their row also says how many entries are crossed out, if any.
 - A student has started once they have any page of the book read, even if it isn't the first.
 
